@@ -1,0 +1,118 @@
+// What the player reveals about a book, and the checks on the links that it gives.
+
+// The player's name for an open book. The library only passes it back.
+pub type BookId = u64
+
+// The player's name for a node. Ids rise in reading order, in which a node comes before its
+// children, and they may have gaps.
+pub type NodeId = u64
+
+pub type Kind =
+  | section
+  | heading
+  | page
+  | paragraph
+  | phrase
+  | list
+  | list_item
+  | table
+  | row
+  | cell
+  | caption
+  | note
+  | note_reference
+  | sidebar
+  | producer_note
+  | line_number
+
+pub data Neighbors {
+  parent: NodeId? = none,
+  previous: NodeId? = none,
+  next: NodeId? = none,
+  first_child: NodeId? = none,
+  last_child: NodeId? = none,
+}
+
+// A stretch of one of the player's audio files.
+pub data Clip { audio: u64, begin_ms: u32, length_ms: u32 }
+
+// The player provides this. Its answers about a book must never change.
+pub port Document {
+  // Returns none if the book has no such node. The other operations are only asked about nodes that
+  // it has.
+  neighbors(book: BookId, node: NodeId) pure -> Neighbors?
+
+  kind(book: BookId, node: NodeId) pure -> Kind
+
+  // What's heard for the node itself, before any of its children.
+  clip(book: BookId, node: NodeId) pure -> Clip?
+}
+
+// Why a call was refused.
+pub type Problem =
+  // The book has no such node.
+  | unknown_node(NodeId)
+  // One of this node's links is out of reading order, or its other end disagrees.
+  | broken_link(NodeId)
+
+// A node that the book has.
+pub data Node { book: BookId, id: NodeId, links: Neighbors }
+
+pub fn Node.read(book: BookId, id: NodeId) -> Node {
+  links = Document.neighbors(book, id) else fail Problem.unknown_node(id)
+  Node { book, id, links }
+}
+
+pub fn Node.kind(self) -> Kind { Document.kind(@book, @id) }
+
+// A clip with no length has nothing to hear, so it counts as no clip.
+pub fn Node.clip(self) -> Clip? {
+  clip = try Document.clip(@book, @id)
+  if clip.length_ms > 0 { clip } else { none }
+}
+
+// Each link is checked as it's followed, so that a walk can't go round in a circle.
+
+pub fn Node.parent(self) -> Node? {
+  parent = @follow(try @links.parent)
+  if parent.id >= @id { fail Problem.broken_link(@id) }
+  parent
+}
+
+pub fn Node.previous(self) -> Node? {
+  previous = @follow(try @links.previous)
+  if not are_adjacent(previous, self) { fail Problem.broken_link(@id) }
+  previous
+}
+
+pub fn Node.next(self) -> Node? {
+  next = @follow(try @links.next)
+  if not are_adjacent(self, next) { fail Problem.broken_link(@id) }
+  next
+}
+
+pub fn Node.first_child(self) -> Node? {
+  child = @follow(try @links.first_child)
+  if not @has_child(child) or child.links.previous is not none { fail Problem.broken_link(@id) }
+  child
+}
+
+pub fn Node.last_child(self) -> Node? {
+  child = @follow(try @links.last_child)
+  if not @has_child(child) or child.links.next is not none { fail Problem.broken_link(@id) }
+  child
+}
+
+fn Node.follow(self, id: NodeId) -> Node {
+  links = Document.neighbors(@book, id) else fail Problem.broken_link(@id)
+  Node { book: @book, id, links }
+}
+
+fn Node.has_child(self, child: Node) -> Bool { @id < child.id and child.links.parent == @id }
+
+fn are_adjacent(first: Node, second: Node) -> Bool {
+  first.id < second.id
+    and first.links.parent == second.links.parent
+    and first.links.next == second.id
+    and second.links.previous == first.id
+}
