@@ -1,0 +1,108 @@
+// Walks forward and backward through the part of a book that a listener can hear.
+
+import ./document { BookId, Kind, Node, NodeId, Problem }
+
+const kind_count = Kind.all.size
+
+// The nodes from `top` down, less those of a kind that's turned off and all that's inside them.
+// `top` itself is always shown, so that a note can be heard on request while notes are off.
+pub data View { book: BookId, top: NodeId, off: [Bool; kind_count] = [false; kind_count] }
+
+pub fn View.with_kind(self, kind: Kind, is_on: Bool) -> View {
+  var view = self
+  view.off[Int(kind)] = not is_on
+  view
+}
+
+// What a search is for. A phrase is any node that has a clip.
+pub type Target = phrase | of_kind(Kind)
+
+fn Target.matches(self, node: Node) -> Bool {
+  match self {
+    :phrase => node.clip() is not none
+    :of_kind(kind) => node.kind() == kind
+  }
+}
+
+// Whether the node is shown, and is such a target.
+pub fn View.has(self, target: Target, id: NodeId) -> Bool {
+  node = @surface(id)
+  @is_on(node) and target.matches(node)
+}
+
+// The first target that comes after the node, which may itself be hidden.
+pub fn View.first_after(self, target: Target, id: NodeId) -> NodeId? {
+  var node = @surface(id)
+  loop {
+    node = try @step_forward(node)
+    if node.id > id and @is_on(node) and target.matches(node) { return node.id }
+  }
+}
+
+// The last target that comes before the node, which may itself be hidden.
+pub fn View.last_before(self, target: Target, id: NodeId) -> NodeId? {
+  var node = @surface(id)
+  loop {
+    node = try @step_back(node)
+    if @is_on(node) and target.matches(node) { return node.id }
+  }
+}
+
+pub fn View.first_from(self, target: Target, id: NodeId) -> NodeId? {
+  if @has(target, id) { id } else { @first_after(target, id) }
+}
+
+pub fn View.last_up_to(self, target: Target, id: NodeId) -> NodeId? {
+  if @has(target, id) { id } else { @last_before(target, id) }
+}
+
+pub fn View.last(self, target: Target) -> NodeId? {
+  @last_up_to(target, @last_inside(Node.read(@book, @top)).id)
+}
+
+fn View.is_on(self, node: Node) -> Bool { node.id == @top or not @off[Int(node.kind())] }
+
+// The outermost node that's turned off and hides this one, or else this one. A walk starts there,
+// and never goes inside a node that's off, so it needn't look at any node's ancestors again.
+fn View.surface(self, id: NodeId) -> Node {
+  var node = Node.read(@book, id)
+  var surface = node
+  while node.id != @top {
+    if not @is_on(node) { surface = node }
+    node = node.parent() else fail Problem.unknown_node(id)
+  }
+
+  surface
+}
+
+fn View.step_forward(self, from: Node) -> Node? {
+  if @is_on(from) and from.first_child() is some(child) { return child }
+
+  var node = from
+  while node.id != @top {
+    if node.next() is some(next) {
+      if next.id <= from.id { fail Problem.broken_link(node.id) }
+      return next
+    }
+
+    node = node.parent() else fail Problem.broken_link(node.id)
+  }
+
+  none
+}
+
+fn View.step_back(self, from: Node) -> Node? {
+  if from.id == @top { return none }
+
+  previous = from.previous() else return from.parent()
+  last = @last_inside(previous)
+  if last.id >= from.id { fail Problem.broken_link(from.id) }
+  last
+}
+
+// The last node that a walk through this one comes to.
+fn View.last_inside(self, outer: Node) -> Node {
+  var node = outer
+  while @is_on(node) and node.last_child() is some(child) { node = child }
+  node
+}
