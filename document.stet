@@ -54,6 +54,8 @@ pub type Problem =
   | unknown_node(NodeId)
   // One of this node's links is out of reading order, or its other end disagrees.
   | broken_link(NodeId)
+  // The offset is greater than the clip's length.
+  | past_end_of_clip
 
 // A node that the book has.
 pub data Node { book: BookId, id: NodeId, links: Neighbors }

@@ -1,1 +1,66 @@
 // Works out what plays next as a listener moves through a talking book.
+//
+// The player keeps the audio and the document. It answers `Document`'s operations, and plays the
+// cue that each move returns. A move that fails leaves the reader as it was.
+
+import ./document { BookId, Clip, Kind, Node, NodeId, Problem }
+import ./moves { Spot }
+import ./walk { View }
+
+// Play `clip`, from `offset_ms` after its beginning.
+pub data Cue { node: NodeId, clip: Clip, offset_ms: u32 }
+
+pub type Playback = play(Cue) | end_of_book
+
+// One listener's place in one book, and the kinds that they've turned off.
+pub type Reader { view: View, spot: Spot? }
+
+// Starts at the first phrase of the book under `root`, with every kind turned on.
+export fn Reader.open(book: BookId, root: NodeId) -> Reader fails Problem {
+  view = View { book, top: root }
+  Reader { view, spot: moves.start(view) }
+}
+
+// What to play now.
+export fn Reader.current(self) -> Playback fails Problem { playback(@view, @spot) }
+
+// Records how much of the current clip has been heard. Call it whenever the listener interrupts a
+// clip, before the move that they asked for. At the end of the book, only 0 is accepted.
+export fn Reader.played_to(edit self, offset_ms: u32) fails Problem {
+  length_ms = if @spot is some(spot) { clip_at(@view, spot).length_ms } else { 0 }
+  if offset_ms > length_ms { fail :past_end_of_clip }
+  if edit @spot is some(spot) { spot.offset_ms = offset_ms }
+}
+
+// Call this when a clip has finished, or when the listener skips the rest of it.
+export fn Reader.next_phrase(edit self) -> Playback fails Problem {
+  @arrive(@view, moves.next_phrase(@view, @spot))
+}
+
+// Goes to the start of the phrase before this one, or of this one if it's the book's first.
+export fn Reader.previous_phrase(edit self) -> Playback fails Problem {
+  @arrive(@view, moves.previous_phrase(@view, @spot))
+}
+
+// Turns a kind on or off, with all that's inside it. If that hides the current phrase, play goes on
+// at the next one that's enabled.
+export fn Reader.set_enabled(edit self, kind: Kind, is_enabled: Bool) -> Playback fails Problem {
+  view = @view.with_kind(kind, is_enabled)
+  @arrive(view, moves.resume(view, @spot))
+}
+
+// Every move ends here, and nothing is changed until all that can fail has been done.
+fn Reader.arrive(edit self, view: View, spot: Spot?) -> Playback {
+  answer = playback(view, spot)
+  self = Reader { view, spot }
+  answer
+}
+
+fn playback(view: View, at: Spot?) -> Playback {
+  spot = at else return :end_of_book
+  :play(Cue { node: spot.node, clip: clip_at(view, spot), offset_ms: spot.offset_ms })
+}
+
+fn clip_at(view: View, spot: Spot) -> Clip {
+  Node.read(view.book, spot.node).clip() else panic("a reader only stops at a phrase")
+}
