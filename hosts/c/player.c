@@ -1,0 +1,87 @@
+// A player with no sound. It reads a command from each line of its input, and prints what would play.
+#include <inttypes.h>
+#include <stdio.h>
+#include <string.h>
+#include "book.h"
+
+#define NODE(level, name, ...) {.depth = level, .kind = talkbook_Kind_##name, __VA_ARGS__}
+#define SAYS(ms, words) .length_ms = ms, .text = words
+
+static Node nodes[] = {
+  NODE(0, section),
+  NODE(1, page, SAYS(800, "Sidan 1")),
+  NODE(1, heading, SAYS(1500, "Fåglar vid sjön")),
+  NODE(1, paragraph),
+  NODE(2, phrase, SAYS(2400, "Tranorna kommer i mars.")),
+  NODE(2, note_reference, SAYS(500, "Not 1")),
+  NODE(2, phrase, SAYS(2600, "De dansar på stranden.")),
+  NODE(1, note),
+  NODE(2, phrase, SAYS(1900, "Vissa år redan i februari.")),
+  NODE(1, page, SAYS(800, "Sidan 2")),
+  NODE(1, heading, SAYS(1200, "Räkningen")),
+  NODE(1, table),
+  NODE(2, row),
+  NODE(3, cell, SAYS(700, "Trana")),
+  NODE(3, cell, SAYS(1100, "Tolv tusen")),
+  NODE(2, row),
+  NODE(3, cell, SAYS(700, "Änder")),
+  NODE(3, cell),
+  NODE(4, list),
+  NODE(5, list_item, SAYS(900, "Gräsand")),
+  NODE(5, list_item, SAYS(800, "Kricka")),
+  NODE(2, row),
+  NODE(3, cell, SAYS(700, "Sångsvan")),
+  NODE(3, cell, SAYS(900, "Åttio")),
+  NODE(1, paragraph, SAYS(2100, "I april flyger de norrut.")),
+};
+
+static const char *problem_text(talkbook_Problem problem) {
+  switch (problem.kind) {
+    case talkbook_Problem_past_end_of_clip: return "Så långt är inte klippet.";
+    default: return "Boken är skadad.";
+  }
+}
+
+static void show(talkbook_PlaybackOrProblem answer) {
+  if (answer.kind == talkbook_PlaybackOrProblem_failed) {
+    puts(problem_text(answer.failed));
+  } else if (answer.ok.kind == talkbook_Playback_end_of_book) {
+    puts("Boken är slut.");
+  } else {
+    talkbook_Cue cue = answer.ok.play;
+    printf("\"%s\" %" PRIu32 "+%" PRIu32 " ms", nodes[cue.node].text, cue.clip.begin_ms, cue.offset_ms);
+    putchar('\n');
+  }
+}
+
+static void played_to(talkbook_Reader *reader, uint32_t offset_ms) {
+  talkbook_NothingOrProblem answer = talkbook_Reader_played_to(reader, offset_ms);
+  if (answer.kind == talkbook_NothingOrProblem_failed) puts(problem_text(answer.failed));
+  else show(talkbook_Reader_current(reader));
+}
+
+static void obey(talkbook_Reader *reader, const char *line) {
+  char word[32] = "";
+  uint32_t n = 0;
+  sscanf(line, "%31s %9" SCNu32, word, &n);
+
+  if (!strcmp(word, "played")) played_to(reader, n);
+  else if (!strcmp(word, "next")) show(talkbook_Reader_next_phrase(reader));
+  else if (!strcmp(word, "previous")) show(talkbook_Reader_previous_phrase(reader));
+  else if (!strcmp(word, "notes")) show(talkbook_Reader_set_enabled(reader, talkbook_Kind_note, n));
+  else if (!strcmp(word, "pages")) show(talkbook_Reader_set_enabled(reader, talkbook_Kind_page, n));
+  else puts("Okänt kommando.");
+}
+
+int main(void) {
+  Book book = {.nodes = nodes, .size = sizeof nodes / sizeof *nodes};
+  talkbook_ReaderOrProblem opened = talkbook_Reader_open(book_link(&book), 0);
+  if (opened.kind == talkbook_ReaderOrProblem_failed) {
+    puts(problem_text(opened.failed));
+    return 1;
+  }
+
+  show(talkbook_Reader_current(&opened.ok));
+  for (char line[100]; fgets(line, sizeof line, stdin);) obey(&opened.ok, line);
+  talkbook_drop_Reader(&opened.ok);
+}

@@ -1,0 +1,10 @@
+(start)          | "Sidan 1" 0+0 ms
+pages 0          | "Fåglar vid sjön" 800+0 ms
+previous         | "Fåglar vid sjön" 800+0 ms
+notes 0          | "Fåglar vid sjön" 800+0 ms
+next             | "Tranorna kommer i mars." 2300+0 ms
+next             | "Not 1" 4700+0 ms
+next             | "De dansar på stranden." 5200+0 ms
+played 9000      | Så långt är inte klippet.
+played 1250      | "De dansar på stranden." 5200+1250 ms
+next             | "Räkningen" 10500+0 ms
