@@ -7,23 +7,25 @@ pub type BookId = u64
 // children, and they may have gaps.
 pub type NodeId = u64
 
-pub type Kind =
-  | section
-  | heading
-  | page
-  | paragraph
-  | phrase
-  | list
-  | list_item
-  | table
-  | row
-  | cell
-  | caption
-  | note
-  | note_reference
-  | sidebar
-  | producer_note
-  | line_number
+// An inline kind can be a part of a paragraph's running text.
+pub table Kind   | is_inline: Bool {
+  section        | false
+  heading        | false
+  page           | true
+  paragraph      | false
+  phrase         | true
+  list           | false
+  list_item      | false
+  table          | false
+  row            | false
+  cell           | false
+  caption        | false
+  note           | false
+  note_reference | true
+  sidebar        | false
+  producer_note  | false
+  line_number    | true
+}
 
 pub data Neighbors {
   parent: NodeId? = none,
@@ -31,6 +33,8 @@ pub data Neighbors {
   next: NodeId? = none,
   first_child: NodeId? = none,
   last_child: NodeId? = none,
+  // The note that a note reference points to.
+  note: NodeId? = none,
 }
 
 // A stretch of one of the player's audio files.
@@ -56,6 +60,10 @@ pub type Problem =
   | broken_link(NodeId)
   // The offset is greater than the clip's length.
   | past_end_of_clip
+  // No note reference has been heard in this paragraph.
+  | no_reference
+  // The reference's note is missing, or has no enabled phrase.
+  | no_note
 
 // A node that the book has.
 pub data Node { book: BookId, id: NodeId, links: Neighbors }
@@ -71,6 +79,12 @@ pub fn Node.kind(self) -> Kind { Document.kind(@book, @id) }
 pub fn Node.clip(self) -> Clip? {
   clip = try Document.clip(@book, @id)
   if clip.length_ms > 0 { clip } else { none }
+}
+
+// Real books have references whose notes are missing, so that isn't a broken link.
+pub fn Node.note(self) -> NodeId? {
+  note = try @links.note
+  if Document.neighbors(@book, note) is none { none } else { note }
 }
 
 // Each link is checked as it's followed, so that a walk can't go round in a circle.

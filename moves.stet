@@ -1,26 +1,69 @@
 // Works out where each move takes the listener. Nothing here changes a reader.
 
-import ./document { NodeId }
+import ./document { Node, NodeId, Problem }
 import ./walk { View }
 
-// A moment in a phrase.
-pub data Spot { node: NodeId, offset_ms: u32 = 0 }
+// A moment in a phrase. `scope` is the note that's being heard on request, or else the book's root.
+pub data Spot { scope: NodeId, node: NodeId, offset_ms: u32 = 0 }
 
-// Returns none at the end of the book, as the other moves do.
-pub fn start(view: View) -> Spot? { Spot { node: try view.first_from(:phrase, view.top) } }
+// The spots that the open notes were entered from, outermost first, and then the current spot. It's
+// empty at the end of the book.
+pub type Trail = List<Spot>
 
-// Stays at the spot if it's enabled, and otherwise goes on to the next phrase that is.
-pub fn resume(view: View, from: Spot?) -> Spot? {
-  spot = try from
-  if view.has(:phrase, spot.node) { spot } else { next_phrase(view, spot) }
+pub fn start(view: View) -> Trail {
+  node = view.first_from(:phrase, view.top) else return []
+  [Spot { scope: view.top, node }]
 }
 
-pub fn next_phrase(view: View, from: Spot?) -> Spot? {
-  spot = try from
-  Spot { node: try view.first_after(:phrase, spot.node) }
+// Stays at the trail's last spot if it's enabled, and otherwise goes on to the next phrase that is.
+pub fn resume(view: View, trail: [Spot]) -> Trail {
+  for at, spot in reverse trail {
+    node = view.under(spot.scope).first_from(:phrase, spot.node) else continue
+    return trail[..at] + [if node == spot.node { spot } else { Spot { scope: spot.scope, node } }]
+  }
+
+  []
 }
 
-pub fn previous_phrase(view: View, from: Spot?) -> Spot? {
-  spot = from else return Spot { node: try view.last(:phrase) }
-  Spot { node: view.last_before(:phrase, spot.node) else spot.node }
+pub fn next_phrase(view: View, trail: [Spot]) -> Trail {
+  spot = trail.last() else return []
+  outer = trail[..trail.size - 1]
+  node = view.under(spot.scope).first_after(:phrase, spot.node) else return resume(view, outer)
+  outer + [Spot { scope: spot.scope, node }]
+}
+
+pub fn previous_phrase(view: View, trail: [Spot]) -> Trail {
+  if trail.is_empty() and view.last(:phrase) is some(node) {
+    return [Spot { scope: view.top, node }]
+  }
+
+  for at, spot in reverse trail {
+    scope = view.under(spot.scope)
+
+    // What comes before a note is the phrase that it was entered from.
+    found = if at == trail.size - 1 {
+      scope.last_before(:phrase, spot.node)
+    } else {
+      scope.last_up_to(:phrase, spot.node)
+    }
+
+    if found is some(node) { return trail[..at] + [Spot { scope: spot.scope, node }] }
+  }
+
+  start(view)
+}
+
+pub fn follow_note(view: View, trail: [Spot]) -> Trail {
+  spot = trail.last() else fail Problem.no_reference
+  reference = latest_reference(view.under(spot.scope), spot.node) else fail Problem.no_reference
+  note = Node.read(view.book, reference).note() else fail Problem.no_note
+  node = view.under(note).first_from(:phrase, note) else fail Problem.no_note
+  trail + [Spot { scope: note, node }]
+}
+
+// A reference is over in half a second, so it can still be followed later in the same paragraph.
+fn latest_reference(view: View, id: NodeId) -> NodeId? {
+  path = view.path_up(id)
+  block = path.first_where(node => not node.kind().is_inline)?.id else view.top
+  view.last_up_to(:of_kind(:note_reference), id, earliest: block)
 }

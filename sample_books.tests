@@ -34,9 +34,10 @@ pub fn Book.new(entries: [Entry]) -> Book {
 
 // Reads an outline with a node on each line, which is indented by two spaces under its parent. A
 // line has the node's kind, and may go on with its name and a clip's length, as in "phrase a
-// 500ms". The root is left out, and its id is 0.
+// 500ms". The root is left out, and its id is 0. A reference names its note by "->name".
 pub fn Book.parse(outline: Str) -> Book {
   var entries: List<Entry> = [Entry { kind: :section, depth: 0, name: "root" }]
+  var references = List<(Int, Str)>()
   for line in outline.lines() {
     words = line.words().list()
     kind = Kind.from_name(words[0]) else panic("no kind is called {words[0]}")
@@ -44,6 +45,8 @@ pub fn Book.parse(outline: Str) -> Book {
     for word in words[1..] {
       if word.strip_suffix("ms")?.to_int() is some(length) {
         entry.length_ms = u32(length)
+      } else if word.strip_prefix("->") is some(note) {
+        references.push((entries.size, note))
       } else {
         entry.name = word
       }
@@ -52,7 +55,9 @@ pub fn Book.parse(outline: Str) -> Book {
     entries.push(entry)
   }
 
-  Book.new(entries)
+  var book = Book.new(entries)
+  for (index, note) in references { book.links[index].note = book.id(note) }
+  book
 }
 
 pub fn Book.id(self, name: Str) -> NodeId {

@@ -4,7 +4,7 @@
 // cue that each move returns. A move that fails leaves the reader as it was.
 
 import ./document { BookId, Clip, Kind, Node, NodeId, Problem }
-import ./moves { Spot }
+import ./moves { Spot, Trail }
 import ./walk { View }
 
 // Play `clip`, from `offset_ms` after its beginning.
@@ -13,51 +13,58 @@ pub data Cue { node: NodeId, clip: Clip, offset_ms: u32 }
 pub type Playback = play(Cue) | end_of_book
 
 // One listener's place in one book, and the kinds that they've turned off.
-pub type Reader { view: View, spot: Spot? }
+pub type Reader { view: View, trail: Trail }
 
 // Starts at the first phrase of the book under `root`, with every kind turned on.
 export fn Reader.open(book: BookId, root: NodeId) -> Reader fails Problem {
   view = View { book, top: root }
-  Reader { view, spot: moves.start(view) }
+  Reader { view, trail: moves.start(view) }
 }
 
 // What to play now.
-export fn Reader.current(self) -> Playback fails Problem { playback(@view, @spot) }
+export fn Reader.current(self) -> Playback fails Problem { playback(@view, @trail) }
 
 // Records how much of the current clip has been heard. Call it whenever the listener interrupts a
 // clip, before the move that they asked for. At the end of the book, only 0 is accepted.
 export fn Reader.played_to(edit self, offset_ms: u32) fails Problem {
-  length_ms = if @spot is some(spot) { clip_at(@view, spot).length_ms } else { 0 }
+  length_ms = if @trail.last() is some(spot) { clip_at(@view, spot).length_ms } else { 0 }
   if offset_ms > length_ms { fail :past_end_of_clip }
-  if edit @spot is some(spot) { spot.offset_ms = offset_ms }
+  if not @trail.is_empty() { @trail[@trail.size - 1].offset_ms = offset_ms }
 }
 
-// Call this when a clip has finished, or when the listener skips the rest of it.
+// Call this when a clip has finished, or when the listener skips the rest of it. After the last
+// phrase of a note that was followed, it returns to the place that the note was entered from.
 export fn Reader.next_phrase(edit self) -> Playback fails Problem {
-  @arrive(@view, moves.next_phrase(@view, @spot))
+  @arrive(@view, moves.next_phrase(@view, @trail))
 }
 
 // Goes to the start of the phrase before this one, or of this one if it's the book's first.
 export fn Reader.previous_phrase(edit self) -> Playback fails Problem {
-  @arrive(@view, moves.previous_phrase(@view, @spot))
+  @arrive(@view, moves.previous_phrase(@view, @trail))
+}
+
+// Enters the note of the reference that's playing, or else of the latest one in this paragraph. It
+// works even while notes are turned off, and from inside another note.
+export fn Reader.follow_note(edit self) -> Playback fails Problem {
+  @arrive(@view, moves.follow_note(@view, @trail))
 }
 
 // Turns a kind on or off, with all that's inside it. If that hides the current phrase, play goes on
 // at the next one that's enabled.
 export fn Reader.set_enabled(edit self, kind: Kind, is_enabled: Bool) -> Playback fails Problem {
   view = @view.with_kind(kind, is_enabled)
-  @arrive(view, moves.resume(view, @spot))
+  @arrive(view, moves.resume(view, @trail))
 }
 
 // Every move ends here, and nothing is changed until all that can fail has been done.
-fn Reader.arrive(edit self, view: View, spot: Spot?) -> Playback {
-  answer = playback(view, spot)
-  self = Reader { view, spot }
+fn Reader.arrive(edit self, view: View, take trail: Trail) -> Playback {
+  answer = playback(view, trail)
+  self = Reader { view, trail }
   answer
 }
 
-fn playback(view: View, at: Spot?) -> Playback {
-  spot = at else return :end_of_book
+fn playback(view: View, trail: [Spot]) -> Playback {
+  spot = trail.last() else return :end_of_book
   :play(Cue { node: spot.node, clip: clip_at(view, spot), offset_ms: spot.offset_ms })
 }
 

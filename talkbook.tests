@@ -5,7 +5,7 @@ const book = Book.parse("""
   heading title 1000ms
   paragraph
     phrase a 2000ms
-    note_reference ref 300ms
+    note_reference ref 300ms ->footnote
     phrase b 1500ms
   note footnote
     phrase n1 700ms
@@ -83,4 +83,62 @@ test "a book with nothing to hear is at its end" with Document = Book.parse("par
   expect reader.current() is :end_of_book
   expect reader.previous_phrase() is :end_of_book
   expect Reader.open(1, 5) fails :unknown_node(5)
+}
+
+test "a note returns to the exact place that it was entered from, even if notes are off" {
+  (name, offset_ms) = each(("ref", u32(120)), ("ref", u32(300)), ("b", u32(1499)))
+  var reader = reader_at(name, offset_ms)
+  _ = reader.set_enabled(:note, each(true, false))
+  expect reader.follow_note().brief() == "n1"
+  reader.played_to(700)
+  expect reader.next_phrase().brief() == "n2"
+  expect reader.next_phrase().brief() == "{name}+{offset_ms}"
+}
+
+test "only a reference that has been heard in this paragraph can be followed" {
+  name = each("title", "a", "n1", "c")
+  var reader = reader_at(name, 5)
+  expect reader.follow_note() fails :no_reference
+  expect reader.current().brief() == "{name}+5"
+}
+
+test "a note whose entry has been turned off returns to the next enabled phrase" {
+  var reader = reader_at("ref", 120)
+  _ = reader.follow_note()
+  expect reader.set_enabled(:note_reference, false).brief() == "n1"
+  expect reader.listen_to_end() == "n1 n2 b n1 n2 c end"
+}
+
+test "going back from the start of a note leaves it" {
+  var reader = reader_at("b", 900)
+  _ = reader.follow_note()
+  expect reader.previous_phrase().brief() == "b"
+  expect reader.listen_to_end() == "b n1 n2 c end"
+}
+
+const circular_notes = Book.parse("""
+  note_reference r1 100ms ->one
+  note_reference to_nothing 100ms
+  note_reference to_silence 100ms ->silent
+  note one
+    note_reference r2 100ms ->two
+  note two
+    note_reference r3 100ms ->one
+  note silent
+  """)
+
+test "notes inside notes unwind in order, even in a circle" with Document = circular_notes {
+  var reader = reader_at("r1")
+  _ = reader.set_enabled(:note, false)
+  for offset_ms in 1..=4 {
+    reader.played_to(u32(offset_ms))
+    _ = reader.follow_note()
+  }
+
+  expect reader.listen_to_end() == "r3 r2+4 r3+3 r2+2 r1+1 to_nothing to_silence end"
+}
+
+test "a note that's missing or silent is refused" with Document = circular_notes {
+  var reader = reader_at(each("to_nothing", "to_silence"))
+  expect reader.follow_note() fails :no_note
 }

@@ -14,6 +14,8 @@ pub fn View.with_kind(self, kind: Kind, is_on: Bool) -> View {
   view
 }
 
+pub fn View.under(self, top: NodeId) -> View { View { ..self, top } }
+
 // What a search is for. A phrase is any node that has a clip.
 pub type Target = phrase | of_kind(Kind)
 
@@ -39,11 +41,13 @@ pub fn View.first_after(self, target: Target, id: NodeId) -> NodeId? {
   }
 }
 
-// The last target that comes before the node, which may itself be hidden.
-pub fn View.last_before(self, target: Target, id: NodeId) -> NodeId? {
+// The last target that comes before the node, which may itself be hidden. The search goes back
+// no further than `earliest`.
+pub fn View.last_before(self, target: Target, id: NodeId, earliest: NodeId = 0) -> NodeId? {
   var node = @surface(id)
   loop {
     node = try @step_back(node)
+    if node.id < earliest { return none }
     if @is_on(node) and target.matches(node) { return node.id }
   }
 }
@@ -52,12 +56,23 @@ pub fn View.first_from(self, target: Target, id: NodeId) -> NodeId? {
   if @has(target, id) { id } else { @first_after(target, id) }
 }
 
-pub fn View.last_up_to(self, target: Target, id: NodeId) -> NodeId? {
-  if @has(target, id) { id } else { @last_before(target, id) }
+pub fn View.last_up_to(self, target: Target, id: NodeId, earliest: NodeId = 0) -> NodeId? {
+  if id >= earliest and @has(target, id) { id } else { @last_before(target, id, earliest) }
 }
 
 pub fn View.last(self, target: Target) -> NodeId? {
   @last_up_to(target, @last_inside(Node.read(@book, @top)).id)
+}
+
+// The node and then its ancestors, up to `top` but without it.
+pub fn View.path_up(self, id: NodeId) -> List<Node> {
+  var path = List<Node>(), node = Node.read(@book, id)
+  while node.id != @top {
+    path.push(node)
+    node = node.parent() else fail Problem.unknown_node(id)
+  }
+
+  path
 }
 
 fn View.is_on(self, node: Node) -> Bool { node.id == @top or not @off[Int(node.kind())] }

@@ -7,4 +7,7 @@ next             | "Not 1" 4700+0 ms
 next             | "De dansar på stranden." 5200+0 ms
 played 9000      | Så långt är inte klippet.
 played 1250      | "De dansar på stranden." 5200+1250 ms
+follow           | "Vissa år redan i februari." 7800+0 ms
+next             | "De dansar på stranden." 5200+1250 ms
 next             | "Räkningen" 10500+0 ms
+follow           | Här finns ingen notreferens.

@@ -10,7 +10,7 @@ typedef struct {
   uint32_t length_ms;  // Zero if the node has no clip.
   const char *text;
 
-  // book_link fills these in.
+  // book_link fills these in, apart from a reference's note.
   talkbook_Neighbors neighbors;
   uint32_t begin_ms;
 } Node;

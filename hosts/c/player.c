@@ -13,7 +13,7 @@ static Node nodes[] = {
   NODE(1, heading, SAYS(1500, "Fåglar vid sjön")),
   NODE(1, paragraph),
   NODE(2, phrase, SAYS(2400, "Tranorna kommer i mars.")),
-  NODE(2, note_reference, SAYS(500, "Not 1")),
+  NODE(2, note_reference, SAYS(500, "Not 1"), .neighbors.note = {true, 7}),
   NODE(2, phrase, SAYS(2600, "De dansar på stranden.")),
   NODE(1, note),
   NODE(2, phrase, SAYS(1900, "Vissa år redan i februari.")),
@@ -38,6 +38,8 @@ static Node nodes[] = {
 static const char *problem_text(talkbook_Problem problem) {
   switch (problem.kind) {
     case talkbook_Problem_past_end_of_clip: return "Så långt är inte klippet.";
+    case talkbook_Problem_no_reference: return "Här finns ingen notreferens.";
+    case talkbook_Problem_no_note: return "Noten saknas.";
     default: return "Boken är skadad.";
   }
 }
@@ -68,6 +70,7 @@ static void obey(talkbook_Reader *reader, const char *line) {
   if (!strcmp(word, "played")) played_to(reader, n);
   else if (!strcmp(word, "next")) show(talkbook_Reader_next_phrase(reader));
   else if (!strcmp(word, "previous")) show(talkbook_Reader_previous_phrase(reader));
+  else if (!strcmp(word, "follow")) show(talkbook_Reader_follow_note(reader));
   else if (!strcmp(word, "notes")) show(talkbook_Reader_set_enabled(reader, talkbook_Kind_note, n));
   else if (!strcmp(word, "pages")) show(talkbook_Reader_set_enabled(reader, talkbook_Kind_page, n));
   else puts("Okänt kommando.");
