@@ -1,6 +1,6 @@
 // Works out where each move takes the listener. Nothing here changes a reader.
 
-import ./document { Node, NodeId, Problem }
+import ./document { Clip, Node, NodeId, Problem }
 import ./walk { View }
 
 // A moment in a phrase. `scope` is the note that's being heard on request, or else the book's root.
@@ -9,6 +9,10 @@ pub data Spot { scope: NodeId, node: NodeId, offset_ms: u32 = 0 }
 // The spots that the open notes were entered from, outermost first, and then the current spot. It's
 // empty at the end of the book.
 pub type Trail = List<Spot>
+
+pub fn clip_at(view: View, phrase: NodeId) -> Clip {
+  Node.read(view.book, phrase).clip() else panic("a move only stops at a phrase")
+}
 
 pub fn start(view: View) -> Trail {
   node = view.first_from(:phrase, view.top) else return []
@@ -66,4 +70,69 @@ fn latest_reference(view: View, id: NodeId) -> NodeId? {
   path = view.path_up(id)
   block = path.first_where(node => not node.kind().is_inline)?.id else view.top
   view.last_up_to(:of_kind(:note_reference), id, earliest: block)
+}
+
+// How a move by time ends in one scope: at a spot, or at the scope's edge with some time to go.
+type Seek = reached(Spot) | left_over(u64)
+
+pub fn rewind(view: View, trail: [Spot], ms: u64) -> Trail {
+  if ms == 0 { return trail }
+  if not trail.is_empty() { return rewind_from(view, trail, ms) }
+
+  node = view.last(:phrase) else return []
+  end = Spot { scope: view.top, node, offset_ms: clip_at(view, node).length_ms }
+  rewind_from(view, [end], ms)
+}
+
+fn rewind_from(view: View, trail: [Spot], ms: u64) -> Trail {
+  var left = ms
+  for at, spot in reverse trail {
+    match seek_back(view.under(spot.scope), spot, left) {
+      :reached(found) => return trail[..at] + [found]
+      :left_over(rest) => left = rest
+    }
+  }
+
+  start(view)
+}
+
+fn seek_back(view: View, from: Spot, ms: u64) -> Seek {
+  // The spot that a note was entered from may have been turned off since.
+  var heard: u32 = if view.has(:phrase, from.node) { from.offset_ms } else { 0 }
+  var node = from.node, left = ms
+  while left > heard {
+    left -= heard
+    node = view.last_before(:phrase, node) else return :left_over(left)
+    heard = clip_at(view, node).length_ms
+  }
+
+  :reached(Spot { scope: from.scope, node, offset_ms: heard - u32(left) })
+}
+
+pub fn skip_ahead(view: View, trail: [Spot], ms: u64) -> Trail {
+  var left = ms
+  for at, spot in reverse trail {
+    match seek_ahead(view.under(spot.scope), spot, left) {
+      :reached(found) => return trail[..at] + [found]
+      :left_over(rest) => left = rest
+    }
+  }
+
+  []
+}
+
+fn seek_ahead(view: View, from: Spot, ms: u64) -> Seek {
+  var found = view.first_from(:phrase, from.node), left = ms
+  while found is some(node) {
+    heard: u32 = if node == from.node { from.offset_ms } else { 0 }
+    unheard = clip_at(view, node).length_ms - heard
+    if left < unheard {
+      return :reached(Spot { scope: from.scope, node, offset_ms: heard + u32(left) })
+    }
+
+    left -= unheard
+    found = view.first_after(:phrase, node)
+  }
+
+  :left_over(left)
 }

@@ -3,8 +3,8 @@
 // The player keeps the audio and the document. It answers `Document`'s operations, and plays the
 // cue that each move returns. A move that fails leaves the reader as it was.
 
-import ./document { BookId, Clip, Kind, Node, NodeId, Problem }
-import ./moves { Spot, Trail }
+import ./document { BookId, Clip, Kind, NodeId, Problem }
+import ./moves { Spot, Trail, clip_at }
 import ./walk { View }
 
 // Play `clip`, from `offset_ms` after its beginning.
@@ -27,7 +27,7 @@ export fn Reader.current(self) -> Playback fails Problem { playback(@view, @trai
 // Records how much of the current clip has been heard. Call it whenever the listener interrupts a
 // clip, before the move that they asked for. At the end of the book, only 0 is accepted.
 export fn Reader.played_to(edit self, offset_ms: u32) fails Problem {
-  length_ms = if @trail.last() is some(spot) { clip_at(@view, spot).length_ms } else { 0 }
+  length_ms = if @trail.last() is some(spot) { clip_at(@view, spot.node).length_ms } else { 0 }
   if offset_ms > length_ms { fail :past_end_of_clip }
   if not @trail.is_empty() { @trail[@trail.size - 1].offset_ms = offset_ms }
 }
@@ -41,6 +41,17 @@ export fn Reader.next_phrase(edit self) -> Playback fails Problem {
 // Goes to the start of the phrase before this one, or of this one if it's the book's first.
 export fn Reader.previous_phrase(edit self) -> Playback fails Problem {
   @arrive(@view, moves.previous_phrase(@view, @trail))
+}
+
+// Goes back by `ms` of enabled material, or to the book's start if there's less than that. Past the
+// start of a note that was followed, it goes on back from the place that the note was entered from.
+export fn Reader.rewind(edit self, ms: u64) -> Playback fails Problem {
+  @arrive(@view, moves.rewind(@view, @trail, ms))
+}
+
+// Goes to where continuous play would be after `ms`.
+export fn Reader.skip_ahead(edit self, ms: u64) -> Playback fails Problem {
+  @arrive(@view, moves.skip_ahead(@view, @trail, ms))
 }
 
 // Enters the note of the reference that's playing, or else of the latest one in this paragraph. It
@@ -65,9 +76,5 @@ fn Reader.arrive(edit self, view: View, take trail: Trail) -> Playback {
 
 fn playback(view: View, trail: [Spot]) -> Playback {
   spot = trail.last() else return :end_of_book
-  :play(Cue { node: spot.node, clip: clip_at(view, spot), offset_ms: spot.offset_ms })
-}
-
-fn clip_at(view: View, spot: Spot) -> Clip {
-  Node.read(view.book, spot.node).clip() else panic("a reader only stops at a phrase")
+  :play(Cue { node: spot.node, clip: clip_at(view, spot.node), offset_ms: spot.offset_ms })
 }

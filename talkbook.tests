@@ -142,3 +142,57 @@ test "a note that's missing or silent is refused" with Document = circular_notes
   var reader = reader_at(each("to_nothing", "to_silence"))
   expect reader.follow_note() fails :no_note
 }
+
+test "rewinding counts to the millisecond, and stops at the book's start" {
+  (ms, expected) = each(
+    (0, "c+200"),
+    (200, "c"),
+    (201, "n2+799"),
+    (1700, "n1"),
+    (6499, "title+1"),
+    (6500, "title"),
+    (6501, "title"),
+  )
+
+  var reader = reader_at("c", 200)
+  expect reader.rewind(u64(ms)).brief() == expected
+}
+
+test "a move by time counts only enabled material" {
+  var reader = reader_at("c", 200)
+  _ = reader.set_enabled(:note, false)
+  _ = reader.set_enabled(:note_reference, false)
+  expect reader.rewind(201).brief() == "b+1499"
+  expect reader.rewind(1500).brief() == "a+1999"
+  expect reader.skip_ahead(1).brief() == "b"
+  expect reader.skip_ahead(1999).brief() == "c+499"
+  expect reader.skip_ahead(1).brief() == "end"
+  expect reader.rewind(0).brief() == "end"
+  expect reader.rewind(1).brief() == "c+499"
+}
+
+test "the longest move by time stops at an end of the book" {
+  var reader = reader_at("b", 200)
+  expect reader.skip_ahead(u64.max_value()).brief() == "end"
+  _ = reader.set_enabled(:heading, false)
+  expect reader.rewind(u64.max_value()).brief() == "a"
+}
+
+test "a move by time passes through the place that a note was entered from" {
+  var reader = reader_at("b", 900)
+  _ = reader.follow_note()
+  expect reader.skip_ahead(750).brief() == "n2+50"
+  expect reader.rewind(750).brief() == "n1"
+  expect reader.skip_ahead(1510).brief() == "b+910"
+  _ = reader.follow_note()
+  expect reader.rewind(10).brief() == "b+900"
+}
+
+test "a note's entry isn't counted once it has been turned off" {
+  var reader = reader_at("ref", 120)
+  _ = reader.follow_note()
+  _ = reader.set_enabled(:note_reference, false)
+  var other = copy reader
+  expect reader.rewind(10).brief() == "a+1990"
+  expect other.skip_ahead(1510).brief() == "b+10"
+}

@@ -11,3 +11,6 @@ follow           | "Vissa år redan i februari." 7800+0 ms
 next             | "De dansar på stranden." 5200+1250 ms
 next             | "Räkningen" 10500+0 ms
 follow           | Här finns ingen notreferens.
+rewind 1         | "De dansar på stranden." 5200+2599 ms
+rewind 60000     | "Fåglar vid sjön" 800+0 ms
+ahead 7010       | "Räkningen" 10500+10 ms

@@ -70,6 +70,8 @@ static void obey(talkbook_Reader *reader, const char *line) {
   if (!strcmp(word, "played")) played_to(reader, n);
   else if (!strcmp(word, "next")) show(talkbook_Reader_next_phrase(reader));
   else if (!strcmp(word, "previous")) show(talkbook_Reader_previous_phrase(reader));
+  else if (!strcmp(word, "rewind")) show(talkbook_Reader_rewind(reader, n));
+  else if (!strcmp(word, "ahead")) show(talkbook_Reader_skip_ahead(reader, n));
   else if (!strcmp(word, "follow")) show(talkbook_Reader_follow_note(reader));
   else if (!strcmp(word, "notes")) show(talkbook_Reader_set_enabled(reader, talkbook_Kind_note, n));
   else if (!strcmp(word, "pages")) show(talkbook_Reader_set_enabled(reader, talkbook_Kind_page, n));
