@@ -7,24 +7,24 @@ pub type BookId = u64
 // children, and they may have gaps.
 pub type NodeId = u64
 
-// An inline kind can be a part of a paragraph's running text.
-pub table Kind   | is_inline: Bool {
-  section        | false
-  heading        | false
-  page           | true
-  paragraph      | false
-  phrase         | true
-  list           | false
-  list_item      | false
-  table          | false
-  row            | false
-  cell           | false
-  caption        | false
-  note           | false
-  note_reference | true
-  sidebar        | false
-  producer_note  | false
-  line_number    | true
+// An inline kind can be a part of a paragraph's running text. An escapable one can be left early.
+pub table Kind   | is_inline: Bool | is_escapable: Bool {
+  section        | false           | false
+  heading        | false           | false
+  page           | true            | false
+  paragraph      | false           | false
+  phrase         | true            | false
+  list           | false           | true
+  list_item      | false           | false
+  table          | false           | true
+  row            | false           | false
+  cell           | false           | false
+  caption        | false           | false
+  note           | false           | true
+  note_reference | true            | false
+  sidebar        | false           | true
+  producer_note  | false           | true
+  line_number    | true            | false
 }
 
 pub data Neighbors {
@@ -64,6 +64,8 @@ pub type Problem =
   | no_reference
   // The reference's note is missing, or has no enabled phrase.
   | no_note
+  // The listener isn't in a list, a table, a sidebar or a note.
+  | nothing_to_escape
 
 // A node that the book has.
 pub data Node { book: BookId, id: NodeId, links: Neighbors }

@@ -72,6 +72,23 @@ fn latest_reference(view: View, id: NodeId) -> NodeId? {
   view.last_up_to(:of_kind(:note_reference), id, earliest: block)
 }
 
+pub fn escape(view: View, trail: [Spot]) -> Trail {
+  spot = trail.last() else fail Problem.nothing_to_escape
+  outer = trail[..trail.size - 1]
+  scope = view.under(spot.scope)
+  path = scope.path_up(spot.node)
+
+  if path.first_where(node => node.kind().is_escapable) is some(structure) {
+    if scope.first_past(:phrase, structure) is some(node) {
+      return outer + [Spot { scope: spot.scope, node }]
+    }
+  } else if outer.is_empty() {
+    fail Problem.nothing_to_escape
+  }
+
+  resume(view, outer)
+}
+
 // How a move by time ends in one scope: at a spot, or at the scope's edge with some time to go.
 type Seek = reached(Spot) | left_over(u64)
 

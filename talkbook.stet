@@ -60,6 +60,11 @@ export fn Reader.follow_note(edit self) -> Playback fails Problem {
   @arrive(@view, moves.follow_note(@view, @trail))
 }
 
+// Leaves the innermost list, table, sidebar or note, for what would play when it ended.
+export fn Reader.escape(edit self) -> Playback fails Problem {
+  @arrive(@view, moves.escape(@view, @trail))
+}
+
 // Turns a kind on or off, with all that's inside it. If that hides the current phrase, play goes on
 // at the next one that's enabled.
 export fn Reader.set_enabled(edit self, kind: Kind, is_enabled: Bool) -> Playback fails Problem {

@@ -196,3 +196,44 @@ test "a note's entry isn't counted once it has been turned off" {
   expect reader.rewind(10).brief() == "a+1990"
   expect other.skip_ahead(1510).brief() == "b+10"
 }
+
+const nested = Book.parse("""
+  note_reference ref 100ms ->footnote
+  table
+    row
+      cell
+        list
+          list_item one 100ms
+            list
+              list_item deep 100ms
+              list_item deeper 100ms
+          list_item two 100ms
+      cell beside 100ms
+  producer_note remark 100ms
+  paragraph after 100ms
+  note footnote
+    list
+      list_item first 100ms
+      list_item second 100ms
+    phrase closing 100ms
+    list
+      list_item last 100ms
+  """)
+
+test "each escape leaves one more structure" with Document = nested {
+  var reader = reader_at("deep", 50)
+  _ = reader.set_enabled(:producer_note, false)
+  for name in ["two", "beside", "after"] { expect reader.escape().brief() == name }
+  expect reader.escape() fails :nothing_to_escape
+  expect reader.next_phrase().brief() == "first"
+  for name in ["closing", "end"] { expect reader.escape().brief() == name }
+  expect reader.escape() fails :nothing_to_escape
+}
+
+test "escaping a note, or the list that ends it, returns to its entry" with Document = nested {
+  var reader = reader_at("ref", 60)
+  _ = reader.follow_note()
+  expect reader.escape().brief() == "closing"
+  if each(true, false) { expect reader.next_phrase().brief() == "last" }
+  expect reader.escape().brief() == "ref+60"
+}

@@ -64,6 +64,11 @@ pub fn View.last(self, target: Target) -> NodeId? {
   @last_up_to(target, @last_inside(Node.read(@book, @top)).id)
 }
 
+// The first target that comes after the node and all that's inside it.
+pub fn View.first_past(self, target: Target, outer: Node) -> NodeId? {
+  @first_after(target, @last_inside(outer).id)
+}
+
 // The node and then its ancestors, up to `top` but without it.
 pub fn View.path_up(self, id: NodeId) -> List<Node> {
   var path = List<Node>(), node = Node.read(@book, id)

@@ -14,3 +14,8 @@ follow           | Här finns ingen notreferens.
 rewind 1         | "De dansar på stranden." 5200+2599 ms
 rewind 60000     | "Fåglar vid sjön" 800+0 ms
 ahead 7010       | "Räkningen" 10500+10 ms
+escape           | Här finns inget att lämna.
+ahead 3690       | "Gräsand" 14200+0 ms
+escape           | "Sångsvan" 15900+0 ms
+escape           | "I april flyger de norrut." 17500+0 ms
+next             | Boken är slut.

@@ -40,6 +40,7 @@ static const char *problem_text(talkbook_Problem problem) {
     case talkbook_Problem_past_end_of_clip: return "Så långt är inte klippet.";
     case talkbook_Problem_no_reference: return "Här finns ingen notreferens.";
     case talkbook_Problem_no_note: return "Noten saknas.";
+    case talkbook_Problem_nothing_to_escape: return "Här finns inget att lämna.";
     default: return "Boken är skadad.";
   }
 }
@@ -73,6 +74,7 @@ static void obey(talkbook_Reader *reader, const char *line) {
   else if (!strcmp(word, "rewind")) show(talkbook_Reader_rewind(reader, n));
   else if (!strcmp(word, "ahead")) show(talkbook_Reader_skip_ahead(reader, n));
   else if (!strcmp(word, "follow")) show(talkbook_Reader_follow_note(reader));
+  else if (!strcmp(word, "escape")) show(talkbook_Reader_escape(reader));
   else if (!strcmp(word, "notes")) show(talkbook_Reader_set_enabled(reader, talkbook_Kind_note, n));
   else if (!strcmp(word, "pages")) show(talkbook_Reader_set_enabled(reader, talkbook_Kind_page, n));
   else puts("Okänt kommando.");
