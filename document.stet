@@ -50,6 +50,12 @@ pub port Document {
 
   // What's heard for the node itself, before any of its children.
   clip(book: BookId, node: NodeId) pure -> Clip?
+
+  // This is only asked about a heading. The highest level is 1.
+  heading_level(book: BookId, node: NodeId) pure -> u8
+
+  // This is only asked about a page. Returns none if it has no ordinary number, as in a preface.
+  page_number(book: BookId, node: NodeId) pure -> u32?
 }
 
 // Why a call was refused.
@@ -66,6 +72,8 @@ pub type Problem =
   | no_note
   // The listener isn't in a list, a table, a sidebar or a note.
   | nothing_to_escape
+  // There's no such heading or page that has anything to hear from there on.
+  | not_found
 
 // A node that the book has.
 pub data Node { book: BookId, id: NodeId, links: Neighbors }
@@ -82,6 +90,9 @@ pub fn Node.clip(self) -> Clip? {
   clip = try Document.clip(@book, @id)
   if clip.length_ms > 0 { clip } else { none }
 }
+
+pub fn Node.heading_level(self) -> u8 { Document.heading_level(@book, @id) }
+pub fn Node.page_number(self) -> u32? { Document.page_number(@book, @id) }
 
 // Real books have references whose notes are missing, so that isn't a broken link.
 pub fn Node.note(self) -> NodeId? {

@@ -2,7 +2,13 @@
 
 import ./document { BookId, Clip, Document, Kind, Neighbors, NodeId }
 
-pub data Entry { kind: Kind, depth: Size, length_ms: u32? = none, name: Text = "" }
+pub data Entry {
+  kind: Kind,
+  depth: Size,
+  length_ms: u32? = none,
+  name: Text = "",
+  number: u8? = none,
+}
 
 // A book's nodes in reading order. A node's id is ten times its index, so that ids have gaps.
 pub data Book { entries: List<Entry>, links: List<Neighbors> }
@@ -34,7 +40,8 @@ pub fn Book.new(entries: [Entry]) -> Book {
 
 // Reads an outline with a node on each line, which is indented by two spaces under its parent. A
 // line has the node's kind, and may go on with its name and a clip's length, as in "phrase a
-// 500ms". The root is left out, and its id is 0. A reference names its note by "->name".
+// 500ms". The root is left out, and its id is 0. A reference names its note by "->name", and a
+// heading's level or a page's number is written "#2".
 pub fn Book.parse(outline: Str) -> Book {
   var entries: List<Entry> = [Entry { kind: :section, depth: 0, name: "root" }]
   var references = List<(Int, Str)>()
@@ -47,6 +54,8 @@ pub fn Book.parse(outline: Str) -> Book {
         entry.length_ms = u32(length)
       } else if word.strip_prefix("->") is some(note) {
         references.push((entries.size, note))
+      } else if word.strip_prefix("#")?.to_int() is some(number) {
+        entry.number = u8(number)
       } else {
         entry.name = word
       }
@@ -75,5 +84,15 @@ pub Book is Document {
 
   fn clip(self, _book: BookId, node: NodeId) -> Clip? {
     Clip { audio: node, begin_ms: 7, length_ms: try @entries[index_of(node)].length_ms }
+  }
+
+  fn heading_level(self, _book: BookId, node: NodeId) -> u8 {
+    if @entries[index_of(node)].kind != :heading { panic("only a heading has a level") }
+    @entries[index_of(node)].number else 1
+  }
+
+  fn page_number(self, _book: BookId, node: NodeId) -> u32? {
+    if @entries[index_of(node)].kind != :page { panic("only a page has a number") }
+    u32(try @entries[index_of(node)].number)
   }
 }

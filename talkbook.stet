@@ -4,6 +4,7 @@
 // cue that each move returns. A move that fails leaves the reader as it was.
 
 import ./document { BookId, Clip, Kind, NodeId, Problem }
+import ./jumps
 import ./moves { Spot, Trail, clip_at }
 import ./walk { View }
 
@@ -63,6 +64,37 @@ export fn Reader.follow_note(edit self) -> Playback fails Problem {
 // Leaves the innermost list, table, sidebar or note, for what would play when it ended.
 export fn Reader.escape(edit self) -> Playback fails Problem {
   @arrive(@view, moves.escape(@view, @trail))
+}
+
+// Goes to the next heading of this level or a higher one, so 1 finds chapters and 255 any heading.
+export fn Reader.next_heading(edit self, level: u8) -> Playback fails Problem {
+  @arrive(@view, jumps.to_next(@view, @trail, @view.for_headings(), :heading_down_to(level)))
+}
+
+// Goes back to the latest such heading, or to the one before it if this is its first phrase.
+export fn Reader.previous_heading(edit self, level: u8) -> Playback fails Problem {
+  @arrive(@view, jumps.to_previous(@view, @trail, @view.for_headings(), :heading_down_to(level)))
+}
+
+// Goes to the first enabled phrase from the next page on.
+export fn Reader.next_page(edit self) -> Playback fails Problem {
+  @arrive(@view, jumps.to_next(@view, @trail, @view.for_pages(), :of_kind(:page)))
+}
+
+// Goes back to the top of this page, or of the one before it if this is its first phrase.
+export fn Reader.previous_page(edit self) -> Playback fails Problem {
+  @arrive(@view, jumps.to_previous(@view, @trail, @view.for_pages(), :of_kind(:page)))
+}
+
+// Goes to the first page that has this number.
+export fn Reader.go_to_page(edit self, number: u32) -> Playback fails Problem {
+  @arrive(@view, jumps.to_page(@view, number))
+}
+
+// Goes to a bookmark, or an entry in the contents. If the node isn't an enabled phrase, it goes to
+// the start of the next one, and the offset isn't used.
+export fn Reader.go_to(edit self, node: NodeId, offset_ms: u32) -> Playback fails Problem {
+  @arrive(@view, jumps.to_bookmark(@view, node, offset_ms))
 }
 
 // Turns a kind on or off, with all that's inside it. If that hides the current phrase, play goes on

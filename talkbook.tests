@@ -237,3 +237,78 @@ test "escaping a note, or the list that ends it, returns to its entry" with Docu
   if each(true, false) { expect reader.next_phrase().brief() == "last" }
   expect reader.escape().brief() == "ref+60"
 }
+
+const chapters = Book.parse("""
+  page preface 100ms
+  paragraph intro 100ms
+  section
+    page p1 #1 100ms
+    heading #1
+      phrase one 100ms
+      note_reference ref 100ms ->footnote
+    sidebar
+      heading box #2 100ms
+      page p2 #2 100ms
+      paragraph boxed 100ms
+    paragraph text 100ms
+    heading part #2 100ms
+  page p3 #3 100ms
+  page p4 #4 100ms
+  heading two #1 100ms
+  paragraph ending 100ms
+  note footnote
+    page p5 #5 100ms
+    phrase remark 100ms
+  """)
+
+test "jumps by heading keep to a level" with Document = chapters {
+  var reader = Reader.open(1, 0)
+  for name in ["one", "box", "part", "two"] { expect reader.next_heading(2).brief() == name }
+  expect reader.next_heading(255) fails :not_found
+  expect reader.previous_heading(1).brief() == "one"
+  expect reader.previous_heading(255) fails :not_found
+  expect reader.next_heading(1).brief() == "two"
+  expect reader.next_phrase().brief() == "ending"
+  expect reader.previous_heading(1).brief() == "two"
+}
+
+test "a heading in a sidebar that's off is left out, but a page isn't" with Document = chapters {
+  var reader = reader_at("one")
+  _ = reader.set_enabled(:sidebar, false)
+  expect reader.next_page().brief() == "text"
+  expect reader.previous_heading(2).brief() == "one"
+  expect reader.next_heading(2).brief() == "part"
+  _ = reader.set_enabled(:heading, false)
+  expect reader.previous_heading(1).brief() == "text"
+}
+
+test "pages can be turned while their numbers aren't read out" with Document = chapters {
+  var reader = Reader.open(1, 0)
+  _ = reader.set_enabled(:page, false)
+  _ = reader.set_enabled(:note, false)
+  for name in ["one", "boxed", "two"] { expect reader.next_page().brief() == name }
+  expect reader.next_page() fails :not_found
+  expect reader.listen_to_end() == "two ending end"
+  for name in ["two", "boxed", "one", "intro"] { expect reader.previous_page().brief() == name }
+  expect reader.previous_page() fails :not_found
+  expect reader.go_to_page(3).brief() == "two"
+  expect reader.go_to_page(u32(each(0, 5, 6))) fails :not_found
+}
+
+test "a jump from a note starts at its entry, and closes it" with Document = chapters {
+  var reader = reader_at("ref", 30)
+  _ = reader.follow_note()
+  expect reader.next_heading(1).brief() == "two"
+  expect reader.listen_to_end() == "two ending p5 remark end"
+}
+
+test "a bookmark is exact, unless it has been turned off" with Document = chapters {
+  var reader = Reader.open(1, 0)
+  boxed = chapters.id("boxed")
+  expect reader.go_to(boxed, 40).brief() == "boxed+40"
+  expect reader.go_to(boxed, 101) fails :past_end_of_clip
+  expect reader.go_to(boxed + 1, 0) fails :unknown_node(_)
+  _ = reader.set_enabled(:sidebar, false)
+  expect reader.go_to(0, 0).brief() == "preface"
+  expect reader.go_to(boxed, 40).brief() == "text"
+}

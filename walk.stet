@@ -16,13 +16,22 @@ pub fn View.with_kind(self, kind: Kind, is_on: Bool) -> View {
 
 pub fn View.under(self, top: NodeId) -> View { View { ..self, top } }
 
+// The view in which to look for headings. They divide the book even if they aren't read out.
+pub fn View.for_headings(self) -> View { @with_kind(:heading, is_on: true) }
+
+// The view in which to look for pages. A printed page may turn anywhere, even in a sidebar that's
+// off.
+pub fn View.for_pages(self) -> View { View { book: @book, top: @top } }
+
 // What a search is for. A phrase is any node that has a clip.
-pub type Target = phrase | of_kind(Kind)
+pub type Target = phrase | of_kind(Kind) | heading_down_to(u8) | page_numbered(u32)
 
 fn Target.matches(self, node: Node) -> Bool {
   match self {
     :phrase => node.clip() is not none
     :of_kind(kind) => node.kind() == kind
+    :heading_down_to(level) => node.kind() == :heading and node.heading_level() <= level
+    :page_numbered(number) => node.kind() == :page and node.page_number() == number
   }
 }
 

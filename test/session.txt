@@ -19,3 +19,10 @@ ahead 3690       | "Gräsand" 14200+0 ms
 escape           | "Sångsvan" 15900+0 ms
 escape           | "I april flyger de norrut." 17500+0 ms
 next             | Boken är slut.
+previous-heading | "Räkningen" 10500+0 ms
+next-heading     | Det finns ingen sådan rubrik eller sida.
+previous-page    | "Fåglar vid sjön" 800+0 ms
+next-page        | "Räkningen" 10500+0 ms
+page 1           | "Fåglar vid sjön" 800+0 ms
+node 20          | "Kricka" 15100+0 ms
+node 99          | Det stället finns inte i boken.

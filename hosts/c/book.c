@@ -36,3 +36,12 @@ talkbook_ClipOrNone talkbook_Document_clip(uint64_t book, uint64_t node) {
   talkbook_Clip clip = {.audio = 1, .begin_ms = found->begin_ms, .length_ms = found->length_ms};
   return (talkbook_ClipOrNone){found->length_ms > 0, clip};
 }
+
+uint8_t talkbook_Document_heading_level(uint64_t book, uint64_t node) {
+  return (uint8_t)book_at(book)->nodes[node].number;
+}
+
+talkbook_U32OrNone talkbook_Document_page_number(uint64_t book, uint64_t node) {
+  uint32_t number = book_at(book)->nodes[node].number;
+  return (talkbook_U32OrNone){number > 0, number};
+}

@@ -9,6 +9,7 @@ typedef struct {
   talkbook_Kind kind;
   uint32_t length_ms;  // Zero if the node has no clip.
   const char *text;
+  uint32_t number;  // A heading's level, or a page's number.
 
   // book_link fills these in, apart from a reference's note.
   talkbook_Neighbors neighbors;

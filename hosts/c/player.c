@@ -9,16 +9,16 @@
 
 static Node nodes[] = {
   NODE(0, section),
-  NODE(1, page, SAYS(800, "Sidan 1")),
-  NODE(1, heading, SAYS(1500, "Fåglar vid sjön")),
+  NODE(1, page, SAYS(800, "Sidan 1"), .number = 1),
+  NODE(1, heading, SAYS(1500, "Fåglar vid sjön"), .number = 1),
   NODE(1, paragraph),
   NODE(2, phrase, SAYS(2400, "Tranorna kommer i mars.")),
   NODE(2, note_reference, SAYS(500, "Not 1"), .neighbors.note = {true, 7}),
   NODE(2, phrase, SAYS(2600, "De dansar på stranden.")),
   NODE(1, note),
   NODE(2, phrase, SAYS(1900, "Vissa år redan i februari.")),
-  NODE(1, page, SAYS(800, "Sidan 2")),
-  NODE(1, heading, SAYS(1200, "Räkningen")),
+  NODE(1, page, SAYS(800, "Sidan 2"), .number = 2),
+  NODE(1, heading, SAYS(1200, "Räkningen"), .number = 2),
   NODE(1, table),
   NODE(2, row),
   NODE(3, cell, SAYS(700, "Trana")),
@@ -41,6 +41,8 @@ static const char *problem_text(talkbook_Problem problem) {
     case talkbook_Problem_no_reference: return "Här finns ingen notreferens.";
     case talkbook_Problem_no_note: return "Noten saknas.";
     case talkbook_Problem_nothing_to_escape: return "Här finns inget att lämna.";
+    case talkbook_Problem_not_found: return "Det finns ingen sådan rubrik eller sida.";
+    case talkbook_Problem_unknown_node: return "Det stället finns inte i boken.";
     default: return "Boken är skadad.";
   }
 }
@@ -75,6 +77,12 @@ static void obey(talkbook_Reader *reader, const char *line) {
   else if (!strcmp(word, "ahead")) show(talkbook_Reader_skip_ahead(reader, n));
   else if (!strcmp(word, "follow")) show(talkbook_Reader_follow_note(reader));
   else if (!strcmp(word, "escape")) show(talkbook_Reader_escape(reader));
+  else if (!strcmp(word, "next-heading")) show(talkbook_Reader_next_heading(reader, UINT8_MAX));
+  else if (!strcmp(word, "previous-heading")) show(talkbook_Reader_previous_heading(reader, UINT8_MAX));
+  else if (!strcmp(word, "next-page")) show(talkbook_Reader_next_page(reader));
+  else if (!strcmp(word, "previous-page")) show(talkbook_Reader_previous_page(reader));
+  else if (!strcmp(word, "page")) show(talkbook_Reader_go_to_page(reader, n));
+  else if (!strcmp(word, "node")) show(talkbook_Reader_go_to(reader, n, 0));
   else if (!strcmp(word, "notes")) show(talkbook_Reader_set_enabled(reader, talkbook_Kind_note, n));
   else if (!strcmp(word, "pages")) show(talkbook_Reader_set_enabled(reader, talkbook_Kind_page, n));
   else puts("Okänt kommando.");

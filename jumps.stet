@@ -1,0 +1,43 @@
+// Works out jumps to a heading, a page or a bookmark. A jump closes any notes that are open, and
+// starts from the place that the first of them was entered from.
+//
+// `marks` is the view in which to look for the heading or page. It shows all that `view` does.
+
+import ./document { NodeId, Problem }
+import ./moves { Spot, Trail, clip_at }
+import ./walk { Target, View }
+
+pub fn to_next(view: View, trail: [Spot], marks: View, target: Target) -> Trail {
+  spot = trail.first() else fail Problem.not_found
+  land(view, marks.first_after(target, spot.node))
+}
+
+// The search starts from the phrase before this one. Otherwise a page whose number isn't read out
+// would be found again and again.
+pub fn to_previous(view: View, trail: [Spot], marks: View, target: Target) -> Trail {
+  found = if trail.first() is some(spot) {
+    view.last_before(:phrase, spot.node)
+  } else {
+    view.last(:phrase)
+  }
+
+  earlier = found else fail Problem.not_found
+  land(view, marks.last_up_to(target, earlier))
+}
+
+pub fn to_page(view: View, number: u32) -> Trail {
+  land(view, view.for_pages().first_from(:page_numbered(number), view.top))
+}
+
+pub fn to_bookmark(view: View, id: NodeId, offset_ms: u32) -> Trail {
+  node = view.first_from(:phrase, id) else return []
+  if node != id { return [Spot { scope: view.top, node }] }
+  if offset_ms > clip_at(view, node).length_ms { fail Problem.past_end_of_clip }
+  [Spot { scope: view.top, node, offset_ms }]
+}
+
+fn land(view: View, found: NodeId?) -> Trail {
+  mark = found else fail Problem.not_found
+  node = view.first_from(:phrase, mark) else fail Problem.not_found
+  [Spot { scope: view.top, node }]
+}
