@@ -6,15 +6,18 @@
 import ./document { BookId, Clip, Kind, NodeId, Problem }
 import ./jumps
 import ./moves { Spot, Trail, clip_at }
+import ./place { Memo, Place, describe }
 import ./walk { View }
 
 // Play `clip`, from `offset_ms` after its beginning.
-pub data Cue { node: NodeId, clip: Clip, offset_ms: u32 }
+pub data Cue { node: NodeId, clip: Clip, offset_ms: u32, place: Place }
 
 pub type Playback = play(Cue) | end_of_book
 
+pub data Bookmark { node: NodeId, offset_ms: u32 }
+
 // One listener's place in one book, and the kinds that they've turned off.
-pub type Reader { view: View, trail: Trail }
+pub type Reader { view: View, trail: Trail, memo: Memo = Memo {} }
 
 // Starts at the first phrase of the book under `root`, with every kind turned on.
 export fn Reader.open(book: BookId, root: NodeId) -> Reader fails Problem {
@@ -23,7 +26,14 @@ export fn Reader.open(book: BookId, root: NodeId) -> Reader fails Problem {
 }
 
 // What to play now.
-export fn Reader.current(self) -> Playback fails Problem { playback(@view, @trail) }
+export fn Reader.current(self) -> Playback fails Problem { playback(@view, @trail, @memo).0 }
+
+// The place to save for `go_to`. While notes are open, it's where the first of them was entered
+// from. Returns none at the end of the book.
+export fn Reader.bookmark(self) -> Bookmark? {
+  spot = try @trail.first()
+  Bookmark { node: spot.node, offset_ms: spot.offset_ms }
+}
 
 // Records how much of the current clip has been heard. Call it whenever the listener interrupts a
 // clip, before the move that they asked for. At the end of the book, only 0 is accepted.
@@ -106,12 +116,14 @@ export fn Reader.set_enabled(edit self, kind: Kind, is_enabled: Bool) -> Playbac
 
 // Every move ends here, and nothing is changed until all that can fail has been done.
 fn Reader.arrive(edit self, view: View, take trail: Trail) -> Playback {
-  answer = playback(view, trail)
-  self = Reader { view, trail }
+  (answer, memo) = playback(view, trail, if view == @view { @memo } else { Memo {} })
+  self = Reader { view, trail, memo }
   answer
 }
 
-fn playback(view: View, trail: [Spot]) -> Playback {
-  spot = trail.last() else return :end_of_book
-  :play(Cue { node: spot.node, clip: clip_at(view, spot.node), offset_ms: spot.offset_ms })
+fn playback(view: View, trail: [Spot], last: Memo) -> (Playback, Memo) {
+  spot = trail.last() else return (:end_of_book, last)
+  (place, memo) = describe(view, trail, last)
+  clip = clip_at(view, spot.node)
+  (:play(Cue { node: spot.node, clip, offset_ms: spot.offset_ms, place }), memo)
 }

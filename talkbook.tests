@@ -1,4 +1,5 @@
 import ./document { Document }
+import ./place { Heading, Page }
 import ./sample_books { Book }
 
 const book = Book.parse("""
@@ -311,4 +312,38 @@ test "a bookmark is exact, unless it has been turned off" with Document = chapte
   _ = reader.set_enabled(:sidebar, false)
   expect reader.go_to(0, 0).brief() == "preface"
   expect reader.go_to(boxed, 40).brief() == "text"
+}
+
+fn Playback.place(self) -> Place {
+  :play(cue) = self else panic("the end of the book has no place")
+  cue.place
+}
+
+test "a place has its item, row and column" with Document = nested {
+  in_table = Place { inside: :table, table_depth: 1, row: 1, column: 1 }
+  in_list = Place { ..in_table, inside: :list, list_depth: 1 }
+  var reader = reader_at("deeper")
+  expect reader.current().place() == Place { ..in_list, list_depth: 2, item: 2 }
+  expect reader.escape().place() == Place { ..in_list, item: 2 }
+  expect reader.escape().place() == Place { ..in_table, column: 2 }
+  expect reader.escape().place() == Place { inside: :producer_note }
+  expect reader.escape().place() == Place {}
+}
+
+test "a place has the latest heading that's enabled, and the latest page" with Document = chapters {
+  var reader = reader_at("intro")
+  expect reader.current().place() == Place { page: Page { node: 10, number: none } }
+
+  place = reader.go_to(chapters.id("text"), 0).place()
+  expect place.page == Page { node: chapters.id("p2"), number: 2 }
+  expect place.heading == Heading { node: chapters.id("box"), level: 2 }
+  expect reader.set_enabled(:sidebar, false).place().heading?.level == 1
+  expect reader.current().place().page == place.page
+}
+
+test "in a note, the page and the bookmark are those of its entry" with Document = chapters {
+  var reader = reader_at("ref", 30)
+  entry = reader.current().place()
+  expect reader.follow_note().place() == Place { ..entry, open_notes: 1, inside: :note }
+  expect reader.bookmark() == Bookmark { node: chapters.id("ref"), offset_ms: 30 }
 }

@@ -47,6 +47,18 @@ static const char *problem_text(talkbook_Problem problem) {
   }
 }
 
+static void describe(talkbook_Place place) {
+  if (place.heading.is_some) printf(", %s", nodes[place.heading.value.node].text);
+  if (place.page.is_some && place.page.value.number.is_some) {
+    printf(", sidan %" PRIu32, place.page.value.number.value);
+  }
+  if (place.open_notes > 0) printf(", i en not");
+  if (place.row.is_some) printf(", rad %" PRId64, place.row.value);
+  if (place.column.is_some) printf(", kolumn %" PRId64, place.column.value);
+  if (place.item.is_some) printf(", punkt %" PRId64, place.item.value);
+  putchar('\n');
+}
+
 static void show(talkbook_PlaybackOrProblem answer) {
   if (answer.kind == talkbook_PlaybackOrProblem_failed) {
     puts(problem_text(answer.failed));
@@ -55,7 +67,7 @@ static void show(talkbook_PlaybackOrProblem answer) {
   } else {
     talkbook_Cue cue = answer.ok.play;
     printf("\"%s\" %" PRIu32 "+%" PRIu32 " ms", nodes[cue.node].text, cue.clip.begin_ms, cue.offset_ms);
-    putchar('\n');
+    describe(cue.place);
   }
 }
 

@@ -1,0 +1,95 @@
+// Describes where the listener is, as facts that the player can put into words.
+
+import ./document { Kind, Node, NodeId }
+import ./moves { Spot }
+import ./walk { Target, View }
+
+pub data Heading { node: NodeId, level: u8 }
+pub data Page { node: NodeId, number: u32? }
+
+pub data Place {
+  // The latest heading and page. In a note that was followed, they're those of the text that the
+  // listener will return to.
+  heading: Heading? = none,
+  page: Page? = none,
+  // How many notes have been followed and not yet left.
+  open_notes: Size = 0,
+  // The kind of structure that `escape` would leave.
+  inside: Kind? = none,
+  // How many lists the phrase is in, and its item in the innermost one, counted from 1.
+  list_depth: Size = 0,
+  item: Size? = none,
+  // The same for tables.
+  table_depth: Size = 0,
+  row: Size? = none,
+  column: Size? = none,
+}
+
+// What the last description found. Without it, each phrase of a long list, or of a book with no
+// pages, would search all the way back. It only holds for the view that it was made with.
+pub data Memo { heading: Search? = none, page: Search? = none, ordinals: Map<NodeId, Size> = Map() }
+
+// `found` is the last target up to `from`.
+pub data Search { from: NodeId, found: NodeId? }
+
+pub fn describe(view: View, trail: [Spot], memo: Memo) -> (Place, Memo) {
+  require not trail.is_empty()
+
+  in_book = trail[0]
+  current = trail[trail.size - 1]
+  heading = search(view.for_headings(), :of_kind(:heading), in_book.node, memo.heading)
+  page = search(view.for_pages(), :of_kind(:page), in_book.node, memo.page)
+
+  var place = Place { open_notes: trail.size - 1 }, ordinals = Map<NodeId, Size>()
+  if place.open_notes > 0 { place.inside = :note }
+  if heading.found is some(node) {
+    place.heading = Heading { node, level: Node.read(view.book, node).heading_level() }
+  }
+
+  if page.found is some(node) {
+    place.page = Page { node, number: Node.read(view.book, node).page_number() }
+  }
+
+  for node in reverse view.under(current.scope).path_up(current.node) {
+    kind = node.kind()
+    if kind.is_escapable { place.inside = kind }
+    if kind is :list_item | :row | :cell { ordinals[node.id] = ordinal(node, memo.ordinals) }
+
+    match kind {
+      :list => (place.list_depth, place.item) = (place.list_depth + 1, none)
+      :list_item => place.item = ordinals.get(node.id)
+      :table => (place.table_depth, place.row, place.column) = (place.table_depth + 1, none, none)
+      :row => (place.row, place.column) = (ordinals.get(node.id), none)
+      :cell => place.column = ordinals.get(node.id)
+      else => {}
+    }
+  }
+
+  (place, Memo { heading, page, ordinals })
+}
+
+fn search(view: View, target: Target, from: NodeId, last: Search?) -> Search {
+  if last is some(known) and (known.found else 0) <= from {
+    if from <= known.from { return known }
+    found = view.last_up_to(target, from, earliest: known.from) else known.found
+    return Search { from, found }
+  }
+
+  Search { from, found: view.last_up_to(target, from) }
+}
+
+// The node's position among those of its siblings that are of its kind, counted from 1.
+fn ordinal(node: Node, known: Map<NodeId, Size>) -> Size {
+  kind = node.kind()
+  var count: Size = 0, found: Node? = node
+  while found is some(sibling) {
+    if sibling.kind() == kind {
+      if known.get(sibling.id) is some(earlier) { return earlier + count }
+      count += 1
+    }
+
+    found = sibling.previous()
+  }
+
+  count
+}
