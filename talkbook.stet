@@ -22,7 +22,9 @@ pub type Reader { view: View, trail: Trail, memo: Memo = Memo {} }
 // Starts at the first phrase of the book under `root`, with every kind turned on.
 export fn Reader.open(book: BookId, root: NodeId) -> Reader fails Problem {
   view = View { book, top: root }
-  Reader { view, trail: moves.start(view) }
+  var reader = Reader { view, trail: [] }
+  _ = reader.arrive(view, moves.start(view))
+  reader
 }
 
 // What to play now.

@@ -347,3 +347,9 @@ test "in a note, the page and the bookmark are those of its entry" with Document
   expect reader.follow_note().place() == Place { ..entry, open_notes: 1, inside: :note }
   expect reader.bookmark() == Bookmark { node: chapters.id("ref"), offset_ms: 30 }
 }
+
+test "a book doesn't open if its first place can't be described" {
+  var damaged = Book.parse("paragraph\nphrase a 100ms")
+  damaged.links[1].last_child = 20
+  with Document = damaged { expect Reader.open(1, 0) fails :broken_link(10) }
+}
