@@ -24,6 +24,16 @@ test "a clip with no length counts as no clip" with Document = Book.parse(outlin
   expect Node.read(1, 30).clip() is none
 }
 
+test "a note that the book doesn't have counts as no note" {
+  var book = Book.parse(outline)
+  book.links[2].note = 40
+  book.links[3].note = 50
+  with Document = book {
+    expect Node.read(1, 20).note() == 40
+    expect Node.read(1, 30).note() is none
+  }
+}
+
 test "a link to anything but the right neighbor is refused" {
   wrong: NodeId = each(0, 10, 15, 20, 30, 40)
   var book = Book.parse(outline)

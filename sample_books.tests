@@ -1,5 +1,6 @@
 // Books for the tests to read, in place of the player's.
 
+import random
 import ./document { BookId, Clip, Document, Kind, Neighbors, NodeId }
 
 pub data Entry {
@@ -66,6 +67,32 @@ pub fn Book.parse(outline: Str) -> Book {
 
   var book = Book.new(entries)
   for (index, note) in references { book.links[index].note = book.id(note) }
+  book
+}
+
+// A book of any shape, with clips of a few milliseconds. It has only a few kinds, so that they meet
+// often, and a reference may point to any node.
+pub fn Book.generate(edit rng: random.Rng) -> Book {
+  var kinds: List<Kind> = [:note_reference, :note_reference, :heading, :page, :phrase]
+  for _ in 0..5 { kinds.push(Kind.all[rng.below(Kind.all.size)]) }
+
+  size = 1 + rng.below(30)
+  var entries = List<Entry>()
+  for index in 0..size {
+    deepest = if entries.last() is some(last) { last.depth + 1 } else { 0 }
+    entries.push(Entry {
+      kind: kinds[rng.below(kinds.size)],
+      depth: if index == 0 { 0 } else { max(1, deepest - rng.below(3)) },
+      length_ms: if rng.below(4) == 0 { none } else { u32(rng.below(5)) },
+      number: if rng.below(4) == 0 { none } else { u8(1 + rng.below(3)) },
+    })
+  }
+
+  var book = Book.new(entries)
+  for edit links in book.links {
+    if rng.below(8) > 0 { links.note = id_at(rng.below(size)) }
+  }
+
   book
 }
 

@@ -1,4 +1,4 @@
-import ./document { Document }
+import ./document { Document, Neighbors }
 import ./sample_books { Book }
 
 const book = Book.parse("""
@@ -68,4 +68,20 @@ test "a search can be for a kind" {
   expect whole.first_after(:of_kind(:note), 0) == book.id("outer")
   expect whole.last(:of_kind(:note)) == book.id("inner")
   expect no_notes.last(:of_kind(:note)) is none
+}
+
+test "a walk refuses ids that aren't in reading order" {
+  // These are numbered level by level, so the child of 10 comes after that node's sibling.
+  var by_level = Book.parse("paragraph\nphrase 100ms\nphrase 100ms")
+  by_level.links = [
+    Neighbors { first_child: 10, last_child: 20 },
+    Neighbors { parent: 0, next: 20, first_child: 30, last_child: 30 },
+    Neighbors { parent: 0, previous: 10 },
+    Neighbors { parent: 10 },
+  ]
+
+  with Document = by_level {
+    expect whole.first_after(:phrase, 30) fails :broken_link(10)
+    expect whole.last_before(:phrase, 20) fails :broken_link(20)
+  }
 }

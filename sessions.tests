@@ -1,0 +1,145 @@
+// Random listening sessions in random books.
+
+import random
+import ./document { Document, Kind, Neighbors, NodeId }
+import ./model { Model }
+import ./sample_books { Book, id_at }
+import ./talkbook { Bookmark, Playback, Reader }
+
+type Move =
+  | played_to
+  | next_phrase
+  | previous_phrase
+  | rewind
+  | skip_ahead
+  | follow_note
+  | escape
+  | next_heading
+  | previous_heading
+  | next_page
+  | previous_page
+  | go_to_page
+  | go_to
+  | set_enabled
+
+// A move uses whichever of the arguments it needs.
+data Step { move: Move, small: u8, ms: u8, node: Int, kind: Kind, is_enabled: Bool }
+
+fn Step.generate(edit rng: random.Rng, book: Book) -> Step {
+  Step {
+    move: if rng.below(4) == 0 { :follow_note } else { Move.all[rng.below(Move.all.size)] },
+    small: u8(rng.below(4)),
+    ms: u8(rng.below(16)),
+    node: rng.below(book.entries.size + 1),
+    kind: book.entries[rng.below(book.entries.size)].kind,
+    is_enabled: rng.below(3) > 0,
+  }
+}
+
+fn Step.on_reader(self, edit reader: Reader) -> Playback {
+  match @move {
+    :played_to => {
+      reader.played_to(@small)
+      reader.current()
+    }
+    :next_phrase => reader.next_phrase()
+    :previous_phrase => reader.previous_phrase()
+    :rewind => reader.rewind(@ms)
+    :skip_ahead => reader.skip_ahead(@ms)
+    :follow_note => reader.follow_note()
+    :escape => reader.escape()
+    :next_heading => reader.next_heading(@small)
+    :previous_heading => reader.previous_heading(@small)
+    :next_page => reader.next_page()
+    :previous_page => reader.previous_page()
+    :go_to_page => reader.go_to_page(@small)
+    :go_to => reader.go_to(id_at(@node), @small)
+    :set_enabled => reader.set_enabled(@kind, @is_enabled)
+  }
+}
+
+fn Step.on_model(self, edit model: Model) -> Bool {
+  match @move {
+    :played_to => model.played_to(@small)
+    :next_phrase => model.next_phrase()
+    :previous_phrase => model.previous_phrase()
+    :rewind => model.rewind(@ms)
+    :skip_ahead => model.skip_ahead(@ms)
+    :follow_note => model.follow_note()
+    :escape => model.escape()
+    :next_heading => model.jump_ahead(model.headings(@small))
+    :previous_heading => model.jump_back(model.headings(@small))
+    :next_page => model.jump_ahead(model.pages())
+    :previous_page => model.jump_back(model.pages())
+    :go_to_page => {
+      page = model.pages().first_where(node => model.book.entries[node].number == @small)
+      model.jump(page)
+    }
+    :go_to => model.go_to(@node, @small)
+    :set_enabled => model.set_enabled(@kind, @is_enabled)
+  }
+}
+
+// Returns none if the move is refused.
+fn Step.attempt(self, edit reader: Reader) -> Playback? {
+  @on_reader(edit reader) catch _ { none }
+}
+
+test "a reader agrees with a plain model" (seed: u64) {
+  var rng = random.new(seed)
+  book = Book.generate(edit rng)
+  with Document = book {
+    var reader = Reader.open(1, 0), model = Model { book }
+    _ = model.go_to(0, 0)
+    for _ in 0..100 {
+      step = Step.generate(edit rng, book)
+      answer = step.attempt(edit reader)
+      expect (answer is not none) == step.on_model(edit model)
+      expect answer is none or answer == reader.current()
+      expect reader.bookmark() == model.stack.first()
+        .map(at => Bookmark { node: id_at(at.node), offset_ms: u32(at.offset) })
+
+      if model.stack.last() is some(at) {
+        :play(cue) = reader.current() else panic("the book ended early")
+        expect (cue.node, Int(cue.offset_ms)) == (id_at(at.node), at.offset)
+        expect cue.clip == Document.clip(1, cue.node)
+        expect cue.place == model.place()
+      } else {
+        expect reader.current() is :end_of_book
+      }
+    }
+  }
+}
+
+fn damage(edit links: Neighbors, edit rng: random.Rng, size: Int) {
+  wrong: NodeId? = if rng.below(5) == 0 { none } else { id_at(rng.below(size + 1)) }
+  match rng.below(5) {
+    0 => links.parent = wrong
+    1 => links.previous = wrong
+    2 => links.next = wrong
+    3 => links.first_child = wrong
+    else => links.last_child = wrong
+  }
+}
+
+test "in a damaged book, a refusal changes nothing and play never goes back" (seed: u64) {
+  var rng = random.new(seed)
+  var book = Book.generate(edit rng)
+  size = book.links.size
+  for _ in 0..=rng.below(4) { damage(edit book.links[rng.below(size)], edit rng, size) }
+
+  with Document = book {
+    var reader = Reader.open(1, 0) catch _ { return }
+    for _ in 0..100 {
+      step = Step.generate(edit rng, book)
+      before = copy reader
+      answer = step.attempt(edit reader)
+      if answer is none { expect reader == before }
+      if step.move == :next_phrase and answer is some(:play(cue)) {
+        if (before.current() catch _ { continue }) is :play(last) and last.place.open_notes == 0 {
+          expect cue.node > last.node
+        }
+      }
+    }
+  }
+}
