@@ -13,3 +13,6 @@ compile() {
 compile player
 sed -n 's/ *| .*//p' test/session.txt | sed 1d | dist/player > dist/heard.txt
 sed -n 's/^[^|]*| //p' test/session.txt | diff - dist/heard.txt
+
+compile large_books
+dist/large_books

@@ -1,0 +1,127 @@
+// Plays books of a million nodes through the built library, and counts the questions that it asks.
+#include <pthread.h>
+#include <stdio.h>
+#include <stdlib.h>
+#include "book.h"
+
+#define CHECK(condition) \
+  do { \
+    if (!(condition)) { \
+      fprintf(stderr, "%s:%d: failed: %s\n", __FILE__, __LINE__, #condition); \
+      exit(1); \
+    } \
+  } while (0)
+
+enum { SIZE = 1000000, PHRASE_MS = 5000 };
+
+static Book new_book(void) {
+  Book book = {.nodes = calloc(SIZE + 100, sizeof(Node)), .size = 1};
+  CHECK(book.nodes);
+  return book;
+}
+
+static Node *add(Book *book, int depth, talkbook_Kind kind, uint32_t length_ms) {
+  book->nodes[book->size] = (Node){.depth = depth, .kind = kind, .length_ms = length_ms, .number = 1};
+  return &book->nodes[book->size++];
+}
+
+static talkbook_Reader open_book(Book *book) {
+  talkbook_ReaderOrProblem opened = talkbook_Reader_open(book_link(book), 0);
+  CHECK(opened.kind == talkbook_ReaderOrProblem_ok);
+  return opened.ok;
+}
+
+static talkbook_Cue cue(talkbook_PlaybackOrProblem answer) {
+  CHECK(answer.kind == talkbook_PlaybackOrProblem_ok && answer.ok.kind == talkbook_Playback_play);
+  return answer.ok.play;
+}
+
+static bool is_end(talkbook_PlaybackOrProblem answer) {
+  return answer.kind == talkbook_PlaybackOrProblem_ok && answer.ok.kind == talkbook_Playback_end_of_book;
+}
+
+// Listens from the first phrase to the end with notes off, and then rewinds through all of it.
+static void play_and_rewind(Book *book, talkbook_Reader *reader) {
+  talkbook_PlaybackOrProblem answer = talkbook_Reader_set_enabled(reader, talkbook_Kind_note, false);
+  uint64_t first = cue(answer).node, total_ms = 0;
+  book->questions = 0;
+  for (size_t id = 0; id < book->size; id++) {
+    if (book->nodes[id].length_ms == 0 || book->nodes[id].kind == talkbook_Kind_note) continue;
+    CHECK(cue(answer).node == id);
+    total_ms += book->nodes[id].length_ms;
+    answer = talkbook_Reader_next_phrase(reader);
+  }
+  CHECK(is_end(answer));
+  CHECK(book->questions < 40 * book->size);
+
+  talkbook_Cue start = cue(talkbook_Reader_rewind(reader, total_ms - 1));
+  CHECK(start.node == first && start.offset_ms == 1);
+  CHECK(is_end(talkbook_Reader_skip_ahead(reader, total_ms - 1)));
+  start = cue(talkbook_Reader_rewind(reader, UINT64_MAX));
+  CHECK(start.node == first && start.offset_ms == 0);
+}
+
+static void *textbook(void *unused) {
+  Book book = new_book();
+  uint32_t pages = 0;
+  while (book.size < SIZE) {
+    add(&book, 1, talkbook_Kind_section, 0);
+    add(&book, 2, talkbook_Kind_page, 800)->number = ++pages;
+    add(&book, 2, talkbook_Kind_heading, 1500);
+    add(&book, 2, talkbook_Kind_paragraph, 0);
+    for (int i = 0; i < 30; i++) add(&book, 3, talkbook_Kind_phrase, PHRASE_MS + i);
+    add(&book, 2, talkbook_Kind_note, 4000);
+  }
+
+  talkbook_Reader reader = open_book(&book);
+  play_and_rewind(&book, &reader);
+  CHECK(cue(talkbook_Reader_go_to_page(&reader, pages)).place.page.value.number.value == pages);
+  CHECK(cue(talkbook_Reader_previous_heading(&reader, 1)).place.page.value.number.value == pages - 1);
+  talkbook_drop_Reader(&reader);
+  free(book.nodes);
+  return unused;
+}
+
+// There's no page or heading here for a description to stop its search at.
+static void *one_long_list(void *unused) {
+  Book book = new_book();
+  add(&book, 1, talkbook_Kind_list, 0);
+  for (int i = 0; i < SIZE; i++) add(&book, 2, talkbook_Kind_list_item, PHRASE_MS);
+
+  talkbook_Reader reader = open_book(&book);
+  play_and_rewind(&book, &reader);
+  CHECK(talkbook_Reader_next_page(&reader).failed.kind == talkbook_Problem_not_found);
+  CHECK(cue(talkbook_Reader_go_to(&reader, book.size - 1, 0)).place.item.value == SIZE);
+  CHECK(is_end(talkbook_Reader_escape(&reader)));
+  talkbook_drop_Reader(&reader);
+  free(book.nodes);
+  return unused;
+}
+
+static void *deep_lists(void *unused) {
+  Book book = new_book();
+  for (int depth = 1; depth < SIZE; depth++) add(&book, depth, talkbook_Kind_list, 0);
+  add(&book, SIZE, talkbook_Kind_note_reference, 500)->neighbors.note = (talkbook_U64OrNone){true, SIZE + 1};
+  add(&book, 1, talkbook_Kind_note, 4000);
+
+  talkbook_Reader reader = open_book(&book);
+  play_and_rewind(&book, &reader);
+  CHECK(talkbook_Reader_played_to(&reader, 123).kind == talkbook_NothingOrProblem_ok);
+  CHECK(cue(talkbook_Reader_follow_note(&reader)).node == SIZE + 1);
+  talkbook_Cue back = cue(talkbook_Reader_next_phrase(&reader));
+  CHECK(back.node == SIZE && back.offset_ms == 123 && back.place.list_depth == SIZE - 1);
+  talkbook_drop_Reader(&reader);
+  free(book.nodes);
+  return unused;
+}
+
+// The books are read at the same time, on threads with small stacks.
+int main(void) {
+  void *(*checks[])(void *) = {textbook, one_long_list, deep_lists};
+  pthread_t threads[3];
+  pthread_attr_t attributes;
+  pthread_attr_init(&attributes);
+  CHECK(pthread_attr_setstacksize(&attributes, 256 * 1024) == 0);
+  for (int i = 0; i < 3; i++) CHECK(pthread_create(&threads[i], &attributes, checks[i], NULL) == 0);
+  for (int i = 0; i < 3; i++) pthread_join(threads[i], NULL);
+}
