@@ -141,7 +141,9 @@ fn Node.has_child(self, child: Node) -> Bool { @id < child.id and child.links.pa
 
 fn are_adjacent(first: Node, second: Node) -> Bool {
   first.id < second.id
-    and first.links.parent == second.links.parent
+    and first.links.parent is some(parent)
+    and parent < first.id
+    and second.links.parent == parent
     and first.links.next == second.id
     and second.links.previous == first.id
 }

@@ -1,6 +1,7 @@
 // Walks forward and backward through the part of a book that a listener can hear.
 
-import ./document { BookId, Kind, Node, NodeId, Problem }
+import ./document { BookId, Document, Kind, Node, NodeId, Problem }
+import ./rules { is_shown, is_target, parent_of }
 
 const kind_count = Kind.all.size
 
@@ -37,14 +38,22 @@ fn Target.matches(self, node: Node) -> Bool {
 
 // Whether the node is shown, and is such a target.
 pub fn View.has(self, target: Target, id: NodeId) -> Bool {
+  claim if succeeds { result == is_target(self, target, id) }
+
   node = @surface(id)
   @is_on(node) and target.matches(node)
 }
 
 // The first target that comes after the node, which may itself be hidden.
 pub fn View.first_after(self, target: Target, id: NodeId) -> NodeId? {
+  claim terminates
+  claim if succeeds and result is some(found) { found > id and is_target(self, target, found) }
+
   var node = @surface(id)
   loop {
+    invariant @reaches(node)
+    decreases u64.max_value() - node.id
+
     node = try @step_forward(node)
     if node.id > id and @is_on(node) and target.matches(node) { return node.id }
   }
@@ -53,8 +62,16 @@ pub fn View.first_after(self, target: Target, id: NodeId) -> NodeId? {
 // The last target that comes before the node, which may itself be hidden. The search goes back
 // no further than `earliest`.
 pub fn View.last_before(self, target: Target, id: NodeId, earliest: NodeId = 0) -> NodeId? {
+  claim terminates
+  claim if succeeds and result is some(found) {
+    earliest <= found < id and is_target(self, target, found)
+  }
+
   var node = @surface(id)
   loop {
+    invariant @reaches(node) and node.id <= id
+    decreases node.id
+
     node = try @step_back(node)
     if node.id < earliest { return none }
     if @is_on(node) and target.matches(node) { return node.id }
@@ -91,12 +108,34 @@ pub fn View.path_up(self, id: NodeId) -> List<Node> {
 
 fn View.is_on(self, node: Node) -> Bool { node.id == @top or not @off[Int(node.kind())] }
 
+// A walk may stand on this node: it's as the player gave it, and nothing above it is turned off.
+spec fn View.reaches(self, node: Node) -> Bool {
+  node.book == @book
+    and Document.neighbors(@book, node.id) == node.links
+    and (node.id == @top
+      or node.links.parent is some(parent) and parent < node.id and is_shown(self, parent))
+}
+
 // The outermost node that's turned off and hides this one, or else this one. A walk starts there,
 // and never goes inside a node that's off, so it needn't look at any node's ancestors again.
 fn View.surface(self, id: NodeId) -> Node {
+  claim terminates
+  claim if succeeds { @reaches(result) and result.id <= id }
+  claim if succeeds {
+    if @is_on(result) { result.id == id } else { not is_shown(self, id) }
+  }
+
   var node = Node.read(@book, id)
   var surface = node
   while node.id != @top {
+    invariant node.book == @book and Document.neighbors(@book, node.id) == node.links
+    invariant surface.book == @book and node.id <= surface.id <= id
+    invariant if is_shown(self, node.id) { @reaches(surface) }
+    invariant if is_shown(self, id) { is_shown(self, node.id) }
+    invariant surface.id == id or not (@is_on(surface) or is_shown(self, id))
+    invariant surface == node or Document.neighbors(@book, surface.id) == surface.links
+    decreases node.id
+
     if not @is_on(node) { surface = node }
     node = node.parent() else fail Problem.unknown_node(id)
   }
@@ -105,10 +144,16 @@ fn View.surface(self, id: NodeId) -> Node {
 }
 
 fn View.step_forward(self, from: Node) -> Node? {
+  claim terminates
+  claim if @reaches(from) and succeeds and result is some(to) { @reaches(to) and to.id > from.id }
+
   if @is_on(from) and from.first_child() is some(child) { return child }
 
   var node = from
   while node.id != @top {
+    invariant if @reaches(from) { @reaches(node) }
+    decreases node.id
+
     if node.next() is some(next) {
       if next.id <= from.id { fail Problem.broken_link(node.id) }
       return next
@@ -121,6 +166,8 @@ fn View.step_forward(self, from: Node) -> Node? {
 }
 
 fn View.step_back(self, from: Node) -> Node? {
+  claim if @reaches(from) and succeeds and result is some(to) { @reaches(to) and to.id < from.id }
+
   if from.id == @top { return none }
 
   previous = from.previous() else return from.parent()
@@ -131,7 +178,16 @@ fn View.step_back(self, from: Node) -> Node? {
 
 // The last node that a walk through this one comes to.
 fn View.last_inside(self, outer: Node) -> Node {
+  claim terminates
+  claim if succeeds and @reaches(outer) { @reaches(result) }
+
   var node = outer
-  while @is_on(node) and node.last_child() is some(child) { node = child }
+  while @is_on(node) and node.last_child() is some(child) {
+    invariant if @reaches(outer) { @reaches(node) }
+    decreases u64.max_value() - node.id
+
+    node = child
+  }
+
   node
 }
