@@ -1,20 +1,82 @@
-// The terms that the claims are written in. They're defined by the player's answers alone, and none
-// of this is built.
+// The terms that the claims are written in. They're defined by the player's answers alone, and the
+// library never calls them. Some are ordinary functions so that a test can.
 
-import ./document { BookId, Document, NodeId }
+import ./document { BookId, Document, Neighbors, NodeId }
 import ./walk { Target, View }
 
-pub spec fn is_node(book: BookId, id: NodeId) -> Bool { Document.neighbors(book, id) is not none }
+pub fn is_node(book: BookId, id: NodeId) -> Bool { Document.neighbors(book, id) is not none }
 
-pub spec fn parent_of(book: BookId, id: NodeId) -> NodeId? {
-  links = try Document.neighbors(book, id)
-  links.parent
+pub fn links_of(book: BookId, id: NodeId) -> Neighbors {
+  Document.neighbors(book, id) else Neighbors {}
+}
+
+pub fn parent_of(book: BookId, id: NodeId) -> NodeId? { links_of(book, id).parent }
+
+// The links make a tree, whose ids are in reading order.
+pub spec fn is_sound(book: BookId) -> Bool {
+  opaque
+  (every id: NodeId { is_linked(book, id) }) and every a: NodeId {
+    every b: NodeId { are_in_order(book, a, b) }
+  }
+}
+
+// The other end of each of the node's links agrees with it.
+pub fn is_linked(book: BookId, id: NodeId) -> Bool {
+  links = links_of(book, id)
+  if links.parent is some(parent) and not (parent < id and is_node(book, parent)) { return false }
+  if links.first_child is some(child) {
+    if parent_of(book, child) != id or links_of(book, child).previous is not none { return false }
+  }
+
+  if links.last_child is some(child) {
+    if parent_of(book, child) != id or links_of(book, child).next is not none { return false }
+  }
+
+  (links.next is none or links.next is some(next) and are_neighbors(book, id, next))
+    and (links.previous is none
+      or links.previous is some(previous) and are_neighbors(book, previous, id))
+}
+
+fn are_neighbors(book: BookId, a: NodeId, b: NodeId) -> Bool {
+  a < b
+    and parent_of(book, a) is not none
+    and parent_of(book, a) == parent_of(book, b)
+    and links_of(book, a).next == b
+    and links_of(book, b).previous == a
+}
+
+// Whatever comes between a node and its parent is inside that parent too, and no link to a child or
+// a sibling passes over another one.
+pub fn are_in_order(book: BookId, a: NodeId, b: NodeId) -> Bool {
+  parent = parent_of(book, b) else return true
+  if not (parent <= a < b and is_node(book, a)) { return true }
+
+  links = links_of(book, a)
+  if a == parent {
+    return links.first_child is some(first)
+      and links.last_child is some(last)
+      and first <= b <= last
+  }
+
+  if links.parent != parent { return links.parent is some(inner) and inner > parent }
+  links.next is some(next)
+    and next <= b
+    and links_of(book, b).previous is some(previous)
+    and previous >= a
+}
+
+pub spec fn is_under(book: BookId, top: NodeId, id: NodeId) -> Bool {
+  decreases id
+  claim if result { id >= top and is_node(book, id) }
+
+  if id == top { return is_node(book, id) }
+  parent_of(book, id) is some(parent) and parent < id and is_under(book, top, parent)
 }
 
 // The node is under the view's top, and neither it nor any node between them is turned off.
 pub spec fn is_shown(view: View, id: NodeId) -> Bool {
   decreases id
-  claim if result { id >= view.top and is_node(view.book, id) }
+  claim if result { is_under(view.book, view.top, id) }
 
   if not is_node(view.book, id) { return false }
   if id == view.top { return true }

@@ -1,7 +1,11 @@
 // Walks forward and backward through the part of a book that a listener can hear.
 
+part proofs/walk
+
 import ./document { BookId, Document, Kind, Node, NodeId, Problem }
-import ./rules { is_shown, is_target, parent_of }
+import ./rules {
+  are_in_order, is_linked, is_node, is_shown, is_sound, is_target, is_under, links_of, parent_of,
+}
 
 const kind_count = Kind.all.size
 
@@ -39,6 +43,7 @@ fn Target.matches(self, node: Node) -> Bool {
 // Whether the node is shown, and is such a target.
 pub fn View.has(self, target: Target, id: NodeId) -> Bool {
   claim if succeeds { result == is_target(self, target, id) }
+  claim if is_sound(@book) and is_under(@book, @top, id) { succeeds }
 
   node = @surface(id)
   @is_on(node) and target.matches(node)
@@ -48,10 +53,22 @@ pub fn View.has(self, target: Target, id: NodeId) -> Bool {
 pub fn View.first_after(self, target: Target, id: NodeId) -> NodeId? {
   claim terminates
   claim if succeeds and result is some(found) { found > id and is_target(self, target, found) }
+  claim if is_sound(@book) and is_under(@book, @top, id) { succeeds }
+  claim if is_sound(@book) and succeeds {
+    every other: NodeId {
+      if other > id and is_target(self, target, other) { result is some(found) and found <= other }
+    }
+  }
 
   var node = @surface(id)
   loop {
     invariant @reaches(node)
+    invariant if is_sound(@book) {
+      every other: NodeId {
+        if id < other <= node.id { not is_target(self, target, other) }
+      }
+    }
+
     decreases u64.max_value() - node.id
 
     node = try @step_forward(node)
@@ -67,9 +84,24 @@ pub fn View.last_before(self, target: Target, id: NodeId, earliest: NodeId = 0) 
     earliest <= found < id and is_target(self, target, found)
   }
 
+  claim if is_sound(@book) and is_under(@book, @top, id) { succeeds }
+  claim if is_sound(@book) and succeeds {
+    every other: NodeId {
+      if earliest <= other < id and is_target(self, target, other) {
+        result is some(found) and found >= other
+      }
+    }
+  }
+
   var node = @surface(id)
   loop {
     invariant @reaches(node) and node.id <= id
+    invariant if is_sound(@book) {
+      every other: NodeId {
+        if node.id <= other < id { not is_target(self, target, other) }
+      }
+    }
+
     decreases node.id
 
     node = try @step_back(node)
@@ -87,7 +119,17 @@ pub fn View.last_up_to(self, target: Target, id: NodeId, earliest: NodeId = 0) -
 }
 
 pub fn View.last(self, target: Target) -> NodeId? {
-  @last_up_to(target, @last_inside(Node.read(@book, @top)).id)
+  claim if succeeds and result is some(found) { is_target(self, target, found) }
+  claim if is_sound(@book) and is_node(@book, @top) { succeeds }
+  claim if is_sound(@book) and succeeds {
+    every other: NodeId {
+      if is_target(self, target, other) { result is some(found) and found >= other }
+    }
+  }
+
+  end = @last_inside(Node.read(@book, @top))
+  proof closed_shows_none(self, end.id, past_all())
+  @last_up_to(target, end.id)
 }
 
 // The first target that comes after the node and all that's inside it.
@@ -108,14 +150,6 @@ pub fn View.path_up(self, id: NodeId) -> List<Node> {
 
 fn View.is_on(self, node: Node) -> Bool { node.id == @top or not @off[Int(node.kind())] }
 
-// A walk may stand on this node: it's as the player gave it, and nothing above it is turned off.
-spec fn View.reaches(self, node: Node) -> Bool {
-  node.book == @book
-    and Document.neighbors(@book, node.id) == node.links
-    and (node.id == @top
-      or node.links.parent is some(parent) and parent < node.id and is_shown(self, parent))
-}
-
 // The outermost node that's turned off and hides this one, or else this one. A walk starts there,
 // and never goes inside a node that's off, so it needn't look at any node's ancestors again.
 fn View.surface(self, id: NodeId) -> Node {
@@ -123,6 +157,11 @@ fn View.surface(self, id: NodeId) -> Node {
   claim if succeeds { @reaches(result) and result.id <= id }
   claim if succeeds {
     if @is_on(result) { result.id == id } else { not is_shown(self, id) }
+  }
+
+  claim if is_sound(@book) and is_under(@book, @top, id) { succeeds }
+  claim if is_sound(@book) and succeeds { @shows_none(result.id, id) } by {
+    if succeeds { closed_shows_none(self, result.id, id) }
   }
 
   var node = Node.read(@book, id)
@@ -134,8 +173,15 @@ fn View.surface(self, id: NodeId) -> Node {
     invariant if is_shown(self, id) { is_shown(self, node.id) }
     invariant surface.id == id or not (@is_on(surface) or is_shown(self, id))
     invariant surface == node or Document.neighbors(@book, surface.id) == surface.links
+    invariant if is_under(@book, @top, id) { is_under(@book, @top, node.id) }
+    invariant if is_sound(@book) {
+      encloses(@book, node.id, id) and encloses(@book, surface.id, id)
+    }
+
     decreases node.id
 
+    proof can_follow(node)
+    proof climbs(@book, node.id, node.links.parent else 0)
     if not @is_on(node) { surface = node }
     node = node.parent() else fail Problem.unknown_node(id)
   }
@@ -146,32 +192,56 @@ fn View.surface(self, id: NodeId) -> Node {
 fn View.step_forward(self, from: Node) -> Node? {
   claim terminates
   claim if @reaches(from) and succeeds and result is some(to) { @reaches(to) and to.id > from.id }
+  claim if @reaches(from) and is_sound(@book) {
+    succeeds and @shows_none(from.id, if result is some(to) { to.id } else { past_all() })
+  }
 
+  proof can_follow(from)
+  proof enters(self, from.id, from.links.first_child else 0)
+  proof dead_end(self, from.id, past_all())
   if @is_on(from) and from.first_child() is some(child) { return child }
 
   var node = from
   while node.id != @top {
     invariant if @reaches(from) { @reaches(node) }
+    invariant node.id <= from.id
+    invariant if @reaches(from) and is_sound(@book) {
+      encloses(@book, node.id, from.id + 1) and @is_closed(node.id, from.id, past_all())
+    }
+
     decreases node.id
 
+    proof can_follow(node)
     if node.next() is some(next) {
+      proof crosses(@book, node.id, next.id)
+      proof closed_shows_none(self, from.id, next.id)
       if next.id <= from.id { fail Problem.broken_link(node.id) }
       return next
     }
 
+    proof climbs(@book, node.id, node.links.parent else 0)
+    proof leaves(self, node.id, node.links.parent else 0, from.id, past_all())
     node = node.parent() else fail Problem.broken_link(node.id)
   }
 
+  proof closed_shows_none(self, from.id, past_all())
   none
 }
 
 fn View.step_back(self, from: Node) -> Node? {
   claim if @reaches(from) and succeeds and result is some(to) { @reaches(to) and to.id < from.id }
+  claim if @reaches(from) and is_sound(@book) {
+    succeeds and if result is some(to) { @shows_none(to.id, from.id) } else { from.id == @top }
+  }
 
+  proof can_follow(from)
+  proof enters(self, from.links.parent else 0, from.id)
+  proof crosses(@book, from.links.previous else 0, from.id)
   if from.id == @top { return none }
 
   previous = from.previous() else return from.parent()
   last = @last_inside(previous)
+  proof closed_shows_none(self, last.id, from.id)
   if last.id >= from.id { fail Problem.broken_link(from.id) }
   last
 }
@@ -180,14 +250,31 @@ fn View.step_back(self, from: Node) -> Node? {
 fn View.last_inside(self, outer: Node) -> Node {
   claim terminates
   claim if succeeds and @reaches(outer) { @reaches(result) }
+  claim if @reaches(outer) and is_sound(@book) {
+    succeeds
+      and result.id >= outer.id
+      and encloses(@book, outer.id, result.id + 1)
+      and @is_closed(outer.id, result.id, past_all())
+  }
 
   var node = outer
+  proof can_follow(node)
   while @is_on(node) and node.last_child() is some(child) {
-    invariant if @reaches(outer) { @reaches(node) }
+    invariant if @reaches(outer) { @reaches(node) and node.id >= outer.id }
+    invariant if @reaches(outer) and is_sound(@book) {
+      encloses(@book, outer.id, node.id + 1)
+        and is_rightmost(@book, outer.id, node.id)
+        and node.last_child() succeeds
+    }
+
     decreases u64.max_value() - node.id
 
+    proof climbs(@book, child.id, node.id)
+    proof descends(@book, outer.id, node.id, child.id)
+    proof can_follow(child)
     node = child
   }
 
+  proof dead_end(self, node.id, past_all())
   node
 }
