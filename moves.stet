@@ -1,6 +1,7 @@
 // Works out where each move takes the listener. Nothing here changes a reader.
 
 import ./document { Clip, Node, NodeId, Problem }
+import ./rules { is_in_book, is_playable, is_target, keeps_entries, length_of }
 import ./walk { View }
 
 // A moment in a phrase. `scope` is the note that's being heard on request, or else the book's root.
@@ -15,12 +16,17 @@ pub fn clip_at(view: View, phrase: NodeId) -> Clip {
 }
 
 pub fn start(view: View) -> Trail {
+  claim if succeeds { is_playable(view, result) and result.size <= 1 }
+
   node = view.first_from(:phrase, view.top) else return []
   [Spot { scope: view.top, node }]
 }
 
 // Stays at the trail's last spot if it's enabled, and otherwise goes on to the next phrase that is.
 pub fn resume(view: View, trail: [Spot]) -> Trail {
+  claim if succeeds and is_in_book(view, trail) { is_playable(view, result) }
+  claim if succeeds { keeps_entries(trail, result) }
+
   for at, spot in reverse trail {
     node = view.under(spot.scope).first_from(:phrase, spot.node) else continue
     return trail[..at] + [if node == spot.node { spot } else { Spot { scope: spot.scope, node } }]
@@ -30,6 +36,9 @@ pub fn resume(view: View, trail: [Spot]) -> Trail {
 }
 
 pub fn next_phrase(view: View, trail: [Spot]) -> Trail {
+  claim if succeeds and is_playable(view, trail) { is_playable(view, result) }
+  claim if succeeds { keeps_entries(trail, result) }
+
   spot = trail.last() else return []
   outer = trail[..trail.size - 1]
   node = view.under(spot.scope).first_after(:phrase, spot.node) else return resume(view, outer)
@@ -37,6 +46,9 @@ pub fn next_phrase(view: View, trail: [Spot]) -> Trail {
 }
 
 pub fn previous_phrase(view: View, trail: [Spot]) -> Trail {
+  claim if succeeds and is_playable(view, trail) { is_playable(view, result) }
+  claim if succeeds { keeps_entries(trail, result) }
+
   if trail.is_empty() and view.last(:phrase) is some(node) {
     return [Spot { scope: view.top, node }]
   }
@@ -58,6 +70,9 @@ pub fn previous_phrase(view: View, trail: [Spot]) -> Trail {
 }
 
 pub fn follow_note(view: View, trail: [Spot]) -> Trail {
+  claim if succeeds and is_playable(view, trail) { is_playable(view, result) }
+  claim if succeeds { keeps_entries(trail, result) }
+
   spot = trail.last() else fail Problem.no_reference
   reference = latest_reference(view.under(spot.scope), spot.node) else fail Problem.no_reference
   note = Node.read(view.book, reference).note() else fail Problem.no_note
@@ -73,6 +88,9 @@ fn latest_reference(view: View, id: NodeId) -> NodeId? {
 }
 
 pub fn escape(view: View, trail: [Spot]) -> Trail {
+  claim if succeeds and is_playable(view, trail) { is_playable(view, result) }
+  claim if succeeds { keeps_entries(trail, result) }
+
   spot = trail.last() else fail Problem.nothing_to_escape
   outer = trail[..trail.size - 1]
   scope = view.under(spot.scope)
@@ -93,6 +111,9 @@ pub fn escape(view: View, trail: [Spot]) -> Trail {
 type Seek = reached(Spot) | left_over(u64)
 
 pub fn rewind(view: View, trail: [Spot], ms: u64) -> Trail {
+  claim if succeeds and is_playable(view, trail) { is_playable(view, result) }
+  claim if succeeds { keeps_entries(trail, result) }
+
   if ms == 0 { return trail }
   if not trail.is_empty() { return rewind_from(view, trail, ms) }
 
@@ -102,6 +123,9 @@ pub fn rewind(view: View, trail: [Spot], ms: u64) -> Trail {
 }
 
 fn rewind_from(view: View, trail: [Spot], ms: u64) -> Trail {
+  claim if succeeds and ms > 0 and is_in_book(view, trail) { is_playable(view, result) }
+  claim if succeeds { keeps_entries(trail, result) }
+
   var left = ms
   for at, spot in reverse trail {
     match seek_back(view.under(spot.scope), spot, left) {
@@ -114,10 +138,25 @@ fn rewind_from(view: View, trail: [Spot], ms: u64) -> Trail {
 }
 
 fn seek_back(view: View, from: Spot, ms: u64) -> Seek {
+  claim if succeeds
+      and result is :reached(spot)
+      and ms > 0
+      and from.offset_ms <= length_of(view.book, from.node) {
+    spot.scope == from.scope
+      and is_target(view, :phrase, spot.node)
+      and spot.offset_ms <= length_of(view.book, spot.node)
+  }
+
+  claim if succeeds and result is :left_over(rest) { rest > 0 }
+
   // The spot that a note was entered from may have been turned off since.
   var heard: u32 = if view.has(:phrase, from.node) { from.offset_ms } else { 0 }
   var node = from.node, left = ms
   while left > heard {
+    invariant is_target(view, :phrase, node) or (heard == 0 and left == ms)
+    invariant heard <= length_of(view.book, node) or (node == from.node and heard <= from.offset_ms)
+    decreases node
+
     left -= heard
     node = view.last_before(:phrase, node) else return :left_over(left)
     heard = clip_at(view, node).length_ms
@@ -127,6 +166,9 @@ fn seek_back(view: View, from: Spot, ms: u64) -> Seek {
 }
 
 pub fn skip_ahead(view: View, trail: [Spot], ms: u64) -> Trail {
+  claim if succeeds and is_playable(view, trail) { is_playable(view, result) }
+  claim if succeeds { keeps_entries(trail, result) }
+
   var left = ms
   for at, spot in reverse trail {
     match seek_ahead(view.under(spot.scope), spot, left) {
@@ -139,8 +181,17 @@ pub fn skip_ahead(view: View, trail: [Spot], ms: u64) -> Trail {
 }
 
 fn seek_ahead(view: View, from: Spot, ms: u64) -> Seek {
+  claim if succeeds and result is :reached(spot) {
+    spot.scope == from.scope
+      and is_target(view, :phrase, spot.node)
+      and spot.offset_ms <= length_of(view.book, spot.node)
+  }
+
   var found = view.first_from(:phrase, from.node), left = ms
   while found is some(node) {
+    invariant if found is some(id) { is_target(view, :phrase, id) }
+    decreases if found is some(id) { 1 + u64.max_value() - id } else { 0 }
+
     heard: u32 = if node == from.node { from.offset_ms } else { 0 }
     unheard = clip_at(view, node).length_ms - heard
     if left < unheard {

@@ -2,6 +2,7 @@
 // library never calls them. Some are ordinary functions so that a test can.
 
 import ./document { BookId, Document, Neighbors, NodeId }
+import ./moves { Spot }
 import ./walk { Target, View }
 
 pub fn is_node(book: BookId, id: NodeId) -> Bool { Document.neighbors(book, id) is not none }
@@ -96,4 +97,29 @@ pub spec fn is_target(view: View, target: Target, id: NodeId) -> Bool {
     :heading_down_to(level) => kind == :heading and Document.heading_level(view.book, id) <= level
     :page_numbered(number) => kind == :page and Document.page_number(view.book, id) == number
   }
+}
+
+pub spec fn is_enabled(view: View, spot: Spot) -> Bool {
+  is_target(view.under(spot.scope), :phrase, spot.node)
+}
+
+// Each spot is a moment of a clip in its own scope, and the first is in the book's own text.
+pub spec fn is_in_book(view: View, trail: [Spot]) -> Bool {
+  is_node(view.book, view.top)
+    and (trail.size == 0 or trail[0].scope == view.top)
+    and every spot in trail {
+      is_under(view.book, spot.scope, spot.node)
+        and spot.offset_ms <= length_of(view.book, spot.node)
+    }
+}
+
+// What a reader's trail is like between calls.
+pub spec fn is_playable(view: View, trail: [Spot]) -> Bool {
+  is_in_book(view, trail) and (trail.size == 0 or is_enabled(view, trail[trail.size - 1]))
+}
+
+// Each note that's open afterward will return to where it would have before, or if it's new, to the
+// spot that was current.
+pub spec fn keeps_entries(before: [Spot], after: [Spot]) -> Bool {
+  after.size <= before.size + 1 and every at in 0..after.size - 1 { after[at] == before[at] }
 }

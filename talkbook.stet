@@ -7,6 +7,7 @@ import ./document { BookId, Clip, Kind, NodeId, Problem }
 import ./jumps
 import ./moves { Spot, Trail, clip_at }
 import ./place { Memo, Place, describe }
+import ./rules { is_playable, is_target, keeps_entries, length_of }
 import ./walk { View }
 
 // Play `clip`, from `offset_ms` after its beginning.
@@ -18,9 +19,22 @@ pub data Bookmark { node: NodeId, offset_ms: u32 }
 
 // One listener's place in one book, and the kinds that they've turned off.
 pub type Reader { view: View, trail: Trail, memo: Memo = Memo {} }
+  // A call that's refused changes nothing.
+  claim every pub method {
+    if fails { identical(self, old self) }
+  }
+  // Every move ends in an enabled phrase, or at the end of the book.
+  claim every pub method {
+    if is_playable(old @view, old @trail) { is_playable(@view, @trail) }
+  }
+  // While a note is open, nothing changes the place that it will return to.
+  claim every pub method { keeps_entries(old @trail, @trail) }
+  claim every pub method except [set_enabled] { @view == old @view }
 
 // Starts at the first phrase of the book under `root`, with every kind turned on.
 export fn Reader.open(book: BookId, root: NodeId) -> Reader fails Problem {
+  claim if succeeds { is_playable(result.view, result.trail) }
+
   view = View { book, top: root }
   var reader = Reader { view, trail: [] }
   _ = reader.arrive(view, moves.start(view))
