@@ -1,7 +1,7 @@
 // Works out where each move takes the listener. Nothing here changes a reader.
 
 import ./document { Clip, Node, NodeId, Problem }
-import ./rules { is_in_book, is_playable, is_target, keeps_entries, length_of }
+import ./rules { is_enabled, is_in_book, is_playable, is_target, keeps_entries, length_of }
 import ./walk { View }
 
 // A moment in a phrase. `scope` is the note that's being heard on request, or else the book's root.
@@ -24,6 +24,8 @@ pub fn start(view: View) -> Trail {
 
 // Stays at the trail's last spot if it's enabled, and otherwise goes on to the next phrase that is.
 pub fn resume(view: View, trail: [Spot]) -> Trail {
+  claim if succeeds { result.size <= trail.size }
+  claim if succeeds and trail.last() is some(spot) and is_enabled(view, spot) { result == trail }
   claim if succeeds and is_in_book(view, trail) { is_playable(view, result) }
   claim if succeeds { keeps_entries(trail, result) }
 

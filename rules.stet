@@ -123,3 +123,9 @@ pub spec fn is_playable(view: View, trail: [Spot]) -> Bool {
 pub spec fn keeps_entries(before: [Spot], after: [Spot]) -> Bool {
   after.size <= before.size + 1 and every at in 0..after.size - 1 { after[at] == before[at] }
 }
+
+// If the innermost note has been left, and its entry is still enabled, play is back at that entry.
+pub spec fn returns_exactly(view: View, before: [Spot], after: [Spot]) -> Bool {
+  if after.size >= before.size or before.size < 2 { return true }
+  not is_enabled(view, before[before.size - 2]) or after == before[..before.size - 1]
+}

@@ -3,11 +3,11 @@
 // The player keeps the audio and the document. It answers `Document`'s operations, and plays the
 // cue that each move returns. A move that fails leaves the reader as it was.
 
-import ./document { BookId, Clip, Kind, NodeId, Problem }
+import ./document { BookId, Clip, Document, Kind, NodeId, Problem }
 import ./jumps
 import ./moves { Spot, Trail, clip_at }
 import ./place { Memo, Place, describe }
-import ./rules { is_playable, is_target, keeps_entries, length_of }
+import ./rules { is_playable, is_sound, is_target, keeps_entries, returns_exactly }
 import ./walk { View }
 
 // Play `clip`, from `offset_ms` after its beginning.
@@ -31,8 +31,29 @@ pub type Reader { view: View, trail: Trail, memo: Memo = Memo {} }
   claim every pub method { keeps_entries(old @trail, @trail) }
   claim every pub method except [set_enabled] { @view == old @view }
 
+// The player is told to play the reader's own spot, from the clip that the player gave for it.
+spec fn Reader.answers(self, answer: Playback) -> Bool {
+  spot = @trail.last() else return answer is :end_of_book
+  answer is :play(cue)
+    and cue.node == spot.node
+    and cue.offset_ms == spot.offset_ms
+    and cue.clip == Document.clip(@view.book, spot.node)
+}
+
 // Starts at the first phrase of the book under `root`, with every kind turned on.
 export fn Reader.open(book: BookId, root: NodeId) -> Reader fails Problem {
+  claim if succeeds {
+    result.view == View { book, top: root } and result.trail.size <= 1
+  }
+
+  claim if succeeds and is_sound(book) {
+    every other: NodeId {
+      if is_target(result.view, :phrase, other) {
+        result.trail.first() is some(spot) and spot.node <= other and spot.offset_ms == 0
+      }
+    }
+  }
+
   claim if succeeds { is_playable(result.view, result.trail) }
 
   view = View { book, top: root }
@@ -42,7 +63,11 @@ export fn Reader.open(book: BookId, root: NodeId) -> Reader fails Problem {
 }
 
 // What to play now.
-export fn Reader.current(self) -> Playback fails Problem { playback(@view, @trail, @memo).0 }
+export fn Reader.current(self) -> Playback fails Problem {
+  claim if succeeds { @answers(result) }
+
+  playback(@view, @trail, @memo).0
+}
 
 // The place to save for `go_to`. While notes are open, it's where the first of them was entered
 // from. Returns none at the end of the book.
@@ -54,6 +79,10 @@ export fn Reader.bookmark(self) -> Bookmark? {
 // Records how much of the current clip has been heard. Call it whenever the listener interrupts a
 // clip, before the move that they asked for. At the end of the book, only 0 is accepted.
 export fn Reader.played_to(edit self, offset_ms: u32) fails Problem {
+  claim if succeeds and (old @trail).last() is some(spot) {
+    @trail == (old @trail)[..(old @trail).size - 1] + [Spot { ..spot, offset_ms }]
+  }
+
   length_ms = if @trail.last() is some(spot) { clip_at(@view, spot.node).length_ms } else { 0 }
   if offset_ms > length_ms { fail :past_end_of_clip }
   if not @trail.is_empty() { @trail[@trail.size - 1].offset_ms = offset_ms }
@@ -62,70 +91,126 @@ export fn Reader.played_to(edit self, offset_ms: u32) fails Problem {
 // Call this when a clip has finished, or when the listener skips the rest of it. After the last
 // phrase of a note that was followed, it returns to the place that the note was entered from.
 export fn Reader.next_phrase(edit self) -> Playback fails Problem {
+  claim if succeeds { @answers(result) }
+  claim if succeeds { returns_exactly(@view, old @trail, @trail) }
+  claim if succeeds and (old @trail).is_empty() { @trail.is_empty() }
+
+  // Unless the note or the book has ended, it's at the start of a later phrase in the same one. No
+  // enabled phrase is passed over.
+  claim if succeeds and (old @trail).last() is some(from) {
+    @trail.size <= (old @trail).size
+      and if @trail.size == (old @trail).size {
+        @trail.last() is some(to)
+          and to.scope == from.scope
+          and to.node > from.node
+          and to.offset_ms == 0
+      }
+  }
+
+  claim if succeeds and is_sound(@view.book) and (old @trail).last() is some(from) {
+    every other: NodeId {
+      if other > from.node and is_target(@view.under(from.scope), :phrase, other) {
+        @trail.size == (old @trail).size and @trail[@trail.size - 1].node <= other
+      }
+    }
+  }
+
   @arrive(@view, moves.next_phrase(@view, @trail))
 }
 
 // Goes to the start of the phrase before this one, or of this one if it's the book's first.
 export fn Reader.previous_phrase(edit self) -> Playback fails Problem {
+  claim if succeeds { @answers(result) }
+
   @arrive(@view, moves.previous_phrase(@view, @trail))
 }
 
 // Goes back by `ms` of enabled material, or to the book's start if there's less than that. Past the
 // start of a note that was followed, it goes on back from the place that the note was entered from.
 export fn Reader.rewind(edit self, ms: u64) -> Playback fails Problem {
+  claim if succeeds { @answers(result) }
+
   @arrive(@view, moves.rewind(@view, @trail, ms))
 }
 
 // Goes to where continuous play would be after `ms`.
 export fn Reader.skip_ahead(edit self, ms: u64) -> Playback fails Problem {
+  claim if succeeds { @answers(result) }
+
   @arrive(@view, moves.skip_ahead(@view, @trail, ms))
 }
 
 // Enters the note of the reference that's playing, or else of the latest one in this paragraph. It
 // works even while notes are turned off, and from inside another note.
 export fn Reader.follow_note(edit self) -> Playback fails Problem {
+  claim if succeeds { @answers(result) }
+  claim if succeeds { @trail.size == (old @trail).size + 1 }
+
   @arrive(@view, moves.follow_note(@view, @trail))
 }
 
 // Leaves the innermost list, table, sidebar or note, for what would play when it ended.
 export fn Reader.escape(edit self) -> Playback fails Problem {
+  claim if succeeds { @answers(result) }
+  claim if succeeds { returns_exactly(@view, old @trail, @trail) }
+
   @arrive(@view, moves.escape(@view, @trail))
 }
 
 // Goes to the next heading of this level or a higher one, so 1 finds chapters and 255 any heading.
 export fn Reader.next_heading(edit self, level: u8) -> Playback fails Problem {
+  claim if succeeds { @answers(result) }
+
   @arrive(@view, jumps.to_next(@view, @trail, @view.for_headings(), :heading_down_to(level)))
 }
 
 // Goes back to the latest such heading, or to the one before it if this is its first phrase.
 export fn Reader.previous_heading(edit self, level: u8) -> Playback fails Problem {
+  claim if succeeds { @answers(result) }
+
   @arrive(@view, jumps.to_previous(@view, @trail, @view.for_headings(), :heading_down_to(level)))
 }
 
 // Goes to the first enabled phrase from the next page on.
 export fn Reader.next_page(edit self) -> Playback fails Problem {
+  claim if succeeds { @answers(result) }
+
   @arrive(@view, jumps.to_next(@view, @trail, @view.for_pages(), :of_kind(:page)))
 }
 
 // Goes back to the top of this page, or of the one before it if this is its first phrase.
 export fn Reader.previous_page(edit self) -> Playback fails Problem {
+  claim if succeeds { @answers(result) }
+
   @arrive(@view, jumps.to_previous(@view, @trail, @view.for_pages(), :of_kind(:page)))
 }
 
 // Goes to the first page that has this number.
 export fn Reader.go_to_page(edit self, number: u32) -> Playback fails Problem {
+  claim if succeeds { @answers(result) }
+
   @arrive(@view, jumps.to_page(@view, number))
 }
 
 // Goes to a bookmark, or an entry in the contents. If the node isn't an enabled phrase, it goes to
 // the start of the next one, and the offset isn't used.
 export fn Reader.go_to(edit self, node: NodeId, offset_ms: u32) -> Playback fails Problem {
+  claim if succeeds { @answers(result) }
+
   @arrive(@view, jumps.to_bookmark(@view, node, offset_ms))
 }
 
 // Turns a kind on or off, with all that's inside it. If that hides the current phrase, play goes on
 // at the next one that's enabled.
 export fn Reader.set_enabled(edit self, kind: Kind, is_enabled: Bool) -> Playback fails Problem {
+  claim if succeeds { @answers(result) }
+  claim if succeeds {
+    every other: Kind {
+      @view.off[Int(other)]
+        == if other == kind { not is_enabled } else { (old @view).off[Int(other)] }
+    }
+  }
+
   view = @view.with_kind(kind, is_enabled)
   @arrive(view, moves.resume(view, @trail))
 }
