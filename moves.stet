@@ -1,7 +1,12 @@
 // Works out where each move takes the listener. Nothing here changes a reader.
 
+part proofs/moves
+
 import ./document { Clip, Node, NodeId, Problem }
-import ./rules { is_enabled, is_in_book, is_playable, is_target, keeps_entries, length_of }
+import ./rules {
+  is_enabled, is_in_book, is_playable, is_sound, is_target, keeps_entries, length_of, elapsed,
+  past_all, time_along, time_before, time_to,
+}
 import ./walk { View }
 
 // A moment in a phrase. `scope` is the note that's being heard on request, or else the book's root.
@@ -16,9 +21,12 @@ pub fn clip_at(view: View, phrase: NodeId) -> Clip {
 }
 
 pub fn start(view: View) -> Trail {
+  claim if succeeds and is_sound(view.book) { elapsed(view, result) == 0 }
   claim if succeeds { is_playable(view, result) and result.size <= 1 }
 
-  node = view.first_from(:phrase, view.top) else return []
+  found = view.first_from(:phrase, view.top)
+  proof silence(view, 0, if found is some(id) { id } else { past_all() })
+  node = found else return []
   [Spot { scope: view.top, node }]
 }
 
@@ -113,23 +121,38 @@ pub fn escape(view: View, trail: [Spot]) -> Trail {
 type Seek = reached(Spot) | left_over(u64)
 
 pub fn rewind(view: View, trail: [Spot], ms: u64) -> Trail {
+  claim if succeeds and is_sound(view.book) and is_playable(view, trail) {
+    elapsed(view, result) == max(0, elapsed(view, trail) - ms)
+  }
+
   claim if succeeds and is_playable(view, trail) { is_playable(view, result) }
   claim if succeeds { keeps_entries(trail, result) }
 
   if ms == 0 { return trail }
   if not trail.is_empty() { return rewind_from(view, trail, ms) }
 
-  node = view.last(:phrase) else return []
+  found = view.last(:phrase)
+  proof silence(view, if found is some(id) { id + 1 } else { 0 }, past_all())
+  node = found else return []
   end = Spot { scope: view.top, node, offset_ms: clip_at(view, node).length_ms }
   rewind_from(view, [end], ms)
 }
 
 fn rewind_from(view: View, trail: [Spot], ms: u64) -> Trail {
+  claim if succeeds and is_sound(view.book) and ms > 0 {
+    elapsed(view, result) == max(0, time_along(view, trail) - ms)
+  }
+
   claim if succeeds and ms > 0 and is_in_book(view, trail) { is_playable(view, result) }
   claim if succeeds { keeps_entries(trail, result) }
 
   var left = ms
   for at, spot in reverse trail {
+    invariant if ms > 0 { left > 0 }
+    invariant if is_sound(view.book) and ms > 0 {
+      time_along(view, trail[..at]) - left == time_along(view, trail) - ms
+    }
+
     match seek_back(view.under(spot.scope), spot, left) {
       :reached(found) => return trail[..at] + [found]
       :left_over(rest) => left = rest
@@ -140,6 +163,13 @@ fn rewind_from(view: View, trail: [Spot], ms: u64) -> Trail {
 }
 
 fn seek_back(view: View, from: Spot, ms: u64) -> Seek {
+  claim if succeeds and is_sound(view.book) and ms > 0 {
+    match result {
+      :reached(spot) => time_to(view, spot) == time_to(view, from) - ms and spot.scope == from.scope
+      :left_over(rest) => rest == ms - time_to(view, from)
+    }
+  }
+
   claim if succeeds
       and result is :reached(spot)
       and ms > 0
@@ -157,10 +187,16 @@ fn seek_back(view: View, from: Spot, ms: u64) -> Seek {
   while left > heard {
     invariant is_target(view, :phrase, node) or (heard == 0 and left == ms)
     invariant heard <= length_of(view.book, node) or (node == from.node and heard <= from.offset_ms)
+    invariant if is_sound(view.book) {
+      time_before(view, node) + heard - left == time_to(view, from) - ms
+    }
+
     decreases node
 
     left -= heard
-    node = view.last_before(:phrase, node) else return :left_over(left)
+    found = view.last_before(:phrase, node)
+    proof silence(view, if found is some(id) { id + 1 } else { 0 }, node)
+    node = found else return :left_over(left)
     heard = clip_at(view, node).length_ms
   }
 

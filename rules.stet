@@ -129,3 +129,37 @@ pub spec fn returns_exactly(view: View, before: [Spot], after: [Spot]) -> Bool {
   if after.size >= before.size or before.size < 2 { return true }
   not is_enabled(view, before[before.size - 2]) or after == before[..before.size - 1]
 }
+
+// This is more than any id.
+pub spec fn past_all() -> Int { u64.max_value() + 1 }
+
+// The total length of the enabled phrases whose ids are less than `end`.
+pub spec fn time_before(view: View, end: Int) -> Int {
+  decreases max(end, 0)
+  claim result >= 0
+
+  if not 0 < end <= past_all() { return 0 }
+  id = u64(end - 1)
+  time_before(view, end - 1)
+    + if is_target(view, :phrase, id) { length_of(view.book, id) } else { 0 }
+}
+
+// The enabled time in a book or a note, up to the spot.
+pub spec fn time_to(view: View, spot: Spot) -> Int {
+  claim result >= 0
+
+  time_before(view, spot.node)
+    + if is_target(view, :phrase, spot.node) { spot.offset_ms } else { 0 }
+}
+
+// How long it takes to listen from the book's start to the current spot, by way of the open notes.
+pub spec fn elapsed(view: View, trail: [Spot]) -> Int {
+  if trail.size == 0 { time_before(view, past_all()) } else { time_along(view, trail) }
+}
+
+pub spec fn time_along(view: View, trail: [Spot]) -> Int {
+  claim result >= 0
+
+  spot = trail.last() else return 0
+  time_along(view, trail[..trail.size - 1]) + time_to(view.under(spot.scope), spot)
+}

@@ -7,7 +7,7 @@ import ./document { BookId, Clip, Document, Kind, NodeId, Problem }
 import ./jumps
 import ./moves { Spot, Trail, clip_at }
 import ./place { Memo, Place, describe }
-import ./rules { is_playable, is_sound, is_target, keeps_entries, returns_exactly }
+import ./rules { elapsed, is_playable, is_sound, is_target, keeps_entries, returns_exactly }
 import ./walk { View }
 
 // Play `clip`, from `offset_ms` after its beginning.
@@ -129,6 +129,9 @@ export fn Reader.previous_phrase(edit self) -> Playback fails Problem {
 // start of a note that was followed, it goes on back from the place that the note was entered from.
 export fn Reader.rewind(edit self, ms: u64) -> Playback fails Problem {
   claim if succeeds { @answers(result) }
+  claim if succeeds and is_sound(@view.book) and is_playable(@view, old @trail) {
+    elapsed(@view, @trail) == max(0, elapsed(@view, old @trail) - ms)
+  }
 
   @arrive(@view, moves.rewind(@view, @trail, ms))
 }

@@ -5,6 +5,7 @@ part proofs/walk
 import ./document { BookId, Document, Kind, Node, NodeId, Problem }
 import ./rules {
   are_in_order, is_linked, is_node, is_shown, is_sound, is_target, is_under, links_of, parent_of,
+  past_all,
 }
 
 const kind_count = Kind.all.size

@@ -2,9 +2,6 @@
 
 part of walk
 
-// This is more than any id.
-spec fn past_all() -> Int { u64.max_value() + 1 }
-
 // A walk may stand on this node: it's as the player gave it, and nothing above it is turned off.
 spec fn View.reaches(self, node: Node) -> Bool {
   node.book == @book
