@@ -83,6 +83,8 @@ pub fn Node.read(book: BookId, id: NodeId) -> Node {
   Node { book, id, links }
 }
 
+pub spec fn Node.is_as_given(self) -> Bool { Document.neighbors(@book, @id) == @links }
+
 pub fn Node.kind(self) -> Kind { Document.kind(@book, @id) }
 
 // A clip with no length has nothing to hear, so it counts as no clip.

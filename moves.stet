@@ -4,8 +4,8 @@ part proofs/moves
 
 import ./document { Clip, Node, NodeId, Problem }
 import ./rules {
-  is_enabled, is_in_book, is_playable, is_sound, is_target, keeps_entries, length_of, elapsed,
-  past_all, time_along, time_before, time_to,
+  is_enabled, is_in_book, is_node, is_playable, is_sound, is_under, is_target, keeps_entries,
+  length_of, elapsed, past_all, time_along, time_before, time_to,
 }
 import ./walk { View }
 
@@ -21,6 +21,7 @@ pub fn clip_at(view: View, phrase: NodeId) -> Clip {
 }
 
 pub fn start(view: View) -> Trail {
+  claim if is_sound(view.book) and is_node(view.book, view.top) { succeeds }
   claim if succeeds and is_sound(view.book) { elapsed(view, result) == 0 }
   claim if succeeds { is_playable(view, result) and result.size <= 1 }
 
@@ -32,6 +33,7 @@ pub fn start(view: View) -> Trail {
 
 // Stays at the trail's last spot if it's enabled, and otherwise goes on to the next phrase that is.
 pub fn resume(view: View, trail: [Spot]) -> Trail {
+  claim if is_sound(view.book) and is_in_book(view, trail) { succeeds }
   claim if succeeds { result.size <= trail.size }
   claim if succeeds and trail.last() is some(spot) and is_enabled(view, spot) { result == trail }
   claim if succeeds and is_in_book(view, trail) { is_playable(view, result) }
@@ -46,6 +48,7 @@ pub fn resume(view: View, trail: [Spot]) -> Trail {
 }
 
 pub fn next_phrase(view: View, trail: [Spot]) -> Trail {
+  claim if is_sound(view.book) and is_in_book(view, trail) { succeeds }
   claim if succeeds and is_playable(view, trail) { is_playable(view, result) }
   claim if succeeds { keeps_entries(trail, result) }
 
@@ -56,6 +59,7 @@ pub fn next_phrase(view: View, trail: [Spot]) -> Trail {
 }
 
 pub fn previous_phrase(view: View, trail: [Spot]) -> Trail {
+  claim if is_sound(view.book) and is_in_book(view, trail) { succeeds }
   claim if succeeds and is_playable(view, trail) { is_playable(view, result) }
   claim if succeeds { keeps_entries(trail, result) }
 
@@ -121,6 +125,7 @@ pub fn escape(view: View, trail: [Spot]) -> Trail {
 type Seek = reached(Spot) | left_over(u64)
 
 pub fn rewind(view: View, trail: [Spot], ms: u64) -> Trail {
+  claim if is_sound(view.book) and is_in_book(view, trail) { succeeds }
   claim if succeeds and is_sound(view.book) and is_playable(view, trail) {
     elapsed(view, result) == max(0, elapsed(view, trail) - ms)
   }
@@ -139,6 +144,7 @@ pub fn rewind(view: View, trail: [Spot], ms: u64) -> Trail {
 }
 
 fn rewind_from(view: View, trail: [Spot], ms: u64) -> Trail {
+  claim if is_sound(view.book) and is_in_book(view, trail) { succeeds }
   claim if succeeds and is_sound(view.book) and ms > 0 {
     elapsed(view, result) == max(0, time_along(view, trail) - ms)
   }
@@ -163,6 +169,7 @@ fn rewind_from(view: View, trail: [Spot], ms: u64) -> Trail {
 }
 
 fn seek_back(view: View, from: Spot, ms: u64) -> Seek {
+  claim if is_sound(view.book) and is_under(view.book, view.top, from.node) { succeeds }
   claim if succeeds and is_sound(view.book) and ms > 0 {
     match result {
       :reached(spot) => time_to(view, spot) == time_to(view, from) - ms and spot.scope == from.scope
@@ -204,6 +211,7 @@ fn seek_back(view: View, from: Spot, ms: u64) -> Seek {
 }
 
 pub fn skip_ahead(view: View, trail: [Spot], ms: u64) -> Trail {
+  claim if is_sound(view.book) and is_in_book(view, trail) { succeeds }
   claim if succeeds and is_playable(view, trail) { is_playable(view, result) }
   claim if succeeds { keeps_entries(trail, result) }
 
@@ -219,6 +227,7 @@ pub fn skip_ahead(view: View, trail: [Spot], ms: u64) -> Trail {
 }
 
 fn seek_ahead(view: View, from: Spot, ms: u64) -> Seek {
+  claim if is_sound(view.book) and is_under(view.book, view.top, from.node) { succeeds }
   claim if succeeds and result is :reached(spot) {
     spot.scope == from.scope
       and is_target(view, :phrase, spot.node)

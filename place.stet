@@ -1,8 +1,9 @@
 // Describes where the listener is, as facts that the player can put into words.
 
-import ./document { Kind, Node, NodeId }
+import ./document { BookId, Kind, Node, NodeId }
 import ./moves { Spot }
-import ./walk { Target, View }
+import ./rules { is_in_book, is_node, is_sound }
+import ./walk { Target, View, can_follow }
 
 pub data Heading { node: NodeId, level: u8 }
 pub data Page { node: NodeId, number: u32? }
@@ -29,11 +30,22 @@ pub data Place {
 // pages, would search all the way back. It only holds for the view that it was made with.
 pub data Memo { heading: Search? = none, page: Search? = none, ordinals: Map<NodeId, Size> = Map() }
 
+pub spec fn Memo.fits(self, book: BookId) -> Bool {
+  found_a_node(book, @heading) and found_a_node(book, @page)
+}
+
+spec fn found_a_node(book: BookId, last: Search?) -> Bool {
+  if last is some(known) and known.found is some(id) { is_node(book, id) } else { true }
+}
+
 // `found` is the last target up to `from`.
 pub data Search { from: NodeId, found: NodeId? }
 
 pub fn describe(view: View, trail: [Spot], memo: Memo) -> (Place, Memo) {
   require not trail.is_empty()
+  claim terminates
+  claim if succeeds and memo.fits(view.book) { result.1.fits(view.book) }
+  claim if is_sound(view.book) and is_in_book(view, trail) and memo.fits(view.book) { succeeds }
 
   in_book = trail[0]
   current = trail[trail.size - 1]
@@ -80,9 +92,19 @@ fn search(view: View, target: Target, from: NodeId, last: Search?) -> Search {
 
 // The node's position among those of its siblings that are of its kind, counted from 1.
 fn ordinal(node: Node, known: Map<NodeId, Size>) -> Size {
+  claim terminates
+  claim if is_sound(node.book) and node.is_as_given() { succeeds }
+
   kind = node.kind()
   var count: Size = 0, found: Node? = node
   while found is some(sibling) {
+    invariant if node.is_as_given() and found is some(other) {
+      other.book == node.book and other.is_as_given()
+    }
+
+    decreases if found is some(other) { other.id + 1 } else { 0 }
+
+    proof can_follow(sibling)
     if sibling.kind() == kind {
       if known.get(sibling.id) is some(earlier) { return earlier + count }
       count += 1

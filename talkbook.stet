@@ -7,7 +7,9 @@ import ./document { BookId, Clip, Document, Kind, NodeId, Problem }
 import ./jumps
 import ./moves { Spot, Trail, clip_at }
 import ./place { Memo, Place, describe }
-import ./rules { elapsed, is_playable, is_sound, is_target, keeps_entries, returns_exactly }
+import ./rules {
+  elapsed, is_node, is_playable, is_sound, is_target, keeps_entries, returns_exactly,
+}
 import ./walk { View }
 
 // Play `clip`, from `offset_ms` after its beginning.
@@ -25,11 +27,14 @@ pub type Reader { view: View, trail: Trail, memo: Memo = Memo {} }
   }
   // Every move ends in an enabled phrase, or at the end of the book.
   claim every pub method {
-    if is_playable(old @view, old @trail) { is_playable(@view, @trail) }
+    if (old self).is_valid() { @is_valid() }
   }
   // While a note is open, nothing changes the place that it will return to.
   claim every pub method { keeps_entries(old @trail, @trail) }
   claim every pub method except [set_enabled] { @view == old @view }
+
+// This is true of every reader that a caller can have.
+spec fn Reader.is_valid(self) -> Bool { is_playable(@view, @trail) and @memo.fits(@view.book) }
 
 // The player is told to play the reader's own spot, from the clip that the player gave for it.
 spec fn Reader.answers(self, answer: Playback) -> Bool {
@@ -42,6 +47,8 @@ spec fn Reader.answers(self, answer: Playback) -> Bool {
 
 // Starts at the first phrase of the book under `root`, with every kind turned on.
 export fn Reader.open(book: BookId, root: NodeId) -> Reader fails Problem {
+  claim terminates
+  claim if is_sound(book) and is_node(book, root) { succeeds }
   claim if succeeds {
     result.view == View { book, top: root } and result.trail.size <= 1
   }
@@ -54,7 +61,7 @@ export fn Reader.open(book: BookId, root: NodeId) -> Reader fails Problem {
     }
   }
 
-  claim if succeeds { is_playable(result.view, result.trail) }
+  claim if succeeds { result.is_valid() }
 
   view = View { book, top: root }
   var reader = Reader { view, trail: [] }
@@ -64,6 +71,7 @@ export fn Reader.open(book: BookId, root: NodeId) -> Reader fails Problem {
 
 // What to play now.
 export fn Reader.current(self) -> Playback fails Problem {
+  claim terminates
   claim if succeeds { @answers(result) }
 
   playback(@view, @trail, @memo).0
@@ -91,6 +99,8 @@ export fn Reader.played_to(edit self, offset_ms: u32) fails Problem {
 // Call this when a clip has finished, or when the listener skips the rest of it. After the last
 // phrase of a note that was followed, it returns to the place that the note was entered from.
 export fn Reader.next_phrase(edit self) -> Playback fails Problem {
+  claim if is_sound(@view.book) and (old self).is_valid() { succeeds }
+  claim terminates
   claim if succeeds { @answers(result) }
   claim if succeeds { returns_exactly(@view, old @trail, @trail) }
   claim if succeeds and (old @trail).is_empty() { @trail.is_empty() }
@@ -120,6 +130,8 @@ export fn Reader.next_phrase(edit self) -> Playback fails Problem {
 
 // Goes to the start of the phrase before this one, or of this one if it's the book's first.
 export fn Reader.previous_phrase(edit self) -> Playback fails Problem {
+  claim if is_sound(@view.book) and (old self).is_valid() { succeeds }
+  claim terminates
   claim if succeeds { @answers(result) }
 
   @arrive(@view, moves.previous_phrase(@view, @trail))
@@ -128,8 +140,10 @@ export fn Reader.previous_phrase(edit self) -> Playback fails Problem {
 // Goes back by `ms` of enabled material, or to the book's start if there's less than that. Past the
 // start of a note that was followed, it goes on back from the place that the note was entered from.
 export fn Reader.rewind(edit self, ms: u64) -> Playback fails Problem {
+  claim if is_sound(@view.book) and (old self).is_valid() { succeeds }
+  claim terminates
   claim if succeeds { @answers(result) }
-  claim if succeeds and is_sound(@view.book) and is_playable(@view, old @trail) {
+  claim if succeeds and is_sound(@view.book) and (old self).is_valid() {
     elapsed(@view, @trail) == max(0, elapsed(@view, old @trail) - ms)
   }
 
@@ -138,6 +152,8 @@ export fn Reader.rewind(edit self, ms: u64) -> Playback fails Problem {
 
 // Goes to where continuous play would be after `ms`.
 export fn Reader.skip_ahead(edit self, ms: u64) -> Playback fails Problem {
+  claim if is_sound(@view.book) and (old self).is_valid() { succeeds }
+  claim terminates
   claim if succeeds { @answers(result) }
 
   @arrive(@view, moves.skip_ahead(@view, @trail, ms))
@@ -146,6 +162,7 @@ export fn Reader.skip_ahead(edit self, ms: u64) -> Playback fails Problem {
 // Enters the note of the reference that's playing, or else of the latest one in this paragraph. It
 // works even while notes are turned off, and from inside another note.
 export fn Reader.follow_note(edit self) -> Playback fails Problem {
+  claim terminates
   claim if succeeds { @answers(result) }
   claim if succeeds { @trail.size == (old @trail).size + 1 }
 
@@ -154,6 +171,7 @@ export fn Reader.follow_note(edit self) -> Playback fails Problem {
 
 // Leaves the innermost list, table, sidebar or note, for what would play when it ended.
 export fn Reader.escape(edit self) -> Playback fails Problem {
+  claim terminates
   claim if succeeds { @answers(result) }
   claim if succeeds { returns_exactly(@view, old @trail, @trail) }
 
@@ -162,6 +180,7 @@ export fn Reader.escape(edit self) -> Playback fails Problem {
 
 // Goes to the next heading of this level or a higher one, so 1 finds chapters and 255 any heading.
 export fn Reader.next_heading(edit self, level: u8) -> Playback fails Problem {
+  claim terminates
   claim if succeeds { @answers(result) }
 
   @arrive(@view, jumps.to_next(@view, @trail, @view.for_headings(), :heading_down_to(level)))
@@ -169,6 +188,7 @@ export fn Reader.next_heading(edit self, level: u8) -> Playback fails Problem {
 
 // Goes back to the latest such heading, or to the one before it if this is its first phrase.
 export fn Reader.previous_heading(edit self, level: u8) -> Playback fails Problem {
+  claim terminates
   claim if succeeds { @answers(result) }
 
   @arrive(@view, jumps.to_previous(@view, @trail, @view.for_headings(), :heading_down_to(level)))
@@ -176,6 +196,7 @@ export fn Reader.previous_heading(edit self, level: u8) -> Playback fails Proble
 
 // Goes to the first enabled phrase from the next page on.
 export fn Reader.next_page(edit self) -> Playback fails Problem {
+  claim terminates
   claim if succeeds { @answers(result) }
 
   @arrive(@view, jumps.to_next(@view, @trail, @view.for_pages(), :of_kind(:page)))
@@ -183,6 +204,7 @@ export fn Reader.next_page(edit self) -> Playback fails Problem {
 
 // Goes back to the top of this page, or of the one before it if this is its first phrase.
 export fn Reader.previous_page(edit self) -> Playback fails Problem {
+  claim terminates
   claim if succeeds { @answers(result) }
 
   @arrive(@view, jumps.to_previous(@view, @trail, @view.for_pages(), :of_kind(:page)))
@@ -190,6 +212,7 @@ export fn Reader.previous_page(edit self) -> Playback fails Problem {
 
 // Goes to the first page that has this number.
 export fn Reader.go_to_page(edit self, number: u32) -> Playback fails Problem {
+  claim terminates
   claim if succeeds { @answers(result) }
 
   @arrive(@view, jumps.to_page(@view, number))
@@ -198,6 +221,7 @@ export fn Reader.go_to_page(edit self, number: u32) -> Playback fails Problem {
 // Goes to a bookmark, or an entry in the contents. If the node isn't an enabled phrase, it goes to
 // the start of the next one, and the offset isn't used.
 export fn Reader.go_to(edit self, node: NodeId, offset_ms: u32) -> Playback fails Problem {
+  claim terminates
   claim if succeeds { @answers(result) }
 
   @arrive(@view, jumps.to_bookmark(@view, node, offset_ms))
@@ -206,6 +230,8 @@ export fn Reader.go_to(edit self, node: NodeId, offset_ms: u32) -> Playback fail
 // Turns a kind on or off, with all that's inside it. If that hides the current phrase, play goes on
 // at the next one that's enabled.
 export fn Reader.set_enabled(edit self, kind: Kind, is_enabled: Bool) -> Playback fails Problem {
+  claim if is_sound(@view.book) and (old self).is_valid() { succeeds }
+  claim terminates
   claim if succeeds { @answers(result) }
   claim if succeeds {
     every other: Kind {

@@ -2,7 +2,7 @@
 
 part proofs/walk
 
-import ./document { BookId, Document, Kind, Node, NodeId, Problem }
+import ./document { BookId, Kind, Node, NodeId, Problem }
 import ./rules {
   are_in_order, is_linked, is_node, is_shown, is_sound, is_target, is_under, links_of, parent_of,
   past_all,
@@ -140,8 +140,20 @@ pub fn View.first_past(self, target: Target, outer: Node) -> NodeId? {
 
 // The node and then its ancestors, up to `top` but without it.
 pub fn View.path_up(self, id: NodeId) -> List<Node> {
+  claim terminates
+  claim if succeeds {
+    every node in result { node.book == @book and node.is_as_given() }
+  }
+
+  claim if is_sound(@book) and is_under(@book, @top, id) { succeeds }
+
   var path = List<Node>(), node = Node.read(@book, id)
   while node.id != @top {
+    invariant node.book == @book and node.is_as_given()
+    invariant every passed in path { passed.book == @book and passed.is_as_given() }
+    invariant if is_under(@book, @top, id) { is_under(@book, @top, node.id) }
+    decreases node.id
+
     path.push(node)
     node = node.parent() else fail Problem.unknown_node(id)
   }
@@ -168,12 +180,12 @@ fn View.surface(self, id: NodeId) -> Node {
   var node = Node.read(@book, id)
   var surface = node
   while node.id != @top {
-    invariant node.book == @book and Document.neighbors(@book, node.id) == node.links
+    invariant node.book == @book and node.is_as_given()
     invariant surface.book == @book and node.id <= surface.id <= id
     invariant if is_shown(self, node.id) { @reaches(surface) }
     invariant if is_shown(self, id) { is_shown(self, node.id) }
     invariant surface.id == id or not (@is_on(surface) or is_shown(self, id))
-    invariant surface == node or Document.neighbors(@book, surface.id) == surface.links
+    invariant surface.is_as_given()
     invariant if is_under(@book, @top, id) { is_under(@book, @top, node.id) }
     invariant if is_sound(@book) {
       encloses(@book, node.id, id) and encloses(@book, surface.id, id)

@@ -5,7 +5,7 @@ part of walk
 // A walk may stand on this node: it's as the player gave it, and nothing above it is turned off.
 spec fn View.reaches(self, node: Node) -> Bool {
   node.book == @book
-    and Document.neighbors(@book, node.id) == node.links
+    and node.is_as_given()
     and (node.id == @top
       or node.links.parent is some(parent) and parent < node.id and is_shown(self, parent))
 }
@@ -42,9 +42,9 @@ proof fn in_order(book: BookId, a: NodeId, b: NodeId) {
   claim if is_sound(book) { are_in_order(book, a, b) }
 }
 
-// Checks that every link of the node can be followed.
-proof fn can_follow(node: Node) {
-  claim if is_sound(node.book) and Document.neighbors(node.book, node.id) == node.links {
+// In a sound book, no link is refused.
+pub proof fn can_follow(node: Node) {
+  claim if is_sound(node.book) and node.is_as_given() {
     node.parent() succeeds
       and node.previous() succeeds
       and node.next() succeeds
