@@ -25,9 +25,7 @@ pub fn start(view: View) -> Trail {
   claim if succeeds and is_sound(view.book) { elapsed(view, result) == 0 }
   claim if succeeds { is_playable(view, result) and result.size <= 1 }
 
-  found = view.first_from(:phrase, view.top)
-  proof silence(view, 0, if found is some(id) { id } else { past_all() })
-  node = found else return []
+  node = view.first_from(:phrase, view.top) else return []
   [Spot { scope: view.top, node }]
 }
 
@@ -193,7 +191,6 @@ fn seek_back(view: View, from: Spot, ms: u64) -> Seek {
   var node = from.node, left = ms
   while left > heard {
     invariant is_target(view, :phrase, node) or (heard == 0 and left == ms)
-    invariant heard <= length_of(view.book, node) or (node == from.node and heard <= from.offset_ms)
     invariant if is_sound(view.book) {
       time_before(view, node) + heard - left == time_to(view, from) - ms
     }

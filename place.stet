@@ -3,7 +3,7 @@
 import ./document { BookId, Kind, Node, NodeId }
 import ./moves { Spot }
 import ./rules { is_in_book, is_node, is_sound }
-import ./walk { Target, View, can_follow }
+import ./walk { Target, View }
 
 pub data Heading { node: NodeId, level: u8 }
 pub data Page { node: NodeId, number: u32? }
@@ -104,7 +104,6 @@ fn ordinal(node: Node, known: Map<NodeId, Size>) -> Size {
 
     decreases if found is some(other) { other.id + 1 } else { 0 }
 
-    proof can_follow(sibling)
     if sibling.kind() == kind {
       if known.get(sibling.id) is some(earlier) { return earlier + count }
       count += 1

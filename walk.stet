@@ -3,10 +3,7 @@
 part proofs/walk
 
 import ./document { BookId, Kind, Node, NodeId, Problem }
-import ./rules {
-  are_in_order, is_linked, is_node, is_shown, is_sound, is_target, is_under, links_of, parent_of,
-  past_all,
-}
+import ./rules { is_node, is_shown, is_sound, is_target, is_under, links_of, parent_of, past_all }
 
 const kind_count = Kind.all.size
 
@@ -63,7 +60,6 @@ pub fn View.first_after(self, target: Target, id: NodeId) -> NodeId? {
 
   var node = @surface(id)
   loop {
-    invariant @reaches(node)
     invariant if is_sound(@book) {
       every other: NodeId {
         if id < other <= node.id { not is_target(self, target, other) }
@@ -150,7 +146,6 @@ pub fn View.path_up(self, id: NodeId) -> List<Node> {
   var path = List<Node>(), node = Node.read(@book, id)
   while node.id != @top {
     invariant node.book == @book and node.is_as_given()
-    invariant every passed in path { passed.book == @book and passed.is_as_given() }
     invariant if is_under(@book, @top, id) { is_under(@book, @top, node.id) }
     decreases node.id
 
@@ -181,11 +176,9 @@ fn View.surface(self, id: NodeId) -> Node {
   var surface = node
   while node.id != @top {
     invariant node.book == @book and node.is_as_given()
-    invariant surface.book == @book and node.id <= surface.id <= id
     invariant if is_shown(self, node.id) { @reaches(surface) }
     invariant if is_shown(self, id) { is_shown(self, node.id) }
     invariant surface.id == id or not (@is_on(surface) or is_shown(self, id))
-    invariant surface.is_as_given()
     invariant if is_under(@book, @top, id) { is_under(@book, @top, node.id) }
     invariant if is_sound(@book) {
       encloses(@book, node.id, id) and encloses(@book, surface.id, id)
@@ -194,7 +187,6 @@ fn View.surface(self, id: NodeId) -> Node {
     decreases node.id
 
     proof can_follow(node)
-    proof climbs(@book, node.id, node.links.parent else 0)
     if not @is_on(node) { surface = node }
     node = node.parent() else fail Problem.unknown_node(id)
   }
@@ -209,9 +201,7 @@ fn View.step_forward(self, from: Node) -> Node? {
     succeeds and @shows_none(from.id, if result is some(to) { to.id } else { past_all() })
   }
 
-  proof can_follow(from)
   proof enters(self, from.id, from.links.first_child else 0)
-  proof dead_end(self, from.id, past_all())
   if @is_on(from) and from.first_child() is some(child) { return child }
 
   var node = from
@@ -233,7 +223,6 @@ fn View.step_forward(self, from: Node) -> Node? {
     }
 
     proof climbs(@book, node.id, node.links.parent else 0)
-    proof leaves(self, node.id, node.links.parent else 0, from.id, past_all())
     node = node.parent() else fail Problem.broken_link(node.id)
   }
 
@@ -247,7 +236,6 @@ fn View.step_back(self, from: Node) -> Node? {
     succeeds and if result is some(to) { @shows_none(to.id, from.id) } else { from.id == @top }
   }
 
-  proof can_follow(from)
   proof enters(self, from.links.parent else 0, from.id)
   proof crosses(@book, from.links.previous else 0, from.id)
   if from.id == @top { return none }
@@ -271,7 +259,6 @@ fn View.last_inside(self, outer: Node) -> Node {
   }
 
   var node = outer
-  proof can_follow(node)
   while @is_on(node) and node.last_child() is some(child) {
     invariant if @reaches(outer) { @reaches(node) and node.id >= outer.id }
     invariant if @reaches(outer) and is_sound(@book) {
@@ -282,12 +269,8 @@ fn View.last_inside(self, outer: Node) -> Node {
 
     decreases u64.max_value() - node.id
 
-    proof climbs(@book, child.id, node.id)
-    proof descends(@book, outer.id, node.id, child.id)
-    proof can_follow(child)
     node = child
   }
 
-  proof dead_end(self, node.id, past_all())
   node
 }
