@@ -12,3 +12,19 @@
 4. Rewinding takes me back by exactly that much enabled material, and stops at the book's start.
 5. A move that can't be made doesn't lose my place.
 6. A damaged book never hangs or crashes my player.
+
+## Other rules
+- Any kind can be turned off. The book's root is always on, and so is a note while it's being followed, though not the kinds inside it.
+- Turning off the phrase that's playing moves on to the next enabled one. Turning it on again doesn't move back.
+- A clip of no length is never played.
+- A reference can be followed until its paragraph, heading, item or cell ends, but not while references are off. One whose note is missing or silent is refused, and play can go on.
+- Notes may be followed from notes to any depth, even in a circle.
+- Going back from the start of a followed note leaves it, and goes on from where it was entered. Skipping ahead past its end does the same.
+- A jump to a heading, a page or a bookmark closes all open notes, and counts from where the first was entered. So do a bookmark, and a description's heading and page.
+- The previous heading or page is the top of the current one, unless its first phrase is playing. A jump with nowhere to go is refused.
+- Headings and pages can be jumped to while they're turned off, and play starts at the next enabled phrase.
+- A heading inside something that's off doesn't count, but a page does. A heading in an enabled sidebar counts as any other does.
+- Items, rows and columns are counted from 1 among siblings of the same kind. A cell that spans several columns counts as one.
+- A move by time that lands between two phrases gives the start of the later one.
+- From the end of the book, the listener can still go back.
+- A broken link is reported by the move that comes to it, even if only to describe the place. A link that's missing altogether may go unnoticed.
