@@ -4,8 +4,8 @@ part proofs/moves
 
 import ./document { Clip, Node, NodeId, Problem }
 import ./rules {
-  is_enabled, is_in_book, is_node, is_playable, is_sound, is_under, is_target, keeps_entries,
-  length_of, elapsed, past_all, time_along, time_before, time_to,
+  elapsed, enters_no_note, is_enabled, is_in_book, is_node, is_playable, is_sound, is_target,
+  is_under, keeps_entries, length_of, past_all, time_along, time_before, time_to,
 }
 import ./walk { View }
 
@@ -35,7 +35,9 @@ pub fn resume(view: View, trail: [Spot]) -> Trail {
   claim if succeeds { result.size <= trail.size }
   claim if succeeds and trail.last() is some(spot) and is_enabled(view, spot) { result == trail }
   claim if succeeds and is_in_book(view, trail) { is_playable(view, result) }
-  claim if succeeds { keeps_entries(trail, result) }
+  claim if succeeds {
+    keeps_entries(trail, result) and enters_no_note(trail, result)
+  }
 
   for at, spot in reverse trail {
     node = view.under(spot.scope).first_from(:phrase, spot.node) else continue
@@ -48,7 +50,9 @@ pub fn resume(view: View, trail: [Spot]) -> Trail {
 pub fn next_phrase(view: View, trail: [Spot]) -> Trail {
   claim if is_sound(view.book) and is_in_book(view, trail) { succeeds }
   claim if succeeds and is_playable(view, trail) { is_playable(view, result) }
-  claim if succeeds { keeps_entries(trail, result) }
+  claim if succeeds {
+    keeps_entries(trail, result) and enters_no_note(trail, result)
+  }
 
   spot = trail.last() else return []
   outer = trail[..trail.size - 1]
@@ -59,7 +63,9 @@ pub fn next_phrase(view: View, trail: [Spot]) -> Trail {
 pub fn previous_phrase(view: View, trail: [Spot]) -> Trail {
   claim if is_sound(view.book) and is_in_book(view, trail) { succeeds }
   claim if succeeds and is_playable(view, trail) { is_playable(view, result) }
-  claim if succeeds { keeps_entries(trail, result) }
+  claim if succeeds {
+    keeps_entries(trail, result) and enters_no_note(trail, result)
+  }
 
   if trail.is_empty() and view.last(:phrase) is some(node) {
     return [Spot { scope: view.top, node }]
@@ -101,7 +107,9 @@ fn latest_reference(view: View, id: NodeId) -> NodeId? {
 
 pub fn escape(view: View, trail: [Spot]) -> Trail {
   claim if succeeds and is_playable(view, trail) { is_playable(view, result) }
-  claim if succeeds { keeps_entries(trail, result) }
+  claim if succeeds {
+    keeps_entries(trail, result) and enters_no_note(trail, result)
+  }
 
   spot = trail.last() else fail Problem.nothing_to_escape
   outer = trail[..trail.size - 1]
@@ -129,7 +137,9 @@ pub fn rewind(view: View, trail: [Spot], ms: u64) -> Trail {
   }
 
   claim if succeeds and is_playable(view, trail) { is_playable(view, result) }
-  claim if succeeds { keeps_entries(trail, result) }
+  claim if succeeds {
+    keeps_entries(trail, result) and enters_no_note(trail, result)
+  }
 
   if ms == 0 { return trail }
   if not trail.is_empty() { return rewind_from(view, trail, ms) }
@@ -148,7 +158,9 @@ fn rewind_from(view: View, trail: [Spot], ms: u64) -> Trail {
   }
 
   claim if succeeds and ms > 0 and is_in_book(view, trail) { is_playable(view, result) }
-  claim if succeeds { keeps_entries(trail, result) }
+  claim if succeeds {
+    keeps_entries(trail, result) and enters_no_note(trail, result)
+  }
 
   var left = ms
   for at, spot in reverse trail {
@@ -210,7 +222,9 @@ fn seek_back(view: View, from: Spot, ms: u64) -> Seek {
 pub fn skip_ahead(view: View, trail: [Spot], ms: u64) -> Trail {
   claim if is_sound(view.book) and is_in_book(view, trail) { succeeds }
   claim if succeeds and is_playable(view, trail) { is_playable(view, result) }
-  claim if succeeds { keeps_entries(trail, result) }
+  claim if succeeds {
+    keeps_entries(trail, result) and enters_no_note(trail, result)
+  }
 
   var left = ms
   for at, spot in reverse trail {

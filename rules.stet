@@ -118,6 +118,13 @@ pub spec fn is_playable(view: View, trail: [Spot]) -> Bool {
   is_in_book(view, trail) and (trail.size == 0 or is_enabled(view, trail[trail.size - 1]))
 }
 
+// No note has been entered, and the listener is in the same text or note as before, or one that it
+// returns to.
+pub spec fn enters_no_note(before: [Spot], after: [Spot]) -> Bool {
+  last = after.size - 1
+  last <= 0 or (last < before.size and after[last].scope == before[last].scope)
+}
+
 // Each note that's open afterward will return to where it would have before, or if it's new, to the
 // spot that was current.
 pub spec fn keeps_entries(before: [Spot], after: [Spot]) -> Bool {

@@ -8,7 +8,8 @@ import ./jumps
 import ./moves { Spot, Trail, clip_at }
 import ./place { Memo, Place, describe }
 import ./rules {
-  elapsed, is_node, is_playable, is_sound, is_target, keeps_entries, returns_exactly,
+  elapsed, enters_no_note, is_node, is_playable, is_sound, is_target, keeps_entries,
+  returns_exactly,
 }
 import ./walk { View }
 
@@ -31,6 +32,8 @@ pub type Reader { view: View, trail: Trail, memo: Memo = Memo {} }
   }
   // While a note is open, nothing changes the place that it will return to.
   claim every pub method { keeps_entries(old @trail, @trail) }
+  // A note is only entered on request, and only the listener turns a kind on or off.
+  claim every pub method except [follow_note] { enters_no_note(old @trail, @trail) }
   claim every pub method except [set_enabled] { @view == old @view }
 
 // This is true of every reader that a caller can have.

@@ -17,7 +17,11 @@ pub fn View.with_kind(self, kind: Kind, is_on: Bool) -> View {
   view
 }
 
-pub fn View.under(self, top: NodeId) -> View { View { ..self, top } }
+pub fn View.under(self, top: NodeId) -> View {
+  claim result.book == @book and result.top == top and result.off == @off
+
+  View { ..self, top }
+}
 
 // The view in which to look for headings. They divide the book even if they aren't read out.
 pub fn View.for_headings(self) -> View { @with_kind(:heading, is_on: true) }
