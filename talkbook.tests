@@ -62,6 +62,14 @@ test "kinds that are off are left out in both directions" {
   for name in ["c", "b", "a", "title", "title"] { expect reader.previous_phrase().brief() == name }
 }
 
+test "turning a kind off leaves out that kind and no other" {
+  (kind, off) = (each(Kind.all), each(Kind.all))
+  with Document = Book.parse("{kind.name} only 100ms") {
+    var reader = Reader.open(1, 0)
+    expect reader.set_enabled(off, false).brief() == if kind == off { "end" } else { "only" }
+  }
+}
+
 test "turning a kind off moves the listener only if they're in it" {
   var reader = reader_at("n1", 250)
   expect reader.set_enabled(:sidebar, false).brief() == "n1+250"
@@ -101,6 +109,26 @@ test "only a reference that has been heard in this paragraph can be followed" {
   var reader = reader_at(name, 5)
   expect reader.follow_note() fails :no_reference
   expect reader.current().brief() == "{name}+5"
+}
+
+test "a reference outlasts the kind that it's in only if that's running text" {
+  kind = each(Kind.all)
+  with Document = Book.parse("""
+    paragraph
+      {kind.name}
+        note_reference ref 100ms ->footnote
+      {kind.name} next 100ms
+    note footnote 100ms
+    """) {
+    var reader = reader_at("next")
+    if kind is :phrase | :page | :line_number {
+      expect reader.follow_note().brief() == "footnote"
+    } else if kind is :note_reference {
+      expect reader.follow_note() fails :no_note  // The later reference has no note of its own.
+    } else {
+      expect reader.follow_note() fails :no_reference
+    }
+  }
 }
 
 test "a note whose entry has been turned off returns to the next enabled phrase" {
@@ -229,6 +257,25 @@ test "each escape leaves one more structure" with Document = nested {
   expect reader.next_phrase().brief() == "first"
   for name in ["closing", "end"] { expect reader.escape().brief() == name }
   expect reader.escape() fails :nothing_to_escape
+}
+
+test "only a list, a table, a sidebar or a note can be escaped" {
+  kind = each(Kind.all)
+  with Document = Book.parse("""
+    {kind.name}
+      phrase first 100ms
+      phrase second 100ms
+    paragraph after 100ms
+    """) {
+    var reader = reader_at("first")
+    if kind is :list | :table | :sidebar | :note | :producer_note {
+      expect reader.current().place().inside == kind
+      expect reader.escape().brief() == "after"
+    } else {
+      expect reader.current().place().inside is none
+      expect reader.escape() fails :nothing_to_escape
+    }
+  }
 }
 
 test "escaping a note, or the list that ends it, returns to its entry" with Document = nested {
