@@ -17,7 +17,7 @@
 - Any kind can be turned off. The book's root is always on, and so is a note while it's being followed, though not the kinds inside it.
 - Turning off the phrase that's playing moves on to the next enabled one. Turning it on again doesn't move back.
 - A clip of no length is never played.
-- A reference can be followed until its paragraph, heading, item or cell ends, but not while references are off. One whose note is missing or silent is refused, and play can go on.
+- A reference can be followed from the rest of its own paragraph, heading, item or cell, but not from a list or other block inside that, and not while references are off. One whose note is missing or silent is refused, and play can go on.
 - Notes may be followed from notes to any depth, even in a circle.
 - Going back from the start of a followed note leaves it, and goes on from where it was entered. Skipping ahead past its end does the same.
 - A jump to a heading, a page or a bookmark closes all open notes, and counts from where the first was entered. So do a bookmark, and a description's heading and page.

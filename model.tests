@@ -140,12 +140,16 @@ pub fn Model.skip_ahead(edit self, ms: Int) -> Bool {
   true
 }
 
+fn Model.block(self, at: Position) -> Int {
+  inline: List<Kind> = [:phrase, :note_reference, :page, :line_number]
+  @path_in(at).first_where(node => not inline.has(@kind(node))) else at.scope
+}
+
 pub fn Model.follow_note(edit self) -> Bool {
   at = @stack.last() else return false
-  inline: List<Kind> = [:phrase, :note_reference, :page, :line_number]
-  block = @path_in(at).first_where(node => not inline.has(@kind(node))) else at.scope
   reference = @enabled(at.scope, @off)
-      .last_where(node => block <= node <= at.node and @kind(node) == :note_reference)
+      .filter(node => node <= at.node and @kind(node) == :note_reference)
+      .last_where(node => @block(Position { ..at, node }) == @block(at))
     else return false
   note = @book.links[reference].note else return false
   node = @phrases(index_of(note)).first() else return false

@@ -100,9 +100,22 @@ pub fn follow_note(view: View, trail: [Spot]) -> Trail {
 
 // A reference is over in half a second, so it can still be followed later in the same paragraph.
 fn latest_reference(view: View, id: NodeId) -> NodeId? {
-  path = view.path_up(id)
-  block = path.first_where(node => not node.kind().is_inline)?.id else view.top
-  view.last_up_to(:of_kind(:note_reference), id, earliest: block)
+  block = block_around(view, id)
+  var found = view.last_up_to(:of_kind(:note_reference), id, earliest: block)
+
+  // A block can hold others, which have ended by now, as a section holds paragraphs.
+  while found is some(reference) and block_around(view, reference) != block {
+    decreases if found is some(other) { other + 1 } else { 0 }
+
+    found = view.last_before(:of_kind(:note_reference), reference, earliest: block)
+  }
+
+  found
+}
+
+// The paragraph, heading, item or other block whose running text the node is a part of.
+fn block_around(view: View, id: NodeId) -> NodeId {
+  view.path_up(id).first_where(node => not node.kind().is_inline)?.id else view.top
 }
 
 pub fn escape(view: View, trail: [Spot]) -> Trail {

@@ -131,6 +131,24 @@ test "a reference outlasts the kind that it's in only if that's running text" {
   }
 }
 
+const ended_paragraphs = Book.parse("""
+  paragraph
+    note_reference 100ms ->outer
+    list
+      list_item
+        note_reference 100ms ->inner
+    phrase after_list 100ms
+  page between 100ms
+  note outer 100ms
+  note inner 100ms
+  """)
+
+test "a reference can't be followed once its paragraph has ended" with Document = ended_paragraphs {
+  var between = reader_at("between"), after_list = reader_at("after_list")
+  expect between.follow_note() fails :no_reference
+  expect after_list.follow_note().brief() == "outer"
+}
+
 test "a note whose entry has been turned off returns to the next enabled phrase" {
   var reader = reader_at("ref", 120)
   _ = reader.follow_note()
