@@ -4,6 +4,7 @@
 - **Should continuous play follow note references by itself?** It doesn't. A note with two references would then be heard twice, and the spec says that every phrase is heard once. A note plays where it stands in the book, and the listener may also ask for it at a reference.
 - **What if the place that a note was entered from is turned off before the note ends?** Two rules meet here. Leaving out what's turned off wins, so play goes on at the next enabled phrase after that place.
 - **Can the player number its nodes in reading order?** The spec doesn't say how nodes are named. The library asks for ids that rise in reading order, with any gaps, since that lets it notice links that go round in a circle.
+- **Should play find a way round a damaged link?** It doesn't. It stops with `broken_link` and the node's id, so that no chapter is left out unannounced. It also stops at the end of a section that has lost only its `last_child`, since the next description looks back through that link. The player can try `go_to` with a later node, which works if its description doesn't need the link.
 
 ## Rules that must always hold
 1. If I just listen, I hear every enabled phrase once, in reading order.
@@ -27,4 +28,5 @@
 - Items, rows and columns are counted from 1 among siblings of the same kind. A cell that spans several columns counts as one.
 - A move by time that lands between two phrases gives the start of the later one.
 - From the end of the book, the listener can still go back.
-- A broken link is reported by the move that comes to it, even if only to describe the place. A link that's missing altogether may go unnoticed.
+- A link that's wrong or missing is reported by the move that comes to it, even if only to describe the place.
+- A wrong `parent` may go unnoticed by a bookmark or a reference that leads straight into the node. So may links that are damaged to match, as when a section has lost both its first and its last child.

@@ -62,7 +62,7 @@ pub port Document {
 pub type Problem =
   // The book has no such node.
   | unknown_node(NodeId)
-  // One of this node's links is out of reading order, or its other end disagrees.
+  // One of this node's links is missing or out of reading order, or its other end disagrees.
   | broken_link(NodeId)
   // The offset is greater than the clip's length.
   | past_end_of_clip
@@ -102,11 +102,33 @@ pub fn Node.note(self) -> NodeId? {
   if Document.neighbors(@book, note) is none { none } else { note }
 }
 
-// Each link is checked as it's followed, so that a walk can't go round in a circle.
+// Each link is checked as it's followed, so that a walk can't go round in a circle. One that's
+// missing is checked against the opposite link, so that a walk can't silently leave out a chapter.
 
 pub fn Node.parent(self) -> Node? {
   parent = @follow(try @links.parent)
   if parent.id >= @id { fail Problem.broken_link(@id) }
+  parent
+}
+
+// The parent of a node that has no previous sibling. It's refused if the parent has another first
+// child. If the parent has only lost that link, the way back out passes over nothing.
+pub fn Node.parent_of_first(self) -> Node? {
+  parent = try @parent()
+  if parent.is_childless() or (parent.links.first_child else @id) != @id {
+    fail Problem.broken_link(@id)
+  }
+
+  parent
+}
+
+// The same for a node that has no next sibling.
+pub fn Node.parent_of_last(self) -> Node? {
+  parent = try @parent()
+  if parent.is_childless() or (parent.links.last_child else @id) != @id {
+    fail Problem.broken_link(@id)
+  }
+
   parent
 }
 
@@ -123,13 +145,15 @@ pub fn Node.next(self) -> Node? {
 }
 
 pub fn Node.first_child(self) -> Node? {
-  child = @follow(try @links.first_child)
+  if @is_childless() { return none }
+  child = @follow(@links.first_child else fail Problem.broken_link(@id))
   if not @has_child(child) or child.links.previous is not none { fail Problem.broken_link(@id) }
   child
 }
 
 pub fn Node.last_child(self) -> Node? {
-  child = @follow(try @links.last_child)
+  if @is_childless() { return none }
+  child = @follow(@links.last_child else fail Problem.broken_link(@id))
   if not @has_child(child) or child.links.next is not none { fail Problem.broken_link(@id) }
   child
 }
@@ -138,6 +162,8 @@ fn Node.follow(self, id: NodeId) -> Node {
   links = Document.neighbors(@book, id) else fail Problem.broken_link(@id)
   Node { book: @book, id, links }
 }
+
+fn Node.is_childless(self) -> Bool { @links.first_child is none and @links.last_child is none }
 
 fn Node.has_child(self, child: Node) -> Bool { @id < child.id and child.links.parent == @id }
 

@@ -110,6 +110,7 @@ fn ordinal(node: Node, known: Map<NodeId, Size>) -> Size {
     }
 
     found = sibling.previous()
+    if found is none { _ = sibling.parent_of_first() }  // A lost link would cut the count short.
   }
 
   count

@@ -143,3 +143,39 @@ test "in a damaged book, a refusal changes nothing and play never goes back" (se
     }
   }
 }
+
+// A link that's lost must not silently take a chapter with it, in either direction.
+test "one damaged link is reported, or else makes no difference" (seed: u64) {
+  var rng = random.new(seed)
+  book = Book.generate(edit rng)
+  size = book.links.size
+  for _ in 0..20 {
+    var damaged = copy book
+    at = rng.below(size)
+    damage(edit damaged.links[at], edit rng, size)
+
+    // A move that goes straight to a node has only that node's word for what its parent is.
+    is_adopted = damaged.links[at].parent is some(parent) and parent != book.links[at].parent
+
+    var reader = with Document = damaged {
+      Reader.open(1, 0) catch _ { continue }
+    }
+
+    expect reader == with Document = book { Reader.open(1, 0) }
+    for _ in 0..20 {
+      step = Step.generate(edit rng, book)
+      if is_adopted and step.move is :go_to | :follow_note { continue }
+
+      var sound = copy reader
+      expected = with Document = book { step.attempt(edit sound) }
+      answer = with Document = damaged {
+        step.on_reader(edit reader) catch problem {
+          if problem is :broken_link(_) | :unknown_node(_) { continue }
+          none
+        }
+      }
+
+      expect answer == expected
+    }
+  }
+}

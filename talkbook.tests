@@ -1,6 +1,6 @@
 import ./document { Document }
 import ./place { Heading, Page }
-import ./sample_books { Book }
+import ./sample_books { Book, index_of }
 
 const book = Book.parse("""
   heading title 1000ms
@@ -417,4 +417,73 @@ test "a book doesn't open if its first place can't be described" {
   var damaged = Book.parse("paragraph\nphrase a 100ms")
   damaged.links[1].last_child = 20
   with Document = damaged { expect Reader.open(1, 0) fails :broken_link(10) }
+}
+
+const three_chapters = Book.parse("""
+  heading one 100ms
+  section middle
+    phrase a 100ms
+    page b 100ms
+    heading c 100ms
+  heading three 100ms
+  """)
+
+test "play reports a section that has lost its first child, and a bookmark gets past it" {
+  var damaged = three_chapters
+  middle = damaged.id("middle")
+  damaged.links[index_of(middle)].first_child = none
+  with Document = damaged {
+    var reader = reader_at("one", 40)
+    expect reader.next_phrase() fails :broken_link(middle)
+    expect reader.skip_ahead(1000) fails :broken_link(middle)
+    expect reader.current().brief() == "one+40"
+    expect reader.go_to(damaged.id("a"), 0).brief() == "a"
+    expect reader.listen_to_end() == "a b c three end"
+  }
+}
+
+test "play reports a node that has lost its next sibling" {
+  var damaged = three_chapters
+  damaged.links[index_of(damaged.id("a"))].next = none
+  with Document = damaged {
+    var reader = reader_at("a")
+    expect reader.next_phrase() fails :broken_link(damaged.id("a"))
+  }
+}
+
+test "rewinding reports a lost link, and doesn't jump over what it led to" {
+  var damaged = three_chapters
+  broken = damaged.id(each("middle", "b"))
+  edit links = damaged.links[index_of(broken)]
+  if links.last_child is none { links.previous = none } else { links.last_child = none }
+
+  var reader = with Document = three_chapters { reader_at("three") }
+  with Document = damaged { expect reader.rewind(250) fails :broken_link(broken) }
+}
+
+test "a parent that has no children is reported on the way out" {
+  var damaged = three_chapters
+  first = damaged.id("a")
+  damaged.links[index_of(first)].parent = damaged.id("one")
+  with Document = damaged {
+    var reader = Reader.open(1, 0)
+    expect reader.go_to(first, 0) fails :broken_link(first)
+  }
+}
+
+test "an item isn't given a wrong number because a link is lost" {
+  var damaged = Book.parse("""
+    heading 100ms
+    list
+      list_item 100ms
+      list_item second
+        page 100ms
+        heading there 100ms
+    """)
+  second = damaged.id("second")
+  damaged.links[index_of(second)].previous = none
+  with Document = damaged {
+    var reader = Reader.open(1, 0)
+    expect reader.go_to(damaged.id("there"), 0) fails :broken_link(second)
+  }
 }

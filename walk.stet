@@ -227,7 +227,7 @@ fn View.step_forward(self, from: Node) -> Node? {
     }
 
     proof climbs(@book, node.id, node.links.parent else 0)
-    node = node.parent() else fail Problem.broken_link(node.id)
+    node = node.parent_of_last() else fail Problem.broken_link(node.id)
   }
 
   proof closed_shows_none(self, from.id, past_all())
@@ -244,7 +244,7 @@ fn View.step_back(self, from: Node) -> Node? {
   proof crosses(@book, from.links.previous else 0, from.id)
   if from.id == @top { return none }
 
-  previous = from.previous() else return from.parent()
+  previous = from.previous() else return from.parent_of_first()
   last = @last_inside(previous)
   proof closed_shows_none(self, last.id, from.id)
   if last.id >= from.id { fail Problem.broken_link(from.id) }
