@@ -1,7 +1,7 @@
 // A slow, plain reader, written from the rules. It reads the whole book as a flat list, follows no
 // links, and measures time by listing every millisecond.
 
-import ./document { Kind }
+import ./document { Kind, Problem }
 import ./place { Heading, Page, Place }
 import ./sample_books { Book, id_at, index_of }
 
@@ -11,7 +11,7 @@ pub data Position { scope: Int, node: Int, offset: Int = 0 }
 // One millisecond of a phrase, with the number of notes that are open while it's heard.
 data Tick { open_notes: Int, position: Position }
 
-// Each move returns false if it's refused.
+// A move that's refused fails with the problem that the reader has to give.
 pub data Model { book: Book, off: List<Kind> = [], stack: List<Position> = [] }
 
 fn Model.kind(self, node: Int) -> Kind { @book.entries[node].kind }
@@ -61,33 +61,29 @@ fn Model.go_on(edit self, node: Int) {
   }
 }
 
-pub fn Model.played_to(edit self, offset: Int) -> Bool {
-  at = @stack.last() else return offset == 0
-  if offset > @length(at.node) { return false }
-  @stack[@stack.size - 1].offset = offset
-  true
+pub fn Model.played_to(edit self, offset: Int) {
+  if offset > (@stack.last().map(at => @length(at.node)) else 0) { fail Problem.past_end_of_clip }
+  if not @stack.is_empty() { @stack[@stack.size - 1].offset = offset }
 }
 
-pub fn Model.set_enabled(edit self, kind: Kind, is_enabled: Bool) -> Bool {
+pub fn Model.set_enabled(edit self, kind: Kind, is_enabled: Bool) {
   @off.retain(other => other != kind)
   if not is_enabled { @off.push(kind) }
   if @stack.last() is some(at) { @go_on(at.node) }
-  true
 }
 
-pub fn Model.next_phrase(edit self) -> Bool {
+pub fn Model.next_phrase(edit self) {
   if @stack.last() is some(at) { @go_on(at.node + 1) }
-  true
 }
 
-pub fn Model.previous_phrase(edit self) -> Bool {
+pub fn Model.previous_phrase(edit self) {
   if @stack.is_empty() { return @go_to(@phrases(0).last() else 0, 0) }
 
   var limit = @stack[@stack.size - 1].node - 1
   while @stack.pop() is some(at) {
     if @phrases(at.scope).last_where(phrase => phrase <= limit) is some(node) {
       @stack.push(Position { scope: at.scope, node })
-      return true
+      return
     }
 
     if @stack.last() is some(entry) { limit = entry.node }
@@ -117,27 +113,19 @@ fn Model.ticks(self, is_past: Bool) -> List<Tick> {
   ticks
 }
 
-fn Model.stop_at(edit self, tick: Tick) -> Bool {
+fn Model.stop_at(edit self, tick: Tick) {
   @stack.truncate(tick.open_notes)
   @stack.push(tick.position)
-  true
 }
 
-pub fn Model.rewind(edit self, ms: Int) -> Bool {
+pub fn Model.rewind(edit self, ms: Int) {
   past = @ticks(is_past: true)
-  if ms == 0 {
-    true
-  } else if ms > past.size {
-    @go_to(0, 0)
-  } else {
-    @stop_at(past[past.size - ms])
-  }
+  if ms > past.size { @go_to(0, 0) } else if ms > 0 { @stop_at(past[past.size - ms]) }
 }
 
-pub fn Model.skip_ahead(edit self, ms: Int) -> Bool {
+pub fn Model.skip_ahead(edit self, ms: Int) {
   if @ticks(is_past: false).get(ms) is some(tick) { return @stop_at(tick) }
   @stack.clear()
-  true
 }
 
 fn Model.block(self, at: Position) -> Int {
@@ -145,16 +133,15 @@ fn Model.block(self, at: Position) -> Int {
   @path_in(at).first_where(node => not inline.has(@kind(node))) else at.scope
 }
 
-pub fn Model.follow_note(edit self) -> Bool {
-  at = @stack.last() else return false
+pub fn Model.follow_note(edit self) {
+  at = @stack.last() else fail Problem.no_reference
   reference = @enabled(at.scope, @off)
       .filter(node => node <= at.node and @kind(node) == :note_reference)
       .last_where(node => @block(Position { ..at, node }) == @block(at))
-    else return false
-  note = @book.links[reference].note else return false
-  node = @phrases(index_of(note)).first() else return false
+    else fail Problem.no_reference
+  note = @book.links[reference].note else fail Problem.no_note
+  node = @phrases(index_of(note)).first() else fail Problem.no_note
   @stack.push(Position { scope: index_of(note), node })
-  true
 }
 
 fn Model.structure(self, at: Position) -> Int? {
@@ -162,18 +149,17 @@ fn Model.structure(self, at: Position) -> Int? {
     .first_where(node => @kind(node) is :list | :table | :note | :sidebar | :producer_note)
 }
 
-pub fn Model.escape(edit self) -> Bool {
-  at = @stack.last() else return false
-  if @stack.size == 1 and @structure(at) is none { return false }
+pub fn Model.escape(edit self) {
+  at = @stack.last() else fail Problem.nothing_to_escape
+  if @stack.size == 1 and @structure(at) is none { fail Problem.nothing_to_escape }
   outer = @structure(at) else at.scope
   @go_on(outer + @nodes().count(node => @path(node).has(outer)))
-  true
 }
 
-pub fn Model.go_to(edit self, node: Int, offset: Int) -> Bool {
-  if node >= @book.entries.size { return false }
+pub fn Model.go_to(edit self, node: Int, offset: Int) {
+  if node >= @book.entries.size { fail Problem.unknown_node(id_at(node)) }
   found = @phrases(0).first_where(phrase => phrase >= node)
-  if found == node and offset > @length(node) { return false }
+  if found == node and offset > @length(node) { fail Problem.past_end_of_clip }
 
   @stack.clear()
   if found is some(phrase) {
@@ -183,22 +169,21 @@ pub fn Model.go_to(edit self, node: Int, offset: Int) -> Bool {
       offset: if phrase == node { offset } else { 0 },
     })
   }
-
-  true
 }
 
-pub fn Model.jump(edit self, to: Int?) -> Bool {
-  mark = to else return false
-  @phrases(0).any(phrase => phrase >= mark) and @go_to(mark, 0)
+pub fn Model.jump(edit self, to: Int?) {
+  mark = to else fail Problem.not_found
+  if not @phrases(0).any(phrase => phrase >= mark) { fail Problem.not_found }
+  @go_to(mark, 0)
 }
 
-pub fn Model.jump_ahead(edit self, marks: [Int]) -> Bool {
-  at = @stack.first() else return false
+pub fn Model.jump_ahead(edit self, marks: [Int]) {
+  at = @stack.first() else fail Problem.not_found
   @jump(marks.first_where(mark => mark > at.node))
 }
 
 // Goes to the last mark that leads to an earlier phrase.
-pub fn Model.jump_back(edit self, marks: [Int]) -> Bool {
+pub fn Model.jump_back(edit self, marks: [Int]) {
   here = @stack.first()?.node else @book.entries.size
   phrases = @phrases(0)
   @jump(marks.last_where(mark => phrases.any(phrase => mark <= phrase < here)))

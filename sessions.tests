@@ -1,7 +1,7 @@
 // Random listening sessions in random books.
 
 import random
-import ./document { Document, Kind, Neighbors, NodeId }
+import ./document { Document, Kind, Neighbors, NodeId, Problem }
 import ./model { Model }
 import ./sample_books { Book, id_at }
 import ./talkbook { Bookmark, Playback, Reader }
@@ -58,7 +58,7 @@ fn Step.on_reader(self, edit reader: Reader) -> Playback {
   }
 }
 
-fn Step.on_model(self, edit model: Model) -> Bool {
+fn Step.on_model(self, edit model: Model) {
   match @move {
     :played_to => model.played_to(@small)
     :next_phrase => model.next_phrase()
@@ -80,9 +80,16 @@ fn Step.on_model(self, edit model: Model) -> Bool {
   }
 }
 
-// Returns none if the move is refused.
-fn Step.attempt(self, edit reader: Reader) -> Playback? {
-  @on_reader(edit reader) catch _ { none }
+type Outcome = moved(Playback) | refused(Problem)
+
+fn Step.attempt(self, edit reader: Reader) -> Outcome {
+  answer = @on_reader(edit reader) catch problem { return :refused(problem) }
+  :moved(answer)
+}
+
+fn Step.refusal(self, edit model: Model) -> Problem? {
+  @on_model(edit model) catch problem { return problem }
+  none
 }
 
 test "a reader agrees with a plain model" (seed: u64) {
@@ -90,12 +97,16 @@ test "a reader agrees with a plain model" (seed: u64) {
   book = Book.generate(edit rng)
   with Document = book {
     var reader = Reader.open(1, 0), model = Model { book }
-    _ = model.go_to(0, 0)
+    model.go_to(0, 0)
     for _ in 0..100 {
       step = Step.generate(edit rng, book)
       answer = step.attempt(edit reader)
-      expect (answer is not none) == step.on_model(edit model)
-      expect answer is none or answer == reader.current()
+      if step.refusal(edit model) is some(problem) {
+        expect answer == :refused(problem)
+      } else {
+        expect answer == :moved(reader.current())
+      }
+
       expect reader.bookmark() == model.stack.first()
         .map(at => Bookmark { node: id_at(at.node), offset_ms: u32(at.offset) })
 
@@ -134,8 +145,8 @@ test "in a damaged book, a refusal changes nothing and play never goes back" (se
       step = Step.generate(edit rng, book)
       before = copy reader
       answer = step.attempt(edit reader)
-      if answer is none { expect reader == before }
-      if step.move == :next_phrase and answer is some(:play(cue)) {
+      if answer is :refused(_) { expect reader == before }
+      if step.move == :next_phrase and answer is :moved(:play(cue)) {
         if (before.current() catch _ { continue }) is :play(last) and last.place.open_notes == 0 {
           expect cue.node > last.node
         }
@@ -168,14 +179,8 @@ test "one damaged link is reported, or else makes no difference" (seed: u64) {
 
       var sound = copy reader
       expected = with Document = book { step.attempt(edit sound) }
-      answer = with Document = damaged {
-        step.on_reader(edit reader) catch problem {
-          if problem is :broken_link(_) | :unknown_node(_) { continue }
-          none
-        }
-      }
-
-      expect answer == expected
+      answer = with Document = damaged { step.attempt(edit reader) }
+      expect answer == expected or answer is :refused(:broken_link(_) | :unknown_node(_))
     }
   }
 }
