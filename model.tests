@@ -1,18 +1,18 @@
 // A slow, plain reader, written from the rules. It reads the whole book as a flat list, follows no
-// links, and measures time by listing every millisecond.
+// links, and measures time by listing all that's heard before or after the listener's place.
 
-import ./document { Kind, Problem }
+import ./document { Kind, NodeId, Problem }
 import ./place { Heading, Page, Place }
-import ./sample_books { Book, id_at, index_of }
+import ./sample_books { Book }
 
 // Nodes are given by their indexes.
 pub data Position { scope: Int, node: Int, offset: Int = 0 }
 
-// One millisecond of a phrase, with the number of notes that are open while it's heard.
-data Tick { open_notes: Int, position: Position }
+// A part of a phrase, with the number of notes that are open while it's heard.
+data Stretch { open_notes: Int, start: Position, length: Int }
 
 // A move that's refused fails with the problem that the reader has to give.
-pub data Model { book: Book, off: List<Kind> = [], stack: List<Position> = [] }
+pub data Model { book: Book, root: Int, off: List<Kind> = [], stack: List<Position> = [] }
 
 fn Model.kind(self, node: Int) -> Kind { @book.entries[node].kind }
 fn Model.length(self, node: Int) -> Int { @book.entries[node].length_ms else 0 }
@@ -45,11 +45,11 @@ fn Model.phrases(self, scope: Int) -> List<Int> {
 }
 
 pub fn Model.headings(self, level: u8) -> List<Int> {
-  @enabled(0, @off.filter(kind => kind != :heading))
+  @enabled(@root, @off.filter(kind => kind != :heading))
     .filter(node => @kind(node) == :heading and (@book.entries[node].number else 1) <= level)
 }
 
-pub fn Model.pages(self) -> List<Int> { @nodes().filter(node => @kind(node) == :page) }
+pub fn Model.pages(self) -> List<Int> { @enabled(@root, []).filter(node => @kind(node) == :page) }
 
 // Plays the first phrase from `node` on, and leaves each note that has no more.
 fn Model.go_on(edit self, node: Int) {
@@ -77,7 +77,7 @@ pub fn Model.next_phrase(edit self) {
 }
 
 pub fn Model.previous_phrase(edit self) {
-  if @stack.is_empty() { return @go_to(@phrases(0).last() else 0, 0) }
+  if @stack.is_empty() { return @land(@phrases(@root).last() else @root, 0) }
 
   var limit = @stack[@stack.size - 1].node - 1
   while @stack.pop() is some(at) {
@@ -89,44 +89,56 @@ pub fn Model.previous_phrase(edit self) {
     if @stack.last() is some(entry) { limit = entry.node }
   }
 
-  @go_to(0, 0)
+  @land(@root, 0)
 }
 
-// Every enabled millisecond before the listener's place, or every one from it on, in the order that
-// they're heard.
-fn Model.ticks(self, is_past: Bool) -> List<Tick> {
-  end: List<Position> = [Position { scope: 0, node: @book.entries.size }]
-  var ticks = List<Tick>()
+// All that's enabled before the listener's place, or from it on, in the order that it's heard.
+fn Model.stretches(self, is_past: Bool) -> List<Stretch> {
+  end: List<Position> = [Position { scope: @root, node: @book.entries.size }]
+  var stretches = List<Stretch>()
   for open_notes, at in if @stack.is_empty() { end } else { @stack } {
-    var part = List<Tick>()
+    var part = List<Stretch>()
     for node in @phrases(at.scope) {
-      for offset in 0..@length(node) {
-        if ((node, offset) < (at.node, at.offset)) == is_past {
-          part.push(Tick { open_notes, position: Position { scope: at.scope, node, offset } })
-        }
-      }
+      heard = if node < at.node { @length(node) } else if node == at.node { at.offset } else { 0 }
+      (offset, length) = if is_past { (0, heard) } else { (heard, @length(node) - heard) }
+      part.push(Stretch { open_notes, start: Position { scope: at.scope, node, offset }, length })
     }
 
-    ticks = if is_past { ticks + part } else { part + ticks }
+    stretches = if is_past { stretches + part } else { part + stretches }
   }
 
-  ticks
+  stretches
 }
 
-fn Model.stop_at(edit self, tick: Tick) {
-  @stack.truncate(tick.open_notes)
-  @stack.push(tick.position)
+// The times to rewind or to skip ahead by that lead exactly to the edge of a phrase.
+pub fn Model.edges(self, is_past: Bool) -> List<Int> {
+  var lengths = @stretches(is_past).map(stretch => stretch.length)
+  if is_past { lengths.reverse() }
+  List.filled_by(lengths.size + 1, count => lengths[..count].sum())
 }
 
-pub fn Model.rewind(edit self, ms: Int) {
-  past = @ticks(is_past: true)
-  if ms > past.size { @go_to(0, 0) } else if ms > 0 { @stop_at(past[past.size - ms]) }
-}
+// Stops at the millisecond that's heard after `ms` of the stretches, or else at the book's end.
+fn Model.stop_after(edit self, stretches: [Stretch], ms: i128) {
+  var left = ms
+  for stretch in stretches {
+    if left < stretch.length {
+      @stack.truncate(stretch.open_notes)
+      return @stack.push(Position { ..stretch.start, offset: stretch.start.offset + Int(left) })
+    }
 
-pub fn Model.skip_ahead(edit self, ms: Int) {
-  if @ticks(is_past: false).get(ms) is some(tick) { return @stop_at(tick) }
+    left -= stretch.length
+  }
+
   @stack.clear()
 }
+
+pub fn Model.rewind(edit self, ms: i128) {
+  past = @stretches(is_past: true)
+  total = past.sum(stretch => stretch.length)
+  if ms > total { @land(@root, 0) } else if ms > 0 { @stop_after(past, total - ms) }
+}
+
+pub fn Model.skip_ahead(edit self, ms: i128) { @stop_after(@stretches(is_past: false), ms) }
 
 fn Model.block(self, at: Position) -> Int {
   inline: List<Kind> = [:phrase, :note_reference, :page, :line_number]
@@ -139,9 +151,10 @@ pub fn Model.follow_note(edit self) {
       .filter(node => node <= at.node and @kind(node) == :note_reference)
       .last_where(node => @block(Position { ..at, node }) == @block(at))
     else fail Problem.no_reference
-  note = @book.links[reference].note else fail Problem.no_note
-  node = @phrases(index_of(note)).first() else fail Problem.no_note
-  @stack.push(Position { scope: index_of(note), node })
+  id = @book.links[reference].note else fail Problem.no_note
+  note = @book.ids.find(id) else fail Problem.no_note
+  node = @phrases(note).first() else fail Problem.no_note
+  @stack.push(Position { scope: note, node })
 }
 
 fn Model.structure(self, at: Position) -> Int? {
@@ -156,15 +169,20 @@ pub fn Model.escape(edit self) {
   @go_on(outer + @nodes().count(node => @path(node).has(outer)))
 }
 
-pub fn Model.go_to(edit self, node: Int, offset: Int) {
-  if node >= @book.entries.size { fail Problem.unknown_node(id_at(node)) }
-  found = @phrases(0).first_where(phrase => phrase >= node)
+pub fn Model.go_to(edit self, id: NodeId, offset: Int) {
+  node = @enabled(@root, []).first_where(node => @book.ids[node] == id)
+    else fail Problem.unknown_node(id)
+  @land(node, offset)
+}
+
+fn Model.land(edit self, node: Int, offset: Int) {
+  found = @phrases(@root).first_where(phrase => phrase >= node)
   if found == node and offset > @length(node) { fail Problem.past_end_of_clip }
 
   @stack.clear()
   if found is some(phrase) {
     @stack.push(Position {
-      scope: 0,
+      scope: @root,
       node: phrase,
       offset: if phrase == node { offset } else { 0 },
     })
@@ -173,8 +191,8 @@ pub fn Model.go_to(edit self, node: Int, offset: Int) {
 
 pub fn Model.jump(edit self, to: Int?) {
   mark = to else fail Problem.not_found
-  if not @phrases(0).any(phrase => phrase >= mark) { fail Problem.not_found }
-  @go_to(mark, 0)
+  if not @phrases(@root).any(phrase => phrase >= mark) { fail Problem.not_found }
+  @land(mark, 0)
 }
 
 pub fn Model.jump_ahead(edit self, marks: [Int]) {
@@ -185,7 +203,7 @@ pub fn Model.jump_ahead(edit self, marks: [Int]) {
 // Goes to the last mark that leads to an earlier phrase.
 pub fn Model.jump_back(edit self, marks: [Int]) {
   here = @stack.first()?.node else @book.entries.size
-  phrases = @phrases(0)
+  phrases = @phrases(@root)
   @jump(marks.last_where(mark => phrases.any(phrase => mark <= phrase < here)))
 }
 
@@ -205,11 +223,11 @@ pub fn Model.place(self) -> Place {
   followed: Kind? = if @stack.size > 1 { :note } else { none }
   Place {
     heading: heading.map(node => Heading {
-      node: id_at(node),
+      node: @book.ids[node],
       level: @book.entries[node].number else 1,
     }),
     page: page.map(node => Page {
-      node: id_at(node),
+      node: @book.ids[node],
       number: @book.entries[node].number.map(n => u32(n)),
     }),
     open_notes: @stack.size - 1,

@@ -11,38 +11,36 @@ pub data Entry {
   number: u8? = none,
 }
 
-// A book's nodes in reading order. A node's id is ten times its index, so that ids have gaps.
-pub data Book { entries: List<Entry>, links: List<Neighbors> }
+// A book's nodes in reading order.
+pub data Book { entries: List<Entry>, ids: List<NodeId>, links: List<Neighbors> }
 
-pub fn id_at(index: Int) -> NodeId { u64(index * 10) }
-pub fn index_of(id: NodeId) -> Int { Int(id / 10) }
-
-pub fn Book.new(entries: [Entry]) -> Book {
-  var links = List.filled(entries.size, Neighbors {}), open = List<Int>()
+pub fn Book.new(entries: [Entry], ids: [NodeId]) -> Book {
+  var book = Book { entries, ids, links: List.filled(entries.size, Neighbors {}) }
+  var open = List<Int>()
   for index, entry in entries {
     open.truncate(entry.depth)
     if open.last() is some(parent) {
-      links[index].parent = id_at(parent)
-      links[index].previous = links[parent].last_child
-      if links[parent].last_child is some(previous) {
-        links[index_of(previous)].next = id_at(index)
+      book.links[index].parent = ids[parent]
+      book.links[index].previous = book.links[parent].last_child
+      if book.links[parent].last_child is some(previous) {
+        book.links[book.index_of(previous)].next = ids[index]
       } else {
-        links[parent].first_child = id_at(index)
+        book.links[parent].first_child = ids[index]
       }
 
-      links[parent].last_child = id_at(index)
+      book.links[parent].last_child = ids[index]
     }
 
     open.push(index)
   }
 
-  Book { entries, links }
+  book
 }
 
 // Reads an outline with a node on each line, which is indented by two spaces under its parent. A
 // line has the node's kind, and may go on with its name and a clip's length, as in "phrase a
-// 500ms". The root is left out, and its id is 0. A reference names its note by "->name", and a
-// heading's level or a page's number is written "#2".
+// 500ms". The root is left out. Its id is 0, and the others are 10, 20 and so on. A reference names
+// its note by "->name", and a heading's level or a page's number is written "#2".
 pub fn Book.parse(outline: Str) -> Book {
   var entries: List<Entry> = [Entry { kind: :section, depth: 0, name: "root" }]
   var references = List<(Int, Str)>()
@@ -65,61 +63,88 @@ pub fn Book.parse(outline: Str) -> Book {
     entries.push(entry)
   }
 
-  var book = Book.new(entries)
+  var book = Book.new(entries, List.filled_by(entries.size, index => u64(index * 10)))
   for (index, note) in references { book.links[index].note = book.id(note) }
   book
 }
 
-// A book of any shape, with clips of a few milliseconds. It has only a few kinds, so that they meet
-// often, and a reference may point to any node.
+// A book of any shape. It has only a few kinds, so that they meet often, and a reference may point
+// to any node or to one that's missing. Half of the books have long clips among their short ones.
 pub fn Book.generate(edit rng: random.Rng) -> Book {
   var kinds: List<Kind> = [:note_reference, :note_reference, :heading, :page, :phrase]
   for _ in 0..5 { kinds.push(Kind.all[rng.below(Kind.all.size)]) }
 
   size = 1 + rng.below(30)
+  has_long_clips = rng.below(2) == 0
   var entries = List<Entry>()
   for index in 0..size {
     deepest = if entries.last() is some(last) { last.depth + 1 } else { 0 }
     entries.push(Entry {
       kind: kinds[rng.below(kinds.size)],
       depth: if index == 0 { 0 } else { max(1, deepest - rng.below(3)) },
-      length_ms: if rng.below(4) == 0 { none } else { u32(rng.below(5)) },
+      length_ms: if rng.below(4) == 0 { none } else { random_length(edit rng, has_long_clips) },
       number: if rng.below(4) == 0 { none } else { u8(1 + rng.below(3)) },
     })
   }
 
-  var book = Book.new(entries)
-  for edit links in book.links {
-    if rng.below(8) > 0 { links.note = id_at(rng.below(size)) }
+  var book = Book.new(entries, random_ids(edit rng, size))
+  for index in 0..size {
+    if rng.below(8) > 0 { book.links[index].note = book.random_id(edit rng) }
   }
 
   book
 }
 
-pub fn Book.id(self, name: Str) -> NodeId {
-  id_at(@entries.find_where(entry => entry.name == name) else panic("no node is called {name}"))
+fn random_length(edit rng: random.Rng, may_be_long: Bool) -> u32 {
+  match if may_be_long { rng.below(3) } else { 0 } {
+    0 => u32(rng.below(5))
+    1 => u32(rng.below(1 << 32))
+    else => u32.max_value() - u32(rng.below(2))
+  }
 }
 
-pub fn Book.name(self, id: NodeId) -> Text { @entries[index_of(id)].name }
+// Rising ids, with no gaps or with huge ones. They start at 0, cross 2^63 or end at the largest.
+fn random_ids(edit rng: random.Rng, size: Int) -> List<NodeId> {
+  widest_gap = [1, 10, 1 << 57][rng.below(3)]
+  var ids: List<NodeId> = [0]
+  for index in 1..size { ids.push(ids[index - 1] + u64(1 + rng.below(widest_gap))) }
+
+  last = ids[size - 1]
+  first = [0, (1 << 63) - last / 2, u64.max_value() - last][rng.below(3)]
+  ids.map(id => first + id)
+}
+
+// The id of a node, or now and then the number beside one, which may not be an id.
+pub fn Book.random_id(self, edit rng: random.Rng) -> NodeId {
+  id = @ids[rng.below(@ids.size)]
+  if rng.below(10) == 0 { id ^ 1 } else { id }
+}
+
+// The real player would read outside its book if it were asked about a node that it doesn't have.
+pub fn Book.index_of(self, id: NodeId) -> Int { @ids.find(id) else panic("there's no node {id}") }
+
+pub fn Book.id(self, name: Str) -> NodeId {
+  @ids[@entries.find_where(entry => entry.name == name) else panic("no node is called {name}")]
+}
+
+pub fn Book.name(self, id: NodeId) -> Text { @entries[@index_of(id)].name }
 
 pub Book is Document {
-  fn neighbors(self, _book: BookId, node: NodeId) -> Neighbors? {
-    if node % 10 == 0 { @links.get(index_of(node)) } else { none }
-  }
+  fn neighbors(self, _book: BookId, node: NodeId) -> Neighbors? { @links[try @ids.find(node)] }
 
-  fn kind(self, _book: BookId, node: NodeId) -> Kind { @entries[index_of(node)].kind }
+  fn kind(self, _book: BookId, node: NodeId) -> Kind { @entries[@index_of(node)].kind }
 
   fn clip(self, _book: BookId, node: NodeId) -> Clip? {
-    Clip { audio: node, begin_ms: 7, length_ms: try @entries[index_of(node)].length_ms }
+    Clip { audio: node, begin_ms: 7, length_ms: try @entries[@index_of(node)].length_ms }
   }
 
   fn heading_level(self, _book: BookId, node: NodeId) -> u8 {
-    if @entries[index_of(node)].kind != :heading { panic("only a heading has a level") }
-    @entries[index_of(node)].number else 1
+    if @entries[@index_of(node)].kind != :heading { panic("only a heading has a level") }
+    @entries[@index_of(node)].number else 1
   }
 
   fn page_number(self, _book: BookId, node: NodeId) -> u32? {
-    if @entries[index_of(node)].kind != :page { panic("only a page has a number") }
-    u32(try @entries[index_of(node)].number)
+    if @entries[@index_of(node)].kind != :page { panic("only a page has a number") }
+    u32(try @entries[@index_of(node)].number)
   }
 }

@@ -1,9 +1,9 @@
 // Random listening sessions in random books.
 
 import random
-import ./document { Document, Kind, Neighbors, NodeId, Problem }
+import ./document { Document, Kind, NodeId, Problem }
 import ./model { Model }
-import ./sample_books { Book, id_at }
+import ./sample_books { Book }
 import ./talkbook { Bookmark, Playback, Reader }
 
 type Move =
@@ -23,23 +23,39 @@ type Move =
   | set_enabled
 
 // A move uses whichever of the arguments it needs.
-data Step { move: Move, small: u8, ms: u8, node: Int, kind: Kind, is_enabled: Bool }
+data Step {
+  move: Move,
+  small: u8,
+  offset_ms: u32,
+  ms: u64,
+  node: NodeId,
+  kind: Kind,
+  is_enabled: Bool,
+}
 
 fn Step.generate(edit rng: random.Rng, book: Book) -> Step {
+  length_ms = Int(book.entries[rng.below(book.entries.size)].length_ms else 0)
   Step {
     move: if rng.below(4) == 0 { :follow_note } else { Move.all[rng.below(Move.all.size)] },
     small: u8(rng.below(4)),
-    ms: u8(rng.below(16)),
-    node: rng.below(book.entries.size + 1),
+    offset_ms: u32([rng.below(4), rng.below(length_ms + 1), length_ms][rng.below(3)]),
+    ms: if rng.below(16) == 0 { u64.max_value() } else { u64(rng.below(4 * length_ms + 16)) },
+    node: book.random_id(edit rng),
     kind: book.entries[rng.below(book.entries.size)].kind,
     is_enabled: rng.below(3) > 0,
   }
 }
 
+// Among long clips, a random time would never come within a millisecond of a phrase's edge.
+fn Step.aim_at_edge(edit self, edit rng: random.Rng, model: Model) {
+  edges = model.edges(is_past: @move == :rewind)
+  @ms = u64(max(0, edges[rng.below(edges.size)] + rng.below(3) - 1))
+}
+
 fn Step.on_reader(self, edit reader: Reader) -> Playback {
   match @move {
     :played_to => {
-      reader.played_to(@small)
+      reader.played_to(@offset_ms)
       reader.current()
     }
     :next_phrase => reader.next_phrase()
@@ -53,14 +69,14 @@ fn Step.on_reader(self, edit reader: Reader) -> Playback {
     :next_page => reader.next_page()
     :previous_page => reader.previous_page()
     :go_to_page => reader.go_to_page(@small)
-    :go_to => reader.go_to(id_at(@node), @small)
+    :go_to => reader.go_to(@node, @offset_ms)
     :set_enabled => reader.set_enabled(@kind, @is_enabled)
   }
 }
 
 fn Step.on_model(self, edit model: Model) {
   match @move {
-    :played_to => model.played_to(@small)
+    :played_to => model.played_to(@offset_ms)
     :next_phrase => model.next_phrase()
     :previous_phrase => model.previous_phrase()
     :rewind => model.rewind(@ms)
@@ -75,7 +91,7 @@ fn Step.on_model(self, edit model: Model) {
       page = model.pages().first_where(node => model.book.entries[node].number == @small)
       model.jump(page)
     }
-    :go_to => model.go_to(@node, @small)
+    :go_to => model.go_to(@node, @offset_ms)
     :set_enabled => model.set_enabled(@kind, @is_enabled)
   }
 }
@@ -95,11 +111,20 @@ fn Step.refusal(self, edit model: Model) -> Problem? {
 test "a reader agrees with a plain model" (seed: u64) {
   var rng = random.new(seed)
   book = Book.generate(edit rng)
+
+  // A player may open just one part of its document, whose notes may be outside that part.
+  parents = book.links.filter_map(links => links.parent)
+  root = if rng.below(3) == 0 { rng.choice(parents) else book.ids[0] } else { book.ids[0] }
+
   with Document = book {
-    var reader = Reader.open(1, 0), model = Model { book }
-    model.go_to(0, 0)
+    var reader = Reader.open(1, root), model = Model { book, root: book.index_of(root) }
+    model.go_to(root, 0)
     for _ in 0..100 {
-      step = Step.generate(edit rng, book)
+      var step = Step.generate(edit rng, book)
+      if step.move is :rewind | :skip_ahead and rng.below(2) == 0 {
+        step.aim_at_edge(edit rng, model)
+      }
+
       answer = step.attempt(edit reader)
       if step.refusal(edit model) is some(problem) {
         expect answer == :refused(problem)
@@ -108,11 +133,11 @@ test "a reader agrees with a plain model" (seed: u64) {
       }
 
       expect reader.bookmark() == model.stack.first()
-        .map(at => Bookmark { node: id_at(at.node), offset_ms: u32(at.offset) })
+        .map(at => Bookmark { node: book.ids[at.node], offset_ms: u32(at.offset) })
 
       if model.stack.last() is some(at) {
         :play(cue) = reader.current() else panic("the book ended early")
-        expect (cue.node, Int(cue.offset_ms)) == (id_at(at.node), at.offset)
+        expect (cue.node, Int(cue.offset_ms)) == (book.ids[at.node], at.offset)
         expect cue.clip == Document.clip(1, cue.node)
         expect cue.place == model.place()
       } else {
@@ -122,8 +147,9 @@ test "a reader agrees with a plain model" (seed: u64) {
   }
 }
 
-fn damage(edit links: Neighbors, edit rng: random.Rng, size: Int) {
-  wrong: NodeId? = if rng.below(5) == 0 { none } else { id_at(rng.below(size + 1)) }
+fn Book.damage(edit self, at: Int, edit rng: random.Rng) {
+  wrong: NodeId? = if rng.below(5) == 0 { none } else { @random_id(edit rng) }
+  edit links = @links[at]
   match rng.below(5) {
     0 => links.parent = wrong
     1 => links.previous = wrong
@@ -137,10 +163,10 @@ test "in a damaged book, a refusal changes nothing and play never goes back" (se
   var rng = random.new(seed)
   var book = Book.generate(edit rng)
   size = book.links.size
-  for _ in 0..=rng.below(4) { damage(edit book.links[rng.below(size)], edit rng, size) }
+  for _ in 0..=rng.below(4) { book.damage(rng.below(size), edit rng) }
 
   with Document = book {
-    var reader = Reader.open(1, 0) catch _ { return }
+    var reader = Reader.open(1, book.ids[0]) catch _ { return }
     for _ in 0..100 {
       step = Step.generate(edit rng, book)
       before = copy reader
@@ -163,16 +189,16 @@ test "one damaged link is reported, or else makes no difference" (seed: u64) {
   for _ in 0..20 {
     var damaged = copy book
     at = rng.below(size)
-    damage(edit damaged.links[at], edit rng, size)
+    damaged.damage(at, edit rng)
 
     // A move that goes straight to a node has only that node's word for what its parent is.
     is_adopted = damaged.links[at].parent is some(parent) and parent != book.links[at].parent
 
     var reader = with Document = damaged {
-      Reader.open(1, 0) catch _ { continue }
+      Reader.open(1, book.ids[0]) catch _ { continue }
     }
 
-    expect reader == with Document = book { Reader.open(1, 0) }
+    expect reader == with Document = book { Reader.open(1, book.ids[0]) }
     for _ in 0..20 {
       step = Step.generate(edit rng, book)
       if is_adopted and step.move is :go_to | :follow_note { continue }

@@ -1,6 +1,6 @@
 import ./document { Document }
 import ./place { Heading, Page }
-import ./sample_books { Book, index_of }
+import ./sample_books { Book }
 
 const book = Book.parse("""
   heading title 1000ms
@@ -431,7 +431,7 @@ const three_chapters = Book.parse("""
 test "play reports a section that has lost its first child, and a bookmark gets past it" {
   var damaged = three_chapters
   middle = damaged.id("middle")
-  damaged.links[index_of(middle)].first_child = none
+  damaged.links[damaged.index_of(middle)].first_child = none
   with Document = damaged {
     var reader = reader_at("one", 40)
     expect reader.next_phrase() fails :broken_link(middle)
@@ -444,7 +444,7 @@ test "play reports a section that has lost its first child, and a bookmark gets 
 
 test "play reports a node that has lost its next sibling" {
   var damaged = three_chapters
-  damaged.links[index_of(damaged.id("a"))].next = none
+  damaged.links[damaged.index_of(damaged.id("a"))].next = none
   with Document = damaged {
     var reader = reader_at("a")
     expect reader.next_phrase() fails :broken_link(damaged.id("a"))
@@ -454,7 +454,7 @@ test "play reports a node that has lost its next sibling" {
 test "rewinding reports a lost link, and doesn't jump over what it led to" {
   var damaged = three_chapters
   broken = damaged.id(each("middle", "b"))
-  edit links = damaged.links[index_of(broken)]
+  edit links = damaged.links[damaged.index_of(broken)]
   if links.last_child is none { links.previous = none } else { links.last_child = none }
 
   var reader = with Document = three_chapters { reader_at("three") }
@@ -464,7 +464,7 @@ test "rewinding reports a lost link, and doesn't jump over what it led to" {
 test "a parent that has no children is reported on the way out" {
   var damaged = three_chapters
   first = damaged.id("a")
-  damaged.links[index_of(first)].parent = damaged.id("one")
+  damaged.links[damaged.index_of(first)].parent = damaged.id("one")
   with Document = damaged {
     var reader = Reader.open(1, 0)
     expect reader.go_to(first, 0) fails :broken_link(first)
@@ -481,7 +481,7 @@ test "an item isn't given a wrong number because a link is lost" {
         heading there 100ms
     """)
   second = damaged.id("second")
-  damaged.links[index_of(second)].previous = none
+  damaged.links[damaged.index_of(second)].previous = none
   with Document = damaged {
     var reader = Reader.open(1, 0)
     expect reader.go_to(damaged.id("there"), 0) fails :broken_link(second)
