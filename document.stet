@@ -74,6 +74,8 @@ pub type Problem =
   | nothing_to_escape
   // There's no such heading or page that has anything to hear from there on.
   | not_found
+  // The node's clip has gone or shrunk since the player first gave it.
+  | changed_clip(NodeId)
 
 // A node that the book has.
 pub data Node { book: BookId, id: NodeId, links: Neighbors }

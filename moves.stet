@@ -16,8 +16,11 @@ pub data Spot { scope: NodeId, node: NodeId, offset_ms: u32 = 0 }
 // empty at the end of the book.
 pub type Trail = List<Spot>
 
-pub fn clip_at(view: View, phrase: NodeId) -> Clip {
-  Node.read(view.book, phrase).clip() else panic("a move only stops at a phrase")
+// The clip of a phrase that has been found, of which `heard_ms` has been played.
+pub fn clip_at(view: View, phrase: NodeId, heard_ms: u32 = 0) -> Clip {
+  clip = Node.read(view.book, phrase).clip() else fail Problem.changed_clip(phrase)
+  if heard_ms > clip.length_ms { fail Problem.changed_clip(phrase) }
+  clip
 }
 
 pub fn start(view: View) -> Trail {
@@ -251,7 +254,12 @@ pub fn skip_ahead(view: View, trail: [Spot], ms: u64) -> Trail {
 }
 
 fn seek_ahead(view: View, from: Spot, ms: u64) -> Seek {
-  claim if is_sound(view.book) and is_under(view.book, view.top, from.node) { succeeds }
+  claim if is_sound(view.book)
+      and is_under(view.book, view.top, from.node)
+      and from.offset_ms <= length_of(view.book, from.node) {
+    succeeds
+  }
+
   claim if succeeds and result is :reached(spot) {
     spot.scope == from.scope
       and is_target(view, :phrase, spot.node)
@@ -264,7 +272,7 @@ fn seek_ahead(view: View, from: Spot, ms: u64) -> Seek {
     decreases if found is some(id) { 1 + u64.max_value() - id } else { 0 }
 
     heard: u32 = if node == from.node { from.offset_ms } else { 0 }
-    unheard = clip_at(view, node).length_ms - heard
+    unheard = clip_at(view, node, heard).length_ms - heard
     if left < unheard {
       return :reached(Spot { scope: from.scope, node, offset_ms: heard + u32(left) })
     }

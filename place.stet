@@ -65,7 +65,9 @@ pub fn describe(view: View, trail: [Spot], memo: Memo) -> (Place, Memo) {
   for node in reverse view.under(current.scope).path_up(current.node) {
     kind = node.kind()
     if kind.is_escapable { place.inside = kind }
-    if kind is :list_item | :row | :cell { ordinals[node.id] = ordinal(node, memo.ordinals) }
+    if kind is :list_item | :row | :cell {
+      if ordinal(node, memo.ordinals) is some(position) { ordinals[node.id] = position }
+    }
 
     match kind {
       :list => (place.list_depth, place.item) = (place.list_depth + 1, none)
@@ -90,22 +92,24 @@ fn search(view: View, target: Target, from: NodeId, last: Search?) -> Search {
   Search { from, found: view.last_up_to(target, from) }
 }
 
-// The node's position among those of its siblings that are of its kind, counted from 1.
-fn ordinal(node: Node, known: Map<NodeId, Size>) -> Size {
+// The node's position among those of its siblings that are of its kind, counted from 1. Returns
+// none if that's more than a Size holds.
+fn ordinal(node: Node, known: Map<NodeId, Size>) -> Size? {
   claim terminates
   claim if is_sound(node.book) and node.is_as_given() { succeeds }
 
   kind = node.kind()
-  var count: Size = 0, found: Node? = node
+  var count: i128 = 0, found: Node? = node
   while found is some(sibling) {
     invariant if node.is_as_given() and found is some(other) {
       other.book == node.book and other.is_as_given()
     }
 
+    invariant 0 <= count <= node.id - if found is some(other) { other.id } else { -1 }
     decreases if found is some(other) { other.id + 1 } else { 0 }
 
     if sibling.kind() == kind {
-      if known.get(sibling.id) is some(earlier) { return earlier + count }
+      if known.get(sibling.id) is some(earlier) { return Size.of(earlier + count) }
       count += 1
     }
 
@@ -113,5 +117,5 @@ fn ordinal(node: Node, known: Map<NodeId, Size>) -> Size {
     if found is none { _ = sibling.parent_of_first() }  // A lost link would cut the count short.
   }
 
-  count
+  Size.of(count)
 }

@@ -172,6 +172,7 @@ test "in a damaged book, a refusal changes nothing and play never goes back" (se
       before = copy reader
       answer = step.attempt(edit reader)
       if answer is :refused(_) { expect reader == before }
+      expect answer is not :refused(:changed_clip(_))
       if step.move == :next_phrase and answer is :moved(:play(cue)) {
         if (before.current() catch _ { continue }) is :play(last) and last.place.open_notes == 0 {
           expect cue.node > last.node

@@ -3,6 +3,8 @@
 // The player keeps the audio and the document. It answers `Document`'s operations, and plays the
 // cue that each move returns. A move that fails leaves the reader as it was.
 
+must not panic
+
 import ./document { BookId, Clip, Document, Kind, NodeId, Problem }
 import ./jumps
 import ./moves { Spot, Trail, clip_at }
@@ -257,6 +259,6 @@ fn Reader.arrive(edit self, view: View, take trail: Trail) -> Playback {
 fn playback(view: View, trail: [Spot], last: Memo) -> (Playback, Memo) {
   spot = trail.last() else return (:end_of_book, last)
   (place, memo) = describe(view, trail, last)
-  clip = clip_at(view, spot.node)
+  clip = clip_at(view, spot.node, spot.offset_ms)
   (:play(Cue { node: spot.node, clip, offset_ms: spot.offset_ms, place }), memo)
 }

@@ -487,3 +487,17 @@ test "an item isn't given a wrong number because a link is lost" {
     expect reader.go_to(damaged.id("there"), 0) fails :broken_link(second)
   }
 }
+
+test "a clip that the player has changed is reported, and doesn't stop the player" {
+  var reader = reader_at("a", 250), changed = book
+  a = book.id("a")
+  changed.entries[book.index_of(a)].length_ms = 249
+  with Document = changed {
+    expect reader.current() fails :changed_clip(a)
+    expect reader.skip_ahead(1) fails :changed_clip(a)
+  }
+
+  changed.entries[book.index_of(a)].length_ms = none
+  with Document = changed { expect reader.played_to(0) fails :changed_clip(a) }
+  expect reader.current().brief() == "a+250"
+}
