@@ -15,6 +15,12 @@ import ./rules {
 }
 import ./walk { View }
 
+// The player may look a node up unchecked, since it's only asked about those that it has.
+claim before Document.kind(book, node) { is_node(book, node) }
+claim before Document.clip(book, node) { is_node(book, node) }
+claim before Document.heading_level(book, node) { is_node(book, node) }
+claim before Document.page_number(book, node) { is_node(book, node) }
+
 // Play `clip`, from `offset_ms` after its beginning.
 pub data Cue { node: NodeId, clip: Clip, offset_ms: u32, place: Place }
 
