@@ -30,22 +30,24 @@ pub data Bookmark { node: NodeId, offset_ms: u32 }
 
 // One listener's place in one book, and the kinds that they've turned off.
 pub type Reader { view: View, trail: Trail, memo: Memo = Memo {} }
-  // A call that's refused changes nothing.
-  claim every pub method {
-    if fails { identical(self, old self) }
-  }
-  // Every move ends in an enabled phrase, or at the end of the book.
-  claim every pub method {
-    if (old self).is_valid() { @is_valid() }
-  }
-  // While a note is open, nothing changes the place that it will return to.
-  claim every pub method { keeps_entries(old @trail, @trail) }
-  // A note is only entered on request, and only the listener turns a kind on or off.
-  claim every pub method except [follow_note] { enters_no_note(old @trail, @trail) }
-  claim every pub method except [set_enabled] { @view == old @view }
 
 // This is true of every reader that a caller can have.
 spec fn Reader.is_valid(self) -> Bool { is_playable(@view, @trail) and @memo.fits(@view.book) }
+
+// Each method that edits a reader claims `may_follow` or `is_move_from`, and test/header.sh checks
+// that none is left out. A `claim every pub method` would be shorter, but the C header lists such a
+// claim as not proved even when it is.
+
+// The call ends in an enabled phrase or at the end of the book, and it doesn't change the place
+// that an open note will return to.
+spec fn Reader.may_follow(self, before: Reader) -> Bool {
+  (not before.is_valid() or @is_valid()) and keeps_entries(before.trail, @trail)
+}
+
+// Nor does it enter a note, or turn a kind on or off.
+spec fn Reader.is_move_from(self, before: Reader) -> Bool {
+  @may_follow(before) and enters_no_note(before.trail, @trail) and @view == before.view
+}
 
 // The player is told to play the reader's own spot, from the clip that the player gave for it.
 spec fn Reader.answers(self, answer: Playback) -> Bool {
@@ -98,6 +100,8 @@ export fn Reader.bookmark(self) -> Bookmark? {
 // Records how much of the current clip has been heard. Call it whenever the listener interrupts a
 // clip, before the move that they asked for. At the end of the book, only 0 is accepted.
 export fn Reader.played_to(edit self, offset_ms: u32) fails Problem {
+  claim if fails { identical(self, old self) }
+  claim @is_move_from(old self)
   claim if succeeds and (old @trail).last() is some(spot) {
     @trail == (old @trail)[..(old @trail).size - 1] + [Spot { ..spot, offset_ms }]
   }
@@ -110,6 +114,8 @@ export fn Reader.played_to(edit self, offset_ms: u32) fails Problem {
 // Call this when a clip has finished, or when the listener skips the rest of it. After the last
 // phrase of a note that was followed, it returns to the place that the note was entered from.
 export fn Reader.next_phrase(edit self) -> Playback fails Problem {
+  claim if fails { identical(self, old self) }
+  claim @is_move_from(old self)
   claim if is_sound(@view.book) and (old self).is_valid() { succeeds }
   claim terminates
   claim if succeeds { @answers(result) }
@@ -141,6 +147,8 @@ export fn Reader.next_phrase(edit self) -> Playback fails Problem {
 
 // Goes to the start of the phrase before this one, or of this one if it's the book's first.
 export fn Reader.previous_phrase(edit self) -> Playback fails Problem {
+  claim if fails { identical(self, old self) }
+  claim @is_move_from(old self)
   claim if is_sound(@view.book) and (old self).is_valid() { succeeds }
   claim terminates
   claim if succeeds { @answers(result) }
@@ -151,6 +159,8 @@ export fn Reader.previous_phrase(edit self) -> Playback fails Problem {
 // Goes back by `ms` of enabled material, or to the book's start if there's less than that. Past the
 // start of a note that was followed, it goes on back from the place that the note was entered from.
 export fn Reader.rewind(edit self, ms: u64) -> Playback fails Problem {
+  claim if fails { identical(self, old self) }
+  claim @is_move_from(old self)
   claim if is_sound(@view.book) and (old self).is_valid() { succeeds }
   claim terminates
   claim if succeeds { @answers(result) }
@@ -163,6 +173,8 @@ export fn Reader.rewind(edit self, ms: u64) -> Playback fails Problem {
 
 // Goes to where continuous play would be after `ms`.
 export fn Reader.skip_ahead(edit self, ms: u64) -> Playback fails Problem {
+  claim if fails { identical(self, old self) }
+  claim @is_move_from(old self)
   claim if is_sound(@view.book) and (old self).is_valid() { succeeds }
   claim terminates
   claim if succeeds { @answers(result) }
@@ -173,6 +185,8 @@ export fn Reader.skip_ahead(edit self, ms: u64) -> Playback fails Problem {
 // Enters the note of the reference that's playing, or else of the latest one in this paragraph. It
 // works even while notes are turned off, and from inside another note.
 export fn Reader.follow_note(edit self) -> Playback fails Problem {
+  claim if fails { identical(self, old self) }
+  claim @may_follow(old self) and @view == old @view
   claim terminates
   claim if succeeds { @answers(result) }
   claim if succeeds { @trail.size == (old @trail).size + 1 }
@@ -182,6 +196,8 @@ export fn Reader.follow_note(edit self) -> Playback fails Problem {
 
 // Leaves the innermost list, table, sidebar or note, for what would play when it ended.
 export fn Reader.escape(edit self) -> Playback fails Problem {
+  claim if fails { identical(self, old self) }
+  claim @is_move_from(old self)
   claim terminates
   claim if succeeds { @answers(result) }
   claim if succeeds { returns_exactly(@view, old @trail, @trail) }
@@ -191,6 +207,8 @@ export fn Reader.escape(edit self) -> Playback fails Problem {
 
 // Goes to the next heading of this level or a higher one, so 1 finds chapters and 255 any heading.
 export fn Reader.next_heading(edit self, level: u8) -> Playback fails Problem {
+  claim if fails { identical(self, old self) }
+  claim @is_move_from(old self)
   claim terminates
   claim if succeeds { @answers(result) }
 
@@ -199,6 +217,8 @@ export fn Reader.next_heading(edit self, level: u8) -> Playback fails Problem {
 
 // Goes back to the latest such heading, or to the one before it if this is its first phrase.
 export fn Reader.previous_heading(edit self, level: u8) -> Playback fails Problem {
+  claim if fails { identical(self, old self) }
+  claim @is_move_from(old self)
   claim terminates
   claim if succeeds { @answers(result) }
 
@@ -207,6 +227,8 @@ export fn Reader.previous_heading(edit self, level: u8) -> Playback fails Proble
 
 // Goes to the first enabled phrase from the next page on.
 export fn Reader.next_page(edit self) -> Playback fails Problem {
+  claim if fails { identical(self, old self) }
+  claim @is_move_from(old self)
   claim terminates
   claim if succeeds { @answers(result) }
 
@@ -215,6 +237,8 @@ export fn Reader.next_page(edit self) -> Playback fails Problem {
 
 // Goes back to the top of this page, or of the one before it if this is its first phrase.
 export fn Reader.previous_page(edit self) -> Playback fails Problem {
+  claim if fails { identical(self, old self) }
+  claim @is_move_from(old self)
   claim terminates
   claim if succeeds { @answers(result) }
 
@@ -223,6 +247,8 @@ export fn Reader.previous_page(edit self) -> Playback fails Problem {
 
 // Goes to the first page that has this number.
 export fn Reader.go_to_page(edit self, number: u32) -> Playback fails Problem {
+  claim if fails { identical(self, old self) }
+  claim @is_move_from(old self)
   claim terminates
   claim if succeeds { @answers(result) }
 
@@ -232,6 +258,8 @@ export fn Reader.go_to_page(edit self, number: u32) -> Playback fails Problem {
 // Goes to a bookmark, or an entry in the contents. If the node isn't an enabled phrase, it goes to
 // the start of the next one, and the offset isn't used.
 export fn Reader.go_to(edit self, node: NodeId, offset_ms: u32) -> Playback fails Problem {
+  claim if fails { identical(self, old self) }
+  claim @is_move_from(old self)
   claim terminates
   claim if succeeds { @answers(result) }
 
@@ -241,6 +269,8 @@ export fn Reader.go_to(edit self, node: NodeId, offset_ms: u32) -> Playback fail
 // Turns a kind on or off, with all that's inside it. If that hides the current phrase, play goes on
 // at the next one that's enabled.
 export fn Reader.set_enabled(edit self, kind: Kind, is_enabled: Bool) -> Playback fails Problem {
+  claim if fails { identical(self, old self) }
+  claim @may_follow(old self) and enters_no_note(old @trail, @trail)
   claim if is_sound(@view.book) and (old self).is_valid() { succeeds }
   claim terminates
   claim if succeeds { @answers(result) }
