@@ -3,6 +3,7 @@
 part proofs/moves
 
 import ./document { Clip, Node, NodeId, Problem }
+import ./landings { after_phrase, before_note, before_phrase, first_target, in_text, resumed }
 import ./rules {
   elapsed, enters_no_note, is_enabled, is_in_book, is_node, is_playable, is_sound, is_target,
   is_under, keeps_entries, length_of, past_all, time_along, time_before, time_to,
@@ -27,6 +28,9 @@ pub fn start(view: View) -> Trail {
   claim if is_sound(view.book) and is_node(view.book, view.top) { succeeds }
   claim if succeeds and is_sound(view.book) { elapsed(view, result) == 0 }
   claim if succeeds { is_playable(view, result) and result.size <= 1 }
+  claim if succeeds and is_sound(view.book) {
+    result == in_text(view, first_target(view, :phrase, 0))
+  }
 
   node = view.first_from(:phrase, view.top) else return []
   [Spot { scope: view.top, node }]
@@ -42,7 +46,11 @@ pub fn resume(view: View, trail: [Spot]) -> Trail {
     keeps_entries(trail, result) and enters_no_note(trail, result)
   }
 
+  claim if succeeds and is_sound(view.book) { result == resumed(view, trail) }
+
   for at, spot in reverse trail {
+    invariant if is_sound(view.book) { resumed(view, trail[..at]) == resumed(view, trail) }
+
     node = view.under(spot.scope).first_from(:phrase, spot.node) else continue
     return trail[..at] + [if node == spot.node { spot } else { Spot { scope: spot.scope, node } }]
   }
@@ -57,6 +65,8 @@ pub fn next_phrase(view: View, trail: [Spot]) -> Trail {
     keeps_entries(trail, result) and enters_no_note(trail, result)
   }
 
+  claim if succeeds and is_sound(view.book) { result == after_phrase(view, trail) }
+
   spot = trail.last() else return []
   outer = trail[..trail.size - 1]
   node = view.under(spot.scope).first_after(:phrase, spot.node) else return resume(view, outer)
@@ -70,11 +80,17 @@ pub fn previous_phrase(view: View, trail: [Spot]) -> Trail {
     keeps_entries(trail, result) and enters_no_note(trail, result)
   }
 
+  claim if succeeds and is_sound(view.book) { result == before_phrase(view, trail) }
+
   if trail.is_empty() and view.last(:phrase) is some(node) {
     return [Spot { scope: view.top, node }]
   }
 
   for at, spot in reverse trail {
+    invariant if is_sound(view.book) and at < trail.size {
+      before_note(view, trail[..at]) == before_phrase(view, trail)
+    }
+
     scope = view.under(spot.scope)
 
     // What comes before a note is the phrase that it was entered from.

@@ -7,6 +7,7 @@ must not panic
 
 import ./document { BookId, Clip, Document, Kind, NodeId, Problem }
 import ./jumps
+import ./landings { after_phrase, before_phrase, resumed }
 import ./moves { Spot, Trail, clip_at }
 import ./place { Memo, Place, describe }
 import ./rules {
@@ -142,6 +143,8 @@ export fn Reader.next_phrase(edit self) -> Playback fails Problem {
     }
   }
 
+  claim if succeeds and is_sound(@view.book) { @trail == after_phrase(@view, old @trail) }
+
   @arrive(@view, moves.next_phrase(@view, @trail))
 }
 
@@ -152,6 +155,7 @@ export fn Reader.previous_phrase(edit self) -> Playback fails Problem {
   claim if is_sound(@view.book) and (old self).is_valid() { succeeds }
   claim terminates
   claim if succeeds { @answers(result) }
+  claim if succeeds and is_sound(@view.book) { @trail == before_phrase(@view, old @trail) }
 
   @arrive(@view, moves.previous_phrase(@view, @trail))
 }
@@ -280,6 +284,10 @@ export fn Reader.set_enabled(edit self, kind: Kind, is_enabled: Bool) -> Playbac
         == if other == kind { not is_enabled } else { (old @view).off[Int(other)] }
     }
   }
+
+  claim if succeeds and is_sound(@view.book) { @trail == resumed(@view, old @trail) }
+  claim if succeeds { returns_exactly(@view, old @trail, @trail) }
+  claim @view.book == old @view.book and @view.top == old @view.top
 
   view = @view.with_kind(kind, is_enabled)
   @arrive(view, moves.resume(view, @trail))

@@ -3,6 +3,7 @@
 part proofs/walk
 
 import ./document { BookId, Kind, Node, NodeId, Problem }
+import ./landings { first_target, last_target }
 import ./rules { is_node, is_shown, is_sound, is_target, is_under, links_of, parent_of, past_all }
 
 const kind_count = Kind.all.size
@@ -62,6 +63,8 @@ pub fn View.first_after(self, target: Target, id: NodeId) -> NodeId? {
     }
   }
 
+  claim if is_sound(@book) and succeeds { result == first_target(self, target, id + 1) }
+
   var node = @surface(id)
   loop {
     invariant if is_sound(@book) {
@@ -94,6 +97,10 @@ pub fn View.last_before(self, target: Target, id: NodeId, earliest: NodeId = 0) 
     }
   }
 
+  claim if is_sound(@book) and succeeds and earliest == 0 {
+    result == last_target(self, target, id - 1)
+  }
+
   var node = @surface(id)
   loop {
     invariant @reaches(node) and node.id <= id
@@ -112,10 +119,16 @@ pub fn View.last_before(self, target: Target, id: NodeId, earliest: NodeId = 0) 
 }
 
 pub fn View.first_from(self, target: Target, id: NodeId) -> NodeId? {
+  claim if is_sound(@book) and succeeds { result == first_target(self, target, id) }
+
   if @has(target, id) { id } else { @first_after(target, id) }
 }
 
 pub fn View.last_up_to(self, target: Target, id: NodeId, earliest: NodeId = 0) -> NodeId? {
+  claim if is_sound(@book) and succeeds and earliest == 0 {
+    result == last_target(self, target, id)
+  }
+
   if id >= earliest and @has(target, id) { id } else { @last_before(target, id, earliest) }
 }
 
@@ -127,6 +140,8 @@ pub fn View.last(self, target: Target) -> NodeId? {
       if is_target(self, target, other) { result is some(found) and found >= other }
     }
   }
+
+  claim if is_sound(@book) and succeeds { result == last_target(self, target, past_all()) }
 
   end = @last_inside(Node.read(@book, @top))
   proof closed_shows_none(self, end.id, past_all())
