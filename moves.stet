@@ -6,7 +6,8 @@ import ./document { Clip, Node, NodeId, Problem }
 import ./landings { after_phrase, before_note, before_phrase, first_target, in_text, resumed }
 import ./rules {
   elapsed, enters_no_note, is_enabled, is_in_book, is_node, is_playable, is_sound, is_target,
-  is_under, keeps_entries, length_of, past_all, time_along, time_before, time_to,
+  is_under, keeps_entries, length_of, past_all, time_along, time_before, time_to, time_from,
+  remaining, is_before_clip_end, returns_after,
 }
 import ./walk { View }
 
@@ -173,6 +174,8 @@ pub fn rewind(view: View, trail: [Spot], ms: u64) -> Trail {
     keeps_entries(trail, result) and enters_no_note(trail, result)
   }
 
+  claim if succeeds and ms > 0 and is_in_book(view, trail) { is_before_clip_end(view, result) }
+
   if ms == 0 { return trail }
   if not trail.is_empty() { return rewind_from(view, trail, ms) }
 
@@ -193,6 +196,8 @@ fn rewind_from(view: View, trail: [Spot], ms: u64) -> Trail {
   claim if succeeds {
     keeps_entries(trail, result) and enters_no_note(trail, result)
   }
+
+  claim if succeeds and ms > 0 and is_in_book(view, trail) { is_before_clip_end(view, result) }
 
   var left = ms
   for at, spot in reverse trail {
@@ -225,7 +230,7 @@ fn seek_back(view: View, from: Spot, ms: u64) -> Seek {
       and from.offset_ms <= length_of(view.book, from.node) {
     spot.scope == from.scope
       and is_target(view, :phrase, spot.node)
-      and spot.offset_ms <= length_of(view.book, spot.node)
+      and spot.offset_ms < length_of(view.book, spot.node)
   }
 
   claim if succeeds and result is :left_over(rest) { rest > 0 }
@@ -258,8 +263,35 @@ pub fn skip_ahead(view: View, trail: [Spot], ms: u64) -> Trail {
     keeps_entries(trail, result) and enters_no_note(trail, result)
   }
 
+  claim if succeeds { is_before_clip_end(view, result) }
+  claim if succeeds and is_sound(view.book) and is_in_book(view, trail) {
+    remaining(view, result) == max(0, remaining(view, trail) - ms)
+      and result.is_empty() == (ms >= remaining(view, trail))
+  }
+
+  claim if succeeds and is_sound(view.book) and is_in_book(view, trail) {
+    returns_after(view, trail, result, ms)
+  }
+
   var left = ms
   for at, spot in reverse trail {
+    invariant if is_sound(view.book) and is_in_book(view, trail) {
+      remaining(view, trail[..at]) - left == remaining(view, trail) - ms
+    }
+
+    invariant if at == trail.size { left == ms }
+    invariant if is_sound(view.book)
+        and is_in_book(view, trail)
+        and at == trail.size - 1
+        and at >= 0 {
+      left == ms - time_from(view.under(trail[at].scope), trail[at])
+    }
+
+    invariant if is_sound(view.book) and is_in_book(view, trail) and at < trail.size - 1 {
+      returns_after(view, trail, [], ms)
+    }
+
+    proof time_is_left(view, trail[..at])
     match seek_ahead(view.under(spot.scope), spot, left) {
       :reached(found) => return trail[..at] + [found]
       :left_over(rest) => left = rest
@@ -279,22 +311,54 @@ fn seek_ahead(view: View, from: Spot, ms: u64) -> Seek {
   claim if succeeds and result is :reached(spot) {
     spot.scope == from.scope
       and is_target(view, :phrase, spot.node)
-      and spot.offset_ms <= length_of(view.book, spot.node)
+      and spot.offset_ms < length_of(view.book, spot.node)
+  }
+
+  claim if succeeds and is_sound(view.book) {
+    match result {
+      :reached(spot) =>
+        time_to(view, spot) == time_to(view, from) + ms and time_from(view, spot) > 0
+      :left_over(rest) => rest == ms - time_from(view, from)
+    }
+  }
+
+  claim if succeeds
+      and is_target(view, :phrase, from.node)
+      and from.offset_ms + ms < length_of(view.book, from.node) {
+    result is :reached(spot) and spot.node == from.node and spot.offset_ms == from.offset_ms + ms
   }
 
   var found = view.first_from(:phrase, from.node), left = ms
+  proof silence(view, from.node, if found is some(id) { id } else { past_all() })
   while found is some(node) {
+    invariant if found is some(id) { id >= from.node }
+    invariant if is_target(view, :phrase, from.node)
+        and from.offset_ms + ms < length_of(view.book, from.node) {
+      found == from.node and left == ms
+    }
+
+    invariant if is_sound(view.book) {
+      time_to(view, from) + ms - left
+        == if found == from.node {
+          time_to(view, from)
+        } else {
+          time_before(view, if found is some(id) { id } else { past_all() })
+        }
+    }
+
     invariant if found is some(id) { is_target(view, :phrase, id) }
     decreases if found is some(id) { 1 + u64.max_value() - id } else { 0 }
 
     heard: u32 = if node == from.node { from.offset_ms } else { 0 }
     unheard = clip_at(view, node, heard).length_ms - heard
+    proof time_grows(view, node + 1, past_all())
     if left < unheard {
       return :reached(Spot { scope: from.scope, node, offset_ms: heard + u32(left) })
     }
 
     left -= unheard
     found = view.first_after(:phrase, node)
+    proof silence(view, node + 1, if found is some(id) { id } else { past_all() })
   }
 
   :left_over(left)

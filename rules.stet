@@ -170,3 +170,37 @@ pub spec fn time_along(view: View, trail: [Spot]) -> Int {
   spot = trail.last() else return 0
   time_along(view, trail[..trail.size - 1]) + time_to(view.under(spot.scope), spot)
 }
+
+// The enabled time in a book or a note, from the spot to its end.
+pub spec fn time_from(view: View, spot: Spot) -> Int {
+  time_before(view, past_all()) - time_to(view, spot)
+}
+
+// How long it takes to listen from the current spot to the book's end, finishing each open note.
+pub spec fn remaining(view: View, trail: [Spot]) -> Int {
+  spot = trail.last() else return 0
+  remaining(view, trail[..trail.size - 1]) + time_from(view.under(spot.scope), spot)
+}
+
+// The current spot isn't the very end of a clip, which is the same moment as the next one's start.
+pub spec fn is_before_clip_end(view: View, trail: [Spot]) -> Bool {
+  spot = trail.last() else return true
+  spot.offset_ms < length_of(view.book, spot.node)
+}
+
+// If the innermost note is over within `ms`, the rest of that time is counted from its exact entry.
+// This is about a move that then ends in the same clip.
+pub spec fn returns_after(view: View, before: [Spot], after: [Spot], ms: u64) -> Bool {
+  if before.size < 2 { return true }
+
+  (entry, spot) = (before[before.size - 2], before[before.size - 1])
+  rest = ms - time_from(view.under(spot.scope), spot)
+  if not (is_enabled(view, entry)
+      and 0 <= rest < length_of(view.book, entry.node) - entry.offset_ms) {
+    return true
+  }
+
+  after.size == before.size - 1
+    and after[after.size - 1].node == entry.node
+    and after[after.size - 1].offset_ms == entry.offset_ms + rest
+}

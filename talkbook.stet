@@ -12,7 +12,7 @@ import ./moves { Spot, Trail, clip_at }
 import ./place { Memo, Place, describe }
 import ./rules {
   elapsed, enters_no_note, is_node, is_playable, is_sound, is_target, keeps_entries,
-  returns_exactly,
+  returns_exactly, remaining, is_before_clip_end, returns_after,
 }
 import ./walk { View }
 
@@ -172,6 +172,9 @@ export fn Reader.rewind(edit self, ms: u64) -> Playback fails Problem {
     elapsed(@view, @trail) == max(0, elapsed(@view, old @trail) - ms)
   }
 
+  claim if succeeds and ms > 0 and (old self).is_valid() { is_before_clip_end(@view, @trail) }
+  claim if ms == 0 { @trail == old @trail }
+
   @arrive(@view, moves.rewind(@view, @trail, ms))
 }
 
@@ -182,6 +185,12 @@ export fn Reader.skip_ahead(edit self, ms: u64) -> Playback fails Problem {
   claim if is_sound(@view.book) and (old self).is_valid() { succeeds }
   claim terminates
   claim if succeeds { @answers(result) }
+  claim if succeeds { is_before_clip_end(@view, @trail) }
+  claim if succeeds and is_sound(@view.book) and (old self).is_valid() {
+    remaining(@view, @trail) == max(0, remaining(@view, old @trail) - ms)
+      and @trail.is_empty() == (ms >= remaining(@view, old @trail))
+      and returns_after(@view, old @trail, @trail, ms)
+  }
 
   @arrive(@view, moves.skip_ahead(@view, @trail, ms))
 }

@@ -13,3 +13,21 @@ proof fn silence(view: View, from: Int, to: Int) {
 
   if to > from and to > 0 { silence(view, from, to - 1) }
 }
+
+// No less time has passed by a later id.
+proof fn time_grows(view: View, from: Int, to: Int) {
+  decreases max(to, 0)
+  claim if 0 <= from <= to <= past_all() { time_before(view, from) <= time_before(view, to) }
+
+  if to > from and to > 0 { time_grows(view, from, to - 1) }
+}
+
+proof fn time_is_left(view: View, trail: [Spot]) {
+  decreases trail.size
+  claim if is_in_book(view, trail) { remaining(view, trail) >= 0 }
+
+  if trail.last() is some(spot) {
+    time_grows(view.under(spot.scope), spot.node + 1, past_all())
+    time_is_left(view, trail[..trail.size - 1])
+  }
+}
