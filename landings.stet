@@ -1,9 +1,9 @@
 // Where each move has to land, for the claims in talkbook.stet. These look at every id in turn, and
 // share no code with the walks that they judge.
 
-import ./document { NodeId }
+import ./document { Document, NodeId }
 import ./moves { Spot }
-import ./rules { is_enabled, is_target, past_all }
+import ./rules { is_enabled, is_shown, is_target, is_under, parent_of, past_all }
 import ./walk { Target, View }
 
 // The first such target whose id is `from` or more.
@@ -79,4 +79,67 @@ pub spec fn before_note(view: View, entries: [Spot]) -> [Spot] {
 pub spec fn in_text(view: View, phrase: NodeId?) -> [Spot] {
   node = phrase else return []
   [Spot { scope: view.top, node }]
+}
+
+// The innermost list, table, sidebar or note that the node is in, below the view's top.
+pub spec fn structure_around(view: View, id: NodeId) -> NodeId? {
+  decreases id
+  claim if result is some(structure) and is_shown(view, id) {
+    is_shown(view, structure) and is_under(view.book, structure, id)
+  }
+
+  if id == view.top { return none }
+  if Document.kind(view.book, id) is :list | :table | :sidebar | :note | :producer_note {
+    return id
+  }
+
+  parent = try parent_of(view.book, id)
+  if parent < id { structure_around(view, parent) } else { none }
+}
+
+// The first enabled phrase whose id is `from` or more, and that isn't in the structure.
+pub spec fn first_outside(view: View, structure: NodeId, from: Int) -> NodeId? {
+  opaque
+
+  decreases max(past_all() - from, 0)
+  claim if result is some(found) {
+    found >= from and is_target(view, :phrase, found) and not is_under(view.book, structure, found)
+  }
+
+  claim every other: NodeId {
+    if other >= from
+        and is_target(view, :phrase, other)
+        and not is_under(view.book, structure, other) {
+      result is some(found) and found <= other
+    }
+  }
+
+  node = try first_target(view, :phrase, from)
+  if is_under(view.book, structure, node) { first_outside(view, structure, node + 1) } else { node }
+}
+
+pub spec fn can_escape(view: View, trail: [Spot]) -> Bool {
+  spot = trail.last() else return false
+  trail.size > 1 or structure_around(view.under(spot.scope), spot.node) is not none
+}
+
+// What would play when the innermost structure ended. If that's the note that was followed, or the
+// last thing in it, it's the note's entry.
+pub spec fn escaped(view: View, trail: [Spot]) -> [Spot] {
+  spot = trail.last() else return []
+  (scope, outer) = (view.under(spot.scope), trail[..trail.size - 1])
+  structure = structure_around(scope, spot.node) else return resumed(view, outer)
+  node = first_outside(scope, structure, spot.node) else return resumed(view, outer)
+  outer + [Spot { scope: spot.scope, node }]
+}
+
+// A note has been closed or the book has ended, or else play is further on, outside the structure.
+pub spec fn has_left(view: View, before: [Spot], after: [Spot]) -> Bool {
+  if after.size != before.size { return after.size < before.size }
+
+  before.last() is some(from)
+    and after.last() is some(to)
+    and to.node > from.node
+    and structure_around(view.under(from.scope), from.node) is some(structure)
+    and not is_under(view.book, structure, to.node)
 }

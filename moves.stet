@@ -3,11 +3,14 @@
 part proofs/moves
 
 import ./document { Clip, Node, NodeId, Problem }
-import ./landings { after_phrase, before_note, before_phrase, first_target, in_text, resumed }
+import ./landings {
+  after_phrase, before_note, before_phrase, first_target, in_text, resumed, can_escape, escaped,
+  has_left, structure_around,
+}
 import ./rules {
   elapsed, enters_no_note, is_enabled, is_in_book, is_node, is_playable, is_sound, is_target,
-  is_under, keeps_entries, length_of, past_all, time_along, time_before, time_to, time_from,
-  remaining, is_before_clip_end, returns_after,
+  is_under, is_way_up, keeps_entries, length_of, past_all, time_along, time_before, time_to,
+  time_from, remaining, is_before_clip_end, returns_after,
 }
 import ./walk { View }
 
@@ -144,12 +147,19 @@ pub fn escape(view: View, trail: [Spot]) -> Trail {
     keeps_entries(trail, result) and enters_no_note(trail, result)
   }
 
+  claim if is_sound(view.book) and is_playable(view, trail) {
+    if can_escape(view, trail) {
+      succeeds and result == escaped(view, trail) and has_left(view, trail, result)
+    } else {
+      fails :nothing_to_escape
+    }
+  }
+
   spot = trail.last() else fail Problem.nothing_to_escape
   outer = trail[..trail.size - 1]
   scope = view.under(spot.scope)
-  path = scope.path_up(spot.node)
 
-  if path.first_where(node => node.kind().is_escapable) is some(structure) {
+  if innermost_structure(scope, spot.node) is some(structure) {
     if scope.first_past(:phrase, structure) is some(node) {
       return outer + [Spot { scope: spot.scope, node }]
     }
@@ -158,6 +168,17 @@ pub fn escape(view: View, trail: [Spot]) -> Trail {
   }
 
   resume(view, outer)
+}
+
+fn innermost_structure(view: View, id: NodeId) -> Node? {
+  claim if is_sound(view.book) and is_under(view.book, view.top, id) { succeeds }
+  claim if succeeds { result?.id == structure_around(view, id) }
+  claim if succeeds and result is some(node) { node.book == view.book and node.is_as_given() }
+
+  path = view.path_up(id)
+  found = path.find_where(node => node.kind().is_escapable)
+  proof finds_structure(view, id, path, found else path.size)
+  path[try found]
 }
 
 // How a move by time ends in one scope: at a spot, or at the scope's edge with some time to go.

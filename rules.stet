@@ -1,7 +1,7 @@
 // The terms that the claims are written in. They're defined by the player's answers alone, and the
 // library never calls them. Some are ordinary functions so that a test can.
 
-import ./document { BookId, Document, Neighbors, NodeId }
+import ./document { BookId, Document, Neighbors, Node, NodeId }
 import ./moves { Spot }
 import ./walk { Target, View }
 
@@ -72,6 +72,14 @@ pub spec fn is_under(book: BookId, top: NodeId, id: NodeId) -> Bool {
 
   if id == top { return is_node(book, id) }
   parent_of(book, id) is some(parent) and parent < id and is_under(book, top, parent)
+}
+
+// The path starts at `id`, and goes from each node to its parent, the last of which is `end`.
+pub spec fn is_way_up(id: NodeId, path: [Node], end: NodeId) -> Bool {
+  (path.first()?.id else end) == id and every at, node in path {
+    parent = path.get(at + 1)?.id else end
+    node.links.parent == parent and parent < node.id
+  }
 }
 
 // The node is under the view's top, and neither it nor any node between them is turned off.

@@ -7,7 +7,7 @@ must not panic
 
 import ./document { BookId, Clip, Document, Kind, NodeId, Problem }
 import ./jumps
-import ./landings { after_phrase, before_phrase, resumed }
+import ./landings { after_phrase, before_phrase, resumed, can_escape, escaped, has_left }
 import ./moves { Spot, Trail, clip_at }
 import ./place { Memo, Place, describe }
 import ./rules {
@@ -214,6 +214,13 @@ export fn Reader.escape(edit self) -> Playback fails Problem {
   claim terminates
   claim if succeeds { @answers(result) }
   claim if succeeds { returns_exactly(@view, old @trail, @trail) }
+  claim if is_sound(@view.book) and (old self).is_valid() {
+    if can_escape(@view, old @trail) {
+      succeeds and @trail == escaped(@view, old @trail) and has_left(@view, old @trail, @trail)
+    } else {
+      fails :nothing_to_escape
+    }
+  }
 
   @arrive(@view, moves.escape(@view, @trail))
 }

@@ -4,7 +4,9 @@ part proofs/walk
 
 import ./document { BookId, Kind, Node, NodeId, Problem }
 import ./landings { first_target, last_target }
-import ./rules { is_node, is_shown, is_sound, is_target, is_under, links_of, parent_of, past_all }
+import ./rules {
+  is_node, is_shown, is_sound, is_target, is_under, is_way_up, links_of, parent_of, past_all,
+}
 
 const kind_count = Kind.all.size
 
@@ -150,22 +152,58 @@ pub fn View.last(self, target: Target) -> NodeId? {
 
 // The first target that comes after the node and all that's inside it.
 pub fn View.first_past(self, target: Target, outer: Node) -> NodeId? {
-  @first_after(target, @last_inside(outer).id)
+  claim if succeeds and result is some(found) { is_target(self, target, found) }
+  claim if is_sound(@book)
+      and outer.book == @book
+      and outer.is_as_given()
+      and is_shown(self, outer.id) {
+    succeeds
+      and (if result is some(found) { found > outer.id and not is_under(@book, outer.id, found) })
+      and every other: NodeId {
+        if other >= outer.id and is_target(self, target, other) {
+          if is_under(@book, outer.id, other) {
+            if result is some(found) { other < found }
+          } else {
+            result is some(found) and found <= other
+          }
+        }
+      }
+  }
+
+  last = @last_inside(outer).id
+  prove every id: NodeId {
+    if is_sound(@book)
+        and @reaches(outer)
+        and is_shown(self, outer.id)
+        and id >= outer.id
+        and is_shown(self, id) {
+      is_under(@book, outer.id, id) == (id <= last)
+    }
+  } by {
+    enclosed_is_under(@book, outer.id, last + 1, id)
+    closed_is_outside(self, outer.id, last, id)
+  }
+
+  @first_after(target, last)
 }
 
 // The node and then its ancestors, up to `top` but without it.
 pub fn View.path_up(self, id: NodeId) -> List<Node> {
   claim terminates
   claim if succeeds {
-    every node in result { node.book == @book and node.is_as_given() }
+    every node in result {
+      node.book == @book and node.is_as_given() and node.id != @top
+    }
   }
 
   claim if is_sound(@book) and is_under(@book, @top, id) { succeeds }
+  claim if succeeds { is_way_up(id, result, @top) }
 
   var path = List<Node>(), node = Node.read(@book, id)
   while node.id != @top {
     invariant node.book == @book and node.is_as_given()
     invariant if is_under(@book, @top, id) { is_under(@book, @top, node.id) }
+    invariant is_way_up(id, path, node.id) and every inner in path { inner.id != @top }
     decreases node.id
 
     path.push(node)

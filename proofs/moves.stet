@@ -31,3 +31,21 @@ proof fn time_is_left(view: View, trail: [Spot]) {
     time_is_left(view, trail[..trail.size - 1])
   }
 }
+
+spec fn is_path_up(view: View, id: NodeId, path: [Node]) -> Bool {
+  is_way_up(id, path, view.top) and every node in path {
+    node.book == view.book and node.is_as_given() and node.id != view.top
+  }
+}
+
+// If no node before `at` can be escaped, the structure is the one around the node there.
+proof fn finds_structure(view: View, id: NodeId, path: [Node], at: Int) {
+  decreases max(at, 0)
+  claim if is_path_up(view, id, path)
+      and 0 <= at <= path.size
+      and every i in 0..at { not path[i].kind().is_escapable } {
+    structure_around(view, id) == structure_around(view, path.get(at)?.id else view.top)
+  }
+
+  if at > 0 { finds_structure(view, id, path, at - 1) }
+}

@@ -96,3 +96,30 @@ spec fn is_rightmost(book: BookId, outer: NodeId, node: NodeId) -> Bool {
     if id > node and parent_of(book, id) is some(parent) { not outer <= parent < node }
   }
 }
+
+proof fn enclosed_is_under(book: BookId, outer: NodeId, end: Int, id: NodeId) {
+  decreases id
+  claim if is_sound(book)
+      and encloses(book, outer, end)
+      and outer <= id < end
+      and is_node(book, id) {
+    is_under(book, outer, id)
+  }
+
+  if parent_of(book, id) is some(parent) and parent < id {
+    enclosed_is_under(book, outer, end, parent)
+  }
+}
+
+proof fn closed_is_outside(view: View, outer: NodeId, last: NodeId, id: NodeId) {
+  decreases id
+  claim if view.top <= outer <= last < id
+      and view.is_closed(outer, last, past_all())
+      and is_shown(view, id) {
+    not is_under(view.book, outer, id)
+  }
+
+  if parent_of(view.book, id) is some(parent) and parent < id {
+    closed_is_outside(view, outer, last, parent)
+  }
+}
