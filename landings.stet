@@ -3,7 +3,7 @@
 
 import ./document { Document, NodeId }
 import ./moves { Spot }
-import ./rules { is_enabled, is_shown, is_target, is_under, parent_of, past_all }
+import ./rules { is_enabled, is_shown, links_of, is_target, is_under, parent_of, past_all }
 import ./walk { Target, View }
 
 // The first such target whose id is `from` or more.
@@ -142,4 +142,50 @@ pub spec fn has_left(view: View, before: [Spot], after: [Spot]) -> Bool {
     and to.node > from.node
     and structure_around(view.under(from.scope), from.node) is some(structure)
     and not is_under(view.book, structure, to.node)
+}
+
+// The paragraph, heading, item or other block whose running text the node is a part of.
+pub spec fn block_of(view: View, id: NodeId) -> NodeId {
+  decreases id
+  claim if is_under(view.book, view.top, id) { result <= id }
+
+  if Document.kind(view.book, id) is not :phrase | :note_reference | :page | :line_number {
+    return id
+  }
+
+  parent = parent_of(view.book, id) else return id
+  if id != view.top and parent < id { block_of(view, parent) } else { id }
+}
+
+// The last enabled reference in the block's own text whose id is `to` or less.
+pub spec fn last_reference(view: View, block: NodeId, to: Int) -> NodeId? {
+  opaque
+
+  decreases max(to + 1, 0)
+  claim if result is some(found) { found <= to and is_reference_in(view, block, found) }
+  claim every other: NodeId {
+    if other <= to and is_reference_in(view, block, other) {
+      result is some(found) and found >= other
+    }
+  }
+
+  node = try last_target(view, :of_kind(:note_reference), to)
+  if block_of(view, node) == block { node } else { last_reference(view, block, node - 1) }
+}
+
+pub spec fn is_reference_in(view: View, block: NodeId, id: NodeId) -> Bool {
+  is_target(view, :of_kind(:note_reference), id) and block_of(view, id) == block
+}
+
+// The reference that's playing, or else the latest one in this paragraph.
+pub spec fn reference_at(view: View, trail: [Spot]) -> NodeId? {
+  spot = try trail.last()
+  scope = view.under(spot.scope)
+  last_reference(scope, block_of(scope, spot.node), spot.node)
+}
+
+// The start of the first enabled phrase of the note that the reference points to.
+pub spec fn start_of_note(view: View, reference: NodeId) -> Spot? {
+  note = try links_of(view.book, reference).note
+  Spot { scope: note, node: try first_target(view.under(note), :phrase, note) }
 }

@@ -5,7 +5,8 @@ part proofs/moves
 import ./document { Clip, Node, NodeId, Problem }
 import ./landings {
   after_phrase, before_note, before_phrase, first_target, in_text, resumed, can_escape, escaped,
-  has_left, structure_around,
+  has_left, structure_around, block_of, is_reference_in, last_reference, reference_at,
+  start_of_note,
 }
 import ./rules {
   elapsed, enters_no_note, is_enabled, is_in_book, is_node, is_playable, is_sound, is_target,
@@ -113,6 +114,17 @@ pub fn previous_phrase(view: View, trail: [Spot]) -> Trail {
 pub fn follow_note(view: View, trail: [Spot]) -> Trail {
   claim if succeeds and is_playable(view, trail) { is_playable(view, result) }
   claim if succeeds { keeps_entries(trail, result) }
+  claim if is_sound(view.book) and is_playable(view, trail) {
+    if reference_at(view, trail) is some(reference) {
+      if start_of_note(view, reference) is some(first) {
+        succeeds and result == trail + [first]
+      } else {
+        fails :no_note
+      }
+    } else {
+      fails :no_reference
+    }
+  }
 
   spot = trail.last() else fail Problem.no_reference
   reference = latest_reference(view.under(spot.scope), spot.node) else fail Problem.no_reference
@@ -123,11 +135,28 @@ pub fn follow_note(view: View, trail: [Spot]) -> Trail {
 
 // A reference is over in half a second, so it can still be followed later in the same paragraph.
 fn latest_reference(view: View, id: NodeId) -> NodeId? {
+  claim terminates
+  claim if is_sound(view.book) and is_under(view.book, view.top, id) {
+    succeeds and result == last_reference(view, block_of(view, id), id)
+  }
+
   block = block_around(view, id)
   var found = view.last_up_to(:of_kind(:note_reference), id, earliest: block)
 
   // A block can hold others, which have ended by now, as a section holds paragraphs.
   while found is some(reference) and block_around(view, reference) != block {
+    invariant if found is some(other) {
+      other <= id and is_target(view, :of_kind(:note_reference), other)
+    }
+
+    invariant if is_sound(view.book) {
+      every other: NodeId {
+        if other <= id and is_reference_in(view, block, other) {
+          found is some(latest) and latest >= other
+        }
+      }
+    }
+
     decreases if found is some(other) { other + 1 } else { 0 }
 
     found = view.last_before(:of_kind(:note_reference), reference, earliest: block)
@@ -138,7 +167,13 @@ fn latest_reference(view: View, id: NodeId) -> NodeId? {
 
 // The paragraph, heading, item or other block whose running text the node is a part of.
 fn block_around(view: View, id: NodeId) -> NodeId {
-  view.path_up(id).first_where(node => not node.kind().is_inline)?.id else view.top
+  claim if is_sound(view.book) and is_under(view.book, view.top, id) { succeeds }
+  claim if succeeds { result == block_of(view, id) }
+
+  path = view.path_up(id)
+  at = path.find_where(node => not node.kind().is_inline) else path.size
+  proof finds_block(view, id, path, at)
+  path.get(at)?.id else view.top
 }
 
 pub fn escape(view: View, trail: [Spot]) -> Trail {

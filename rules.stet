@@ -68,7 +68,7 @@ pub fn are_in_order(book: BookId, a: NodeId, b: NodeId) -> Bool {
 
 pub spec fn is_under(book: BookId, top: NodeId, id: NodeId) -> Bool {
   decreases id
-  claim if result { id >= top and is_node(book, id) }
+  claim if result { id >= top and is_node(book, id) and is_node(book, top) }
 
   if id == top { return is_node(book, id) }
   parent_of(book, id) is some(parent) and parent < id and is_under(book, top, parent)

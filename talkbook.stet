@@ -7,7 +7,9 @@ must not panic
 
 import ./document { BookId, Clip, Document, Kind, NodeId, Problem }
 import ./jumps
-import ./landings { after_phrase, before_phrase, resumed, can_escape, escaped, has_left }
+import ./landings {
+  reference_at, start_of_note, after_phrase, before_phrase, resumed, can_escape, escaped, has_left,
+}
 import ./moves { Spot, Trail, clip_at }
 import ./place { Memo, Place, describe }
 import ./rules {
@@ -203,6 +205,17 @@ export fn Reader.follow_note(edit self) -> Playback fails Problem {
   claim terminates
   claim if succeeds { @answers(result) }
   claim if succeeds { @trail.size == (old @trail).size + 1 }
+  claim if is_sound(@view.book) and (old self).is_valid() {
+    if reference_at(@view, old @trail) is some(reference) {
+      if start_of_note(@view, reference) is some(start) {
+        succeeds and @trail == old @trail + [start]
+      } else {
+        fails :no_note
+      }
+    } else {
+      fails :no_reference
+    }
+  }
 
   @arrive(@view, moves.follow_note(@view, @trail))
 }

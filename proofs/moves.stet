@@ -49,3 +49,15 @@ proof fn finds_structure(view: View, id: NodeId, path: [Node], at: Int) {
 
   if at > 0 { finds_structure(view, id, path, at - 1) }
 }
+
+// If every node before `at` is running text, the block is that of the node there.
+proof fn finds_block(view: View, id: NodeId, path: [Node], at: Int) {
+  decreases max(at, 0)
+  claim if is_path_up(view, id, path)
+      and 0 <= at <= path.size
+      and every i in 0..at { path[i].kind().is_inline } {
+    block_of(view, id) == block_of(view, path.get(at)?.id else view.top)
+  }
+
+  if at > 0 { finds_block(view, id, path, at - 1) }
+}
