@@ -189,3 +189,30 @@ pub spec fn start_of_note(view: View, reference: NodeId) -> Spot? {
   note = try links_of(view.book, reference).note
   Spot { scope: note, node: try first_target(view.under(note), :phrase, note) }
 }
+
+// Where a jump to a heading or a page lands. Returns none if there's nothing to hear from there on.
+pub spec fn start_at(view: View, mark: NodeId?) -> Spot? {
+  Spot { scope: view.top, node: try first_target(view, :phrase, try mark) }
+}
+
+// The first mark after the listener's place in the book's own text.
+pub spec fn jump_ahead(view: View, trail: [Spot], marks: View, target: Target) -> Spot? {
+  spot = try trail.first()
+  start_at(view, first_target(marks, target, spot.node + 1))
+}
+
+// The last mark that leads to an earlier phrase than that place.
+pub spec fn jump_back(view: View, trail: [Spot], marks: View, target: Target) -> Spot? {
+  here: Int = if trail.first() is some(spot) { spot.node } else { past_all() }
+  earlier = try last_target(view, :phrase, here - 1)
+  start_at(view, last_target(marks, target, earlier))
+}
+
+// The listener is further on in the book's own text, so the same jump can't hold them in one place.
+pub spec fn went_ahead(before: [Spot], after: [Spot]) -> Bool {
+  before.first() is some(from) and after.size == 1 and after[0].node > from.node
+}
+
+pub spec fn went_back(before: [Spot], after: [Spot]) -> Bool {
+  after.size == 1 and (before.size == 0 or after[0].node < before[0].node)
+}

@@ -8,13 +8,14 @@ must not panic
 import ./document { BookId, Clip, Document, Kind, NodeId, Problem }
 import ./jumps
 import ./landings {
-  reference_at, start_of_note, after_phrase, before_phrase, resumed, can_escape, escaped, has_left,
+  start_at, jump_ahead, jump_back, went_ahead, went_back, first_target, in_text, reference_at,
+  start_of_note, after_phrase, before_phrase, resumed, can_escape, escaped, has_left,
 }
 import ./moves { Spot, Trail, clip_at }
 import ./place { Memo, Place, describe }
 import ./rules {
-  elapsed, enters_no_note, is_node, is_playable, is_sound, is_target, keeps_entries,
-  returns_exactly, remaining, is_before_clip_end, returns_after,
+  elapsed, enters_no_note, is_node, is_playable, is_sound, is_target, is_under, length_of,
+  keeps_entries, returns_exactly, remaining, is_before_clip_end, returns_after,
 }
 import ./walk { View }
 
@@ -89,6 +90,7 @@ export fn Reader.open(book: BookId, root: NodeId) -> Reader fails Problem {
 export fn Reader.current(self) -> Playback fails Problem {
   claim terminates
   claim if succeeds { @answers(result) }
+  claim if is_sound(@view.book) and @is_valid() { succeeds }
 
   playback(@view, @trail, @memo).0
 }
@@ -96,6 +98,9 @@ export fn Reader.current(self) -> Playback fails Problem {
 // The place to save for `go_to`. While notes are open, it's where the first of them was entered
 // from. Returns none at the end of the book.
 export fn Reader.bookmark(self) -> Bookmark? {
+  claim result
+    == @trail.first().map(spot => Bookmark { node: spot.node, offset_ms: spot.offset_ms })
+
   spot = try @trail.first()
   Bookmark { node: spot.node, offset_ms: spot.offset_ms }
 }
@@ -107,6 +112,13 @@ export fn Reader.played_to(edit self, offset_ms: u32) fails Problem {
   claim @is_move_from(old self)
   claim if succeeds and (old @trail).last() is some(spot) {
     @trail == (old @trail)[..(old @trail).size - 1] + [Spot { ..spot, offset_ms }]
+  }
+
+  claim terminates
+  claim if (old @trail).is_empty() { @trail.is_empty() }
+  claim if (old self).is_valid() {
+    length = if (old @trail).last() is some(spot) { length_of(@view.book, spot.node) } else { 0 }
+    if offset_ms <= length { succeeds } else { fails :past_end_of_clip }
   }
 
   length_ms = if @trail.last() is some(spot) { clip_at(@view, spot.node).length_ms } else { 0 }
@@ -244,6 +256,15 @@ export fn Reader.next_heading(edit self, level: u8) -> Playback fails Problem {
   claim @is_move_from(old self)
   claim terminates
   claim if succeeds { @answers(result) }
+  claim if is_sound(@view.book) and (old self).is_valid() {
+    if jump_ahead(@view, old @trail, @view.for_headings(), :heading_down_to(level)) is some(spot) {
+      succeeds and @trail == [spot]
+    } else {
+      fails :not_found
+    }
+  }
+
+  claim if succeeds { went_ahead(old @trail, @trail) }
 
   @arrive(@view, jumps.to_next(@view, @trail, @view.for_headings(), :heading_down_to(level)))
 }
@@ -254,6 +275,15 @@ export fn Reader.previous_heading(edit self, level: u8) -> Playback fails Proble
   claim @is_move_from(old self)
   claim terminates
   claim if succeeds { @answers(result) }
+  claim if is_sound(@view.book) and (old self).is_valid() {
+    if jump_back(@view, old @trail, @view.for_headings(), :heading_down_to(level)) is some(spot) {
+      succeeds and @trail == [spot]
+    } else {
+      fails :not_found
+    }
+  }
+
+  claim if succeeds and is_sound(@view.book) { went_back(old @trail, @trail) }
 
   @arrive(@view, jumps.to_previous(@view, @trail, @view.for_headings(), :heading_down_to(level)))
 }
@@ -264,6 +294,15 @@ export fn Reader.next_page(edit self) -> Playback fails Problem {
   claim @is_move_from(old self)
   claim terminates
   claim if succeeds { @answers(result) }
+  claim if is_sound(@view.book) and (old self).is_valid() {
+    if jump_ahead(@view, old @trail, @view.for_pages(), :of_kind(:page)) is some(spot) {
+      succeeds and @trail == [spot]
+    } else {
+      fails :not_found
+    }
+  }
+
+  claim if succeeds { went_ahead(old @trail, @trail) }
 
   @arrive(@view, jumps.to_next(@view, @trail, @view.for_pages(), :of_kind(:page)))
 }
@@ -274,6 +313,15 @@ export fn Reader.previous_page(edit self) -> Playback fails Problem {
   claim @is_move_from(old self)
   claim terminates
   claim if succeeds { @answers(result) }
+  claim if is_sound(@view.book) and (old self).is_valid() {
+    if jump_back(@view, old @trail, @view.for_pages(), :of_kind(:page)) is some(spot) {
+      succeeds and @trail == [spot]
+    } else {
+      fails :not_found
+    }
+  }
+
+  claim if succeeds and is_sound(@view.book) { went_back(old @trail, @trail) }
 
   @arrive(@view, jumps.to_previous(@view, @trail, @view.for_pages(), :of_kind(:page)))
 }
@@ -284,6 +332,13 @@ export fn Reader.go_to_page(edit self, number: u32) -> Playback fails Problem {
   claim @is_move_from(old self)
   claim terminates
   claim if succeeds { @answers(result) }
+  claim if is_sound(@view.book) and (old self).is_valid() {
+    if start_at(@view, first_target(@view.for_pages(), :page_numbered(number), 0)) is some(spot) {
+      succeeds and @trail == [spot]
+    } else {
+      fails :not_found
+    }
+  }
 
   @arrive(@view, jumps.to_page(@view, number))
 }
@@ -295,6 +350,17 @@ export fn Reader.go_to(edit self, node: NodeId, offset_ms: u32) -> Playback fail
   claim @is_move_from(old self)
   claim terminates
   claim if succeeds { @answers(result) }
+  claim if is_sound(@view.book) and (old self).is_valid() {
+    if not is_under(@view.book, @view.top, node) {
+      fails :unknown_node(node)
+    } else if not is_target(@view, :phrase, node) {
+      succeeds and @trail == in_text(@view, first_target(@view, :phrase, node))
+    } else if offset_ms <= length_of(@view.book, node) {
+      succeeds and @trail == [Spot { scope: @view.top, node, offset_ms }]
+    } else {
+      fails :past_end_of_clip
+    }
+  }
 
   @arrive(@view, jumps.to_bookmark(@view, node, offset_ms))
 }

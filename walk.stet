@@ -27,11 +27,23 @@ pub fn View.under(self, top: NodeId) -> View {
 }
 
 // The view in which to look for headings. They divide the book even if they aren't read out.
-pub fn View.for_headings(self) -> View { @with_kind(:heading, is_on: true) }
+pub fn View.for_headings(self) -> View {
+  claim result.book == @book and result.top == @top
+  claim every kind: Kind {
+    result.off[Int(kind)] == (@off[Int(kind)] and kind != :heading)
+  }
+
+  @with_kind(:heading, is_on: true)
+}
 
 // The view in which to look for pages. A printed page may turn anywhere, even in a sidebar that's
 // off.
-pub fn View.for_pages(self) -> View { View { book: @book, top: @top } }
+pub fn View.for_pages(self) -> View {
+  claim result.book == @book and result.top == @top
+  claim every kind: Kind { not result.off[Int(kind)] }
+
+  View { book: @book, top: @top }
+}
 
 // What a search is for. A phrase is any node that has a clip.
 pub type Target = phrase | of_kind(Kind) | heading_down_to(u8) | page_numbered(u32)
