@@ -1,8 +1,9 @@
 // Describes where the listener is, as facts that the player can put into words.
 
-import ./document { BookId, Kind, Node, NodeId }
+import ./document { Document, Kind, Node, NodeId }
+import ./landings { last_target }
 import ./moves { Spot }
-import ./rules { is_in_book, is_node, is_sound }
+import ./rules { is_in_book, is_node, is_sound, is_under }
 import ./walk { Target, View }
 
 pub data Heading { node: NodeId, level: u8 }
@@ -30,12 +31,27 @@ pub data Place {
 // pages, would search all the way back. It only holds for the view that it was made with.
 pub data Memo { heading: Search? = none, page: Search? = none, ordinals: Map<NodeId, Size> = Map() }
 
-pub spec fn Memo.fits(self, book: BookId) -> Bool {
-  found_a_node(book, @heading) and found_a_node(book, @page)
+pub spec fn Memo.fits(self, view: View) -> Bool {
+  is_up_to_date(view.for_headings(), :of_kind(:heading), @heading)
+    and is_up_to_date(view.for_pages(), :of_kind(:page), @page)
 }
 
-spec fn found_a_node(book: BookId, last: Search?) -> Bool {
-  if last is some(known) and known.found is some(id) { is_node(book, id) } else { true }
+spec fn is_up_to_date(view: View, target: Target, last: Search?) -> Bool {
+  known = last else return true
+  (if known.found is some(id) { is_node(view.book, id) })
+    and if is_sound(view.book) { known.found == last_target(view, target, known.from) }
+}
+
+// The place has the latest heading and page before the trail's first spot, as the player gave them.
+pub spec fn Place.locates(self, view: View, trail: [Spot]) -> Bool {
+  from = trail.first() else return false
+  @open_notes == trail.size - 1
+    and @heading?.node == last_target(view.for_headings(), :of_kind(:heading), from.node)
+    and @page?.node == last_target(view.for_pages(), :of_kind(:page), from.node)
+    and (if @heading is some(heading) {
+      heading.level == Document.heading_level(view.book, heading.node)
+    })
+    and (if @page is some(page) { page.number == Document.page_number(view.book, page.node) })
 }
 
 // `found` is the last target up to `from`.
@@ -44,8 +60,11 @@ pub data Search { from: NodeId, found: NodeId? }
 pub fn describe(view: View, trail: [Spot], memo: Memo) -> (Place, Memo) {
   require not trail.is_empty()
   claim terminates
-  claim if succeeds and memo.fits(view.book) { result.1.fits(view.book) }
-  claim if is_sound(view.book) and is_in_book(view, trail) and memo.fits(view.book) { succeeds }
+  claim if succeeds and memo.fits(view) { result.1.fits(view) }
+  claim if is_sound(view.book) and is_in_book(view, trail) and memo.fits(view) { succeeds }
+  claim if succeeds and is_sound(view.book) and result.1.fits(view) {
+    result.0.locates(view, trail)
+  }
 
   in_book = trail[0]
   current = trail[trail.size - 1]
@@ -83,6 +102,12 @@ pub fn describe(view: View, trail: [Spot], memo: Memo) -> (Place, Memo) {
 }
 
 fn search(view: View, target: Target, from: NodeId, last: Search?) -> Search {
+  claim if is_sound(view.book) and is_under(view.book, view.top, from) { succeeds }
+  claim if succeeds and is_up_to_date(view, target, last) { is_up_to_date(view, target, result) }
+  claim if succeeds and is_sound(view.book) and is_up_to_date(view, target, result) {
+    result.found == last_target(view, target, from)
+  }
+
   if last is some(known) and (known.found else 0) <= from {
     if from <= known.from { return known }
     found = view.last_up_to(target, from, earliest: known.from) else known.found

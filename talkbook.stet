@@ -36,7 +36,7 @@ pub data Bookmark { node: NodeId, offset_ms: u32 }
 pub type Reader { view: View, trail: Trail, memo: Memo = Memo {} }
 
 // This is true of every reader that a caller can have.
-spec fn Reader.is_valid(self) -> Bool { is_playable(@view, @trail) and @memo.fits(@view.book) }
+spec fn Reader.is_valid(self) -> Bool { is_playable(@view, @trail) and @memo.fits(@view) }
 
 // Each method that edits a reader claims `may_follow` or `is_move_from`, and test/header.sh checks
 // that none is left out. A `claim every pub method` would be shorter, but the C header lists such a
@@ -53,13 +53,15 @@ spec fn Reader.is_move_from(self, before: Reader) -> Bool {
   @may_follow(before) and enters_no_note(before.trail, @trail) and @view == before.view
 }
 
-// The player is told to play the reader's own spot, from the clip that the player gave for it.
+// The player is told to play the reader's own spot, from the clip that the player gave for it, and
+// under the right heading and page.
 spec fn Reader.answers(self, answer: Playback) -> Bool {
   spot = @trail.last() else return answer is :end_of_book
   answer is :play(cue)
     and cue.node == spot.node
     and cue.offset_ms == spot.offset_ms
     and cue.clip == Document.clip(@view.book, spot.node)
+    and if is_sound(@view.book) and @is_valid() { cue.place.locates(@view, @trail) }
 }
 
 // Starts at the first phrase of the book under `root`, with every kind turned on.
