@@ -335,14 +335,6 @@ pub fn skip_ahead(view: View, trail: [Spot], ms: u64) -> Trail {
       remaining(view, trail[..at]) - left == remaining(view, trail) - ms
     }
 
-    invariant if at == trail.size { left == ms }
-    invariant if is_sound(view.book)
-        and is_in_book(view, trail)
-        and at == trail.size - 1
-        and at >= 0 {
-      left == ms - time_from(view.under(trail[at].scope), trail[at])
-    }
-
     invariant if is_sound(view.book) and is_in_book(view, trail) and at < trail.size - 1 {
       returns_after(view, trail, [], ms)
     }
@@ -385,7 +377,6 @@ fn seek_ahead(view: View, from: Spot, ms: u64) -> Seek {
   }
 
   var found = view.first_from(:phrase, from.node), left = ms
-  proof silence(view, from.node, if found is some(id) { id } else { past_all() })
   while found is some(node) {
     invariant if found is some(id) { id >= from.node }
     invariant if is_target(view, :phrase, from.node)

@@ -130,7 +130,6 @@ fn ordinal(node: Node, known: Map<NodeId, Size>) -> Size? {
       other.book == node.book and other.is_as_given()
     }
 
-    invariant 0 <= count <= node.id - if found is some(other) { other.id } else { -1 }
     decreases if found is some(other) { other.id + 1 } else { 0 }
 
     if sibling.kind() == kind {

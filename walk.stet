@@ -305,6 +305,7 @@ fn View.step_back(self, from: Node) -> Node? {
     succeeds and if result is some(to) { @shows_none(to.id, from.id) } else { from.id == @top }
   }
 
+  // Nothing that's shown lies between a first child and its parent.
   proof enters(self, from.links.parent else 0, from.id)
   proof crosses(@book, from.links.previous else 0, from.id)
   if from.id == @top { return none }

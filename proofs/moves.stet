@@ -27,6 +27,7 @@ proof fn time_is_left(view: View, trail: [Spot]) {
   claim if is_in_book(view, trail) { remaining(view, trail) >= 0 }
 
   if trail.last() is some(spot) {
+    // The spot's own phrase ends no later than its text or note does.
     time_grows(view.under(spot.scope), spot.node + 1, past_all())
     time_is_left(view, trail[..trail.size - 1])
   }
