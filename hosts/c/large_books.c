@@ -78,6 +78,19 @@ static void *textbook(void *unused) {
   CHECK(cue(talkbook_Reader_go_to_page(&reader, pages)).place.page.value.number.value == pages);
   CHECK(cue(talkbook_Reader_previous_heading(&reader, 1)).place.page.value.number.value == pages - 1);
   talkbook_drop_Reader(&reader);
+
+  // A section that has lost its first child is reported, and the listener keeps their place.
+  uint64_t last_section = book.nodes[0].neighbors.last_child.value;
+  book.nodes[last_section].neighbors.first_child.is_some = false;
+  talkbook_ReaderOrProblem opened = talkbook_Reader_open((uintptr_t)&book, 0);
+  CHECK(opened.kind == talkbook_ReaderOrProblem_ok);
+  reader = opened.ok;
+  uint64_t first = cue(talkbook_Reader_current(&reader)).node;
+  talkbook_PlaybackOrProblem answer = talkbook_Reader_skip_ahead(&reader, UINT64_MAX);
+  CHECK(answer.kind == talkbook_PlaybackOrProblem_failed && answer.failed.kind == talkbook_Problem_broken_link);
+  CHECK(answer.failed.broken_link == last_section);
+  CHECK(cue(talkbook_Reader_current(&reader)).node == first);
+  talkbook_drop_Reader(&reader);
   free(book.nodes);
   return unused;
 }
