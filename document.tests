@@ -54,3 +54,16 @@ test "a link to anything but the right neighbor is refused" {
     if wrong != 30 { expect paragraph.last_child() fails :broken_link(10) }
   }
 }
+
+test "a parent is refused on the way out if it doesn't agree that the child is at its edge" {
+  var book = Book.parse(outline)
+  book.links[2].next = none
+  book.links[3].previous = none
+  if each(true, false) { (book.links[2].parent, book.links[3].parent) = (0, 0) }
+  if each(true, false) { book.links[0] = Neighbors {} }
+
+  with Document = book {
+    expect Node.read(1, 20).parent_of_last() fails :broken_link(20)
+    expect Node.read(1, 30).parent_of_first() fails :broken_link(30)
+  }
+}
