@@ -3,7 +3,7 @@
 
 import ./document { Document, NodeId }
 import ./moves { Spot }
-import ./rules { is_enabled, is_shown, links_of, is_target, is_under, parent_of, past_all }
+import ./rules { is_enabled, is_shown, is_target, is_under, links_of, parent_of, past_all }
 import ./walk { Target, View }
 
 // The first such target whose id is `from` or more.
@@ -68,7 +68,7 @@ pub spec fn before_phrase(view: View, trail: [Spot]) -> [Spot] {
 // What comes before a note is the phrase that it was entered from. The book's start stops the way
 // back.
 pub spec fn before_note(view: View, entries: [Spot]) -> [Spot] {
-  spot = entries.last() else return in_text(view, first_target(view, :phrase, 0))
+  spot = entries.last() else return book_start(view)
   outer = entries[..entries.size - 1]
   node =
     last_target(view.under(spot.scope), :phrase, spot.node) else return before_note(view, outer)
@@ -80,6 +80,8 @@ pub spec fn in_text(view: View, phrase: NodeId?) -> [Spot] {
   node = phrase else return []
   [Spot { scope: view.top, node }]
 }
+
+pub spec fn book_start(view: View) -> [Spot] { in_text(view, first_target(view, :phrase, 0)) }
 
 // The innermost list, table, sidebar or note that the node is in, below the view's top.
 pub spec fn structure_around(view: View, id: NodeId) -> NodeId? {

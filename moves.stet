@@ -4,14 +4,13 @@ part proofs/moves
 
 import ./document { Clip, Node, NodeId, Problem }
 import ./landings {
-  after_phrase, before_note, before_phrase, first_target, in_text, resumed, can_escape, escaped,
-  has_left, structure_around, block_of, is_reference_in, last_reference, reference_at,
-  start_of_note,
+  after_phrase, before_note, before_phrase, block_of, book_start, can_escape, escaped, has_left,
+  is_reference_in, last_reference, reference_at, resumed, start_of_note, structure_around,
 }
 import ./rules {
-  elapsed, enters_no_note, is_enabled, is_in_book, is_node, is_playable, is_sound, is_target,
-  is_under, is_way_up, keeps_entries, length_of, past_all, time_along, time_before, time_to,
-  time_from, remaining, is_before_clip_end, returns_after,
+  elapsed, enters_no_note, is_before_clip_end, is_enabled, is_in_book, is_node, is_playable,
+  is_sound, is_target, is_under, is_way_up, keeps_entries, length_of, past_all, remaining,
+  returns_after, time_along, time_before, time_from, time_to,
 }
 import ./walk { View }
 
@@ -33,9 +32,7 @@ pub fn start(view: View) -> Trail {
   claim if is_sound(view.book) and is_node(view.book, view.top) { succeeds }
   claim if succeeds and is_sound(view.book) { elapsed(view, result) == 0 }
   claim if succeeds { is_playable(view, result) and result.size <= 1 }
-  claim if succeeds and is_sound(view.book) {
-    result == in_text(view, first_target(view, :phrase, 0))
-  }
+  claim if succeeds and is_sound(view.book) { result == book_start(view) }
 
   node = view.first_from(:phrase, view.top) else return []
   [Spot { scope: view.top, node }]
@@ -231,6 +228,12 @@ pub fn rewind(view: View, trail: [Spot], ms: u64) -> Trail {
   }
 
   claim if succeeds and ms > 0 and is_in_book(view, trail) { is_before_clip_end(view, result) }
+  claim if succeeds
+      and is_sound(view.book)
+      and is_playable(view, trail)
+      and ms > elapsed(view, trail) {
+    result == book_start(view)
+  }
 
   if ms == 0 { return trail }
   if not trail.is_empty() { return rewind_from(view, trail, ms) }
@@ -254,6 +257,9 @@ fn rewind_from(view: View, trail: [Spot], ms: u64) -> Trail {
   }
 
   claim if succeeds and ms > 0 and is_in_book(view, trail) { is_before_clip_end(view, result) }
+  claim if succeeds and is_sound(view.book) and ms > time_along(view, trail) {
+    result == book_start(view)
+  }
 
   var left = ms
   for at, spot in reverse trail {

@@ -8,14 +8,14 @@ must not panic
 import ./document { BookId, Clip, Document, Kind, NodeId, Problem }
 import ./jumps
 import ./landings {
-  start_at, jump_ahead, jump_back, went_ahead, went_back, first_target, in_text, reference_at,
-  start_of_note, after_phrase, before_phrase, resumed, can_escape, escaped, has_left,
+  after_phrase, before_phrase, book_start, can_escape, escaped, first_target, has_left, in_text,
+  jump_ahead, jump_back, reference_at, resumed, start_at, start_of_note, went_ahead, went_back,
 }
 import ./moves { Spot, Trail, clip_at }
 import ./place { Memo, Place, describe }
 import ./rules {
-  elapsed, enters_no_note, is_node, is_playable, is_sound, is_target, is_under, length_of,
-  keeps_entries, returns_exactly, remaining, is_before_clip_end, returns_after,
+  elapsed, enters_no_note, is_before_clip_end, is_node, is_playable, is_sound, is_target, is_under,
+  keeps_entries, length_of, remaining, returns_after, returns_exactly,
 }
 import ./walk { View }
 
@@ -186,6 +186,7 @@ export fn Reader.rewind(edit self, ms: u64) -> Playback fails Problem {
   claim if succeeds { @answers(result) }
   claim if succeeds and is_sound(@view.book) and (old self).is_valid() {
     elapsed(@view, @trail) == max(0, elapsed(@view, old @trail) - ms)
+      and if ms > elapsed(@view, old @trail) { @trail == book_start(@view) }
   }
 
   claim if succeeds and ms > 0 and (old self).is_valid() { is_before_clip_end(@view, @trail) }
