@@ -13,6 +13,7 @@
 4. Rewinding takes me back by exactly that much enabled material, and stops at the book's start.
 5. A move that can't be made doesn't lose my place.
 6. A damaged book never hangs or crashes my player.
+7. If a link in the book is lost, I'm told, and I don't silently miss what it led to.
 
 ## Other rules
 - Any kind can be turned off. The book's root is always on, and so is a note while it's being followed, though not the kinds inside it.
