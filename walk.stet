@@ -237,6 +237,7 @@ fn View.surface(self, id: NodeId) -> Node {
   }
 
   claim if is_sound(@book) and is_under(@book, @top, id) { succeeds }
+  claim if is_sound(@book) and not is_under(@book, @top, id) { fails :unknown_node(id) }
   claim if is_sound(@book) and succeeds { @shows_none(result.id, id) } by {
     if succeeds { closed_shows_none(self, result.id, id) }
   }
