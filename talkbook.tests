@@ -471,6 +471,27 @@ test "a parent that has no children is reported on the way out" {
   }
 }
 
+const boxed_text = Book.parse("""
+  heading 100ms
+  sidebar
+    paragraph inner
+      page 100ms
+      heading 100ms
+      phrase boxed 100ms
+  paragraph 100ms
+  """)
+
+test "a bookmark doesn't play what's turned off because a parent is wrong" {
+  var damaged = boxed_text
+  inner = damaged.id("inner")
+  damaged.links[damaged.index_of(inner)].parent = 0
+  with Document = damaged {
+    var reader = Reader.open(1, 0)
+    _ = reader.set_enabled(:sidebar, false)
+    expect reader.go_to(damaged.id("boxed"), 0) fails :broken_link(inner)
+  }
+}
+
 test "an item isn't given a wrong number because a link is lost" {
   var damaged = Book.parse("""
     heading 100ms
