@@ -189,11 +189,7 @@ test "one damaged link is reported, or else makes no difference" (seed: u64) {
   size = book.links.size
   for _ in 0..20 {
     var damaged = copy book
-    at = rng.below(size)
-    damaged.damage(at, edit rng)
-
-    // A move that goes straight to a node has only that node's word for what its parent is.
-    is_adopted = damaged.links[at].parent is some(parent) and parent != book.links[at].parent
+    damaged.damage(rng.below(size), edit rng)
 
     var reader = with Document = damaged {
       Reader.open(1, book.ids[0]) catch _ { continue }
@@ -202,8 +198,6 @@ test "one damaged link is reported, or else makes no difference" (seed: u64) {
     expect reader == with Document = book { Reader.open(1, book.ids[0]) }
     for _ in 0..20 {
       step = Step.generate(edit rng, book)
-      if is_adopted and step.move is :go_to | :follow_note { continue }
-
       var sound = copy reader
       expected = with Document = book { step.attempt(edit sound) }
       answer = with Document = damaged { step.attempt(edit reader) }
