@@ -30,4 +30,4 @@
 - A move by time that lands between two phrases gives the start of the later one.
 - From the end of the book, the listener can still go back.
 - A link that's wrong or missing is reported by the move that comes to it, even if only to describe the place.
-- A wrong `parent` may go unnoticed by a bookmark or a reference that leads straight into the node. So may links that are damaged to match, as when a section has lost both its first and its last child.
+- Links that are damaged to match may go unnoticed, as when a section has lost both its first and its last child.

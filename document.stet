@@ -113,6 +113,18 @@ pub fn Node.parent(self) -> Node? {
   parent
 }
 
+// The parent of a node that no walk has led to, so that there's only its own word for it. It's
+// refused unless the parent or a sibling agrees.
+pub fn Node.confirmed_parent(self) -> Node? {
+  parent = try @parent()
+  is_confirmed = parent.links.first_child == @id
+    or parent.links.last_child == @id
+    or parent.is_parent_of(@links.previous)
+    or parent.is_parent_of(@links.next)
+  if not is_confirmed { fail Problem.broken_link(@id) }
+  parent
+}
+
 // The parent of a node that has no previous sibling. It's refused if the parent has another first
 // child. If the parent has only lost that link, the way back out passes over nothing.
 pub fn Node.parent_of_first(self) -> Node? {
@@ -168,6 +180,10 @@ fn Node.follow(self, id: NodeId) -> Node {
 fn Node.is_childless(self) -> Bool { @links.first_child is none and @links.last_child is none }
 
 fn Node.has_child(self, child: Node) -> Bool { @id < child.id and child.links.parent == @id }
+
+fn Node.is_parent_of(self, other: NodeId?) -> Bool {
+  other is some(id) and Document.neighbors(@book, id) is some(links) and links.parent == @id
+}
 
 fn are_adjacent(first: Node, second: Node) -> Bool {
   first.id < second.id

@@ -30,6 +30,7 @@ pub fn to_page(view: View, number: u32) -> Trail {
 }
 
 pub fn to_bookmark(view: View, id: NodeId, offset_ms: u32) -> Trail {
+  view.check_way_up(id)
   node = view.first_from(:phrase, id) else return []
   if node != id { return [Spot { scope: view.top, node }] }
   if offset_ms > clip_at(view, node).length_ms { fail Problem.past_end_of_clip }

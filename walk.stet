@@ -225,6 +225,24 @@ pub fn View.path_up(self, id: NodeId) -> List<Node> {
   path
 }
 
+// Refuses an id from the player, unless the links above it are right and lead to `top`. Any other
+// id has come from a walk, which checked them on its way down.
+pub fn View.check_way_up(self, id: NodeId) {
+  claim terminates
+  claim if is_sound(@book) {
+    if is_under(@book, @top, id) { succeeds } else { fails :unknown_node(id) }
+  }
+
+  var node = Node.read(@book, id)
+  while node.id != @top {
+    invariant node.book == @book and node.is_as_given()
+    invariant is_under(@book, @top, id) == is_under(@book, @top, node.id)
+    decreases node.id
+
+    node = node.confirmed_parent() else fail Problem.unknown_node(id)
+  }
+}
+
 fn View.is_on(self, node: Node) -> Bool { node.id == @top or not @off[Int(node.kind())] }
 
 // The outermost node that's turned off and hides this one, or else this one. A walk starts there,
