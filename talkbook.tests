@@ -492,6 +492,16 @@ test "a bookmark doesn't play what's turned off because a parent is wrong" {
   }
 }
 
+test "a bookmark isn't called unknown because a parent is lost" {
+  var damaged = boxed_text
+  orphan = damaged.id(each("inner", "boxed"))
+  damaged.links[damaged.index_of(orphan)].parent = none
+  with Document = damaged {
+    var reader = Reader.open(1, 0)
+    expect reader.go_to(damaged.id("boxed"), 0) fails :broken_link(orphan)
+  }
+}
+
 test "an item isn't given a wrong number because a link is lost" {
   var damaged = Book.parse("""
     heading 100ms
