@@ -192,7 +192,7 @@ test "one damaged link is reported, or else makes no difference" (seed: u64) {
     damaged.damage(rng.below(size), edit rng)
 
     var reader = with Document = damaged {
-      Reader.open(1, book.ids[0]) catch _ { continue }
+      Reader.open(1, book.ids[0]) catch :broken_link(_) { continue }
     }
 
     expect reader == with Document = book { Reader.open(1, book.ids[0]) }
@@ -201,7 +201,7 @@ test "one damaged link is reported, or else makes no difference" (seed: u64) {
       var sound = copy reader
       expected = with Document = book { step.attempt(edit sound) }
       answer = with Document = damaged { step.attempt(edit reader) }
-      expect answer == expected or answer is :refused(:broken_link(_) | :unknown_node(_))
+      expect answer == expected or answer is :refused(:broken_link(_))
     }
   }
 }
