@@ -1,4 +1,4 @@
-import ./document { Document }
+import ./document { Document, Neighbors }
 import ./place { Heading, Page }
 import ./sample_books { Book }
 
@@ -499,6 +499,19 @@ test "a bookmark isn't called unknown because a parent is lost" {
   with Document = damaged {
     var reader = Reader.open(1, 0)
     expect reader.go_to(damaged.id("boxed"), 0) fails :broken_link(orphan)
+  }
+}
+
+test "a node of another tree in the same document is unknown, and isn't damage" {
+  var forest = Book.parse("section\n  phrase 100ms\nsection\n  phrase 100ms")
+  for at in [1, 3] {
+    forest.links[at] = Neighbors { first_child: forest.ids[at + 1], last_child: forest.ids[at + 1] }
+  }
+
+  (root, other) = each((u64(10), u64(40)), (u64(30), u64(20)))
+  with Document = forest {
+    var reader = Reader.open(1, root)
+    expect reader.go_to(other, 0) fails :unknown_node(other)
   }
 }
 

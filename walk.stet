@@ -229,7 +229,7 @@ pub fn View.path_up(self, id: NodeId) -> List<Node> {
 // id has come from a walk, which checked them on its way down.
 pub fn View.check_way_up(self, id: NodeId) {
   claim terminates
-  claim if is_sound(@book) {
+  claim if is_sound(@book) and is_node(@book, @top) {
     if is_under(@book, @top, id) { succeeds } else { fails :unknown_node(id) }
   }
 
@@ -239,8 +239,16 @@ pub fn View.check_way_up(self, id: NodeId) {
     invariant is_under(@book, @top, id) == is_under(@book, @top, node.id)
     decreases node.id
 
-    node = node.confirmed_parent() else fail Problem.unknown_node(id)
+    node = node.confirmed_parent() else {
+      // The way up has ended at another part's root, or else at a node that has lost its parent.
+      fail if @spans(node.id) { Problem.broken_link(node.id) } else { Problem.unknown_node(id) }
+    }
   }
+}
+
+// Whether the id's place in reading order is inside `top`, whatever is turned off.
+fn View.spans(self, id: NodeId) -> Bool {
+  id > @top and id <= View { book: @book, top: @top }.last_inside(Node.read(@book, @top)).id
 }
 
 fn View.is_on(self, node: Node) -> Bool { node.id == @top or not @off[Int(node.kind())] }
