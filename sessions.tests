@@ -205,3 +205,30 @@ test "one damaged link is reported, or else makes no difference" (seed: u64) {
     }
   }
 }
+
+// How often the player is asked for neighbors, in stepping to the end and back through a book that
+// has all that's under the pattern's root several times over.
+fn work_of_stepping(pattern: Book, times: Int, off: Kind) -> Int {
+  var entries = copy pattern.entries[..1]
+  for _ in 0..times { entries.extend(pattern.entries[1..]) }
+
+  with Document = Book.new(entries, List.filled_by(entries.size, index => u64(index))) {
+    asked = Document.neighbors.calls.size
+    var reader = Reader.open(1, 0), answer = reader.set_enabled(off, false), steps = 0
+    while answer is :play(_) {
+      answer = reader.next_phrase()
+      steps += 1
+    }
+
+    for _ in 0..steps { _ = reader.previous_phrase() }
+    Document.neighbors.calls.size - asked
+  }
+}
+
+test "each further stretch of a book adds the same work, in either direction" (seed: u64) {
+  var rng = random.new(seed)
+  pattern = Book.generate(edit rng)
+  off = pattern.entries[rng.below(pattern.entries.size)].kind
+  work = [2, 3, 4].map(times => work_of_stepping(pattern, times, off))
+  expect work[2] - work[1] == work[1] - work[0]
+}
