@@ -29,7 +29,13 @@ pub data Place {
 
 // What the last description found. Without it, each phrase of a long list, or of a book with no
 // pages, would search all the way back. It only holds for the view that it was made with.
-pub data Memo { heading: Search? = none, page: Search? = none, ordinals: Map<NodeId, Size> = Map() }
+pub data Memo { heading: Search? = none, page: Search? = none, counts: Counts = Map() }
+
+// For each node that the listener is in, the child of each kind that was last counted there.
+pub type Counts = Map<(NodeId, Kind), Count>
+pub data Count { node: NodeId, position: Size }
+
+const counted_kinds: [Kind; 3] = [:list_item, :row, :cell]
 
 pub spec fn Memo.fits(self, view: View) -> Bool {
   is_up_to_date(view.for_headings(), :of_kind(:heading), @heading)
@@ -71,7 +77,7 @@ pub fn describe(view: View, trail: [Spot], memo: Memo) -> (Place, Memo) {
   heading = search(view.for_headings(), :of_kind(:heading), in_book.node, memo.heading)
   page = search(view.for_pages(), :of_kind(:page), in_book.node, memo.page)
 
-  var place = Place { open_notes: trail.size - 1 }, ordinals = Map<NodeId, Size>()
+  var place = Place { open_notes: trail.size - 1 }, counts: Counts = Map()
   if place.open_notes > 0 { place.inside = :note }
   if heading.found is some(node) {
     place.heading = Heading { node, level: Node.read(view.book, node).heading_level() }
@@ -84,21 +90,18 @@ pub fn describe(view: View, trail: [Spot], memo: Memo) -> (Place, Memo) {
   for node in reverse view.under(current.scope).path_up(current.node) {
     kind = node.kind()
     if kind.is_escapable { place.inside = kind }
-    if kind is :list_item | :row | :cell {
-      if ordinal(node, memo.ordinals) is some(position) { ordinals[node.id] = position }
-    }
-
+    position = count_in(edit counts, node, memo.counts)
     match kind {
       :list => (place.list_depth, place.item) = (place.list_depth + 1, none)
-      :list_item => place.item = ordinals.get(node.id)
+      :list_item => place.item = position
       :table => (place.table_depth, place.row, place.column) = (place.table_depth + 1, none, none)
-      :row => (place.row, place.column) = (ordinals.get(node.id), none)
-      :cell => place.column = ordinals.get(node.id)
+      :row => (place.row, place.column) = (position, none)
+      :cell => place.column = position
       else => {}
     }
   }
 
-  (place, Memo { heading, page, ordinals })
+  (place, Memo { heading, page, counts })
 }
 
 fn search(view: View, target: Target, from: NodeId, last: Search?) -> Search {
@@ -117,11 +120,31 @@ fn search(view: View, target: Target, from: NodeId, last: Search?) -> Search {
   Search { from, found: view.last_up_to(target, from) }
 }
 
+// Counts the node if it's an item, a row or a cell. What's known of its siblings of other kinds is
+// kept, so that a page number between two items doesn't make the list be counted again.
+fn count_in(edit counts: Counts, node: Node, known: Counts) -> Size? {
+  claim if is_sound(node.book) and node.is_as_given() { succeeds }
+
+  (parent, kind) = (try node.links.parent, node.kind())
+  for other in counted_kinds {
+    if known.get((parent, other)) is some(count) { counts[(parent, other)] = count }
+  }
+
+  if not counted_kinds.has(kind) { return none }
+  position = try ordinal(node, known.get((parent, kind)))
+  counts[(parent, kind)] = Count { node: node.id, position }
+  position
+}
+
 // The node's position among those of its siblings that are of its kind, counted from 1. Returns
 // none if that's more than a Size holds.
-fn ordinal(node: Node, known: Map<NodeId, Size>) -> Size? {
+fn ordinal(node: Node, last: Count?) -> Size? {
   claim terminates
   claim if is_sound(node.book) and node.is_as_given() { succeeds }
+
+  if last is some(later) and later.node > node.id and distance(node, later.node) is some(count) {
+    return Size.of(later.position - count)
+  }
 
   kind = node.kind()
   var count: i128 = 0, found: Node? = node
@@ -132,13 +155,32 @@ fn ordinal(node: Node, known: Map<NodeId, Size>) -> Size? {
 
     decreases if found is some(other) { other.id + 1 } else { 0 }
 
-    if sibling.kind() == kind {
-      if known.get(sibling.id) is some(earlier) { return Size.of(earlier + count) }
-      count += 1
+    if last is some(earlier) and earlier.node == sibling.id {
+      return Size.of(earlier.position + count)
     }
 
+    if sibling.kind() == kind { count += 1 }
     found = sibling.previous()
     if found is none { _ = sibling.parent_of_first() }  // A lost link would cut the count short.
+  }
+
+  Size.of(count)
+}
+
+// How many siblings of the node's kind there are from it up to a later one, which isn't counted.
+fn distance(node: Node, later: NodeId) -> Size? {
+  claim terminates
+  claim if is_sound(node.book) and node.is_as_given() { succeeds }
+
+  kind = node.kind()
+  var count: i128 = 0, sibling = node
+  while sibling.id != later {
+    invariant if node.is_as_given() { sibling.book == node.book and sibling.is_as_given() }
+    invariant 0 <= count <= sibling.id
+    decreases u64.max_value() - sibling.id
+
+    if sibling.kind() == kind { count += 1 }
+    sibling = try sibling.next()
   }
 
   Size.of(count)

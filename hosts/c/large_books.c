@@ -105,6 +105,11 @@ static void *one_long_list(void *unused) {
   play_and_rewind(&book, &reader);
   CHECK(talkbook_Reader_next_page(&reader).failed.kind == talkbook_Problem_not_found);
   CHECK(cue(talkbook_Reader_go_to(&reader, book.size - 1, 0)).place.item.value == SIZE);
+  book.questions = 0;
+  for (int item = SIZE - 1; item > 0; item--) {
+    CHECK(cue(talkbook_Reader_previous_phrase(&reader)).place.item.value == item);
+    CHECK(book.questions < 40 * book.size);
+  }
   CHECK(is_end(talkbook_Reader_escape(&reader)));
   talkbook_drop_Reader(&reader);
   free(book.nodes);
