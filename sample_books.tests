@@ -73,7 +73,10 @@ pub fn Book.parse(outline: Str) -> Book {
 pub fn Book.generate(edit rng: random.Rng) -> Book {
   var kinds: List<Kind> = [:note_reference, :note_reference, :heading, :page, :phrase]
   for _ in 0..5 { kinds.push(Kind.all[rng.below(Kind.all.size)]) }
+  Book.generate_of(edit rng, kinds)
+}
 
+pub fn Book.generate_of(edit rng: random.Rng, kinds: [Kind]) -> Book {
   size = 1 + rng.below(30)
   has_long_clips = rng.below(2) == 0
   var entries = List<Entry>()

@@ -110,8 +110,17 @@ fn Step.refusal(self, edit model: Model) -> Problem? {
 
 test "a reader agrees with a plain model" (seed: u64) {
   var rng = random.new(seed)
-  book = Book.generate(edit rng)
+  compare_with_model(Book.generate(edit rng), edit rng)
+}
 
+// Among all the kinds, a table is too seldom inside a cell, or an item beside many others.
+test "a reader agrees with the model in a book of nested lists and tables" (seed: u64) {
+  var rng = random.new(seed)
+  kinds: List<Kind> = [:list, :list_item, :table, :table, :row, :row, :cell, :cell, :note_reference]
+  compare_with_model(Book.generate_of(edit rng, kinds), edit rng)
+}
+
+fn compare_with_model(book: Book, edit rng: random.Rng) {
   // A player may open just one part of its document, whose notes may be outside that part.
   parents = book.links.filter_map(links => links.parent)
   root = if rng.below(3) == 0 { rng.choice(parents) else book.ids[0] } else { book.ids[0] }
