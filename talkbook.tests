@@ -459,6 +459,34 @@ test "play reports a section that has lost its first child, and a bookmark gets 
   }
 }
 
+const without_pages = Book.parse("""
+  heading one 100ms
+  section middle
+    phrase a 100ms
+  heading three 100ms
+  paragraph b 100ms
+  """)
+
+test "play goes on past a section that has lost only its last child" {
+  var damaged = without_pages
+  damaged.links[damaged.index_of(damaged.id("middle"))].last_child = none
+  with Document = damaged {
+    var reader = Reader.open(1, 0)
+    expect reader.listen_to_end() == "one a three b end"
+  }
+}
+
+test "the chapters after a lost link can be heard, in a book with no pages" {
+  var damaged = without_pages
+  edit links = damaged.links[damaged.index_of(damaged.id("middle"))]
+  if each(true, false) { links.previous = none } else { links.next = none }
+  with Document = damaged {
+    var reader = Reader.open(1, 0)
+    expect reader.go_to(damaged.id("three"), 0).brief() == "three"
+    expect reader.listen_to_end() == "three b end"
+  }
+}
+
 test "play reports a node that has lost its next sibling" {
   var damaged = three_chapters
   damaged.links[damaged.index_of(damaged.id("a"))].next = none
