@@ -67,7 +67,9 @@ pub fn describe(view: View, trail: [Spot], memo: Memo) -> (Place, Memo) {
   require not trail.is_empty()
   claim terminates
   claim if succeeds and memo.fits(view) { result.1.fits(view) }
-  claim if is_sound(view.book) and is_in_book(view, trail) and memo.fits(view) { succeeds }
+
+  // Wherever a move has got to can be described, however damaged the rest of the book is.
+  claim if is_in_book(view, trail) and memo.fits(view) { succeeds }
   claim if succeeds and is_sound(view.book) and result.1.fits(view) {
     result.0.locates(view, trail)
   }

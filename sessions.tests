@@ -215,6 +215,29 @@ test "one damaged link is reported, or else makes no difference" (seed: u64) {
   }
 }
 
+test "all that comes after a damaged node can still be heard" (seed: u64) {
+  var rng = random.new(seed)
+  book = Book.generate(edit rng)
+  for at, entry in book.entries {
+    var damaged = copy book
+    damaged.damage(at, edit rng)
+    inside = book.entries[at + 1..].find_where(other => other.depth <= entry.depth) else continue
+    phrases = book.ids[at + 1 + inside..].filter(
+      id => (book.entries[book.index_of(id)].length_ms else 0) > 0
+    )
+
+    with Document = damaged {
+      // A book doesn't open if the way to its first phrase is broken.
+      var reader = Reader.open(1, book.ids[0]) catch :broken_link(_) { continue }
+      for id in reverse phrases { expect reader.go_to(id, 0) is :play(cue) and cue.node == id }
+      for id in phrases {
+        expect reader.current() is :play(cue) and cue.node == id
+        if id != phrases.last() { _ = reader.next_phrase() }
+      }
+    }
+  }
+}
+
 // How often the player is asked for neighbors, in stepping to the end and back through a book that
 // has all that's under the pattern's root several times over.
 fn work_of_stepping(pattern: Book, times: Int, off: Kind) -> Int {

@@ -92,7 +92,7 @@ export fn Reader.open(book: BookId, root: NodeId) -> Reader fails Problem {
 export fn Reader.current(self) -> Playback fails Problem {
   claim terminates
   claim if succeeds { @answers(result) }
-  claim if is_sound(@view.book) and @is_valid() { succeeds }
+  claim if @is_valid() { succeeds }
 
   playback(@view, @trail, @memo).0
 }
