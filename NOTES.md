@@ -4,7 +4,7 @@
 - **Should continuous play follow note references by itself?** It doesn't. A note with two references would then be heard twice, and the spec says that every phrase is heard once. A note plays where it stands in the book, and the listener may also ask for it at a reference.
 - **What if the place that a note was entered from is turned off before the note ends?** Two rules meet here. Leaving out what's turned off wins, so play goes on at the next enabled phrase after that place.
 - **Can the player number its nodes in reading order?** The spec doesn't say how nodes are named. The library asks for ids that rise in reading order, with any gaps, since that lets it notice links that go round in a circle.
-- **Should play find a way round a damaged link?** It doesn't. It stops with `broken_link` and the node's id, so that no chapter is left out unannounced. It also stops at the end of a section that has lost only its `last_child`, since the next description looks back through that link. The player can try `go_to` with a later node, which works if its description doesn't need the link.
+- **Should play find a way round a damaged link?** It doesn't. It stops with `broken_link` and the node's id, so that no chapter is left out unannounced. The player can `go_to` any later node, but a book doesn't open at all if the way to its first phrase is broken. A single lost link could be worked out from the others, at the price of missing two that are lost together.
 
 ## Rules that must always hold
 1. If I just listen, I hear every enabled phrase once, in reading order.
@@ -14,6 +14,7 @@
 5. A move that can't be made doesn't lose my place.
 6. A damaged book never hangs or crashes my player.
 7. If a link in the book is lost, I'm told, and I don't silently miss what it led to.
+8. Damage in one chapter doesn't keep me from the ones after it.
 
 ## Other rules
 - Any kind can be turned off. The book's root is always on, and so is a note while it's being followed, though not the kinds inside it.
@@ -29,5 +30,5 @@
 - Items, rows and columns are counted from 1 among siblings of the same kind. A cell that spans several columns counts as one.
 - A move by time that lands between two phrases gives the start of the later one.
 - From the end of the book, the listener can still go back.
-- A link that's wrong or missing is reported by the move that comes to it, even if only to describe the place.
+- A move that needs a wrong or missing link is refused. If only the description needs it, the move is made, and its place has `broken_link` and leaves out what couldn't be found. In a book with no later page, every later place has it.
 - Links that are damaged to match may go unnoticed, as when a section has lost both its first and its last child.

@@ -1,6 +1,6 @@
 // Describes where the listener is, as facts that the player can put into words.
 
-import ./document { Document, Kind, Node, NodeId }
+import ./document { Document, Kind, Node, NodeId, Problem }
 import ./landings { last_target }
 import ./moves { Spot }
 import ./rules { is_in_book, is_node, is_sound, is_under }
@@ -25,6 +25,9 @@ pub data Place {
   table_depth: Size = 0,
   row: Size? = none,
   column: Size? = none,
+  // The book is damaged at this node, and a heading, page, item, row or column that could only be
+  // found by way of it is left out. Tell the listener, who can go on listening.
+  broken_link: NodeId? = none,
 }
 
 // What the last description found. Without it, each phrase of a long list, or of a book with no
@@ -33,25 +36,34 @@ pub data Memo { heading: Search? = none, page: Search? = none, counts: Counts = 
 
 // For each node that the listener is in, the child of each kind that was last counted there.
 pub type Counts = Map<(NodeId, Kind), Count>
-pub data Count { node: NodeId, position: Size }
+pub data Count { node: NodeId, position: Size? = none, broken_link: NodeId? = none }
 
 const counted_kinds: [Kind; 3] = [:list_item, :row, :cell]
 
 pub spec fn Memo.fits(self, view: View) -> Bool {
   is_up_to_date(view.for_headings(), :of_kind(:heading), @heading)
     and is_up_to_date(view.for_pages(), :of_kind(:page), @page)
+    and if is_sound(view.book) { are_unbroken(@counts) }
+}
+
+spec fn are_unbroken(counts: Counts) -> Bool {
+  every _, count in counts { count.broken_link is none }
 }
 
 spec fn is_up_to_date(view: View, target: Target, last: Search?) -> Bool {
   known = last else return true
   (if known.found is some(id) { is_node(view.book, id) })
-    and if is_sound(view.book) { known.found == last_target(view, target, known.from) }
+    and if is_sound(view.book) {
+      known.found == last_target(view, target, known.from) and known.broken_link is none
+    }
 }
 
-// The place has the latest heading and page before the trail's first spot, as the player gave them.
+// The place has the latest heading and page before the trail's first spot, as the player gave them,
+// and it reports no damage.
 pub spec fn Place.locates(self, view: View, trail: [Spot]) -> Bool {
   from = trail.first() else return false
   @open_notes == trail.size - 1
+    and @broken_link is none
     and @heading?.node == last_target(view.for_headings(), :of_kind(:heading), from.node)
     and @page?.node == last_target(view.for_pages(), :of_kind(:page), from.node)
     and (if @heading is some(heading) {
@@ -60,16 +72,15 @@ pub spec fn Place.locates(self, view: View, trail: [Spot]) -> Bool {
     and (if @page is some(page) { page.number == Document.page_number(view.book, page.node) })
 }
 
-// `found` is the last target up to `from`.
-pub data Search { from: NodeId, found: NodeId? }
+// `found` is the last target up to `from`, unless the way back came to a broken link first.
+pub data Search { from: NodeId, found: NodeId? = none, broken_link: NodeId? = none }
 
 pub fn describe(view: View, trail: [Spot], memo: Memo) -> (Place, Memo) {
   require not trail.is_empty()
   claim terminates
-  claim if succeeds and memo.fits(view) { result.1.fits(view) }
 
   // Wherever a move has got to can be described, however damaged the rest of the book is.
-  claim if is_in_book(view, trail) and memo.fits(view) { succeeds }
+  claim if is_in_book(view, trail) and memo.fits(view) { succeeds and result.1.fits(view) }
   claim if succeeds and is_sound(view.book) and result.1.fits(view) {
     result.0.locates(view, trail)
   }
@@ -90,6 +101,10 @@ pub fn describe(view: View, trail: [Spot], memo: Memo) -> (Place, Memo) {
   }
 
   for node in reverse view.under(current.scope).path_up(current.node) {
+    invariant if is_sound(view.book) and is_in_book(view, trail) and memo.fits(view) {
+      are_unbroken(counts)
+    }
+
     kind = node.kind()
     if kind.is_escapable { place.inside = kind }
     position = count_in(edit counts, node, memo.counts)
@@ -103,29 +118,57 @@ pub fn describe(view: View, trail: [Spot], memo: Memo) -> (Place, Memo) {
     }
   }
 
+  place.broken_link = heading.broken_link else page.broken_link
+  for _, count in counts {
+    invariant if are_unbroken(counts) {
+      place.broken_link == (heading.broken_link else page.broken_link)
+    }
+
+    place.broken_link = place.broken_link else count.broken_link
+  }
+
   (place, Memo { heading, page, counts })
 }
 
 fn search(view: View, target: Target, from: NodeId, last: Search?) -> Search {
-  claim if is_sound(view.book) and is_under(view.book, view.top, from) { succeeds }
-  claim if succeeds and is_up_to_date(view, target, last) { is_up_to_date(view, target, result) }
+  claim if is_under(view.book, view.top, from) {
+    succeeds and if is_up_to_date(view, target, last) { is_up_to_date(view, target, result) }
+  }
+
   claim if succeeds and is_sound(view.book) and is_up_to_date(view, target, result) {
     result.found == last_target(view, target, from)
   }
 
-  if last is some(known) and (known.found else 0) <= from {
-    if from <= known.from { return known }
-    found = view.last_up_to(target, from, earliest: known.from) else known.found
-    return Search { from, found }
-  }
+  {
+    if last is some(known) and known.holds_from() <= from {
+      if from <= known.from { return known }
+      found = view.last_up_to(target, from, earliest: known.from)
+        else return Search { ..known, from }
+      return Search { from, found }
+    }
 
-  Search { from, found: view.last_up_to(target, from) }
+    Search { from, found: view.last_up_to(target, from) }
+  } catch :broken_link(at) {
+    Search { from, broken_link: at }
+  }
+}
+
+// The earliest id that's known to have the same answer. Any earlier place than the one that came to
+// a broken link may be on its other side.
+fn Search.holds_from(self) -> NodeId {
+  if @broken_link is none { @found else 0 } else { @from }
 }
 
 // Counts the node if it's an item, a row or a cell. What's known of its siblings of other kinds is
 // kept, so that a page number between two items doesn't make the list be counted again.
 fn count_in(edit counts: Counts, node: Node, known: Counts) -> Size? {
-  claim if is_sound(node.book) and node.is_as_given() { succeeds }
+  claim succeeds
+  claim if is_sound(node.book)
+      and node.is_as_given()
+      and are_unbroken(known)
+      and are_unbroken(old counts) {
+    are_unbroken(counts)
+  }
 
   (parent, kind) = (try node.links.parent, node.kind())
   for other in counted_kinds {
@@ -133,19 +176,28 @@ fn count_in(edit counts: Counts, node: Node, known: Counts) -> Size? {
   }
 
   if not counted_kinds.has(kind) { return none }
-  position = try ordinal(node, known.get((parent, kind)))
-  counts[(parent, kind)] = Count { node: node.id, position }
-  position
+  var count = Count { node: node.id }
+  count.position = ordinal(node, known.get((parent, kind))) catch :broken_link(at) {
+    count.broken_link = at
+    none
+  }
+
+  counts[(parent, kind)] = count
+  count.position
 }
 
 // The node's position among those of its siblings that are of its kind, counted from 1. Returns
 // none if that's more than a Size holds.
 fn ordinal(node: Node, last: Count?) -> Size? {
   claim terminates
-  claim if is_sound(node.book) and node.is_as_given() { succeeds }
+  claim if is_sound(node.book) and node.is_as_given() and last?.broken_link is none { succeeds }
+  claim if fails { fails :broken_link(_) }
 
-  if last is some(later) and later.node > node.id and distance(node, later.node) is some(count) {
-    return Size.of(later.position - count)
+  if last is some(later)
+      and later.node > node.id
+      and later.position is some(position)
+      and distance(node, later.node) is some(count) {
+    return Size.of(position - count)
   }
 
   kind = node.kind()
@@ -158,7 +210,8 @@ fn ordinal(node: Node, last: Count?) -> Size? {
     decreases if found is some(other) { other.id + 1 } else { 0 }
 
     if last is some(earlier) and earlier.node == sibling.id {
-      return Size.of(earlier.position + count)
+      if earlier.broken_link is some(at) { fail Problem.broken_link(at) }
+      return Size.of((try earlier.position) + count)
     }
 
     if sibling.kind() == kind { count += 1 }

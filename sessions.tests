@@ -3,8 +3,9 @@
 import random
 import ./document { Document, Kind, NodeId, Problem }
 import ./model { Model }
+import ./place { Place }
 import ./sample_books { Book }
-import ./talkbook { Bookmark, Playback, Reader }
+import ./talkbook { Bookmark, Cue, Playback, Reader }
 
 type Move =
   | played_to
@@ -191,6 +192,28 @@ test "in a damaged book, a refusal changes nothing and play never goes back" (se
   }
 }
 
+// The answer is the sound book's, except that a place which reports damage may leave out the parts
+// that have to be searched for.
+fn expect_same(answer: Outcome, sound: Outcome) {
+  if answer is :moved(:play(cue)) and cue.place.broken_link is not none {
+    :moved(:play(expected)) = sound else panic("the sound book has no cue here")
+    expect expected == Cue {
+      ..cue,
+      place: Place {
+        ..cue.place,
+        heading: cue.place.heading else expected.place.heading,
+        page: cue.place.page else expected.place.page,
+        item: cue.place.item else expected.place.item,
+        row: cue.place.row else expected.place.row,
+        column: cue.place.column else expected.place.column,
+        broken_link: none,
+      },
+    }
+  } else {
+    expect answer == sound
+  }
+}
+
 // A link that's lost must not silently take a chapter with it, in either direction.
 test "one damaged link is reported, or else makes no difference" (seed: u64) {
   var rng = random.new(seed)
@@ -204,13 +227,14 @@ test "one damaged link is reported, or else makes no difference" (seed: u64) {
       Reader.open(1, book.ids[0]) catch :broken_link(_) { continue }
     }
 
-    expect reader == with Document = book { Reader.open(1, book.ids[0]) }
+    var sound = with Document = book { Reader.open(1, book.ids[0]) }
+    first = with Document = damaged { reader.current() }
+    expect_same(:moved(first), :moved(with Document = book { sound.current() }))
     for _ in 0..20 {
       step = Step.generate(edit rng, book)
-      var sound = copy reader
-      expected = with Document = book { step.attempt(edit sound) }
       answer = with Document = damaged { step.attempt(edit reader) }
-      expect answer == expected or answer is :refused(:broken_link(_))
+      if answer is :refused(:broken_link(_)) { continue }
+      expect_same(answer, with Document = book { step.attempt(edit sound) })
     }
   }
 }

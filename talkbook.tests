@@ -430,7 +430,7 @@ test "a step in a long list doesn't count its items all over again" {
   }
 }
 
-test "a book doesn't open if its first place can't be described" {
+test "a book doesn't open if the way to its first phrase is broken" {
   var damaged = Book.parse("paragraph\nphrase a 100ms")
   damaged.links[1].last_child = 20
   with Document = damaged { expect Reader.open(1, 0) fails :broken_link(10) }
@@ -484,6 +484,33 @@ test "the chapters after a lost link can be heard, in a book with no pages" {
     var reader = Reader.open(1, 0)
     expect reader.go_to(damaged.id("three"), 0).brief() == "three"
     expect reader.listen_to_end() == "three b end"
+  }
+}
+
+test "a description leaves out just what's behind a lost link, and says so" {
+  var damaged = Book.parse("""
+    page first #1 100ms
+    heading one 100ms
+    section middle
+      phrase a 100ms
+    paragraph b 100ms
+    heading two 100ms
+    page second #2 100ms
+    """)
+  middle = damaged.id("middle")
+  damaged.links[damaged.index_of(middle)].last_child = none
+  with Document = damaged {
+    var reader = reader_at("a")
+    before = reader.current().place()
+    expect (before.page?.number, before.broken_link) == (1, none)
+    expect reader.next_phrase().place() == Place { broken_link: middle }
+
+    heading = Heading { node: damaged.id("two"), level: 1 }
+    expect reader.next_phrase().place() == Place { heading, broken_link: middle }
+    expect reader.go_to(damaged.id("a"), 0).place() == before
+
+    page = Page { node: damaged.id("second"), number: 2 }
+    expect reader.go_to_page(2).place() == Place { heading, page }
   }
 }
 
@@ -568,12 +595,15 @@ test "an item isn't given a wrong number because a link is lost" {
       list_item second
         page 100ms
         heading there 100ms
+      list_item 100ms
     """)
   second = damaged.id("second")
   damaged.links[damaged.index_of(second)].previous = none
   with Document = damaged {
     var reader = Reader.open(1, 0)
-    expect reader.go_to(damaged.id("there"), 0) fails :broken_link(second)
+    for place in [reader.go_to(damaged.id("there"), 0).place(), reader.next_phrase().place()] {
+      expect (place.item, place.broken_link) == (none, second)
+    }
   }
 }
 

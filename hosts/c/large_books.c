@@ -112,6 +112,23 @@ static void *one_long_list(void *unused) {
   }
   CHECK(is_end(talkbook_Reader_escape(&reader)));
   talkbook_drop_Reader(&reader);
+
+  // The items after a lost link can all be heard, and their descriptions don't each go back to it.
+  size_t broken = SIZE - 10000;
+  book.nodes[broken].neighbors.previous.is_some = false;
+  talkbook_ReaderOrProblem opened = talkbook_Reader_open((uintptr_t)&book, 0);
+  CHECK(opened.kind == talkbook_ReaderOrProblem_ok);
+  reader = opened.ok;
+  book.questions = 0;
+  talkbook_PlaybackOrProblem answer = talkbook_Reader_go_to(&reader, broken, 0);
+  for (size_t id = broken; id < book.size; id++) {
+    talkbook_Place place = cue(answer).place;
+    CHECK(cue(answer).node == id && !place.item.is_some);
+    CHECK(place.broken_link.is_some && place.broken_link.value == broken);
+    answer = talkbook_Reader_next_phrase(&reader);
+  }
+  CHECK(is_end(answer) && book.questions < 40 * (book.size - broken));
+  talkbook_drop_Reader(&reader);
   free(book.nodes);
   return unused;
 }

@@ -56,6 +56,7 @@ static void describe(talkbook_Place place) {
   if (place.row.is_some) printf(", rad %" PRId64, place.row.value);
   if (place.column.is_some) printf(", kolumn %" PRId64, place.column.value);
   if (place.item.is_some) printf(", punkt %" PRId64, place.item.value);
+  if (place.broken_link.is_some) printf(", boken är skadad");
   putchar('\n');
 }
 
