@@ -10,7 +10,8 @@ import ./landings {
 import ./rules {
   elapsed, enters_no_note, is_before_clip_end, is_enabled, is_in_book, is_node, is_playable,
   is_sound, is_target, is_under, is_way_up, keeps_entries, length_of, past_all, remaining,
-  returns_after, time_along, time_before, time_from, time_to,
+  returns_after, rewound_past_notes, skipped_past_notes, time_along, time_before, time_from,
+  time_to,
 }
 import ./walk { View }
 
@@ -220,6 +221,7 @@ pub fn rewind(view: View, trail: [Spot], ms: u64) -> Trail {
   claim if is_sound(view.book) and is_in_book(view, trail) { succeeds }
   claim if succeeds and is_sound(view.book) and is_playable(view, trail) {
     elapsed(view, result) == max(0, elapsed(view, trail) - ms)
+      and rewound_past_notes(view, trail, result, ms)
   }
 
   claim if succeeds and is_playable(view, trail) { is_playable(view, result) }
@@ -249,6 +251,7 @@ fn rewind_from(view: View, trail: [Spot], ms: u64) -> Trail {
   claim if is_sound(view.book) and is_in_book(view, trail) { succeeds }
   claim if succeeds and is_sound(view.book) and ms > 0 {
     elapsed(view, result) == max(0, time_along(view, trail) - ms)
+      and rewound_past_notes(view, trail, result, ms)
   }
 
   claim if succeeds and ms > 0 and is_in_book(view, trail) { is_playable(view, result) }
@@ -332,7 +335,7 @@ pub fn skip_ahead(view: View, trail: [Spot], ms: u64) -> Trail {
   }
 
   claim if succeeds and is_sound(view.book) and is_in_book(view, trail) {
-    returns_after(view, trail, result, ms)
+    skipped_past_notes(view, trail, result, ms) and returns_after(view, trail, result, ms)
   }
 
   var left = ms

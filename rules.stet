@@ -190,6 +190,17 @@ pub spec fn remaining(view: View, trail: [Spot]) -> Int {
   remaining(view, trail[..trail.size - 1]) + time_from(view.under(spot.scope), spot)
 }
 
+// A move by time closes a note only by going past its edge. The total time doesn't say that, since
+// a spot in a note has the same total as some other spot in the text around it.
+pub spec fn rewound_past_notes(view: View, before: [Spot], after: [Spot], ms: u64) -> Bool {
+  after.size >= before.size
+    or time_along(view, before) - time_along(view, before[..after.size]) < ms
+}
+
+pub spec fn skipped_past_notes(view: View, before: [Spot], after: [Spot], ms: u64) -> Bool {
+  after.size >= before.size or remaining(view, before) - remaining(view, before[..after.size]) <= ms
+}
+
 // The current spot isn't the very end of a clip, which is the same moment as the next one's start.
 pub spec fn is_before_clip_end(view: View, trail: [Spot]) -> Bool {
   spot = trail.last() else return true

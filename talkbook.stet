@@ -15,7 +15,8 @@ import ./moves { Spot, Trail, clip_at }
 import ./place { Memo, Place, describe }
 import ./rules {
   elapsed, enters_no_note, is_before_clip_end, is_node, is_playable, is_sound, is_target, is_under,
-  keeps_entries, length_of, remaining, returns_after, returns_exactly,
+  keeps_entries, length_of, remaining, returns_after, returns_exactly, rewound_past_notes,
+  skipped_past_notes,
 }
 import ./walk { View }
 
@@ -186,6 +187,7 @@ export fn Reader.rewind(edit self, ms: u64) -> Playback fails Problem {
   claim if succeeds { @answers(result) }
   claim if succeeds and is_sound(@view.book) and (old self).is_valid() {
     elapsed(@view, @trail) == max(0, elapsed(@view, old @trail) - ms)
+      and rewound_past_notes(@view, old @trail, @trail, ms)
       and if ms > elapsed(@view, old @trail) { @trail == book_start(@view) }
   }
 
@@ -206,6 +208,7 @@ export fn Reader.skip_ahead(edit self, ms: u64) -> Playback fails Problem {
   claim if succeeds and is_sound(@view.book) and (old self).is_valid() {
     remaining(@view, @trail) == max(0, remaining(@view, old @trail) - ms)
       and @trail.is_empty() == (ms >= remaining(@view, old @trail))
+      and skipped_past_notes(@view, old @trail, @trail, ms)
       and returns_after(@view, old @trail, @trail, ms)
   }
 
