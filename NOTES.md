@@ -3,6 +3,8 @@
 ## Open questions
 - **Should continuous play follow note references by itself?** It doesn't. A note with two references would then be heard twice, and the spec says that every phrase is heard once. A note plays where it stands in the book, and the listener may also ask for it at a reference.
 - **What if the place that a note was entered from is turned off before the note ends?** Two rules meet here. Leaving out what's turned off wins, so play goes on at the next enabled phrase after that place.
+- **Are references ever read as a part of their sentence's clip?** The library assumes not. A reference with no clip of its own can only be followed from the phrases after it. So in its own sentence the listener gets the previous reference's note, or none, and at the end of a paragraph it can't be followed at all. If books are recorded that way, a reference inside the playing phrase should count too.
+- **Should a heading in a sidebar or a note end with it?** It doesn't, so the text after a sidebar is described under the sidebar's heading until the next one. The alternative is to go back to the heading from before the sidebar.
 - **Can the player number its nodes in reading order?** The spec doesn't say how nodes are named. The library asks for ids that rise in reading order, with any gaps, since that lets it notice links that go round in a circle.
 - **Should play find a way round a damaged link?** It doesn't. It stops with `broken_link` and the node's id, so that no chapter is left out unannounced. The player can `go_to` any later node, but a book doesn't open at all if the way to its first phrase is broken. A single lost link could be worked out from the others, at the price of missing two that are lost together.
 
@@ -26,9 +28,10 @@
 - A jump to a heading, a page or a bookmark closes all open notes, and counts from where the first was entered. So do a bookmark, and a description's heading and page.
 - The previous heading or page is the top of the current one, unless its first phrase is playing. A jump with nowhere to go is refused.
 - Headings and pages can be jumped to while they're turned off, and play starts at the next enabled phrase.
-- A heading inside something that's off doesn't count, but a page does. A heading in an enabled sidebar counts as any other does.
+- A heading inside something that's off doesn't count, but a page does.
 - Items, rows and columns are counted from 1 among siblings of the same kind. A cell that spans several columns counts as one.
 - A move by time that lands between two phrases gives the start of the later one.
 - From the end of the book, the listener can still go back.
 - A move that needs a wrong or missing link is refused. If only the description needs it, the move is made, and its place has `broken_link` and leaves out what couldn't be found. In a book with no later page, every later place has it.
-- Links that are damaged to match may go unnoticed, as when a section has lost both its first and its last child.
+- Links that are damaged to match may go unnoticed, as when a section has lost both its first and its last child, and looks empty.
+- A reference may point to a node of any kind, which is then played as its note.
