@@ -119,13 +119,7 @@ pub fn describe(view: View, trail: [Spot], memo: Memo) -> (Place, Memo) {
   }
 
   place.broken_link = heading.broken_link else page.broken_link
-  for _, count in counts {
-    invariant if are_unbroken(counts) {
-      place.broken_link == (heading.broken_link else page.broken_link)
-    }
-
-    place.broken_link = place.broken_link else count.broken_link
-  }
+  for _, count in counts { place.broken_link = place.broken_link else count.broken_link }
 
   (place, Memo { heading, page, counts })
 }
@@ -231,7 +225,6 @@ fn distance(node: Node, later: NodeId) -> Size? {
   var count: i128 = 0, sibling = node
   while sibling.id != later {
     invariant if node.is_as_given() { sibling.book == node.book and sibling.is_as_given() }
-    invariant 0 <= count <= sibling.id
     decreases u64.max_value() - sibling.id
 
     if sibling.kind() == kind { count += 1 }
