@@ -16,7 +16,7 @@
 5. A move that can't be made doesn't lose my place.
 6. A damaged book never hangs or crashes my player.
 7. If a link in the book is lost, I'm told, and I don't silently miss what it led to.
-8. Damage in one chapter doesn't keep me from the ones after it.
+8. Once the book is open, damage in one chapter doesn't keep me from the ones after it.
 
 ## Other rules
 - Any kind can be turned off. The book's root is always on, and so is a note while it's being followed, though not the kinds inside it.
