@@ -1,12 +1,8 @@
 # Notes
 
 ## Open questions
-- **Should continuous play follow note references by itself?** It doesn't. A note with two references would then be heard twice, and the spec says that every phrase is heard once. A note plays where it stands in the book, and the listener may also ask for it at a reference.
-- **What if the place that a note was entered from is turned off before the note ends?** Two rules meet here. Leaving out what's turned off wins, so play goes on at the next enabled phrase after that place.
 - **Are references ever read as a part of their sentence's clip?** The library assumes not. A reference with no clip of its own can only be followed from the phrases after it. So in its own sentence the listener gets the previous reference's note, or none, and at the end of a paragraph it can't be followed at all. If books are recorded that way, a reference inside the playing phrase should count too.
 - **Should a heading in a sidebar or a note end with it?** It doesn't, so the text after a sidebar is described under the sidebar's heading until the next one. The alternative is to go back to the heading from before the sidebar.
-- **Can the player number its nodes in reading order?** The spec doesn't say how nodes are named. The library asks for ids that rise in reading order, with any gaps, since that lets it notice links that go round in a circle.
-- **Should play find a way round a damaged link?** It doesn't. It stops with `broken_link` and the node's id, so that no chapter is left out unannounced. The player can `go_to` any later node, but a book doesn't open at all if the way to its first phrase is broken. A single lost link could be worked out from the others, at the price of missing two that are lost together.
 
 ## Rules that must always hold
 1. If I just listen, I hear every enabled phrase once, in reading order.
@@ -22,6 +18,9 @@
 - Any kind can be turned off. The book's root is always on, and so is a note while it's being followed, though not the kinds inside it.
 - Turning off the phrase that's playing moves on to the next enabled one. Turning it on again doesn't move back.
 - A clip of no length is never played.
+- Ids have to rise in reading order, with any gaps.
+- Continuous play doesn't follow references by itself. A note plays where it stands in the book, and the listener may also ask for it at a reference.
+- If the place that a note was entered from is turned off before the note ends, play goes on at the next enabled phrase after that place.
 - A reference can be followed from the rest of its own paragraph, heading, item or cell, but not from a list or other block inside that, and not while references are off. One whose note is missing or silent is refused, and play can go on.
 - Notes may be followed from notes to any depth, even in a circle.
 - Going back from the start of a followed note leaves it, and goes on from where it was entered. Skipping ahead past its end does the same.
@@ -32,6 +31,7 @@
 - Items, rows and columns are counted from 1 among siblings of the same kind. A cell that spans several columns counts as one.
 - A move by time that lands between two phrases gives the start of the later one.
 - From the end of the book, the listener can still go back.
+- Play stops at a damaged link that it needs, with `broken_link` and the node's id, and no link is guessed. The player can `go_to` any later node, but a book doesn't open if the way to its first phrase is broken.
 - A move that needs a wrong or missing link is refused. If only the description needs it, the move is made, and its place has `broken_link` and leaves out what couldn't be found. In a book with no later page, every later place has it.
-- Links that are damaged to match may go unnoticed, as when a section has lost both its first and its last child, and looks empty.
+- Links that are damaged to match may go unnoticed, as when a section has lost both its first and its last child, and looks empty. So may a reference to the wrong node.
 - A reference may point to a node of any kind, which is then played as its note.
