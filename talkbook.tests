@@ -149,6 +149,109 @@ test "a reference can't be followed once its paragraph has ended" with Document 
   expect after_list.follow_note().brief() == "outer"
 }
 
+// Ends the outline with two notes, called 1 and 2, whose sentences are n1 and n2.
+fn with_notes(outline: Str) -> Book {
+  Book.parse(outline + "\nnote 1\n  phrase n1 3000ms\nnote 2\n  phrase n2 3000ms")
+}
+
+// What `follow_note` plays at the start of each of these phrases, with "-" for `no_reference`.
+fn notes_at(names: Str) -> Text {
+  names.words()
+    .map(name => {
+      var reader = reader_at(name)
+      reader.follow_note().brief() catch :no_reference { "-" }
+    })
+    .join(" ")
+}
+
+test "each sentence gives the note of the silent reference inside it" {
+  with Document = with_notes("""
+    paragraph
+      phrase a 3000ms
+        note_reference ->1
+      phrase b 3000ms
+        note_reference ->2
+    """) {
+    expect notes_at("a") == "n1"
+    var reader = reader_at("b", 2900)
+    expect reader.follow_note().brief() == "n2"
+    expect reader.next_phrase().brief() == "b+2900"
+  }
+}
+
+test "a silent reference may be in a paragraph's own clip, or beside its sentence" {
+  with Document = with_notes("""
+    paragraph p 3000ms
+      note_reference ->1
+    paragraph
+      phrase a 3000ms
+      note_reference ->2
+    paragraph
+      phrase b 3000ms
+    """) {
+    expect notes_at("p a b") == "n1 n2 -"
+  }
+}
+
+test "a sentence with several silent references gives the last, unless they're off" {
+  with Document = with_notes("""
+    paragraph
+      phrase a 3000ms
+        note_reference ->1
+        note_reference ->2
+      phrase b 3000ms
+    """) {
+    expect notes_at("a b") == "n2 n2"
+    var reader = reader_at(each("a", "b"))
+    _ = reader.set_enabled(:note_reference, false)
+    expect reader.follow_note() fails :no_reference
+  }
+}
+
+test "a spoken reference gives its own note while it plays, and doesn't count before" {
+  spoken = each("note_reference ref 3000ms ->1", "note_reference ->1\n    phrase ref 3000ms")
+  with Document = with_notes("""
+    paragraph
+      phrase a 3000ms
+      {spoken}
+      note_reference ->2
+      phrase b 3000ms
+    """) {
+    expect notes_at("a ref b") == "- n1 n2"
+  }
+}
+
+test "a silent reference doesn't go with a sentence of the paragraph before" {
+  with Document = with_notes("""
+    paragraph
+      phrase a 3000ms
+    paragraph
+      note_reference ->1
+      phrase b 3000ms
+    """) {
+    expect notes_at("a b") == "- n1"
+  }
+}
+
+test "only an enabled phrase comes between a silent reference and its sentence" {
+  with Document = with_notes("""
+    paragraph
+      phrase a 3000ms
+      sidebar boxed 3000ms
+      note_reference ->1
+        line_number 0ms
+      phrase b 3000ms
+      note_reference ->2
+        page 3000ms
+    """) {
+    expect notes_at("a boxed b") == "- - n1"
+    (name, off, note) = each(("a", Kind.sidebar, "n1"), ("b", Kind.page, "n2"))
+    var reader = reader_at(name)
+    _ = reader.set_enabled(off, false)
+    expect reader.follow_note().brief() == note
+  }
+}
+
 test "a note whose entry has been turned off returns to the next enabled phrase" {
   var reader = reader_at("ref", 120)
   _ = reader.follow_note()
