@@ -159,31 +159,72 @@ pub spec fn block_of(view: View, id: NodeId) -> NodeId {
   if id != view.top and parent < id { block_of(view, parent) } else { id }
 }
 
-// The last enabled reference in the block's own text whose id is `to` or less.
-pub spec fn last_reference(view: View, block: NodeId, to: Int) -> NodeId? {
-  opaque
-
-  decreases max(to + 1, 0)
-  claim if result is some(found) { found <= to and is_reference_in(view, block, found) }
-  claim every other: NodeId {
-    if other <= to and is_reference_in(view, block, other) {
-      result is some(found) and found >= other
-    }
-  }
-
-  node = try last_target(view, :of_kind(:note_reference), to)
-  if block_of(view, node) == block { node } else { last_reference(view, block, node - 1) }
-}
-
 pub spec fn is_reference_in(view: View, block: NodeId, id: NodeId) -> Bool {
   is_target(view, :of_kind(:note_reference), id) and block_of(view, id) == block
 }
 
-// The reference that's playing, or else the latest one in this paragraph.
+// The node has no enabled phrase of its own, in itself or inside it.
+pub spec fn is_silent(view: View, node: NodeId) -> Bool {
+  every id: NodeId {
+    if is_target(view, :phrase, id) { not is_under(view.book, node, id) }
+  }
+}
+
+// A silent reference goes with the nearest enabled phrase before it, if they share a block.
+pub spec fn goes_with(view: View, phrase: NodeId, reference: NodeId) -> Bool {
+  is_reference_in(view, block_of(view, phrase), reference)
+    and is_silent(view, reference)
+    and last_target(view, :phrase, reference) == phrase
+}
+
+// The node is a reference, or is inside one that's in the view.
+pub spec fn is_in_reference(view: View, id: NodeId) -> Bool {
+  decreases id
+
+  if Document.kind(view.book, id) == :note_reference { return true }
+  parent = parent_of(view.book, id) else return false
+  id != view.top and parent < id and is_in_reference(view, parent)
+}
+
+// While the phrase plays, a reference counts if play has come to it in the same block. So does one
+// that goes with the phrase, unless that phrase is a spoken reference's.
+pub spec fn is_heard(view: View, phrase: NodeId, reference: NodeId) -> Bool {
+  if reference <= phrase {
+    return is_reference_in(view, block_of(view, phrase), reference)
+  }
+
+  goes_with(view, phrase, reference) and not is_in_reference(view, phrase)
+}
+
+// The last such reference whose id is `to` or less.
+pub spec fn last_heard(view: View, phrase: NodeId, to: Int) -> NodeId? {
+  opaque
+
+  decreases max(to + 1, 0)
+  claim if result is some(found) { found <= to and is_heard(view, phrase, found) }
+  claim every other: NodeId {
+    if other <= to and is_heard(view, phrase, other) { result is some(found) and found >= other }
+  }
+
+  node = try last_target(view, :of_kind(:note_reference), to)
+  if is_heard(view, phrase, node) { node } else { last_heard(view, phrase, node - 1) }
+}
+
+// The latest reference that counts as heard.
 pub spec fn reference_at(view: View, trail: [Spot]) -> NodeId? {
   spot = try trail.last()
+  last_heard(view.under(spot.scope), spot.node, past_all())
+}
+
+// The sentence that's playing isn't itself a reference, and just this one is read as a part of it.
+pub spec fn is_only_reference(view: View, trail: [Spot], reference: NodeId) -> Bool {
+  spot = trail.last() else return false
   scope = view.under(spot.scope)
-  last_reference(scope, block_of(scope, spot.node), spot.node)
+  not is_in_reference(scope, spot.node)
+    and goes_with(scope, spot.node, reference)
+    and every other: NodeId {
+      if goes_with(scope, spot.node, other) { other == reference }
+    }
 }
 
 // The start of the first enabled phrase of the note that the reference points to.

@@ -145,10 +145,21 @@ fn Model.block(self, at: Position) -> Int {
   @path_in(at).first_where(node => not inline.has(@kind(node))) else at.scope
 }
 
+// The phrase from whose first millisecond a reference counts as heard, if it's a silent one.
+fn Model.carrier(self, reference: Position) -> Int? {
+  phrases = @phrases(reference.scope)
+  if phrases.any(phrase => @path(phrase).has(reference.node)) { return none }
+  phrases.last_where(phrase => phrase < reference.node)
+}
+
 pub fn Model.follow_note(edit self) {
   at = @stack.last() else fail Problem.no_reference
+  is_in_reference = @path(at.node).any(node => node >= at.scope and @kind(node) == :note_reference)
   reference = @enabled(at.scope, @off)
-      .filter(node => node <= at.node and @kind(node) == :note_reference)
+      .filter(node => @kind(node) == :note_reference)
+      .filter(node => {
+        node <= at.node or (not is_in_reference and @carrier(Position { ..at, node }) == at.node)
+      })
       .last_where(node => @block(Position { ..at, node }) == @block(at))
     else fail Problem.no_reference
   id = @book.links[reference].note else fail Problem.no_note

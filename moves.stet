@@ -5,7 +5,7 @@ part proofs/moves
 import ./document { Clip, Node, NodeId, Problem }
 import ./landings {
   after_phrase, before_note, before_phrase, block_of, book_start, can_escape, escaped, has_left,
-  is_reference_in, last_reference, reference_at, resumed, start_of_note, structure_around,
+  is_reference_in, last_heard, reference_at, resumed, start_of_note, structure_around,
 }
 import ./rules {
   elapsed, enters_no_note, is_before_clip_end, is_enabled, is_in_book, is_node, is_playable,
@@ -135,7 +135,7 @@ pub fn follow_note(view: View, trail: [Spot]) -> Trail {
 fn latest_reference(view: View, id: NodeId) -> NodeId? {
   claim terminates
   claim if is_sound(view.book) and is_under(view.book, view.top, id) {
-    succeeds and result == last_reference(view, block_of(view, id), id)
+    succeeds and result == last_heard(view, id, past_all())
   }
 
   block = block_around(view, id)

@@ -76,7 +76,8 @@ pub fn Book.generate(edit rng: random.Rng) -> Book {
   Book.generate_of(edit rng, kinds)
 }
 
-pub fn Book.generate_of(edit rng: random.Rng, kinds: [Kind]) -> Book {
+// Of every four nodes, about `silent` have no clip.
+pub fn Book.generate_of(edit rng: random.Rng, kinds: [Kind], silent: Int = 1) -> Book {
   size = 1 + rng.below(30)
   has_long_clips = rng.below(2) == 0
   var entries = List<Entry>()
@@ -85,7 +86,7 @@ pub fn Book.generate_of(edit rng: random.Rng, kinds: [Kind]) -> Book {
     entries.push(Entry {
       kind: kinds[rng.below(kinds.size)],
       depth: if index == 0 { 0 } else { max(1, deepest - rng.below(3)) },
-      length_ms: if rng.below(4) == 0 { none } else { random_length(edit rng, has_long_clips) },
+      length_ms: if rng.below(4) < silent { none } else { random_length(edit rng, has_long_clips) },
       number: if rng.below(4) == 0 { none } else { u8(1 + rng.below(3)) },
     })
   }

@@ -121,6 +121,13 @@ test "a reader agrees with the model in a book of nested lists and tables" (seed
   compare_with_model(Book.generate_of(edit rng, kinds), edit rng)
 }
 
+// Among all the kinds, several silent references too seldom follow one phrase.
+test "a reader agrees with the model in running text that's mostly silent" (seed: u64) {
+  var rng = random.new(seed)
+  kinds: List<Kind> = [:paragraph, :phrase, :phrase, :page, :note_reference, :note_reference]
+  compare_with_model(Book.generate_of(edit rng, kinds, silent: 2), edit rng)
+}
+
 fn compare_with_model(book: Book, edit rng: random.Rng) {
   // A player may open just one part of its document, whose notes may be outside that part.
   parents = book.links.filter_map(links => links.parent)

@@ -9,7 +9,8 @@ import ./document { BookId, Clip, Document, Kind, NodeId, Problem }
 import ./jumps
 import ./landings {
   after_phrase, before_phrase, book_start, can_escape, escaped, first_target, has_left, in_text,
-  jump_ahead, jump_back, reference_at, resumed, start_at, start_of_note, went_ahead, went_back,
+  is_only_reference, jump_ahead, jump_back, reference_at, resumed, start_at, start_of_note,
+  went_ahead, went_back,
 }
 import ./moves { Spot, Trail, clip_at }
 import ./place { Memo, Place, describe }
@@ -232,6 +233,15 @@ export fn Reader.follow_note(edit self) -> Playback fails Problem {
       }
     } else {
       fails :no_reference
+    }
+  }
+
+  // A sentence with just one reference never gives another's note, or says that it has none.
+  claim if is_sound(@view.book) and (old self).is_valid() {
+    every reference: NodeId {
+      if is_only_reference(@view, old @trail, reference) {
+        if succeeds { @trail.last() == start_of_note(@view, reference) } else { fails :no_note }
+      }
     }
   }
 

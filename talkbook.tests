@@ -252,6 +252,29 @@ test "only an enabled phrase comes between a silent reference and its sentence" 
   }
 }
 
+// The ways in which a book may mark up a sentence that has a reference read in it.
+type Markup = inside | beside | in_span | after_page | whole_paragraph | after_spoken_reference
+
+test "however its sentences are marked up, each gives its own note" (markups: [Markup; 6]) {
+  var text = "paragraph\n", notes = ""
+  for at, markup in markups {
+    (sentence, reference) = ("s{at} 3000ms", "note_reference ->n{at}")
+    notes.add("note n{at} 3000ms\n")
+    text.add(match markup {
+      :inside => "  phrase {sentence}\n    {reference}\n"
+      :beside => "  phrase {sentence}\n  {reference}\n"
+      :in_span => "  phrase {sentence}\n    phrase\n      {reference}\n"
+      :after_page => "  phrase {sentence}\n    page\n  {reference}\n"
+      :whole_paragraph => "paragraph {sentence}\n  {reference}\n"
+      :after_spoken_reference => "  note_reference 300ms\n  phrase {sentence}\n    {reference}\n"
+    })
+  }
+
+  with Document = Book.parse(text + notes) {
+    expect notes_at("s0 s1 s2 s3 s4 s5") == "n0 n1 n2 n3 n4 n5"
+  }
+}
+
 test "a note whose entry has been turned off returns to the next enabled phrase" {
   var reader = reader_at("ref", 120)
   _ = reader.follow_note()
