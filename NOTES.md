@@ -1,7 +1,7 @@
 # Notes
 
 ## Open questions
-- **Are references ever read as a part of their sentence's clip?** The library assumes not. A reference with no clip of its own can only be followed from the phrases after it. So in its own sentence the listener gets the previous reference's note, or none, and at the end of a paragraph it can't be followed at all. If books are recorded that way, a reference inside the playing phrase should count too.
+- **Can a sentence's clip have a silent reference that stands after a spoken child of that sentence,** such as a page number with a clip of its own? The library takes the reference to be read with that child, since it's the nearest phrase before it. If the narrator read it in the sentence's own clip, rule 9 only holds there while the child is turned off. The book doesn't say which it was.
 - **Should a heading in a sidebar or a note end with it?** It doesn't, so the text after a sidebar is described under the sidebar's heading until the next one. The alternative is to go back to the heading from before the sidebar.
 
 ## Rules that must always hold
@@ -13,6 +13,7 @@
 6. A damaged book never hangs or crashes my player.
 7. If a link in the book is lost, I'm told, and I don't silently miss what it led to.
 8. Once the book is open, damage in one chapter doesn't keep me from the ones after it.
+9. With references on, when just one is read as a part of the sentence that I'm hearing, the note that I get is that reference's.
 
 ## Other rules
 - Any kind can be turned off. The book's root is always on, and so is a note while it's being followed, though not the kinds inside it.
@@ -22,6 +23,9 @@
 - Continuous play doesn't follow references by itself. A note plays where it stands in the book, and the listener may also ask for it at a reference.
 - If the place that a note was entered from is turned off before the note ends, play goes on at the next enabled phrase after that place.
 - A reference can be followed from the rest of its own paragraph, heading, item or cell, but not from a list or other block inside that, and not while references are off. One whose note is missing or silent is refused, and play can go on.
+- A silent reference doesn't go with any phrase if the nearest one before it is in another block, such as a list inside its paragraph.
+- A spoken reference is playing while any phrase in it is, however deep. Until it ends, no silent reference counts before play has passed it.
+- `follow_note` looks ahead as far as the next phrase or the block's end, and is refused with `broken_link` if that stretch is damaged.
 - Notes may be followed from notes to any depth, even in a circle.
 - Going back from the start of a followed note leaves it, and goes on from where it was entered. Skipping ahead past its end does the same.
 - A jump to a heading, a page or a bookmark closes all open notes, and counts from where the first was entered. So do a bookmark, and a description's heading and page.

@@ -150,6 +150,7 @@ pub spec fn has_left(view: View, before: [Spot], after: [Spot]) -> Bool {
 pub spec fn block_of(view: View, id: NodeId) -> NodeId {
   decreases id
   claim if is_under(view.book, view.top, id) { result <= id }
+  claim if is_shown(view, id) { is_shown(view, result) and is_under(view.book, result, id) }
 
   if Document.kind(view.book, id) is not :phrase | :note_reference | :page | :line_number {
     return id

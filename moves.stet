@@ -5,13 +5,14 @@ part proofs/moves
 import ./document { Clip, Node, NodeId, Problem }
 import ./landings {
   after_phrase, before_note, before_phrase, block_of, book_start, can_escape, escaped, has_left,
-  is_reference_in, last_heard, reference_at, resumed, start_of_note, structure_around,
+  goes_with, is_in_reference, is_reference_in, is_silent, last_heard, last_target, reference_at,
+  resumed, start_of_note, structure_around,
 }
 import ./rules {
   elapsed, enters_no_note, is_before_clip_end, is_enabled, is_in_book, is_node, is_playable,
-  is_sound, is_target, is_under, is_way_up, keeps_entries, length_of, past_all, remaining,
-  returns_after, rewound_past_notes, skipped_past_notes, time_along, time_before, time_from,
-  time_to,
+  is_shown, is_sound, is_target, parent_of, is_under, is_way_up, keeps_entries, length_of, past_all,
+  remaining, returns_after, rewound_past_notes, skipped_past_notes, time_along, time_before,
+  time_from, time_to,
 }
 import ./walk { View }
 
@@ -134,11 +135,15 @@ pub fn follow_note(view: View, trail: [Spot]) -> Trail {
 // A reference is over in half a second, so it can still be followed later in the same paragraph.
 fn latest_reference(view: View, id: NodeId) -> NodeId? {
   claim terminates
-  claim if is_sound(view.book) and is_under(view.book, view.top, id) {
+  claim if is_sound(view.book) and is_target(view, :phrase, id) {
     succeeds and result == last_heard(view, id, past_all())
   }
 
   block = block_around(view, id)
+  if not is_part_of_reference(view, id) and silent_reference_of(view, block, id) is some(silent) {
+    return silent
+  }
+
   var found = view.last_up_to(:of_kind(:note_reference), id, earliest: block)
 
   // A block can hold others, which have ended by now, as a section holds paragraphs.
@@ -161,6 +166,71 @@ fn latest_reference(view: View, id: NodeId) -> NodeId? {
   }
 
   found
+}
+
+// The last reference that has no phrase of its own, and so is read as a part of this one.
+fn silent_reference_of(view: View, block: NodeId, phrase: NodeId) -> NodeId? {
+  claim terminates
+  spec is_playing =
+    is_sound(view.book) and is_target(view, :phrase, phrase) and block == block_of(view, phrase)
+  claim if is_playing {
+    succeeds
+      and (if result is some(found) { found > phrase and goes_with(view, phrase, found) })
+      and every other: NodeId {
+        if goes_with(view, phrase, other) { result is some(found) and found >= other }
+      }
+  }
+
+  // The search stays in the block, so that damage after its end doesn't get in the way.
+  text = view.under(block)
+  proof searches_block(view, phrase)
+  var latest: NodeId? = none, at = phrase
+  while text.first_after(:phrase_or(:note_reference), at) is some(node) {
+    invariant at >= phrase
+    invariant if is_playing {
+      is_shown(text, at) and last_target(view, :phrase, at) == phrase
+    }
+
+    invariant if is_playing and latest is some(found) {
+      phrase < found <= at and goes_with(view, phrase, found)
+    }
+
+    invariant if is_playing {
+      every other: NodeId {
+        if other <= at and goes_with(view, phrase, other) {
+          latest is some(found) and found >= other
+        }
+      }
+    }
+
+    decreases u64.max_value() - at
+
+    if text.has(:phrase, node) { break }
+    proof stays_nearest(view, block, phrase, at, node)
+    if block_around(view, node) == block and not is_spoken(view, node) { latest = node }
+    at = node
+  }
+
+  latest
+}
+
+fn is_spoken(view: View, reference: NodeId) -> Bool {
+  claim if is_sound(view.book) and is_shown(view, reference) {
+    succeeds and result == not is_silent(view, reference)
+  }
+
+  proof walk.shows_the_same(view, reference)
+  view.under(reference).first_from(:phrase, reference) is not none
+}
+
+fn is_part_of_reference(view: View, id: NodeId) -> Bool {
+  claim if is_sound(view.book) and is_under(view.book, view.top, id) { succeeds }
+  claim if succeeds { result == is_in_reference(view, id) }
+
+  path = view.path_up(id)
+  found = path.find_where(node => node.kind() == :note_reference)
+  proof finds_reference(view, id, path, found else path.size)
+  found is not none or Node.read(view.book, view.top).kind() == :note_reference
 }
 
 // The paragraph, heading, item or other block whose running text the node is a part of.

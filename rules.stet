@@ -102,6 +102,7 @@ pub spec fn is_target(view: View, target: Target, id: NodeId) -> Bool {
   is_shown(view, id) and match target {
     :phrase => length_of(view.book, id) > 0
     :of_kind(wanted) => kind == wanted
+    :phrase_or(wanted) => length_of(view.book, id) > 0 or kind == wanted
     :heading_down_to(level) => kind == :heading and Document.heading_level(view.book, id) <= level
     :page_numbered(number) => kind == :page and Document.page_number(view.book, id) == number
   }

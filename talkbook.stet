@@ -216,8 +216,9 @@ export fn Reader.skip_ahead(edit self, ms: u64) -> Playback fails Problem {
   @arrive(@view, moves.skip_ahead(@view, @trail, ms))
 }
 
-// Enters the note of the reference that's playing, or else of the latest one in this paragraph. It
-// works even while notes are turned off, and from inside another note.
+// Enters the note of the reference that's playing, or else of the latest one in this paragraph. One
+// with no clip of its own counts from the start of the phrase that it's read in. It works even
+// while notes are turned off, and from inside another note.
 export fn Reader.follow_note(edit self) -> Playback fails Problem {
   claim if fails { identical(self, old self) }
   claim @may_follow(old self) and @view == old @view

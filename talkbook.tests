@@ -640,6 +640,26 @@ test "a description leaves out just what's behind a lost link, and says so" {
   }
 }
 
+test "a lost link keeps a sentence from its note only if a reference may be behind it" {
+  var damaged = with_notes("""
+    paragraph
+      phrase a 3000ms
+      note_reference ->1
+    paragraph later
+      phrase b 3000ms
+      note_reference ->2
+    """)
+  (later, b) = (damaged.id("later"), damaged.id("b"))
+  damaged.links[damaged.index_of(later)].previous = none
+  damaged.links[damaged.index_of(b)].next = none
+  with Document = damaged {
+    var reader = reader_at("a")
+    expect reader.follow_note().brief() == "n1"
+    _ = reader.go_to(b, 0)
+    expect reader.follow_note() fails :broken_link(b)
+  }
+}
+
 test "play reports a node that has lost its next sibling" {
   var damaged = three_chapters
   damaged.links[damaged.index_of(damaged.id("a"))].next = none

@@ -46,12 +46,18 @@ pub fn View.for_pages(self) -> View {
 }
 
 // What a search is for. A phrase is any node that has a clip.
-pub type Target = phrase | of_kind(Kind) | heading_down_to(u8) | page_numbered(u32)
+pub type Target =
+  | phrase
+  | of_kind(Kind)
+  | phrase_or(Kind)
+  | heading_down_to(u8)
+  | page_numbered(u32)
 
 fn Target.matches(self, node: Node) -> Bool {
   match self {
     :phrase => node.clip() is not none
     :of_kind(kind) => node.kind() == kind
+    :phrase_or(kind) => node.clip() is not none or node.kind() == kind
     :heading_down_to(level) => node.kind() == :heading and node.heading_level() <= level
     :page_numbered(number) => node.kind() == :page and node.page_number() == number
   }

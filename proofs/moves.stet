@@ -62,3 +62,52 @@ proof fn finds_block(view: View, id: NodeId, path: [Node], at: Int) {
 
   if at > 0 { finds_block(view, id, path, at - 1) }
 }
+
+// If no node before `at` is a reference, it depends on the node there.
+proof fn finds_reference(view: View, id: NodeId, path: [Node], at: Int) {
+  decreases max(at, 0)
+  claim if is_path_up(view, id, path)
+      and 0 <= at <= path.size
+      and every i in 0..at { path[i].kind() != :note_reference } {
+    is_in_reference(view, id) == is_in_reference(view, path.get(at)?.id else view.top)
+  }
+
+  if at > 0 { finds_reference(view, id, path, at - 1) }
+}
+
+// A search in a phrase's block comes to all that's shown from there up to any node of the block.
+proof fn searches_block(view: View, phrase: NodeId) {
+  spec text = view.under(block_of(view, phrase))
+  claim if is_sound(view.book) and is_shown(view, phrase) {
+    every id: NodeId {
+      if is_shown(text, id) { is_shown(view, id) and id >= text.top }
+    }
+  }
+
+  claim if is_sound(view.book) and is_shown(view, phrase) {
+    is_shown(text, phrase) and every id: NodeId {
+      if goes_with(view, phrase, id) { id > phrase and is_shown(text, id) }
+    }
+  }
+
+  walk.shows_the_same(view, text.top)
+}
+
+// A phrase is the nearest one to all that comes before the next phrase of its block.
+proof fn stays_nearest(view: View, block: NodeId, phrase: NodeId, at: NodeId, node: NodeId) {
+  claim if is_sound(view.book)
+      and is_shown(view, block)
+      and is_shown(view.under(block), node)
+      and block <= at < node
+      and last_target(view, :phrase, at) == phrase
+      and every id: NodeId {
+        if at < id <= node { not is_target(view.under(block), :phrase, id) }
+      } {
+    last_target(view, :phrase, node) == phrase
+  }
+
+  walk.shows_the_same(view, block)
+  if last_target(view, :phrase, node) is some(nearest) {
+    walk.between_is_under(view.book, block, nearest, node)
+  }
+}

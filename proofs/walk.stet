@@ -123,3 +123,54 @@ proof fn closed_is_outside(view: View, outer: NodeId, last: NodeId, id: NodeId) 
     closed_is_outside(view, outer, last, parent)
   }
 }
+
+// A node's descendants follow it with nothing else among them.
+pub proof fn between_is_under(book: BookId, outer: NodeId, id: NodeId, last: NodeId) {
+  claim if is_sound(book)
+      and is_under(book, outer, last)
+      and outer <= id <= last
+      and is_node(book, id) {
+    is_under(book, outer, id)
+  }
+
+  under_is_enclosed(book, outer, last)
+  enclosed_is_under(book, outer, last + 1, id)
+}
+
+proof fn under_is_enclosed(book: BookId, outer: NodeId, id: NodeId) {
+  decreases id
+  claim if is_sound(book) and is_under(book, outer, id) { encloses(book, outer, id + 1) }
+
+  if parent_of(book, id) is some(parent) and parent < id {
+    climbs(book, id, parent)
+    under_is_enclosed(book, outer, parent)
+  }
+}
+
+// The view under a node that's shown has just what the whole one shows there.
+pub proof fn shows_the_same(view: View, top: NodeId) {
+  claim if is_shown(view, top) {
+    every id: NodeId {
+      is_shown(view.under(top), id) == (is_shown(view, id) and is_under(view.book, top, id))
+    }
+  }
+
+  prove every id: NodeId {
+    if is_shown(view, top) {
+      is_shown(view.under(top), id) == (is_shown(view, id) and is_under(view.book, top, id))
+    }
+  } by {
+    is_shown_in_both(view, top, id)
+  }
+}
+
+proof fn is_shown_in_both(view: View, top: NodeId, id: NodeId) {
+  decreases id
+  claim if is_shown(view, top) {
+    is_shown(view.under(top), id) == (is_shown(view, id) and is_under(view.book, top, id))
+  }
+
+  if parent_of(view.book, id) is some(parent) and parent < id {
+    is_shown_in_both(view, top, parent)
+  }
+}
