@@ -532,6 +532,80 @@ test "a place has the latest heading that's enabled, and the latest page" with D
   expect reader.current().place().page == place.page
 }
 
+// The name of the heading that a cue is under, or "-" if it has none.
+fn Playback.heading(self) -> Text {
+  @place().heading.map(found => Document.name(found.node)) else "-"
+}
+
+const with_sidebar = Book.parse("""
+  heading h #1 3000ms
+  phrase a 3000ms
+  sidebar
+    heading s #2 3000ms
+    page #7
+    phrase t 3000ms
+      note_reference ->footnote
+  phrase b 3000ms
+  phrase c 3000ms
+  note footnote
+    heading 3000ms
+  """)
+
+test "a sidebar's heading ends with it, but its page doesn't" with Document = with_sidebar {
+  var in_sidebar = reader_at("t"), after = reader_at("c"), at_start = reader_at("h")
+  expect in_sidebar.current().heading() == "s"
+  answer = match each(0..4) {
+    0 => in_sidebar.next_phrase()
+    1 => in_sidebar.escape()
+    2 => after.previous_phrase()
+    else => at_start.go_to(with_sidebar.id("b"), 0)
+  }
+
+  expect (answer.brief(), answer.heading()) == ("b", "h")
+  expect answer.place().page?.number == 7
+}
+
+test "a jump still stops at a sidebar's heading from either side" with Document = with_sidebar {
+  var before = reader_at("a"), after = reader_at("b"), other = reader_at("b")
+  expect before.next_heading(2).brief() == "s"
+  expect after.previous_heading(2).brief() == "s"
+  expect other.previous_heading(1).brief() == "h"
+}
+
+test "a note is under its entry's heading, unless that's turned off" with Document = with_sidebar {
+  var reader = reader_at("t")
+  expect reader.follow_note().heading() == "s"
+  expect reader.set_enabled(:sidebar, false).heading() == "h"
+}
+
+test "a heading ends with the innermost structure that holds it" {
+  with Document = Book.parse("""
+    sidebar
+      heading s 3000ms
+      list
+        heading l 3000ms
+        list_item item 3000ms
+      phrase a 3000ms
+    phrase b 3000ms
+    """) {
+    headings = ["item", "a", "b"].map(name => reader_at(name).current().heading())
+    expect headings.join(" ") == "l s -"
+  }
+}
+
+test "only a list, a table, a sidebar or a note ends a heading" {
+  kind = each(Kind.all)
+  with Document = Book.parse("""
+    heading outer 100ms
+    {kind.name}
+      heading inner 100ms
+    paragraph after 100ms
+    """) {
+    ends = kind is :list | :table | :sidebar | :note | :producer_note
+    expect reader_at("after").current().heading() == if ends { "outer" } else { "inner" }
+  }
+}
+
 test "in a note, the page and the bookmark are those of its entry" with Document = chapters {
   var reader = reader_at("ref", 30)
   entry = reader.current().place()

@@ -150,13 +150,48 @@ static void *deep_lists(void *unused) {
   return unused;
 }
 
+// Steps to the end and back through one chapter, which is a sidebar with a heading and a sentence,
+// and a sentence after it, so many times over. Returns how many questions that took.
+static uint64_t step_past_sidebars(int sidebars) {
+  Book book = new_book();
+  add(&book, 1, talkbook_Kind_heading, 3000);
+  for (int i = 0; i < sidebars; i++) {
+    add(&book, 1, talkbook_Kind_sidebar, 0);
+    add(&book, 2, talkbook_Kind_heading, 3000)->number = 2;
+    add(&book, 2, talkbook_Kind_phrase, 3000);
+    add(&book, 1, talkbook_Kind_phrase, 3000);
+  }
+
+  talkbook_Reader reader = open_book(&book);
+  for (int step = 0; step < 6 * sidebars; step++) {
+    bool is_forward = step < 3 * sidebars;
+    talkbook_Cue now = cue(is_forward ? talkbook_Reader_next_phrase(&reader) : talkbook_Reader_previous_phrase(&reader));
+    const Node *node = &book.nodes[now.node];
+    uint64_t heading = node->depth == 1 ? 1 : node->neighbors.parent.value + 1;
+    CHECK(now.place.heading.is_some && now.place.heading.value.node == heading);
+    CHECK(book.questions < 80 * book.size);
+    if (step == 3 * sidebars - 1) CHECK(now.node == book.size - 1);
+  }
+  CHECK(cue(talkbook_Reader_current(&reader)).node == 1);
+  talkbook_drop_Reader(&reader);
+  free(book.nodes);
+  return book.questions;
+}
+
+static void *many_sidebars(void *unused) {
+  CHECK(step_past_sidebars(20000) < 2.01 * step_past_sidebars(10000));
+  step_past_sidebars(SIZE / 4);
+  return unused;
+}
+
 // The books are read at the same time, on threads with small stacks.
 int main(void) {
-  void *(*checks[])(void *) = {textbook, one_long_list, deep_lists};
-  pthread_t threads[3];
+  void *(*checks[])(void *) = {textbook, one_long_list, deep_lists, many_sidebars};
+  enum { COUNT = sizeof checks / sizeof *checks };
+  pthread_t threads[COUNT];
   pthread_attr_t attributes;
   pthread_attr_init(&attributes);
   CHECK(pthread_attr_setstacksize(&attributes, 256 * 1024) == 0);
-  for (int i = 0; i < 3; i++) CHECK(pthread_create(&threads[i], &attributes, checks[i], NULL) == 0);
-  for (int i = 0; i < 3; i++) pthread_join(threads[i], NULL);
+  for (int i = 0; i < COUNT; i++) CHECK(pthread_create(&threads[i], &attributes, checks[i], NULL) == 0);
+  for (int i = 0; i < COUNT; i++) pthread_join(threads[i], NULL);
 }
