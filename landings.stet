@@ -1,7 +1,7 @@
 // Where each move has to land, for the claims in talkbook.stet. These look at every id in turn, and
 // share no code with the walks that they judge.
 
-import ./document { Document, NodeId }
+import ./document { BookId, Document, NodeId }
 import ./moves { Spot }
 import ./rules { is_enabled, is_shown, is_target, is_under, links_of, parent_of, past_all }
 import ./walk { Target, View }
@@ -83,6 +83,10 @@ pub spec fn in_text(view: View, phrase: NodeId?) -> [Spot] {
 
 pub spec fn book_start(view: View) -> [Spot] { in_text(view, first_target(view, :phrase, 0)) }
 
+pub spec fn is_structure(book: BookId, id: NodeId) -> Bool {
+  Document.kind(book, id) is :list | :table | :sidebar | :note | :producer_note
+}
+
 // The innermost list, table, sidebar or note that the node is in, below the view's top.
 pub spec fn structure_around(view: View, id: NodeId) -> NodeId? {
   decreases id
@@ -91,9 +95,7 @@ pub spec fn structure_around(view: View, id: NodeId) -> NodeId? {
   }
 
   if id == view.top { return none }
-  if Document.kind(view.book, id) is :list | :table | :sidebar | :note | :producer_note {
-    return id
-  }
+  if is_structure(view.book, id) { return id }
 
   parent = try parent_of(view.book, id)
   if parent < id { structure_around(view, parent) } else { none }
@@ -232,6 +234,33 @@ pub spec fn is_only_reference(view: View, trail: [Spot], reference: NodeId) -> B
 pub spec fn start_of_note(view: View, reference: NodeId) -> Spot? {
   note = try links_of(view.book, reference).note
   Spot { scope: note, node: try first_target(view.under(note), :phrase, note) }
+}
+
+// A heading ends with the innermost structure that holds it.
+pub spec fn is_open_heading(view: View, heading: NodeId, at: NodeId) -> Bool {
+  is_target(view, :of_kind(:heading), heading)
+    and if structure_around(view, heading) is some(structure) { is_under(view.book, structure, at) }
+}
+
+// The last heading whose id is `to` or less, and that hasn't ended before `at`.
+pub spec fn last_open_heading(view: View, at: NodeId, to: Int) -> NodeId? {
+  opaque
+
+  decreases max(to + 1, 0)
+  claim if result is some(found) { found <= to and is_open_heading(view, found, at) }
+  claim every other: NodeId {
+    if other <= to and is_open_heading(view, other, at) { result is some(found) and found >= other }
+  }
+
+  node = try last_target(view, :of_kind(:heading), to)
+  if is_open_heading(view, node, at) { node } else { last_open_heading(view, at, node - 1) }
+}
+
+// No structure that holds the heading, however far out, has been left at `at`.
+pub spec fn shares_structures(book: BookId, heading: NodeId, at: NodeId) -> Bool {
+  every outer: NodeId {
+    if is_structure(book, outer) and is_under(book, outer, heading) { is_under(book, outer, at) }
+  }
 }
 
 // Where a jump to a heading or a page lands. Returns none if there's nothing to hear from there on.

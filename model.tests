@@ -229,8 +229,13 @@ fn Model.ordinal(self, path: [Int], kind: Kind, outer: [Kind]) -> Size? {
 pub fn Model.place(self) -> Place {
   at = @stack[@stack.size - 1]
   path = @path_in(at)
-  heading = @headings(255).last_where(node => node <= @stack[0].node)
-  page = @pages().last_where(node => node <= @stack[0].node)
+  in_text = @stack[0]
+  heading = @headings(255).last_where(node => {
+    node <= in_text.node
+      and @path(in_text.node).has(@structure(Position { ..in_text, node }) else @root)
+  })
+
+  page = @pages().last_where(node => node <= in_text.node)
   followed: Kind? = if @stack.size > 1 { :note } else { none }
   Place {
     heading: heading.map(node => Heading {

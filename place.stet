@@ -1,7 +1,7 @@
 // Describes where the listener is, as facts that the player can put into words.
 
 import ./document { Document, Kind, Node, NodeId, Problem }
-import ./landings { last_target }
+import ./landings { last_open_heading, last_target, shares_structures }
 import ./moves { Spot }
 import ./rules { is_in_book, is_node, is_sound, is_under }
 import ./walk { Target, View }
@@ -58,16 +58,17 @@ spec fn is_up_to_date(view: View, target: Target, last: Search?) -> Bool {
     }
 }
 
-// The place has the latest heading and page before the trail's first spot, as the player gave them,
-// and it reports no damage.
+// The place has the latest page before the trail's first spot, and the latest heading that hasn't
+// ended there, as the player gave them. It reports no damage.
 pub spec fn Place.locates(self, view: View, trail: [Spot]) -> Bool {
   from = trail.first() else return false
   @open_notes == trail.size - 1
     and @broken_link is none
-    and @heading?.node == last_target(view.for_headings(), :of_kind(:heading), from.node)
+    and @heading?.node == last_open_heading(view.for_headings(), from.node, from.node)
     and @page?.node == last_target(view.for_pages(), :of_kind(:page), from.node)
     and (if @heading is some(heading) {
       heading.level == Document.heading_level(view.book, heading.node)
+        and shares_structures(view.book, heading.node, from.node)
     })
     and (if @page is some(page) { page.number == Document.page_number(view.book, page.node) })
 }

@@ -128,6 +128,14 @@ test "a reader agrees with the model in running text that's mostly silent" (seed
   compare_with_model(Book.generate_of(edit rng, kinds, silent: 2), edit rng)
 }
 
+// Among all the kinds, a heading is too seldom in one structure inside another.
+const boxes: List<Kind> = [:heading, :heading, :sidebar, :list, :note, :paragraph, :note_reference]
+
+test "a reader agrees with the model in a book of headings in nested structures" (seed: u64) {
+  var rng = random.new(seed)
+  compare_with_model(Book.generate_of(edit rng, boxes), edit rng)
+}
+
 fn compare_with_model(book: Book, edit rng: random.Rng) {
   // A player may open just one part of its document, whose notes may be outside that part.
   parents = book.links.filter_map(links => links.parent)
@@ -246,6 +254,27 @@ test "one damaged link is reported, or else makes no difference" (seed: u64) {
   }
 }
 
+test "a heading doesn't depend on the way to its place, even with a damaged link" (seed: u64) {
+  var rng = random.new(seed)
+  var book = Book.generate_of(edit rng, boxes)
+  book.damage(rng.below(book.links.size), edit rng)
+
+  with Document = book {
+    opened = Reader.open(1, book.ids[0]) catch :broken_link(_) { return }
+    var reader = copy opened
+    for _ in 0..100 {
+      step = Step.generate(edit rng, book)
+      if step.move == :set_enabled { continue }
+      :moved(:play(cue)) = step.attempt(edit reader) else continue
+      bookmark = reader.bookmark() else panic("a cue has no bookmark")
+
+      var direct = copy opened
+      answer = direct.go_to(bookmark.node, 0) catch :broken_link(_) { continue }
+      expect answer is :play(other) and other.place.heading == cue.place.heading
+    }
+  }
+}
+
 test "all that comes after a damaged node can still be heard" (seed: u64) {
   var rng = random.new(seed)
   book = Book.generate(edit rng)
@@ -290,7 +319,12 @@ fn work_of_stepping(pattern: Book, times: Int, off: Kind) -> Int {
 
 test "each further stretch of a book adds the same work, in either direction" (seed: u64) {
   var rng = random.new(seed)
-  pattern = Book.generate(edit rng)
+  pattern = if each(true, false) {
+    Book.generate(edit rng)
+  } else {
+    Book.generate_of(edit rng, boxes)
+  }
+
   off = pattern.entries[rng.below(pattern.entries.size)].kind
   work = [2, 3, 4].map(times => work_of_stepping(pattern, times, off))
   expect work[2] - work[1] == work[1] - work[0]

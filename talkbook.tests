@@ -525,9 +525,11 @@ test "a place has the latest heading that's enabled, and the latest page" with D
   var reader = reader_at("intro")
   expect reader.current().place() == Place { page: Page { node: 10, number: none } }
 
-  place = reader.go_to(chapters.id("text"), 0).place()
+  place = reader.go_to(chapters.id("boxed"), 0).place()
   expect place.page == Page { node: chapters.id("p2"), number: 2 }
   expect place.heading == Heading { node: chapters.id("box"), level: 2 }
+  expect reader.next_phrase().place().heading?.level == 1
+  expect reader.current().place().page == place.page
   expect reader.set_enabled(:sidebar, false).place().heading?.level == 1
   expect reader.current().place().page == place.page
 }
