@@ -2,7 +2,6 @@
 
 ## Open questions
 - **Can a sentence's clip have a silent reference that stands after a spoken child of that sentence,** such as a page number with a clip of its own? The library takes the reference to be read with that child, since it's the nearest phrase before it. If the narrator read it in the sentence's own clip, rule 9 only holds there while the child is turned off. The book doesn't say which it was.
-- **Should a heading in a sidebar or a note end with it?** It doesn't, so the text after a sidebar is described under the sidebar's heading until the next one. The alternative is to go back to the heading from before the sidebar.
 
 ## Rules that must always hold
 1. If I just listen, I hear every enabled phrase once, in reading order.
@@ -14,6 +13,7 @@
 7. If a link in the book is lost, I'm told, and I don't silently miss what it led to.
 8. Once the book is open, damage in one chapter doesn't keep me from the ones after it.
 9. With references on, when just one is read as a part of the sentence that I'm hearing, the note that I get is that reference's.
+10. I'm never told that I'm under the heading of a sidebar or other structure that has ended, and my heading doesn't depend on how I got to the place.
 
 ## Other rules
 - Any kind can be turned off. The book's root is always on, and so is a note while it's being followed, though not the kinds inside it.

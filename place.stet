@@ -1,17 +1,24 @@
 // Describes where the listener is, as facts that the player can put into words.
 
-import ./document { Document, Kind, Node, NodeId, Problem }
-import ./landings { last_open_heading, last_target, shares_structures }
+part proofs/place
+
+import ./document { BookId, Document, Kind, Node, NodeId, Problem }
+import ./landings {
+  is_open_heading, is_structure, last_open_heading, last_target, shares_structures,
+  structure_around,
+}
 import ./moves { Spot }
-import ./rules { is_in_book, is_node, is_sound, is_under }
+import ./rules {
+  is_in_book, is_node, is_path_up, is_shown, is_sound, is_target, is_under, parent_of,
+}
 import ./walk { Target, View }
 
 pub data Heading { node: NodeId, level: u8 }
 pub data Page { node: NodeId, number: u32? }
 
 pub data Place {
-  // The latest heading and page. In a note that was followed, they're those of the text that the
-  // listener will return to.
+  // The latest page, and the latest heading that hasn't ended with the list, table, sidebar or note
+  // that holds it. In a note that was followed, they're those of the text that play will return to.
   heading: Heading? = none,
   page: Page? = none,
   // How many notes have been followed and not yet left.
@@ -32,7 +39,10 @@ pub data Place {
 
 // What the last description found. Without it, each phrase of a long list, or of a book with no
 // pages, would search all the way back. It only holds for the view that it was made with.
-pub data Memo { heading: Search? = none, page: Search? = none, counts: Counts = Map() }
+pub data Memo { headings: Searches = Map(), page: Search? = none, counts: Counts = Map() }
+
+// For the book's root and each structure that the listener is in, the last search of its own text.
+pub type Searches = Map<NodeId, Search>
 
 // For each node that the listener is in, the child of each kind that was last counted there.
 pub type Counts = Map<(NodeId, Kind), Count>
@@ -41,13 +51,17 @@ pub data Count { node: NodeId, position: Size? = none, broken_link: NodeId? = no
 const counted_kinds: [Kind; 3] = [:list_item, :row, :cell]
 
 pub spec fn Memo.fits(self, view: View) -> Bool {
-  is_up_to_date(view.for_headings(), :of_kind(:heading), @heading)
+  are_up_to_date(view.for_headings(), @headings)
     and is_up_to_date(view.for_pages(), :of_kind(:page), @page)
     and if is_sound(view.book) { are_unbroken(@counts) }
 }
 
 spec fn are_unbroken(counts: Counts) -> Bool {
   every _, count in counts { count.broken_link is none }
+}
+
+spec fn are_up_to_date(view: View, searches: Searches) -> Bool {
+  every top, last in searches { is_up_to_date(view.own_text(top), :of_kind(:heading), last) }
 }
 
 spec fn is_up_to_date(view: View, target: Target, last: Search?) -> Bool {
@@ -88,7 +102,9 @@ pub fn describe(view: View, trail: [Spot], memo: Memo) -> (Place, Memo) {
 
   in_book = trail[0]
   current = trail[trail.size - 1]
-  heading = search(view.for_headings(), :of_kind(:heading), in_book.node, memo.heading)
+  var path = view.path_up(in_book.node)
+  (heading, headings) = search_headings(view.for_headings(), in_book.node, path, memo.headings)
+  proof open_shares_structures(view.for_headings(), heading.found else 0, in_book.node)
   page = search(view.for_pages(), :of_kind(:page), in_book.node, memo.page)
 
   var place = Place { open_notes: trail.size - 1 }, counts: Counts = Map()
@@ -101,7 +117,8 @@ pub fn describe(view: View, trail: [Spot], memo: Memo) -> (Place, Memo) {
     place.page = Page { node, number: Node.read(view.book, node).page_number() }
   }
 
-  for node in reverse view.under(current.scope).path_up(current.node) {
+  if place.open_notes > 0 { path = view.under(current.scope).path_up(current.node) }
+  for node in reverse path {
     invariant if is_sound(view.book) and is_in_book(view, trail) and memo.fits(view) {
       are_unbroken(counts)
     }
@@ -122,7 +139,76 @@ pub fn describe(view: View, trail: [Spot], memo: Memo) -> (Place, Memo) {
   place.broken_link = heading.broken_link else page.broken_link
   for _, count in counts { place.broken_link = place.broken_link else count.broken_link }
 
-  (place, Memo { heading, page, counts })
+  (place, Memo { headings, page, counts })
+}
+
+// Finds the latest heading that hasn't ended, in the own text of each structure from the innermost
+// outward. Each has its own search, so that a sidebar doesn't make its chapter be searched again.
+fn search_headings(view: View, from: NodeId, path: [Node], known: Searches) -> (Search, Searches) {
+  spec is_placed = is_under(view.book, view.top, from) and is_path_up(view, from, path)
+  claim if is_placed and are_up_to_date(view, known) { succeeds and are_up_to_date(view, result.1) }
+  claim if is_placed and succeeds and are_up_to_date(view, result.1) {
+    is_heading_at(view, from, result.0)
+  }
+
+  layers = open_layers(view, from, path)
+  var heading = Search { from }, searches: Searches = Map(), inner = from
+  for at, top in reverse layers {
+    invariant inner == (layers.get(at) else from)
+    invariant if is_placed {
+      every layer, _ in searches { at < layers.size and layer >= inner }
+    }
+
+    invariant if is_placed and are_up_to_date(view, known) { are_up_to_date(view, searches) }
+    invariant if is_placed and are_up_to_date(view, searches) {
+      if at > 0 and heading.found is none and heading.broken_link is none {
+        if is_sound(view.book) {
+          last_open_heading(view, from, from) == last_open_heading(view, inner, inner)
+        }
+      } else {
+        is_heading_at(view, from, heading)
+      }
+    }
+
+    proof looks_outward(view, inner, top)
+    if heading.found is none and heading.broken_link is none {
+      heading = search(view.own_text(top), :of_kind(:heading), inner, known.get(top))
+      searches[top] = heading
+    } else if known.get(top) is some(unused) {
+      searches[top] = unused
+    }
+
+    inner = top
+  }
+
+  (heading, searches)
+}
+
+// The view's top, and then each structure on the node's path from there down, until something on it
+// is turned off.
+fn open_layers(view: View, id: NodeId, path: [Node]) -> List<NodeId> {
+  claim result.first() == view.top
+  claim if is_under(view.book, view.top, id) and is_path_up(view, id, path) {
+    are_layers(view, result) and is_layer_above(view, id, result[result.size - 1])
+  }
+
+  var layers: List<NodeId> = [view.top]
+  for at, node in reverse path {
+    invariant layers.first() == view.top
+    invariant if is_under(view.book, view.top, id) and is_path_up(view, id, path) {
+      outer = path.get(at)?.id else view.top
+      is_shown(view, outer)
+        and are_layers(view, layers)
+        and layers[layers.size - 1] == layer_of(view, outer)
+    }
+
+    proof path_is_above(view, id, path, at)
+    proof hidden_has_no_layer(view, node.id, id)
+    if not view.is_on(node) { break }
+    if node.kind().is_escapable { layers.push(node.id) }
+  }
+
+  layers
 }
 
 fn search(view: View, target: Target, from: NodeId, last: Search?) -> Search {

@@ -82,6 +82,13 @@ pub spec fn is_way_up(id: NodeId, path: [Node], end: NodeId) -> Bool {
   }
 }
 
+// Such a path to the view's top, of nodes as the player gave them.
+pub spec fn is_path_up(view: View, id: NodeId, path: [Node]) -> Bool {
+  is_way_up(id, path, view.top) and every node in path {
+    node.book == view.book and node.is_as_given() and node.id != view.top
+  }
+}
+
 // The node is under the view's top, and neither it nor any node between them is turned off.
 pub spec fn is_shown(view: View, id: NodeId) -> Bool {
   decreases id

@@ -45,6 +45,21 @@ pub fn View.for_pages(self) -> View {
   View { book: @book, top: @top }
 }
 
+// The view of just one structure's own text, without the structures inside it.
+pub fn View.own_text(self, structure: NodeId) -> View {
+  claim result.book == @book and result.top == structure
+  claim every kind: Kind {
+    result.off[Int(kind)] == (@off[Int(kind)] or kind.is_escapable)
+  }
+
+  var view = @under(structure)
+  for kind in Kind.all {
+    if kind.is_escapable { view.off[Int(kind)] = true }
+  }
+
+  view
+}
+
 // What a search is for. A phrase is any node that has a clip.
 pub type Target =
   | phrase
@@ -215,12 +230,12 @@ pub fn View.path_up(self, id: NodeId) -> List<Node> {
   }
 
   claim if is_sound(@book) and is_under(@book, @top, id) { succeeds }
-  claim if succeeds { is_way_up(id, result, @top) }
+  claim if succeeds { is_way_up(id, result, @top) and is_under(@book, @top, id) }
 
   var path = List<Node>(), node = Node.read(@book, id)
   while node.id != @top {
     invariant node.book == @book and node.is_as_given()
-    invariant if is_under(@book, @top, id) { is_under(@book, @top, node.id) }
+    invariant is_under(@book, @top, id) == is_under(@book, @top, node.id)
     invariant is_way_up(id, path, node.id) and every inner in path { inner.id != @top }
     decreases node.id
 
@@ -257,7 +272,7 @@ fn View.spans(self, id: NodeId) -> Bool {
   id > @top and id <= View { book: @book, top: @top }.last_inside(Node.read(@book, @top)).id
 }
 
-fn View.is_on(self, node: Node) -> Bool { node.id == @top or not @off[Int(node.kind())] }
+pub fn View.is_on(self, node: Node) -> Bool { node.id == @top or not @off[Int(node.kind())] }
 
 // The outermost node that's turned off and hides this one, or else this one. A walk starts there,
 // and never goes inside a node that's off, so it needn't look at any node's ancestors again.

@@ -33,12 +33,6 @@ proof fn time_is_left(view: View, trail: [Spot]) {
   }
 }
 
-spec fn is_path_up(view: View, id: NodeId, path: [Node]) -> Bool {
-  is_way_up(id, path, view.top) and every node in path {
-    node.book == view.book and node.is_as_given() and node.id != view.top
-  }
-}
-
 // If no node before `at` can be escaped, the structure is the one around the node there.
 proof fn finds_structure(view: View, id: NodeId, path: [Node], at: Int) {
   decreases max(at, 0)
