@@ -191,10 +191,6 @@ fn silent_reference_of(view: View, block: NodeId, phrase: NodeId) -> NodeId? {
       is_shown(text, at) and last_target(view, :phrase, at) == phrase
     }
 
-    invariant if is_playing and latest is some(found) {
-      phrase < found <= at and goes_with(view, phrase, found)
-    }
-
     invariant if is_playing {
       every other: NodeId {
         if other <= at and goes_with(view, phrase, other) {

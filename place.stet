@@ -194,7 +194,6 @@ fn open_layers(view: View, id: NodeId, path: [Node]) -> List<NodeId> {
 
   var layers: List<NodeId> = [view.top]
   for at, node in reverse path {
-    invariant layers.first() == view.top
     invariant if is_under(view.book, view.top, id) and is_path_up(view, id, path) {
       outer = path.get(at)?.id else view.top
       is_shown(view, outer)

@@ -142,6 +142,5 @@ proof fn open_shares_structures(view: View, heading: NodeId, id: NodeId) {
   } by {
     hidden_has_no_layer(view, outer, heading)
     is_under_both(view.book, outer, layer, heading)
-    is_under_both(view.book, outer, layer, id)
   }
 }

@@ -132,19 +132,6 @@ pub proof fn between_is_under(book: BookId, outer: NodeId, id: NodeId, last: Nod
       and is_node(book, id) {
     is_under(book, outer, id)
   }
-
-  under_is_enclosed(book, outer, last)
-  enclosed_is_under(book, outer, last + 1, id)
-}
-
-proof fn under_is_enclosed(book: BookId, outer: NodeId, id: NodeId) {
-  decreases id
-  claim if is_sound(book) and is_under(book, outer, id) { encloses(book, outer, id + 1) }
-
-  if parent_of(book, id) is some(parent) and parent < id {
-    climbs(book, id, parent)
-    under_is_enclosed(book, outer, parent)
-  }
 }
 
 // The view under a node that's shown has just what the whole one shows there.
