@@ -184,9 +184,32 @@ static void *many_sidebars(void *unused) {
   return unused;
 }
 
+// One paragraph, each of whose sentences has a silent reference to a note of its own.
+static void *many_references(void *unused) {
+  enum { SENTENCES = SIZE / 3, FIRST_NOTE = 2 + 2 * SENTENCES };
+  Book book = new_book();
+  add(&book, 1, talkbook_Kind_paragraph, 0);
+  for (int i = 0; i < SENTENCES; i++) {
+    add(&book, 2, talkbook_Kind_phrase, PHRASE_MS);
+    add(&book, 3, talkbook_Kind_note_reference, 0)->neighbors.note = (talkbook_U64OrNone){true, FIRST_NOTE + i};
+  }
+  for (int i = 0; i < SENTENCES; i++) add(&book, 1, talkbook_Kind_note, 4000);
+
+  talkbook_Reader reader = open_book(&book);
+  for (uint64_t i = 0; i < SENTENCES; i++) {
+    CHECK(cue(talkbook_Reader_follow_note(&reader)).node == FIRST_NOTE + i);
+    CHECK(cue(talkbook_Reader_next_phrase(&reader)).node == 2 + 2 * i);
+    cue(talkbook_Reader_next_phrase(&reader));
+    CHECK(book.questions < 40 * book.size);
+  }
+  talkbook_drop_Reader(&reader);
+  free(book.nodes);
+  return unused;
+}
+
 // The books are read at the same time, on threads with small stacks.
 int main(void) {
-  void *(*checks[])(void *) = {textbook, one_long_list, deep_lists, many_sidebars};
+  void *(*checks[])(void *) = {textbook, one_long_list, deep_lists, many_sidebars, many_references};
   enum { COUNT = sizeof checks / sizeof *checks };
   pthread_t threads[COUNT];
   pthread_attr_t attributes;
