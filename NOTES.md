@@ -29,7 +29,7 @@
 - Notes may be followed from notes to any depth, even in a circle.
 - Going back from the start of a followed note leaves it, and goes on from where it was entered. Skipping ahead past its end does the same.
 - A jump to a heading, a page or a bookmark closes all open notes, and counts from where the first was entered. So do a bookmark, and a description's heading and page.
-- The previous heading or page is the top of the current one, unless its first phrase is playing. A jump with nowhere to go is refused.
+- The previous heading or page is the top of the latest one, even if that heading has ended, unless its first phrase is playing. A jump with nowhere to go is refused.
 - Headings and pages can be jumped to while they're turned off, and play starts at the next enabled phrase.
 - A heading inside something that's off doesn't count, but a page does.
 - Items, rows and columns are counted from 1 among siblings of the same kind. A cell that spans several columns counts as one.
