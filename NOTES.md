@@ -1,7 +1,7 @@
 # Notes
 
 ## Open questions
-- **Can a sentence's clip have a silent reference that stands after a spoken child of that sentence,** such as a page number with a clip of its own? The library takes the reference to be read with that child, since it's the nearest phrase before it. If the narrator read it in the sentence's own clip, rule 9 only holds there while the child is turned off. The book doesn't say which it was.
+- **Where should a jump go for the time at the very end of the last clip before a lost link?** A listener who has played that clip out is told that time, so rule 12 asks for that clip's end. But a time between two phrases means the later one, which is past the damage. The library refuses the jump with `broken_link`, and the listener keeps their place.
 
 ## Rules that must always hold
 1. If I just listen, I hear every enabled phrase once, in reading order.
@@ -14,6 +14,9 @@
 8. Once the book is open, damage in one chapter doesn't keep me from the ones after it.
 9. With references on, when just one is read as a part of the sentence that I'm hearing, the note that I get is that reference's.
 10. I'm never told that I'm under the heading of a sidebar or other structure that has ended, and my heading doesn't depend on how I got to the place.
+11. The time left that I'm told is, to the millisecond, what I'd hear if I just listened on from my place in the book's own text, however I got there and whatever I've turned on or off.
+12. If I go to the time that I was told, with the same kinds on, I'm at that very moment of the book again.
+13. I'm never told a time that silently leaves out a damaged part.
 
 ## Other rules
 - Any kind can be turned off. The book's root is always on, and so is a note while it's being followed, though not the kinds inside it.
@@ -24,18 +27,25 @@
 - If the place that a note was entered from is turned off before the note ends, play goes on at the next enabled phrase after that place.
 - A reference can be followed from the rest of its own paragraph, heading, item or cell, but not from a list or other block inside that, and not while references are off. One whose note is missing or silent is refused, and play can go on.
 - A silent reference doesn't go with any phrase if the nearest one before it is in another block, such as a list inside its paragraph.
+- A silent reference after a sentence's spoken page number goes with the page number, even if the narrator read it in the sentence's own clip.
 - A spoken reference is playing while any phrase in it is, however deep. Until it ends, no silent reference counts before play has passed it.
 - `follow_note` looks ahead as far as the next phrase or the block's end, and is refused with `broken_link` if that stretch is damaged.
 - Notes may be followed from notes to any depth, even in a circle.
 - Going back from the start of a followed note leaves it, and goes on from where it was entered. Skipping ahead past its end does the same.
-- A jump to a heading, a page or a bookmark closes all open notes, and counts from where the first was entered. So do a bookmark, and a description's heading and page.
+- Every jump closes all open notes. One to the next or previous heading or page counts from where the first was entered. So do a bookmark, a description's heading and page, and the book's and the chapter's times.
 - The previous heading or page is the top of the latest one, even if that heading has ended, unless its first phrase is playing. A jump with nowhere to go is refused.
 - Headings and pages can be jumped to while they're turned off, and play starts at the next enabled phrase.
 - A heading inside something that's off doesn't count, but a page does.
 - Items, rows and columns are counted from 1 among siblings of the same kind. A cell that spans several columns counts as one.
 - A move by time that lands between two phrases gives the start of the later one.
 - From the end of the book, the listener can still go back.
+- Times count only enabled material. They're given behind and ahead for the book, the chapter and the innermost followed note, and the book's percentage is rounded down.
+- A chapter runs from a heading of the level that's asked for, or a higher one, up to the next or the book's end. What comes before the first is a chapter too. A heading that's turned off still divides chapters, but one inside a sidebar, note, producer's note, list or table never does.
+- At the end of the book, and in a book with nothing enabled, the percentage is 100 and there's no chapter.
+- A jump to a percentage lands on the first millisecond where at least that much is behind. The book's whole length and 100% give its end, and anything more is refused with `not_found`.
 - Play stops at a damaged link that it needs, with `broken_link` and the node's id, and no link is guessed. The player can `go_to` any later node, but a book doesn't open if the way to its first phrase is broken.
 - A move that needs a wrong or missing link is refused. If only the description needs it, the move is made, and its place has `broken_link` and leaves out what couldn't be found. In a book with no later page, every later place has it.
+- A time is left out, and the answer has `broken_link`, if play couldn't get from one end of that stretch to the other. So is a chapter's time if a jump by heading couldn't find that end of it. The percentage needs both of the book's times, unless nothing is ahead.
+- A jump to a time works if play could get from the book's start to the phrase that it lands in. A jump to a percentage needs the whole book's length. Otherwise they're refused with `broken_link`.
 - Links that are damaged to match may go unnoticed, as when a section has lost both its first and its last child, and looks empty. So may a reference to the wrong node.
 - A reference may point to a node of any kind, which is then played as its note.
