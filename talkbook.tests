@@ -252,6 +252,20 @@ test "only an enabled phrase comes between a silent reference and its sentence" 
   }
 }
 
+test "a silent reference after a sentence's spoken page number goes with that number" {
+  with Document = with_notes("""
+    paragraph
+      phrase a 3000ms
+        page number 500ms
+        note_reference ->1
+    """) {
+    expect notes_at("a number") == "- n1"
+    var reader = reader_at("a")
+    _ = reader.set_enabled(:page, false)
+    expect reader.follow_note().brief() == "n1"
+  }
+}
+
 // The ways in which a book may mark up a sentence that has a reference read in it.
 type Markup = inside | beside | in_span | after_page | whole_paragraph | after_spoken_reference
 
