@@ -87,8 +87,14 @@ pub spec fn Place.locates(self, view: View, trail: [Spot]) -> Bool {
     and (if @page is some(page) { page.number == Document.page_number(view.book, page.node) })
 }
 
-// `found` is the last target up to `from`, unless the way back came to a broken link first.
-pub data Search { from: NodeId, found: NodeId? = none, broken_link: NodeId? = none }
+// `found` is the last target up to `from`, unless the way back came to a broken link first. It had
+// then got as far as `reached`.
+pub data Search {
+  from: NodeId,
+  found: NodeId? = none,
+  broken_link: NodeId? = none,
+  reached: NodeId = 0,
+}
 
 pub fn describe(view: View, trail: [Spot], memo: Memo) -> (Place, Memo) {
   require not trail.is_empty()
@@ -219,25 +225,24 @@ fn search(view: View, target: Target, from: NodeId, last: Search?) -> Search {
     result.found == last_target(view, target, from)
   }
 
-  {
-    if last is some(known) and known.holds_from() <= from {
-      if from <= known.from { return known }
-      found = view.last_up_to(target, from, earliest: known.from)
-        else return Search { ..known, from }
-      return Search { from, found }
-    }
+  var earliest: NodeId = 0, otherwise = Search { from }
+  if last is some(known) and known.holds_from() <= from {
+    if from <= known.from { return known }
+    (earliest, otherwise) = (known.from, Search { ..known, from })
+  }
 
-    Search { from, found: view.last_up_to(target, from) }
+  var reached = from
+  {
+    if view.has(target, from) { return Search { from, found: from } }
+    found = view.trace_back(target, from, earliest, edit reached) else return otherwise
+    Search { from, found }
   } catch :broken_link(at) {
-    Search { from, broken_link: at }
+    Search { from, broken_link: at, reached }
   }
 }
 
-// The earliest id that's known to have the same answer. Any earlier place than the one that came to
-// a broken link may be on its other side.
-fn Search.holds_from(self) -> NodeId {
-  if @broken_link is none { @found else 0 } else { @from }
-}
+// The earliest id that's known to have the same answer.
+fn Search.holds_from(self) -> NodeId { @found else @reached }
 
 // Counts the node if it's an item, a row or a cell. What's known of its siblings of other kinds is
 // kept, so that a page number between two items doesn't make the list be counted again.
@@ -272,6 +277,11 @@ fn ordinal(node: Node, last: Count?) -> Size? {
   claim terminates
   claim if is_sound(node.book) and node.is_as_given() and last?.broken_link is none { succeeds }
   claim if fails { fails :broken_link(_) }
+
+  // The later count came this way, and went on to a broken link.
+  if last is some(later) and later.broken_link is some(at) and at <= node.id <= later.node {
+    fail Problem.broken_link(at)
+  }
 
   if last is some(later)
       and later.node > node.id

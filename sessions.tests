@@ -174,8 +174,12 @@ fn compare_with_model(book: Book, edit rng: random.Rng) {
 
 fn Book.damage(edit self, at: Int, edit rng: random.Rng) {
   wrong: NodeId? = if rng.below(5) == 0 { none } else { @random_id(edit rng) }
+  @set_link(at, rng.below(5), wrong)
+}
+
+fn Book.set_link(edit self, at: Int, link: Int, wrong: NodeId?) {
   edit links = @links[at]
-  match rng.below(5) {
+  match link {
     0 => links.parent = wrong
     1 => links.previous = wrong
     2 => links.next = wrong
@@ -298,13 +302,16 @@ test "all that comes after a damaged node can still be heard" (seed: u64) {
   }
 }
 
-// How often the player is asked for neighbors, in stepping to the end and back through a book that
-// has all that's under the pattern's root several times over.
-fn work_of_stepping(pattern: Book, times: Int, off: Kind) -> Int {
-  var entries = copy pattern.entries[..1]
-  for _ in 0..times { entries.extend(pattern.entries[1..]) }
+// A book that has all that's under this one's root several times over.
+fn Book.repeated(self, times: Int) -> Book {
+  var entries = copy @entries[..1]
+  for _ in 0..times { entries.extend(@entries[1..]) }
+  Book.new(entries, List.filled_by(entries.size, index => u64(index)))
+}
 
-  with Document = Book.new(entries, List.filled_by(entries.size, index => u64(index))) {
+// How often the player is asked for neighbors, in stepping to the end and back through such a book.
+fn work_of_stepping(pattern: Book, times: Int, off: Kind) -> Int {
+  with Document = pattern.repeated(times) {
     asked = Document.neighbors.calls.size
     var reader = Reader.open(1, 0), answer = reader.set_enabled(off, false), steps = 0
     while answer is :play(_) {
@@ -327,5 +334,65 @@ test "each further stretch of a book adds the same work, in either direction" (s
 
   off = pattern.entries[rng.below(pattern.entries.size)].kind
   work = [2, 3, 4].map(times => work_of_stepping(pattern, times, off))
+  expect work[2] - work[1] == work[1] - work[0]
+}
+
+// Which of a pattern's copies have lost a link.
+type Loss = early | late | everywhere
+
+// The same work in a book where one of the pattern's nodes has lost one of its five links. Where a
+// step is refused, the listener goes past the damage by a bookmark.
+fn work_past_damage(pattern: Book, times: Int, off: Kind, loss: Loss, at: Int, link: Int) -> Int {
+  book = pattern.repeated(times)
+  var damaged = copy book
+  for nth in 0..times {
+    if loss == :everywhere or nth == (if loss == :early { 1 } else { times - 2 }) {
+      damaged.set_link(at + nth * (pattern.entries.size - 1), link, none)
+    }
+  }
+
+  var phrases = List<NodeId>()
+  opened = with Document = book {
+    var reader = Reader.open(1, 0), answer = reader.set_enabled(off, false)
+    first = copy reader
+    while answer is :play(cue) {
+      phrases.push(cue.node)
+      answer = reader.next_phrase()
+    }
+
+    first
+  }
+
+  with Document = damaged {
+    asked = Document.neighbors.calls.size
+    var reader = opened
+    for step, id in phrases + phrases.reversed() {
+      if step == 0 or step == phrases.size { continue }
+      _ = (if step < phrases.size {
+        reader.next_phrase()
+      } else {
+        reader.previous_phrase()
+      }) catch _ {
+        reader.go_to(id, 0) catch :broken_link(_) { continue }
+      }
+    }
+
+    Document.neighbors.calls.size - asked
+  }
+}
+
+test "each further stretch adds the same work in a damaged book too" (seed: u64) {
+  var rng = random.new(seed)
+  pattern = if rng.below(2) == 0 {
+    Book.generate(edit rng)
+  } else {
+    Book.generate_of(edit rng, boxes)
+  }
+
+  if pattern.entries.size == 1 { return }
+
+  off = pattern.entries[rng.below(pattern.entries.size)].kind
+  (loss, at, link) = (Loss.all[rng.below(3)], 1 + rng.below(pattern.entries.size - 1), rng.below(5))
+  work = [5, 6, 7].map(times => work_past_damage(pattern, times, off, loss, at, link))
   expect work[2] - work[1] == work[1] - work[0]
 }

@@ -843,6 +843,20 @@ test "an item isn't given a wrong number because a link is lost" {
   }
 }
 
+test "a step back doesn't search all the way to a lost link again" {
+  var damaged = Book.parse("list\n" + "  list_item 100ms\n".repeat(500))
+  lost = damaged.ids[10]
+  damaged.links[10].previous = none
+  with Document = damaged {
+    var reader = Reader.open(1, 0)
+    _ = reader.go_to(damaged.ids[500], 0)
+    asked = Document.neighbors.calls.size
+    place = reader.previous_phrase().place()
+    expect (place.item, place.broken_link) == (none, lost)
+    expect Document.neighbors.calls.size - asked < 40
+  }
+}
+
 test "a clip that the player has changed is reported, and doesn't stop the player" {
   var reader = reader_at("a", 250), changed = book
   a = book.id("a")

@@ -118,6 +118,18 @@ pub fn View.first_after(self, target: Target, id: NodeId) -> NodeId? {
 // The last target that comes before the node, which may itself be hidden. The search goes back
 // no further than `earliest`.
 pub fn View.last_before(self, target: Target, id: NodeId, earliest: NodeId = 0) -> NodeId? {
+  var reached = id
+  @trace_back(target, id, earliest, edit reached)
+}
+
+// The same search, which leaves in `reached` how far back it got, even if a broken link stopped it.
+pub fn View.trace_back(
+  self,
+  target: Target,
+  id: NodeId,
+  earliest: NodeId,
+  edit reached: NodeId,
+) -> NodeId? {
   claim terminates
   claim if succeeds and result is some(found) {
     earliest <= found < id and is_target(self, target, found)
@@ -147,6 +159,7 @@ pub fn View.last_before(self, target: Target, id: NodeId, earliest: NodeId = 0) 
 
     decreases node.id
 
+    reached = node.id
     node = try @step_back(node)
     if node.id < earliest { return none }
     if @is_on(node) and target.matches(node) { return node.id }
