@@ -4,6 +4,7 @@
 import ./document { Kind, NodeId, Problem }
 import ./place { Heading, Page, Place }
 import ./sample_books { Book }
+import ./times { Span, Times }
 
 // Nodes are given by their indexes.
 pub data Position { scope: Int, node: Int, offset: Int = 0 }
@@ -253,5 +254,25 @@ pub fn Model.place(self) -> Place {
     table_depth: path.count(node => @kind(node) == :table),
     row: @ordinal(path, :row, [:table]),
     column: @ordinal(path, :cell, [:row, :table]),
+  }
+}
+
+// How much of the phrases is before the position, and how much is from it on.
+fn Model.span(self, phrases: [Int], at: Position) -> Span {
+  behind = phrases.sum(node => {
+    if node < at.node { @length(node) } else if node == at.node { at.offset } else { 0 }
+  })
+
+  Span { behind_ms: u64(behind), ahead_ms: u64(phrases.sum(node => @length(node)) - behind) }
+}
+
+pub fn Model.times(self) -> Times {
+  at = @stack.first() else Position { scope: @root, node: @book.entries.size }
+  phrases = @phrases(@root)
+  book = @span(phrases, at)
+  length = phrases.sum(node => @length(node))
+  Times {
+    book,
+    percent: u8(if length == 0 { 100 } else { 100 * Int(book.behind_ms else 0) / length }),
   }
 }

@@ -6,6 +6,7 @@ import ./model { Model }
 import ./place { Place }
 import ./sample_books { Book }
 import ./talkbook { Bookmark, Cue, Playback, Reader }
+import ./times { Span, Times }
 
 type Move =
   | played_to
@@ -157,6 +158,9 @@ fn compare_with_model(book: Book, edit rng: random.Rng) {
         expect answer == :moved(reader.current())
       }
 
+      // Not every move is followed by a question, so that the last one may have been far away.
+      if rng.below(3) > 0 { expect reader.times() == model.times() }
+
       expect reader.bookmark() == model.stack.first()
         .map(at => Bookmark { node: book.ids[at.node], offset_ms: u32(at.offset) })
 
@@ -202,6 +206,7 @@ test "in a damaged book, a refusal changes nothing and play never goes back" (se
       answer = step.attempt(edit reader)
       if answer is :refused(_) { expect reader == before }
       expect answer is not :refused(:changed_clip(_))
+      expect_damage_named(reader.times())
       if step.move == :next_phrase and answer is :moved(:play(cue)) {
         if (before.current() catch _ { continue }) is :play(last) and last.place.open_notes == 0 {
           expect cue.node > last.node
@@ -209,6 +214,14 @@ test "in a damaged book, a refusal changes nothing and play never goes back" (se
       }
     }
   }
+}
+
+fn Times.figures(self) -> List<u64?> {
+  [@book.behind_ms, @book.ahead_ms, @percent.map(n => u64(n))]
+}
+
+fn expect_damage_named(times: Times) {
+  expect (times.broken_link is not none) == times.figures().any(figure => figure is none)
 }
 
 // The answer is the sound book's, except that a place which reports damage may leave out the parts
@@ -254,6 +267,54 @@ test "one damaged link is reported, or else makes no difference" (seed: u64) {
       answer = with Document = damaged { step.attempt(edit reader) }
       if answer is :refused(:broken_link(_)) { continue }
       expect_same(answer, with Document = book { step.attempt(edit sound) })
+    }
+  }
+}
+
+// How long it takes to listen on to the end of the book. Returns none if damage stops play.
+fn time_to_listen(take reader: Reader) -> u64? {
+  var total: u64 = 0, answer = reader.current()
+  while answer is :play(cue) {
+    total += cue.clip.length_ms - cue.offset_ms
+    answer = reader.next_phrase() catch :broken_link(_) { return none }
+  }
+
+  total
+}
+
+test "with one damaged link, a time is right or left out, whatever was asked before" (seed: u64) {
+  var rng = random.new(seed)
+  book = if each(true, false) { Book.generate(edit rng) } else { Book.generate_of(edit rng, boxes) }
+  var damaged = copy book
+  damaged.damage(rng.below(book.links.size), edit rng)
+
+  var sound = with Document = book { Reader.open(1, book.ids[0]) }
+  with Document = damaged {
+    var reader = Reader.open(1, book.ids[0]) catch :broken_link(_) { return }
+    var never_asked = copy reader
+    for _ in 0..60 {
+      step = Step.generate(edit rng, book)
+      answer = step.attempt(edit reader)
+      expect step.attempt(edit never_asked) == answer
+      if answer is :refused(:broken_link(_)) { continue }
+
+      expected = with Document = book {
+        _ = step.attempt(edit sound)
+        sound.times()
+      }
+
+      var afresh = copy never_asked
+      times = reader.times()
+      expect times == afresh.times()
+      expect_damage_named(times)
+      expect times.figures().size == expected.figures().size
+      for at, figure in times.figures() {
+        expect figure is none or figure == expected.figures()[at]
+      }
+
+      if reader.current() is :play(cue) and cue.place.open_notes == 0 {
+        expect times.book.ahead_ms == time_to_listen(reader)
+      }
     }
   }
 }
@@ -309,17 +370,24 @@ fn Book.repeated(self, times: Int) -> Book {
   Book.new(entries, List.filled_by(entries.size, index => u64(index)))
 }
 
+fn Reader.ask(edit self) { _ = @times() }
+
 // How often the player is asked for neighbors, in stepping to the end and back through such a book.
-fn work_of_stepping(pattern: Book, times: Int, off: Kind) -> Int {
+fn work_of_stepping(pattern: Book, times: Int, off: Kind, is_asking: Bool) -> Int {
   with Document = pattern.repeated(times) {
     asked = Document.neighbors.calls.size
     var reader = Reader.open(1, 0), answer = reader.set_enabled(off, false), steps = 0
     while answer is :play(_) {
       answer = reader.next_phrase()
+      if is_asking { reader.ask() }
       steps += 1
     }
 
-    for _ in 0..steps { _ = reader.previous_phrase() }
+    for _ in 0..steps {
+      _ = reader.previous_phrase()
+      if is_asking { reader.ask() }
+    }
+
     Document.neighbors.calls.size - asked
   }
 }
@@ -333,15 +401,16 @@ test "each further stretch of a book adds the same work, in either direction" (s
   }
 
   off = pattern.entries[rng.below(pattern.entries.size)].kind
-  work = [2, 3, 4].map(times => work_of_stepping(pattern, times, off))
+  is_asking = each(false, true)
+  work = [2, 3, 4].map(times => work_of_stepping(pattern, times, off, is_asking))
   expect work[2] - work[1] == work[1] - work[0]
 }
 
 // Which of a pattern's copies have lost a link.
 type Loss = early | late | everywhere
 
-// The same work in a book where one of the pattern's nodes has lost one of its five links. Where a
-// step is refused, the listener goes past the damage by a bookmark.
+// The same work, with questions, in a book where one of the pattern's nodes has lost one of its
+// five links. Where a step is refused, the listener goes past the damage by a bookmark.
 fn work_past_damage(pattern: Book, times: Int, off: Kind, loss: Loss, at: Int, link: Int) -> Int {
   book = pattern.repeated(times)
   var damaged = copy book
@@ -375,6 +444,8 @@ fn work_past_damage(pattern: Book, times: Int, off: Kind, loss: Loss, at: Int, l
       }) catch _ {
         reader.go_to(id, 0) catch :broken_link(_) { continue }
       }
+
+      reader.ask()
     }
 
     Document.neighbors.calls.size - asked

@@ -19,6 +19,7 @@ import ./rules {
   keeps_entries, length_of, remaining, returns_after, returns_exactly, rewound_past_notes,
   skipped_past_notes,
 }
+import ./times { Times, Timings }
 import ./walk { View }
 
 // The player may look a node up unchecked, since it's only asked about those that it has.
@@ -35,7 +36,7 @@ pub type Playback = play(Cue) | end_of_book
 pub data Bookmark { node: NodeId, offset_ms: u32 }
 
 // One listener's place in one book, and the kinds that they've turned off.
-pub type Reader { view: View, trail: Trail, memo: Memo = Memo {} }
+pub type Reader { view: View, trail: Trail, memo: Memo = Memo {}, timings: Timings = Timings {} }
 
 // This is true of every reader that a caller can have.
 spec fn Reader.is_valid(self) -> Bool { is_playable(@view, @trail) and @memo.fits(@view) }
@@ -107,6 +108,16 @@ export fn Reader.bookmark(self) -> Bookmark? {
 
   spot = try @trail.first()
   Bookmark { node: spot.node, offset_ms: spot.offset_ms }
+}
+
+// How much is behind and ahead of the listener. It moves nothing, and only edits the reader to keep
+// what it has measured for the next question.
+export fn Reader.times(edit self) -> Times fails Problem {
+  claim if fails { identical(self, old self) }
+  claim @is_move_from(old self)
+  claim terminates
+
+  @timings.measure(@view, @trail)
 }
 
 // Records how much of the current clip has been heard. Call it whenever the listener interrupts a
@@ -408,7 +419,8 @@ export fn Reader.set_enabled(edit self, kind: Kind, is_enabled: Bool) -> Playbac
 // Every move ends here, and nothing is changed until all that can fail has been done.
 fn Reader.arrive(edit self, view: View, take trail: Trail) -> Playback {
   (answer, memo) = playback(view, trail, if view == @view { @memo } else { Memo {} })
-  self = Reader { view, trail, memo }
+  if view != @view { @timings = Timings {} }
+  (@view, @trail, @memo) = (view, trail, memo)
   answer
 }
 

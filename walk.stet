@@ -233,6 +233,58 @@ pub fn View.first_past(self, target: Target, outer: Node) -> NodeId? {
   @first_after(target, last)
 }
 
+// Milliseconds of enabled material. This holds the longest clip for every id that there is.
+pub type Total = i128 where 0 <= it <= 1 << 96
+
+// A walk forward, which heard `ms` from the start of its first node until it stopped.
+pub data Run { from: NodeId, ms: Total, stop: Stop }
+
+pub type Stop =
+  // It came to the start of the node that it was told to stop at.
+  | arrived
+  | ended
+  // It couldn't go on from the node `after`.
+  | blocked(Damage)
+
+pub data Damage { after: NodeId, broken_link: NodeId }
+
+// The walk from the node, which may itself be hidden, to the view's end or a broken link. Given
+// another such walk, it only goes over the nodes between their starts.
+pub fn View.run_from(self, id: NodeId, known: Run?) -> Run {
+  start = @surface(id)
+  if known is some(other) {
+    if other.from == start.id { return other }
+
+    is_earlier = start.id < other.from
+    leg = if is_earlier { @walk(start, other.from) } else { @walk(@surface(other.from), start.id) }
+    if leg.stop is :arrived {
+      ms = if is_earlier { other.ms + leg.ms } else { other.ms - leg.ms }
+      if Total.of(ms) is some(total) { return Run { from: start.id, ms: total, stop: other.stop } }
+    } else if is_earlier {
+      return leg
+    }
+  }
+
+  @walk(start, none)
+}
+
+fn View.walk(self, start: Node, until: NodeId?) -> Run {
+  claim terminates
+
+  var node = start, ms: i128 = 0
+  loop {
+    decreases u64.max_value() - node.id
+
+    if @is_on(node) and node.clip() is some(clip) { ms += clip.length_ms }
+    next = @step_forward(node) catch :broken_link(at) {
+      return Run { from: start.id, ms, stop: :blocked(Damage { after: node.id, broken_link: at }) }
+    }
+
+    node = next else return Run { from: start.id, ms, stop: :ended }
+    if node.id == until { return Run { from: start.id, ms, stop: :arrived } }
+  }
+}
+
 // The node and then its ancestors, up to `top` but without it.
 pub fn View.path_up(self, id: NodeId) -> List<Node> {
   claim terminates

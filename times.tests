@@ -1,0 +1,109 @@
+import ./document { Document, Kind }
+import ./sample_books { Book }
+import ./talkbook { Playback, Reader }
+
+const book = Book.parse("""
+  phrase T 1000ms
+  heading H1 #1 2000ms
+  phrase A 3000ms
+  page P #7 500ms
+  sidebar
+    heading S #1 1000ms
+    phrase X 4000ms
+  heading H2 #2 1500ms
+  paragraph
+    phrase B 3000ms
+      note_reference ->N
+  heading H3 #1 2000ms
+  phrase C 8000ms
+  note N
+    phrase N1 2000ms
+    phrase N2 2000ms
+  """)
+
+with Document = book
+
+fn reader_at(name: Str, offset_ms: u32 = 0) -> Reader {
+  var reader = Reader.open(1, 0)
+  _ = reader.go_to(Document.id(name), offset_ms)
+  reader
+}
+
+fn Reader.turn(edit self, kinds: [Kind], is_on: Bool) {
+  for kind in kinds { _ = @set_enabled(kind, is_on) }
+}
+
+fn figure(number: u64?) -> Text { number.map(n => "{n}") else "?" }
+
+// The time behind and the time ahead, with "?" for one that's left out.
+fn Span.brief(self) -> Text { "{figure(@behind_ms)}/{figure(@ahead_ms)}" }
+
+fn Reader.in_book(edit self) -> Text {
+  times = @times()
+  "{times.book.brief()} {figure(times.percent.map(n => u64(n)))}%"
+}
+
+test "the book's times count just what's turned on" {
+  var reader = reader_at("B", 1200)
+  cue = reader.current()
+  expect reader.in_book() == "14200/15800 47%"
+  reader.turn([:sidebar, :page, :note], is_on: false)
+  expect reader.in_book() == "8700/11800 42%"
+  reader.turn([:heading], is_on: false)
+  expect reader.in_book() == "5200/9800 34%"
+  reader.turn(Kind.all, is_on: true)
+  expect reader.in_book() == "14200/15800 47%"
+  expect reader.current() == cue
+}
+
+test "at the end of the book, everything is behind" {
+  var reader = reader_at("N2")
+  expect reader.next_phrase() is :end_of_book
+  expect reader.times() == Times { book: Span { behind_ms: 30_000, ahead_ms: 0 }, percent: 100 }
+}
+
+const one_sentence = Book.parse("phrase only 1001ms")
+
+test "the percentage is rounded down, and is 100 with nothing enabled"
+    with Document = one_sentence {
+  var reader = reader_at("only", 371)
+  expect reader.in_book() == "371/630 37%"
+  reader.played_to(370)
+  expect reader.in_book() == "370/631 36%"
+  reader.turn([:phrase], is_on: false)
+  expect reader.times() == Times { book: Span { behind_ms: 0, ahead_ms: 0 }, percent: 100 }
+}
+
+// The first sentence of the second section has lost its link to the next.
+fn with_lost_link() -> Book {
+  var outline = ""
+  for name in ["a", "b", "c"] {
+    outline.add("section\n  heading {name} #1 1000ms\n")
+    for number in 1..=3 { outline.add("  phrase {name}{number} 3000ms\n") }
+  }
+
+  var damaged = Book.parse(outline)
+  damaged.links[damaged.index_of(damaged.id("b1"))].next = none
+  damaged
+}
+
+test "a time that needs a lost link is left out, and named" with Document = with_lost_link() {
+  (name, in_book) = each(("a1", "1000/? ?%"), ("c1", "?/9000 ?%"))
+  var reader = reader_at(name)
+  expect reader.in_book() == in_book
+  expect reader.times().broken_link == Document.id("b1")
+}
+
+test "the end of a damaged book is at 100%" with Document = with_lost_link() {
+  var reader = reader_at("c3")
+  expect reader.next_phrase() is :end_of_book
+  expect reader.in_book() == "?/0 100%"
+}
+
+test "a question reports a clip that has shrunk, and changes nothing" {
+  var reader = reader_at("A", 250), changed = book
+  before = copy reader
+  changed.entries[book.index_of(book.id("A"))].length_ms = 249
+  with Document = changed { expect reader.times() fails :changed_clip(_) }
+  expect reader == before
+}
