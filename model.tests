@@ -266,7 +266,14 @@ fn Model.span(self, phrases: [Int], at: Position) -> Span {
   Span { behind_ms: u64(behind), ahead_ms: u64(phrases.sum(node => @length(node)) - behind) }
 }
 
-pub fn Model.times(self) -> Times {
+// The phrases that no dividing heading separates from the position.
+fn Model.chapter(self, level: u8, at: Position) -> List<Int> {
+  dividers = @headings(level).filter(node => @structure(Position { ..at, node }) is none)
+  @phrases(@root)
+    .filter(phrase => dividers.all(heading => (heading <= phrase) == (heading <= at.node)))
+}
+
+pub fn Model.times(self, level: u8) -> Times {
   at = @stack.first() else Position { scope: @root, node: @book.entries.size }
   phrases = @phrases(@root)
   book = @span(phrases, at)
@@ -274,5 +281,6 @@ pub fn Model.times(self) -> Times {
   Times {
     book,
     percent: u8(if length == 0 { 100 } else { 100 * Int(book.behind_ms else 0) / length }),
+    chapter: if @stack.is_empty() or length == 0 { none } else { @span(@chapter(level, at), at) },
   }
 }

@@ -216,7 +216,7 @@ fn open_layers(view: View, id: NodeId, path: [Node]) -> List<NodeId> {
   layers
 }
 
-fn search(view: View, target: Target, from: NodeId, last: Search?) -> Search {
+pub fn search(view: View, target: Target, from: NodeId, last: Search?) -> Search {
   claim if is_under(view.book, view.top, from) {
     succeeds and if is_up_to_date(view, target, last) { is_up_to_date(view, target, result) }
   }

@@ -4,7 +4,7 @@ import random
 import ./document { Document, Kind, NodeId, Problem }
 import ./model { Model }
 import ./place { Place }
-import ./sample_books { Book }
+import ./sample_books { Book, Entry }
 import ./talkbook { Bookmark, Cue, Playback, Reader }
 import ./times { Span, Times }
 
@@ -159,7 +159,8 @@ fn compare_with_model(book: Book, edit rng: random.Rng) {
       }
 
       // Not every move is followed by a question, so that the last one may have been far away.
-      if rng.below(3) > 0 { expect reader.times() == model.times() }
+      level = u8(rng.below(4))
+      if rng.below(3) > 0 { expect reader.times(level) == model.times(level) }
 
       expect reader.bookmark() == model.stack.first()
         .map(at => Bookmark { node: book.ids[at.node], offset_ms: u32(at.offset) })
@@ -206,7 +207,7 @@ test "in a damaged book, a refusal changes nothing and play never goes back" (se
       answer = step.attempt(edit reader)
       if answer is :refused(_) { expect reader == before }
       expect answer is not :refused(:changed_clip(_))
-      expect_damage_named(reader.times())
+      expect_damage_named(reader.times(step.small))
       if step.move == :next_phrase and answer is :moved(:play(cue)) {
         if (before.current() catch _ { continue }) is :play(last) and last.place.open_notes == 0 {
           expect cue.node > last.node
@@ -217,7 +218,9 @@ test "in a damaged book, a refusal changes nothing and play never goes back" (se
 }
 
 fn Times.figures(self) -> List<u64?> {
-  [@book.behind_ms, @book.ahead_ms, @percent.map(n => u64(n))]
+  var figures: List<u64?> = [@book.behind_ms, @book.ahead_ms, @percent.map(n => u64(n))]
+  if @chapter is some(span) { figures.extend([span.behind_ms, span.ahead_ms]) }
+  figures
 }
 
 fn expect_damage_named(times: Times) {
@@ -300,12 +303,12 @@ test "with one damaged link, a time is right or left out, whatever was asked bef
 
       expected = with Document = book {
         _ = step.attempt(edit sound)
-        sound.times()
+        sound.times(step.small)
       }
 
       var afresh = copy never_asked
-      times = reader.times()
-      expect times == afresh.times()
+      times = reader.times(step.small)
+      expect times == afresh.times(step.small)
       expect_damage_named(times)
       expect times.figures().size == expected.figures().size
       for at, figure in times.figures() {
@@ -315,6 +318,35 @@ test "with one damaged link, a time is right or left out, whatever was asked bef
       if reader.current() is :play(cue) and cue.place.open_notes == 0 {
         expect times.book.ahead_ms == time_to_listen(reader)
       }
+    }
+  }
+}
+
+test "damage before or after a section leaves its chapter's times alone" (seed: u64) {
+  var rng = random.new(seed)
+  pattern = Book.generate_of(edit rng, boxes)
+  heading = Entry { kind: :heading, depth: 2, length_ms: 5, number: 1 }
+  inside = pattern.entries[1..].map(entry => Entry { ..entry, depth: entry.depth + 1, number: 2 })
+  section = [Entry { kind: :section, depth: 1 }, heading] + inside
+  book = Book { ..pattern, entries: [pattern.entries[0]] + section }.repeated(3)
+  if inside.is_empty() { return }
+
+  var damaged = copy book
+  for nth in [0, 2] {
+    damaged.damage(nth * section.size + 3 + rng.below(inside.size), edit rng)
+  }
+
+  var sound = with Document = book { Reader.open(1, 0) }
+  var reader = with Document = damaged { Reader.open(1, 0) }
+  for id in book.ids[1 + section.size..1 + 2 * section.size] {
+    expected = with Document = book {
+      if sound.go_to(id, 0) is :play(cue) and cue.node > 2 * section.size { continue }
+      sound.times(1)
+    }
+
+    with Document = damaged {
+      _ = reader.go_to(id, 0)
+      expect reader.times(1).chapter == expected.chapter
     }
   }
 }
@@ -370,7 +402,9 @@ fn Book.repeated(self, times: Int) -> Book {
   Book.new(entries, List.filled_by(entries.size, index => u64(index)))
 }
 
-fn Reader.ask(edit self) { _ = @times() }
+fn Reader.ask(edit self) {
+  for level in 1..=2 { _ = @times(u8(level)) }
+}
 
 // How often the player is asked for neighbors, in stepping to the end and back through such a book.
 fn work_of_stepping(pattern: Book, times: Int, off: Kind, is_asking: Bool) -> Int {

@@ -110,14 +110,14 @@ export fn Reader.bookmark(self) -> Bookmark? {
   Bookmark { node: spot.node, offset_ms: spot.offset_ms }
 }
 
-// How much is behind and ahead of the listener. It moves nothing, and only edits the reader to keep
-// what it has measured for the next question.
-export fn Reader.times(edit self) -> Times fails Problem {
+// How much is behind and ahead of the listener. Chapters are divided by the headings of this level
+// or a higher one. It moves nothing, and only edits the reader to keep what it has measured.
+export fn Reader.times(edit self, level: u8) -> Times fails Problem {
   claim if fails { identical(self, old self) }
   claim @is_move_from(old self)
   claim terminates
 
-  @timings.measure(@view, @trail)
+  @timings.measure(@view, @trail, level)
 }
 
 // Records how much of the current clip has been heard. Call it whenever the listener interrupts a

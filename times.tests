@@ -39,27 +39,57 @@ fn figure(number: u64?) -> Text { number.map(n => "{n}") else "?" }
 fn Span.brief(self) -> Text { "{figure(@behind_ms)}/{figure(@ahead_ms)}" }
 
 fn Reader.in_book(edit self) -> Text {
-  times = @times()
+  times = @times(1)
   "{times.book.brief()} {figure(times.percent.map(n => u64(n)))}%"
 }
 
-test "the book's times count just what's turned on" {
+fn Reader.in_chapter(edit self, level: u8) -> Text { @times(level).chapter?.brief() else "none" }
+
+test "a chapter runs between headings of the level, and a sidebar's doesn't divide it" {
+  (name, offset_ms, level_1, level_2) = each(
+    ("B", u32(1200), "13200/1800", "2700/1800"),
+    ("X", u32(0), "6500/8500", "6500/4000"),
+    ("T", u32(400), "400/600", "400/600"),
+    ("H3", u32(0), "0/14000", "0/14000"),
+    ("B", u32(3000), "15000/0", "4500/0"),
+  )
+
+  var reader = reader_at(name, offset_ms)
+  expect (reader.in_chapter(1), reader.in_chapter(2)) == (level_1, level_2)
+}
+
+test "only a list, a table, a sidebar or a note keeps its heading from dividing a chapter" {
+  kind = each(Kind.all)
+  with Document = Book.parse("""
+    phrase before 100ms
+    {kind.name} #2
+      heading #1 20ms
+    phrase 3ms
+    """) {
+    is_kept = kind is :list | :table | :sidebar | :note | :producer_note
+    var reader = reader_at("before")
+    expect reader.in_chapter(1) == if is_kept { "0/123" } else { "0/100" }
+  }
+}
+
+test "the times count just what's turned on" {
   var reader = reader_at("B", 1200)
   cue = reader.current()
-  expect reader.in_book() == "14200/15800 47%"
+  expect (reader.in_book(), reader.in_chapter(1)) == ("14200/15800 47%", "13200/1800")
   reader.turn([:sidebar, :page, :note], is_on: false)
-  expect reader.in_book() == "8700/11800 42%"
+  expect (reader.in_book(), reader.in_chapter(1)) == ("8700/11800 42%", "7700/1800")
   reader.turn([:heading], is_on: false)
-  expect reader.in_book() == "5200/9800 34%"
+  expect (reader.in_book(), reader.in_chapter(1)) == ("5200/9800 34%", "4200/1800")
   reader.turn(Kind.all, is_on: true)
-  expect reader.in_book() == "14200/15800 47%"
+  expect (reader.in_book(), reader.in_chapter(1)) == ("14200/15800 47%", "13200/1800")
+  expect reader.in_chapter(2) == "2700/1800"
   expect reader.current() == cue
 }
 
 test "at the end of the book, everything is behind" {
   var reader = reader_at("N2")
   expect reader.next_phrase() is :end_of_book
-  expect reader.times() == Times { book: Span { behind_ms: 30_000, ahead_ms: 0 }, percent: 100 }
+  expect reader.times(1) == Times { book: Span { behind_ms: 30_000, ahead_ms: 0 }, percent: 100 }
 }
 
 const one_sentence = Book.parse("phrase only 1001ms")
@@ -71,7 +101,7 @@ test "the percentage is rounded down, and is 100 with nothing enabled"
   reader.played_to(370)
   expect reader.in_book() == "370/631 36%"
   reader.turn([:phrase], is_on: false)
-  expect reader.times() == Times { book: Span { behind_ms: 0, ahead_ms: 0 }, percent: 100 }
+  expect reader.times(1) == Times { book: Span { behind_ms: 0, ahead_ms: 0 }, percent: 100 }
 }
 
 // The first sentence of the second section has lost its link to the next.
@@ -90,8 +120,15 @@ fn with_lost_link() -> Book {
 test "a time that needs a lost link is left out, and named" with Document = with_lost_link() {
   (name, in_book) = each(("a1", "1000/? ?%"), ("c1", "?/9000 ?%"))
   var reader = reader_at(name)
-  expect reader.in_book() == in_book
-  expect reader.times().broken_link == Document.id("b1")
+  expect (reader.in_book(), reader.in_chapter(1)) == (in_book, "1000/9000")
+  expect reader.times(1).broken_link == Document.id("b1")
+}
+
+test "a chapter with a lost link has the time on the listener's side"
+    with Document = with_lost_link() {
+  (name, in_chapter) = each(("b1", "1000/?"), ("b3", "?/3000"))
+  var reader = reader_at(name)
+  expect reader.in_chapter(1) == in_chapter
 }
 
 test "the end of a damaged book is at 100%" with Document = with_lost_link() {
@@ -104,6 +141,6 @@ test "a question reports a clip that has shrunk, and changes nothing" {
   var reader = reader_at("A", 250), changed = book
   before = copy reader
   changed.entries[book.index_of(book.id("A"))].length_ms = 249
-  with Document = changed { expect reader.times() fails :changed_clip(_) }
+  with Document = changed { expect reader.times(1) fails :changed_clip(_) }
   expect reader == before
 }

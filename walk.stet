@@ -242,21 +242,23 @@ pub data Run { from: NodeId, ms: Total, stop: Stop }
 pub type Stop =
   // It came to the start of the node that it was told to stop at.
   | arrived
+  | found(NodeId)
   | ended
   // It couldn't go on from the node `after`.
   | blocked(Damage)
 
 pub data Damage { after: NodeId, broken_link: NodeId }
 
-// The walk from the node, which may itself be hidden, to the view's end or a broken link. Given
-// another such walk, it only goes over the nodes between their starts.
-pub fn View.run_from(self, id: NodeId, known: Run?) -> Run {
+// The walk from the node, which may itself be hidden, to the view's end, a broken link or the first
+// target after it. Given another such walk, it only goes over the nodes between their starts.
+pub fn View.run_from(self, id: NodeId, known: Run?, target: Target? = none) -> Run {
   start = @surface(id)
   if known is some(other) {
     if other.from == start.id { return other }
 
     is_earlier = start.id < other.from
-    leg = if is_earlier { @walk(start, other.from) } else { @walk(@surface(other.from), start.id) }
+    (first, last) = if is_earlier { (start, other.from) } else { (@surface(other.from), start.id) }
+    leg = @walk(first, target, until: last)
     if leg.stop is :arrived {
       ms = if is_earlier { other.ms + leg.ms } else { other.ms - leg.ms }
       if Total.of(ms) is some(total) { return Run { from: start.id, ms: total, stop: other.stop } }
@@ -265,10 +267,10 @@ pub fn View.run_from(self, id: NodeId, known: Run?) -> Run {
     }
   }
 
-  @walk(start, none)
+  @walk(start, target, until: none)
 }
 
-fn View.walk(self, start: Node, until: NodeId?) -> Run {
+fn View.walk(self, start: Node, target: Target?, until: NodeId?) -> Run {
   claim terminates
 
   var node = start, ms: i128 = 0
@@ -281,6 +283,10 @@ fn View.walk(self, start: Node, until: NodeId?) -> Run {
     }
 
     node = next else return Run { from: start.id, ms, stop: :ended }
+    if target is some(wanted) and @is_on(node) and wanted.matches(node) {
+      return Run { from: start.id, ms, stop: :found(node.id) }
+    }
+
     if node.id == until { return Run { from: start.id, ms, stop: :arrived } }
   }
 }
