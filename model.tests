@@ -282,5 +282,10 @@ pub fn Model.times(self, level: u8) -> Times {
     book,
     percent: u8(if length == 0 { 100 } else { 100 * Int(book.behind_ms else 0) / length }),
     chapter: if @stack.is_empty() or length == 0 { none } else { @span(@chapter(level, at), at) },
+    note: if @stack.size > 1 {
+      @stack.last().map(inner => @span(@phrases(inner.scope), inner))
+    } else {
+      none
+    },
   }
 }

@@ -219,7 +219,10 @@ test "in a damaged book, a refusal changes nothing and play never goes back" (se
 
 fn Times.figures(self) -> List<u64?> {
   var figures: List<u64?> = [@book.behind_ms, @book.ahead_ms, @percent.map(n => u64(n))]
-  if @chapter is some(span) { figures.extend([span.behind_ms, span.ahead_ms]) }
+  for part in [@chapter, @note] {
+    if part is some(span) { figures.extend([span.behind_ms, span.ahead_ms]) }
+  }
+
   figures
 }
 

@@ -18,13 +18,19 @@ pub data Times {
   percent: u8?,
   // There's no chapter at the end of the book, or if nothing is enabled.
   chapter: Span? = none,
+  // The innermost note that has been followed, by itself.
+  note: Span? = none,
   // The book is damaged at this node, and that's why a figure is left out.
   broken_link: NodeId? = none,
 }
 
 // The walks that the last question made. Without them, each question would go through the whole
 // book. They only hold for the view that they were made with.
-pub data Timings { book: Gauge? = none, chapters: Map<u8, Chapter> = Map() }
+pub data Timings {
+  book: Gauge? = none,
+  chapters: Map<u8, Chapter> = Map(),
+  notes: Map<NodeId, Gauge> = Map(),
+}
 
 // The walks from the start of a text, and from the listener's phrase in it.
 pub data Gauge { whole: Run, here: Run }
@@ -39,19 +45,29 @@ type Figure = known(i128) | damaged(NodeId)
 
 // Nothing is changed until all that can fail has been done.
 pub fn Timings.measure(edit self, view: View, trail: [Spot], level: u8) -> Times {
-  (book, now) = locate(view, trail.first(), @book)
   var damage: NodeId? = none
+  (book, now) = locate(view, trail.first(), @book)
   in_book = span(edit damage, between(mark(book.whole), now), between(now, end_of(view)))
+  var times = Times { book: in_book, percent: percent_of(in_book) }
 
-  var in_chapter: Span? = none
+  var chapter: Chapter? = none
   if trail.first() is some(spot) and in_book != Span { behind_ms: 0, ahead_ms: 0 } {
-    chapter = find_chapter(view, level, spot.node, book.here, @chapters.get(level))
-    in_chapter = span(edit damage, chapter.behind(now), chapter.ahead(view, now))
-    @chapters[level] = chapter
+    found = find_chapter(view, level, spot.node, book.here, @chapters.get(level))
+    times.chapter = span(edit damage, found.behind(now), found.ahead(view, now))
+    chapter = found
   }
 
+  if trail.size > 1 {
+    spot = trail[trail.size - 1]
+    text = view.under(spot.scope)
+    (note, here) = locate(text, spot, @notes.get(spot.scope))
+    times.note = span(edit damage, between(mark(note.whole), here), between(here, end_of(text)))
+    @notes[spot.scope] = note
+  }
+
+  if chapter is some(found) { @chapters[level] = found }
   @book = book
-  Times { book: in_book, percent: percent_of(in_book), chapter: in_chapter, broken_link: damage }
+  Times { ..times, broken_link: damage }
 }
 
 // Finds the spot in the book or a note. With no spot, the listener is at its end.

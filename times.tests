@@ -56,6 +56,7 @@ test "a chapter runs between headings of the level, and a sidebar's doesn't divi
 
   var reader = reader_at(name, offset_ms)
   expect (reader.in_chapter(1), reader.in_chapter(2)) == (level_1, level_2)
+  expect reader.times(1).note is none
 }
 
 test "only a list, a table, a sidebar or a note keeps its heading from dividing a chapter" {
@@ -84,6 +85,70 @@ test "the times count just what's turned on" {
   expect (reader.in_book(), reader.in_chapter(1)) == ("14200/15800 47%", "13200/1800")
   expect reader.in_chapter(2) == "2700/1800"
   expect reader.current() == cue
+}
+
+// With notes off, the listener has followed the note from 1,200 in B, and is at 500 in N2.
+fn reader_in_note() -> Reader {
+  var reader = reader_at("B", 1200)
+  reader.turn([:note], is_on: false)
+  _ = reader.follow_note()
+  _ = reader.next_phrase()
+  reader.played_to(500)
+  reader
+}
+
+test "a followed note has its own times, and the others stand still" {
+  var reader = reader_in_note()
+  expect (reader.in_book(), reader.in_chapter(1)) == ("14200/11800 54%", "13200/1800")
+  expect reader.times(1).note?.brief() == "2500/1500"
+}
+
+test "a note's entry isn't counted once it has been turned off" {
+  var reader = reader_in_note()
+  reader.turn([:paragraph], is_on: false)
+  expect (reader.in_book(), reader.in_chapter(1)) == ("13000/10000 56%", "12000/0")
+}
+
+test "a note still has its times when nothing else is enabled" {
+  with Document = Book.parse("note_reference ref 100ms ->N\nnote N 700ms") {
+    var reader = reader_at("ref", 50)
+    _ = reader.follow_note()
+    reader.turn(Kind.all, is_on: false)
+    expect (reader.in_book(), reader.in_chapter(1)) == ("0/0 100%", "none")
+    expect reader.times(1).note?.brief() == "0/700"
+  }
+}
+
+test "a lost link in a note leaves out just the note's time" {
+  var damaged = book
+  damaged.links[book.index_of(book.id("N2"))].next = book.id("A")
+  with Document = damaged {
+    var reader = reader_in_note()
+    times = reader.times(1)
+    expect (times.note?.brief(), times.broken_link) == ("2500/?", book.id("N2"))
+    expect (reader.in_book(), reader.in_chapter(1)) == ("14200/11800 54%", "13200/1800")
+  }
+}
+
+test "a step in a long note doesn't measure it again, even after a note inside it" {
+  with Document = Book.parse(
+    "note_reference ref 100ms ->long\nnote short 100ms\nnote long\n"
+      + "  phrase 100ms\n    note_reference ->short\n".repeat(200)
+  ) {
+    var reader = reader_at("ref")
+    _ = reader.follow_note()
+    _ = reader.skip_ahead(10_000)
+    _ = reader.times(1)
+    _ = reader.follow_note()
+    expect reader.times(1).note?.brief() == "0/100"
+    _ = reader.escape()
+
+    is_forward = each(true, false)
+    _ = if is_forward { reader.next_phrase() } else { reader.previous_phrase() }
+    asked = Document.neighbors.calls.size
+    expect reader.times(1).note?.brief() == if is_forward { "10100/9900" } else { "9900/10100" }
+    expect Document.neighbors.calls.size - asked < 40
+  }
 }
 
 test "at the end of the book, everything is behind" {
