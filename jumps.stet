@@ -1,10 +1,10 @@
-// Works out jumps to a heading, a page or a bookmark. A jump closes any notes that are open, and
-// starts from the place that the first of them was entered from.
+// Works out jumps to a heading, a page, a bookmark or a time. A jump closes any notes that are
+// open, and starts from the place that the first of them was entered from.
 //
 // `marks` is the view in which to look for the heading or page. It shows all that `view` does.
 
 import ./document { NodeId, Problem }
-import ./moves { Spot, Trail, clip_at }
+import ./moves { Spot, Trail, clip_at, seek_ahead }
 import ./walk { Target, View }
 
 pub fn to_next(view: View, trail: [Spot], marks: View, target: Target) -> Trail {
@@ -35,6 +35,23 @@ pub fn to_bookmark(view: View, id: NodeId, offset_ms: u32) -> Trail {
   if node != id { return [Spot { scope: view.top, node }] }
   if offset_ms > clip_at(view, node).length_ms { fail Problem.past_end_of_clip }
   [Spot { scope: view.top, node, offset_ms }]
+}
+
+pub fn to_time(view: View, ms: u64) -> Trail {
+  match seek_ahead(view, Spot { scope: view.top, node: view.top }, ms) {
+    :reached(spot) => [spot]
+    :left_over(0) => []
+    :left_over(_) => fail Problem.not_found
+  }
+}
+
+pub fn to_percent(view: View, percent: u32) -> Trail {
+  if percent > 100 { fail Problem.not_found }
+  whole = view.run_from(view.top, none)
+  if whole.stop is :blocked(damage) { fail Problem.broken_link(damage.broken_link) }
+
+  rounded_up = (whole.ms * percent + 99) / 100
+  to_time(view, u64.of(rounded_up) else fail Problem.not_found)
 }
 
 fn land(view: View, found: NodeId?) -> Trail {

@@ -273,11 +273,12 @@ fn Model.chapter(self, level: u8, at: Position) -> List<Int> {
     .filter(phrase => dividers.all(heading => (heading <= phrase) == (heading <= at.node)))
 }
 
+pub fn Model.book_length(self) -> Int { @phrases(@root).sum(node => @length(node)) }
+
 pub fn Model.times(self, level: u8) -> Times {
   at = @stack.first() else Position { scope: @root, node: @book.entries.size }
-  phrases = @phrases(@root)
-  book = @span(phrases, at)
-  length = phrases.sum(node => @length(node))
+  book = @span(@phrases(@root), at)
+  length = @book_length()
   Times {
     book,
     percent: u8(if length == 0 { 100 } else { 100 * Int(book.behind_ms else 0) / length }),
@@ -288,4 +289,18 @@ pub fn Model.times(self, level: u8) -> Times {
       none
     },
   }
+}
+
+pub fn Model.go_to_time(edit self, ms: i128) {
+  if ms > @book_length() { fail Problem.not_found }
+  @land(@root, 0)
+  @skip_ahead(ms)
+}
+
+pub fn Model.go_to_percent(edit self, percent: Int) {
+  if percent > 100 { fail Problem.not_found }
+  length = @book_length()
+  var ms = length * percent / 100
+  while 100 * ms < percent * length { ms += 1 }
+  @go_to_time(ms)
 }

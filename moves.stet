@@ -281,7 +281,7 @@ fn innermost_structure(view: View, id: NodeId) -> Node? {
 }
 
 // How a move by time ends in one scope: at a spot, or at the scope's edge with some time to go.
-type Seek = reached(Spot) | left_over(u64)
+pub type Seek = reached(Spot) | left_over(u64)
 
 pub fn rewind(view: View, trail: [Spot], ms: u64) -> Trail {
   claim if is_sound(view.book) and is_in_book(view, trail) { succeeds }
@@ -424,7 +424,7 @@ pub fn skip_ahead(view: View, trail: [Spot], ms: u64) -> Trail {
   []
 }
 
-fn seek_ahead(view: View, from: Spot, ms: u64) -> Seek {
+pub fn seek_ahead(view: View, from: Spot, ms: u64) -> Seek {
   claim if is_sound(view.book)
       and is_under(view.book, view.top, from.node)
       and from.offset_ms <= length_of(view.book, from.node) {

@@ -22,6 +22,8 @@ type Move =
   | previous_page
   | go_to_page
   | go_to
+  | go_to_time
+  | go_to_percent
   | set_enabled
 
 // A move uses whichever of the arguments it needs.
@@ -30,6 +32,7 @@ data Step {
   small: u8,
   offset_ms: u32,
   ms: u64,
+  percent: u32,
   node: NodeId,
   kind: Kind,
   is_enabled: Bool,
@@ -42,6 +45,7 @@ fn Step.generate(edit rng: random.Rng, book: Book) -> Step {
     small: u8(rng.below(4)),
     offset_ms: u32([rng.below(4), rng.below(length_ms + 1), length_ms][rng.below(3)]),
     ms: if rng.below(16) == 0 { u64.max_value() } else { u64(rng.below(4 * length_ms + 16)) },
+    percent: u32([rng.below(101), 0, 100, 101, 256 + rng.below(101)][max(0, rng.below(10) - 5)]),
     node: book.random_id(edit rng),
     kind: book.entries[rng.below(book.entries.size)].kind,
     is_enabled: rng.below(3) > 0,
@@ -50,7 +54,9 @@ fn Step.generate(edit rng: random.Rng, book: Book) -> Step {
 
 // Among long clips, a random time would never come within a millisecond of a phrase's edge.
 fn Step.aim_at_edge(edit self, edit rng: random.Rng, model: Model) {
-  edges = model.edges(is_past: @move == :rewind)
+  var from = copy model
+  if @move == :go_to_time { from.go_to_time(0) }
+  edges = from.edges(is_past: @move == :rewind)
   @ms = u64(max(0, edges[rng.below(edges.size)] + rng.below(3) - 1))
 }
 
@@ -72,6 +78,8 @@ fn Step.on_reader(self, edit reader: Reader) -> Playback {
     :previous_page => reader.previous_page()
     :go_to_page => reader.go_to_page(@small)
     :go_to => reader.go_to(@node, @offset_ms)
+    :go_to_time => reader.go_to_time(@ms)
+    :go_to_percent => reader.go_to_percent(@percent)
     :set_enabled => reader.set_enabled(@kind, @is_enabled)
   }
 }
@@ -94,6 +102,8 @@ fn Step.on_model(self, edit model: Model) {
       model.jump(page)
     }
     :go_to => model.go_to(@node, @offset_ms)
+    :go_to_time => model.go_to_time(@ms)
+    :go_to_percent => model.go_to_percent(@percent)
     :set_enabled => model.set_enabled(@kind, @is_enabled)
   }
 }
@@ -147,7 +157,7 @@ fn compare_with_model(book: Book, edit rng: random.Rng) {
     model.go_to(root, 0)
     for _ in 0..100 {
       var step = Step.generate(edit rng, book)
-      if step.move is :rewind | :skip_ahead and rng.below(2) == 0 {
+      if step.move is :rewind | :skip_ahead | :go_to_time and rng.below(2) == 0 {
         step.aim_at_edge(edit rng, model)
       }
 
@@ -288,6 +298,17 @@ fn time_to_listen(take reader: Reader) -> u64? {
   total
 }
 
+// What the listener would hear next in the book's own text. At the end of a clip that's the next
+// one, which damage may keep them from.
+fn next_moment(take reader: Reader) -> Outcome {
+  {
+    if reader.bookmark() is some(bookmark) { _ = reader.go_to(bookmark.node, bookmark.offset_ms) }
+    :moved(reader.skip_ahead(0))
+  } catch problem {
+    :refused(problem)
+  }
+}
+
 test "with one damaged link, a time is right or left out, whatever was asked before" (seed: u64) {
   var rng = random.new(seed)
   book = if each(true, false) { Book.generate(edit rng) } else { Book.generate_of(edit rng, boxes) }
@@ -320,6 +341,10 @@ test "with one damaged link, a time is right or left out, whatever was asked bef
 
       if reader.current() is :play(cue) and cue.place.open_notes == 0 {
         expect times.book.ahead_ms == time_to_listen(reader)
+      }
+
+      if times.book.behind_ms is some(ms) {
+        expect Step { ..step, move: :go_to_time, ms }.attempt(edit afresh) == next_moment(reader)
       }
     }
   }

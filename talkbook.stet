@@ -393,6 +393,26 @@ export fn Reader.go_to(edit self, node: NodeId, offset_ms: u32) -> Playback fail
   @arrive(@view, jumps.to_bookmark(@view, node, offset_ms))
 }
 
+// Goes to where `ms` of the book is behind. Between two phrases, that's the start of the later one.
+export fn Reader.go_to_time(edit self, ms: u64) -> Playback fails Problem {
+  claim if fails { identical(self, old self) }
+  claim @is_move_from(old self)
+  claim terminates
+  claim if succeeds { @answers(result) }
+
+  @arrive(@view, jumps.to_time(@view, ms))
+}
+
+// Goes to the first millisecond where at least this percentage of the book is behind.
+export fn Reader.go_to_percent(edit self, percent: u32) -> Playback fails Problem {
+  claim if fails { identical(self, old self) }
+  claim @is_move_from(old self)
+  claim terminates
+  claim if succeeds { @answers(result) }
+
+  @arrive(@view, jumps.to_percent(@view, percent))
+}
+
 // Turns a kind on or off, with all that's inside it. If that hides the current phrase, play goes on
 // at the next one that's enabled.
 export fn Reader.set_enabled(edit self, kind: Kind, is_enabled: Bool) -> Playback fails Problem {

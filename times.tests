@@ -209,3 +209,67 @@ test "a question reports a clip that has shrunk, and changes nothing" {
   with Document = changed { expect reader.times(1) fails :changed_clip(_) }
   expect reader == before
 }
+
+// A phrase's name, with the offset if there is one, as in "A+250".
+fn Playback.brief(self) -> Text {
+  :play(cue) = self else return "end"
+  name = Document.name(cue.node)
+  if cue.offset_ms == 0 { name } else { "{name}+{cue.offset_ms}" }
+}
+
+test "a jump lands where that much is behind" {
+  var reader = Reader.open(1, 0)
+  expect reader.go_to_time(5999).brief() == "A+2999"
+  expect reader.go_to_time(6000).brief() == "P"
+  expect reader.go_to_percent(50).brief() == "B+2000"
+  expect reader.go_to_time(each(30_001, u64.max_value())) fails :not_found
+  expect reader.go_to_percent(each(101, u32.max_value())) fails :not_found
+  expect reader.current().brief() == "B+2000"
+}
+
+test "the book's whole length gives its end, and a jump works from there" {
+  var reader = Reader.open(1, 0)
+  answer = if each(true, false) { reader.go_to_time(30_000) } else { reader.go_to_percent(100) }
+  expect answer is :end_of_book
+  expect (reader.in_book(), reader.in_chapter(1)) == ("30000/0 100%", "none")
+  reader.turn([:page], is_on: false)
+  expect reader.go_to_time(6000).brief() == "S"
+}
+
+test "a jump to a time closes a note, unless it's refused" {
+  var refused = reader_in_note(), reader = reader_in_note()
+  expect refused.go_to_time(26_001) fails :not_found
+  expect refused.next_phrase().brief() == "B+1200"
+  expect reader.go_to_time(14_200).brief() == "B+1200"
+  expect reader.current() is :play(cue) and cue.place.open_notes == 0
+}
+
+test "a jump to a percentage rounds up" with Document = one_sentence {
+  var reader = Reader.open(1, 0)
+  expect reader.go_to_percent(37).brief() == "only+371"
+  reader.turn([:phrase], is_on: false)
+  expect reader.go_to_time(0) is :end_of_book
+  expect reader.go_to_percent(37) is :end_of_book
+  expect reader.go_to_time(1) fails :not_found
+}
+
+test "the times of the longest clips are exact" {
+  with Document =
+      Book.parse("phrase a 4294967295ms\nphrase b 4294967295ms\nphrase c 4294967295ms") {
+    var reader = Reader.open(1, 0)
+    expect reader.go_to_percent(50).brief() == "b+2147483648"
+    expect reader.in_book() == "6442450943/6442450942 50%"
+  }
+}
+
+test "a jump needs the book to be sound as far as it goes" with Document = with_lost_link() {
+  name = each("a1", "c1")
+  var reader = reader_at(name)
+  lost = Document.id("b1")
+  expect reader.go_to_time(each(14_000, 25_000, 40_000)) fails :broken_link(lost)
+  expect reader.go_to_percent(each(0, 50)) fails :broken_link(lost)
+  expect reader.go_to_percent(101) fails :not_found
+  expect reader.current().brief() == name
+  expect reader.go_to_time(4000).brief() == "a2"
+  expect reader.go_to_time(13_999).brief() == "b1+2999"
+}
