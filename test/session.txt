@@ -26,3 +26,12 @@ next-page        | "Räkningen" 10500+0 ms, Räkningen, sidan 2
 page 1           | "Fåglar vid sjön" 800+0 ms, Fåglar vid sjön, sidan 1
 node 20          | "Kricka" 15100+0 ms, Räkningen, sidan 2, rad 2, kolumn 2, punkt 2
 node 99          | Det stället finns inte i boken.
+time 5650        | "De dansar på stranden." 5200+1250 ms, Fåglar vid sjön, sidan 1
+times 1          | Boken 5650/10450 ms, 35 %, kapitlet 5650/10450 ms
+follow           | "Vissa år redan i februari." 7800+0 ms, Fåglar vid sjön, sidan 1, i en not
+times 2          | Boken 5650/10450 ms, 35 %, kapitlet 5650/1350 ms, noten 0/1900 ms
+percent 50       | "Räkningen" 10500+1050 ms, Räkningen, sidan 2
+percent 101      | Så lång är inte boken.
+time 16101       | Så lång är inte boken.
+time 16100       | Boken är slut.
+times            | Boken 16100/0 ms, 100 %

@@ -78,6 +78,41 @@ static void played_to(talkbook_Reader *reader, uint32_t offset_ms) {
   else show(talkbook_Reader_current(reader));
 }
 
+static void show_jump_by_time(talkbook_PlaybackOrProblem answer) {
+  bool is_too_far = answer.kind == talkbook_PlaybackOrProblem_failed && answer.failed.kind == talkbook_Problem_not_found;
+  if (is_too_far) puts("Så lång är inte boken.");
+  else show(answer);
+}
+
+static void print_ms(talkbook_U64OrNone ms) {
+  if (ms.is_some) printf("%" PRIu64, ms.value);
+  else putchar('?');
+}
+
+static void print_span(const char *name, talkbook_Span span) {
+  printf("%s ", name);
+  print_ms(span.behind_ms);
+  putchar('/');
+  print_ms(span.ahead_ms);
+  printf(" ms");
+}
+
+// Prints the time behind and the time ahead in the book, the chapter and the note.
+static void show_times(talkbook_TimesOrProblem answer) {
+  if (answer.kind == talkbook_TimesOrProblem_failed) {
+    puts(problem_text(answer.failed));
+    return;
+  }
+
+  talkbook_Times times = answer.ok;
+  print_span("Boken", times.book);
+  if (times.percent.is_some) printf(", %d %%", times.percent.value);
+  if (times.chapter.is_some) print_span(", kapitlet", times.chapter.value);
+  if (times.note.is_some) print_span(", noten", times.note.value);
+  if (times.broken_link.is_some) printf(", boken är skadad");
+  putchar('\n');
+}
+
 static void obey(talkbook_Reader *reader, const char *line) {
   char word[32] = "";
   uint32_t n = 0;
@@ -96,6 +131,9 @@ static void obey(talkbook_Reader *reader, const char *line) {
   else if (!strcmp(word, "previous-page")) show(talkbook_Reader_previous_page(reader));
   else if (!strcmp(word, "page")) show(talkbook_Reader_go_to_page(reader, n));
   else if (!strcmp(word, "node")) show(talkbook_Reader_go_to(reader, n, 0));
+  else if (!strcmp(word, "times")) show_times(talkbook_Reader_times(reader, n == 0 ? 1 : n > UINT8_MAX ? UINT8_MAX : n));
+  else if (!strcmp(word, "time")) show_jump_by_time(talkbook_Reader_go_to_time(reader, n));
+  else if (!strcmp(word, "percent")) show_jump_by_time(talkbook_Reader_go_to_percent(reader, n));
   else if (!strcmp(word, "notes")) show(talkbook_Reader_set_enabled(reader, talkbook_Kind_note, n));
   else if (!strcmp(word, "pages")) show(talkbook_Reader_set_enabled(reader, talkbook_Kind_page, n));
   else puts("Okänt kommando.");
