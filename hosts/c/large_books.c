@@ -40,6 +40,18 @@ static bool is_end(talkbook_PlaybackOrProblem answer) {
   return answer.kind == talkbook_PlaybackOrProblem_ok && answer.ok.kind == talkbook_Playback_end_of_book;
 }
 
+static talkbook_Times times(talkbook_Reader *reader, uint8_t level) {
+  talkbook_TimesOrProblem answer = talkbook_Reader_times(reader, level);
+  CHECK(answer.kind == talkbook_TimesOrProblem_ok);
+  return answer.ok;
+}
+
+// A time that has to be left out is given as -1.
+static bool is_span(talkbook_Span span, int64_t behind_ms, int64_t ahead_ms) {
+  return (span.behind_ms.is_some ? (int64_t)span.behind_ms.value : -1) == behind_ms
+    && (span.ahead_ms.is_some ? (int64_t)span.ahead_ms.value : -1) == ahead_ms;
+}
+
 // Listens from the first phrase to the end with notes off, and then rewinds through all of it.
 static void play_and_rewind(Book *book, talkbook_Reader *reader) {
   talkbook_PlaybackOrProblem answer = talkbook_Reader_set_enabled(reader, talkbook_Kind_note, false);
@@ -57,6 +69,12 @@ static void play_and_rewind(Book *book, talkbook_Reader *reader) {
   talkbook_Cue start = cue(talkbook_Reader_rewind(reader, total_ms - 1));
   CHECK(start.node == first && start.offset_ms == 1);
   CHECK(is_end(talkbook_Reader_skip_ahead(reader, total_ms - 1)));
+
+  uint64_t half_ms = (total_ms + 1) / 2;
+  cue(talkbook_Reader_go_to_percent(reader, 50));
+  CHECK(is_span(times(reader, 1).book, half_ms, total_ms - half_ms));
+  CHECK(is_end(talkbook_Reader_go_to_time(reader, total_ms)));
+
   start = cue(talkbook_Reader_rewind(reader, UINT64_MAX));
   CHECK(start.node == first && start.offset_ms == 0);
 }
@@ -207,9 +225,70 @@ static void *many_references(void *unused) {
   return unused;
 }
 
+typedef enum { SOUND, BEFORE_DAMAGE, AFTER_DAMAGE, IN_NOTE } Stretch;
+
+// Steps forward and back through a heading of level 1, and then a heading of level 2 and two sentences
+// so many times over, and asks for the times at both levels after every step. Returns how many
+// questions that took.
+static uint64_t step_with_times(int parts, Stretch stretch) {
+  Book book = new_book();
+  int depth = stretch == IN_NOTE ? 2 : 1;
+  if (stretch == IN_NOTE) {
+    add(&book, 1, talkbook_Kind_note_reference, PHRASE_MS)->neighbors.note = (talkbook_U64OrNone){true, 2};
+    add(&book, 1, talkbook_Kind_note, 0);
+  }
+  int64_t title = book.size;
+  add(&book, depth, talkbook_Kind_heading, PHRASE_MS);
+  for (int i = 0; i < parts; i++) {
+    add(&book, depth, talkbook_Kind_heading, PHRASE_MS)->number = 2;
+    add(&book, depth, talkbook_Kind_phrase, PHRASE_MS);
+    add(&book, depth, talkbook_Kind_phrase, PHRASE_MS);
+  }
+
+  // The link that may be lost is between the two sentences of the middle part.
+  talkbook_Reader reader = open_book(&book);
+  int64_t size = book.size, lost = title + 3 * (parts / 2) + 2;
+  int64_t first = stretch == AFTER_DAMAGE ? lost + 1 : title, last = stretch == BEFORE_DAMAGE ? lost : size - 1;
+  bool is_damaged = stretch == BEFORE_DAMAGE || stretch == AFTER_DAMAGE;
+  if (is_damaged) book.nodes[lost].neighbors.next.is_some = false;
+  cue(stretch == IN_NOTE ? talkbook_Reader_follow_note(&reader) : talkbook_Reader_go_to(&reader, first, 0));
+
+  for (int64_t step = 1; step <= 2 * (last - first); step++) {
+    bool is_forward = step <= last - first;
+    int64_t id = cue(is_forward ? talkbook_Reader_next_phrase(&reader) : talkbook_Reader_previous_phrase(&reader)).node;
+    CHECK(id == (is_forward ? first + step : 2 * last - first - step));
+
+    talkbook_Times whole = times(&reader, 1), part = times(&reader, 2);
+    int64_t behind = stretch == AFTER_DAMAGE ? -1 : (id - title) * PHRASE_MS;
+    int64_t ahead = stretch == BEFORE_DAMAGE ? -1 : (size - id) * PHRASE_MS;
+    CHECK(whole.broken_link.is_some == is_damaged && whole.percent.is_some == !is_damaged);
+    CHECK(book.questions < 100 * book.size);
+    if (stretch == IN_NOTE) {
+      CHECK(whole.note.is_some && is_span(whole.note.value, behind, ahead));
+      continue;
+    }
+
+    CHECK(is_span(whole.book, behind, ahead) && is_span(whole.chapter.value, behind, ahead));
+    if (id == title || (is_damaged && llabs(id - lost) <= 1)) continue;
+    int64_t heard = (id - title - 1) % 3;
+    CHECK(is_span(part.chapter.value, heard * PHRASE_MS, (3 - heard) * PHRASE_MS));
+  }
+  talkbook_drop_Reader(&reader);
+  free(book.nodes);
+  return book.questions;
+}
+
+static void *many_chapters(void *unused) {
+  for (Stretch stretch = SOUND; stretch <= IN_NOTE; stretch++) {
+    CHECK(step_with_times(20000, stretch) < 2.01 * step_with_times(10000, stretch));
+  }
+  step_with_times(SIZE / 3, SOUND);
+  return unused;
+}
+
 // The books are read at the same time, on threads with small stacks.
 int main(void) {
-  void *(*checks[])(void *) = {textbook, one_long_list, deep_lists, many_sidebars, many_references};
+  void *(*checks[])(void *) = {textbook, one_long_list, deep_lists, many_sidebars, many_references, many_chapters};
   enum { COUNT = sizeof checks / sizeof *checks };
   pthread_t threads[COUNT];
   pthread_attr_t attributes;
