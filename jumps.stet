@@ -5,6 +5,7 @@
 
 import ./document { NodeId, Problem }
 import ./moves { Spot, Trail, clip_at, seek_ahead }
+import ./rules { book_length, is_at_time, is_node, is_playable, is_sound }
 import ./walk { Target, View }
 
 pub fn to_next(view: View, trail: [Spot], marks: View, target: Target) -> Trail {
@@ -38,6 +39,19 @@ pub fn to_bookmark(view: View, id: NodeId, offset_ms: u32) -> Trail {
 }
 
 pub fn to_time(view: View, ms: u64) -> Trail {
+  claim if succeeds {
+    result.size <= 1 and if is_node(view.book, view.top) { is_playable(view, result) }
+  }
+
+  claim if is_sound(view.book) and is_node(view.book, view.top) {
+    if ms <= book_length(view) {
+      succeeds and is_at_time(view, result, ms)
+    } else {
+      fails :not_found
+    }
+  }
+
+  proof moves.silence(view, 0, view.top)
   match seek_ahead(view, Spot { scope: view.top, node: view.top }, ms) {
     :reached(spot) => [spot]
     :left_over(0) => []
@@ -48,6 +62,7 @@ pub fn to_time(view: View, ms: u64) -> Trail {
 pub fn to_percent(view: View, percent: u32) -> Trail {
   if percent > 100 { fail Problem.not_found }
   whole = view.run_from(view.top, none)
+  proof moves.silence(view, 0, view.top)
   if whole.stop is :blocked(damage) { fail Problem.broken_link(damage.broken_link) }
 
   rounded_up = (whole.ms * percent + 99) / 100

@@ -263,6 +263,43 @@ pub spec fn shares_structures(book: BookId, heading: NodeId, at: NodeId) -> Bool
   }
 }
 
+// The heading starts a chapter of this level. It counts as it does for jumps, unless it's in a
+// structure.
+pub spec fn divides(view: View, level: u8, id: NodeId) -> Bool {
+  is_target(view.for_headings(), :heading_down_to(level), id) and structure_around(view, id) is none
+}
+
+// The last such heading whose id is `to` or less, or else 0, which is before all the book's time.
+pub spec fn chapter_start(view: View, level: u8, to: Int) -> NodeId {
+  opaque
+
+  decreases max(to + 1, 0)
+  claim result == 0 or (result <= to and divides(view, level, result))
+  claim every other: NodeId {
+    if other <= to and divides(view, level, other) { other <= result }
+  }
+
+  if to < 0 { return 0 }
+  if to < past_all() and divides(view, level, u64(to)) { return u64(to) }
+  chapter_start(view, level, to - 1)
+}
+
+// The first such heading whose id is `from` or more, or else the end of the book.
+pub spec fn chapter_end(view: View, level: u8, from: Int) -> Int {
+  opaque
+
+  decreases max(past_all() - from, 0)
+  claim result == past_all()
+    or (0 <= result < past_all() and result >= from and divides(view, level, u64(result)))
+  claim every other: NodeId {
+    if other >= from and divides(view, level, other) { result <= other }
+  }
+
+  if from >= past_all() { return past_all() }
+  if from >= 0 and divides(view, level, u64(from)) { return from }
+  chapter_end(view, level, from + 1)
+}
+
 // Where a jump to a heading or a page lands. Returns none if there's nothing to hear from there on.
 pub spec fn start_at(view: View, mark: NodeId?) -> Spot? {
   Spot { scope: view.top, node: try first_target(view, :phrase, try mark) }

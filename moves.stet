@@ -4,15 +4,15 @@ part proofs/moves
 
 import ./document { Clip, Node, NodeId, Problem }
 import ./landings {
-  after_phrase, before_note, before_phrase, block_of, book_start, can_escape, escaped, has_left,
-  goes_with, is_in_reference, is_reference_in, is_silent, last_heard, last_target, reference_at,
-  resumed, start_of_note, structure_around,
+  after_phrase, before_note, before_phrase, block_of, book_start, can_escape, escaped, first_target,
+  has_left, goes_with, is_in_reference, is_reference_in, is_silent, last_heard, last_target,
+  reference_at, resumed, start_of_note, structure_around,
 }
 import ./rules {
-  elapsed, enters_no_note, is_before_clip_end, is_enabled, is_in_book, is_node, is_playable,
-  is_shown, is_sound, is_target, parent_of, is_under, is_path_up, keeps_entries, length_of,
-  past_all, remaining, returns_after, rewound_past_notes, skipped_past_notes, time_along,
-  time_before, time_from, time_to,
+  book_length, elapsed, enters_no_note, is_at_time, is_before_clip_end, is_enabled, is_in_book,
+  is_node, is_playable, is_shown, is_sound, is_target, parent_of, is_under, is_path_up,
+  keeps_entries, length_of, past_all, remaining, returns_after, rewound_past_notes,
+  skipped_past_notes, time_along, time_before, time_from, time_to,
 }
 import ./walk { View }
 

@@ -64,9 +64,9 @@ spec fn are_up_to_date(view: View, searches: Searches) -> Bool {
   every top, last in searches { is_up_to_date(view.own_text(top), :of_kind(:heading), last) }
 }
 
-spec fn is_up_to_date(view: View, target: Target, last: Search?) -> Bool {
+pub spec fn is_up_to_date(view: View, target: Target, last: Search?) -> Bool {
   known = last else return true
-  (if known.found is some(id) { is_node(view.book, id) })
+  (if known.found is some(id) { is_under(view.book, view.top, id) })
     and if is_sound(view.book) {
       known.found == last_target(view, target, known.from) and known.broken_link is none
     }

@@ -198,6 +198,23 @@ pub spec fn remaining(view: View, trail: [Spot]) -> Int {
   remaining(view, trail[..trail.size - 1]) + time_from(view.under(spot.scope), spot)
 }
 
+// Where play is in the book's own text: the first note's entry, if one is open.
+pub spec fn outside_notes(trail: [Spot]) -> [Spot] { trail[..min(trail.size, 1)] }
+
+pub spec fn book_length(view: View) -> Int { time_before(view, past_all()) }
+
+// No note is open, and just that much of the book is behind. The end of a clip is never chosen over
+// the start of the next.
+pub spec fn is_at_time(view: View, trail: [Spot], ms: Int) -> Bool {
+  trail.size <= 1 and elapsed(view, trail) == ms and is_before_clip_end(view, trail)
+}
+
+// It's the first millisecond where at least that percentage of the book is behind.
+pub spec fn is_at_percent(view: View, trail: [Spot], percent: u32) -> Bool {
+  (ms, share) = (elapsed(view, trail), percent * book_length(view))
+  is_at_time(view, trail, ms) and 100 * (ms - 1) < share <= 100 * ms
+}
+
 // A move by time closes a note only by going past its edge. The total time doesn't say that, since
 // a spot in a note has the same total as some other spot in the text around it.
 pub spec fn rewound_past_notes(view: View, before: [Spot], after: [Spot], ms: u64) -> Bool {

@@ -15,9 +15,9 @@ import ./landings {
 import ./moves { Spot, Trail, clip_at }
 import ./place { Memo, Place, describe }
 import ./rules {
-  elapsed, enters_no_note, is_before_clip_end, is_node, is_playable, is_sound, is_target, is_under,
-  keeps_entries, length_of, remaining, returns_after, returns_exactly, rewound_past_notes,
-  skipped_past_notes,
+  book_length, elapsed, enters_no_note, is_at_percent, is_at_time, is_before_clip_end, is_node,
+  is_playable, is_sound, is_target, is_under, keeps_entries, length_of, remaining, returns_after,
+  returns_exactly, rewound_past_notes, skipped_past_notes,
 }
 import ./times { Times, Timings }
 import ./walk { View }
@@ -39,7 +39,9 @@ pub data Bookmark { node: NodeId, offset_ms: u32 }
 pub type Reader { view: View, trail: Trail, memo: Memo = Memo {}, timings: Timings = Timings {} }
 
 // This is true of every reader that a caller can have.
-spec fn Reader.is_valid(self) -> Bool { is_playable(@view, @trail) and @memo.fits(@view) }
+spec fn Reader.is_valid(self) -> Bool {
+  is_playable(@view, @trail) and @memo.fits(@view) and @timings.fits(@view)
+}
 
 // Each method that edits a reader claims `may_follow` or `is_move_from`, and test/header.sh checks
 // that none is left out. A `claim every pub method` would be shorter, but the C header lists such a
@@ -116,6 +118,11 @@ export fn Reader.times(edit self, level: u8) -> Times fails Problem {
   claim if fails { identical(self, old self) }
   claim @is_move_from(old self)
   claim terminates
+  claim @trail == old @trail and identical(@memo, old @memo)
+  claim if (old self).is_valid() { succeeds }
+  claim if succeeds and is_sound(@view.book) and (old self).is_valid() {
+    result.measures(@view, @trail, level)
+  }
 
   @timings.measure(@view, @trail, level)
 }
@@ -174,6 +181,16 @@ export fn Reader.next_phrase(edit self) -> Playback fails Problem {
 
   claim if succeeds and is_sound(@view.book) { @trail == after_phrase(@view, old @trail) }
 
+  // The time that's left is used up by just what's played.
+  claim if succeeds
+      and is_sound(@view.book)
+      and (old self).is_valid()
+      and (old @trail).last() is some(from) {
+    remaining(@view, old @trail) - remaining(@view, @trail)
+      == length_of(@view.book, from.node) - from.offset_ms
+  }
+
+  proof moves.plays_the_rest(@view, @trail)
   @arrive(@view, moves.next_phrase(@view, @trail))
 }
 
@@ -399,7 +416,24 @@ export fn Reader.go_to_time(edit self, ms: u64) -> Playback fails Problem {
   claim @is_move_from(old self)
   claim terminates
   claim if succeeds { @answers(result) }
+  claim if is_sound(@view.book) and (old self).is_valid() {
+    if ms <= book_length(@view) {
+      succeeds and is_at_time(@view, @trail, ms)
+    } else {
+      fails :not_found
+    }
+  }
 
+  // The time of any moment in the book's own text leads back to that very moment.
+  claim if is_sound(@view.book) and (old self).is_valid() {
+    every spot: Spot {
+      if is_playable(@view, [spot]) and is_at_time(@view, [spot], ms) {
+        succeeds and @trail == [spot]
+      }
+    }
+  }
+
+  proof moves.has_one_moment(@view, ms)
   @arrive(@view, jumps.to_time(@view, ms))
 }
 
@@ -409,6 +443,13 @@ export fn Reader.go_to_percent(edit self, percent: u32) -> Playback fails Proble
   claim @is_move_from(old self)
   claim terminates
   claim if succeeds { @answers(result) }
+  claim if percent > 100 { fails :not_found }
+  claim if is_sound(@view.book)
+      and (old self).is_valid()
+      and percent <= 100
+      and book_length(@view) <= u64.max_value() {
+    succeeds and is_at_percent(@view, @trail, percent)
+  }
 
   @arrive(@view, jumps.to_percent(@view, percent))
 }

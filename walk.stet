@@ -4,8 +4,10 @@ part proofs/walk
 
 import ./document { BookId, Kind, Node, NodeId, Problem }
 import ./landings { first_target, last_target }
+import ./moves
 import ./rules {
   is_node, is_shown, is_sound, is_target, is_under, is_way_up, links_of, parent_of, past_all,
+  time_before,
 }
 
 const kind_count = Kind.all.size
@@ -249,45 +251,83 @@ pub type Stop =
 
 pub data Damage { after: NodeId, broken_link: NodeId }
 
+// In a sound book, a run from this node finds the next target. With no target, it hears all the
+// rest.
+pub spec fn Run.is_from(self, view: View, id: NodeId, target: Target?) -> Bool {
+  if not is_sound(view.book) { return true }
+  wanted = target
+    else return @stop is :ended and @ms == time_before(view, past_all()) - time_before(view, id)
+  if first_target(view, wanted, id + 1) is some(next) {
+    @stop == :found(next)
+  } else {
+    @stop is :ended
+  }
+}
+
+pub spec fn Run.fits(self, view: View, target: Target?) -> Bool {
+  is_under(view.book, view.top, @from)
+    and (if @stop is :found(next) { is_under(view.book, view.top, next) })
+    and @is_from(view, @from, target)
+}
+
 // The walk from the node, which may itself be hidden, to the view's end, a broken link or the first
 // target after it. Given another such walk, it only goes over the nodes between their starts.
 pub fn View.run_from(self, id: NodeId, known: Run?, target: Target? = none) -> Run {
-  start = @surface(id)
-  if known is some(other) {
-    if other.from == start.id { return other }
+  claim terminates
+  claim if is_under(@book, @top, id) and (if known is some(other) { other.fits(self, target) }) {
+    succeeds and result.fits(self, target) and result.is_from(self, id, target)
+  }
 
-    is_earlier = start.id < other.from
-    (first, last) = if is_earlier { (start, other.from) } else { (@surface(other.from), start.id) }
-    leg = @walk(first, target, until: last)
+  from = @surface(id).id
+  proof moves.silence(self, from, id)
+  if known is some(other) {
+    if other.from == from { return other }
+
+    leg = @walk(min(from, other.from), target, until: max(from, other.from))
     if leg.stop is :arrived {
-      ms = if is_earlier { other.ms + leg.ms } else { other.ms - leg.ms }
-      if Total.of(ms) is some(total) { return Run { from: start.id, ms: total, stop: other.stop } }
-    } else if is_earlier {
+      ms = if from < other.from { other.ms + leg.ms } else { other.ms - leg.ms }
+      if Total.of(ms) is some(total) { return Run { from, ms: total, stop: other.stop } }
+    } else if from < other.from {
       return leg
     }
   }
 
-  @walk(start, target, until: none)
+  @walk(from, target, until: none)
 }
 
-fn View.walk(self, start: Node, target: Target?, until: NodeId?) -> Run {
+fn View.walk(self, from: NodeId, target: Target?, until: NodeId?) -> Run {
   claim terminates
+  claim if is_under(@book, @top, from) {
+    succeeds
+      and result.from == from
+      and if result.stop is :arrived {
+        until is some(last) and @has_walked(target, from, last, result.ms)
+      } else {
+        result.fits(self, target)
+      }
+  }
 
+  start = @surface(from)
+  proof moves.silence(self, start.id, from)
   var node = start, ms: i128 = 0
   loop {
+    invariant @reaches(node) and node.id >= start.id and 0 <= ms <= (node.id - start.id) * (1 << 32)
+    invariant @has_walked(target, start.id, node.id, ms)
     decreases u64.max_value() - node.id
 
     if @is_on(node) and node.clip() is some(clip) { ms += clip.length_ms }
     next = @step_forward(node) catch :broken_link(at) {
-      return Run { from: start.id, ms, stop: :blocked(Damage { after: node.id, broken_link: at }) }
+      return Run { from, ms, stop: :blocked(Damage { after: node.id, broken_link: at }) }
     }
 
-    node = next else return Run { from: start.id, ms, stop: :ended }
+    proof moves.silence(self, node.id + 1, if next is some(to) { to.id } else { past_all() })
+    node = next else return Run { from, ms, stop: :ended }
+    proof can_match(self, target, node)
     if target is some(wanted) and @is_on(node) and wanted.matches(node) {
-      return Run { from: start.id, ms, stop: :found(node.id) }
+      return Run { from, ms, stop: :found(node.id) }
     }
 
-    if node.id == until { return Run { from: start.id, ms, stop: :arrived } }
+    if node.id == until { return Run { from, ms, stop: :arrived } }
   }
 }
 
@@ -384,7 +424,10 @@ fn View.surface(self, id: NodeId) -> Node {
 
 fn View.step_forward(self, from: Node) -> Node? {
   claim terminates
-  claim if @reaches(from) and succeeds and result is some(to) { @reaches(to) and to.id > from.id }
+  claim if succeeds and result is some(to) {
+    to.id > from.id and if @reaches(from) { @reaches(to) }
+  }
+
   claim if @reaches(from) and is_sound(@book) {
     succeeds and @shows_none(from.id, if result is some(to) { to.id } else { past_all() })
   }

@@ -3,7 +3,7 @@
 part of moves
 
 // No time passes where there's no enabled phrase.
-proof fn silence(view: View, from: Int, to: Int) {
+pub proof fn silence(view: View, from: Int, to: Int) {
   decreases max(to, 0)
   claim if 0 <= from <= to <= past_all() and every id: NodeId {
     if from <= id < to { not is_target(view, :phrase, id) }
@@ -15,7 +15,7 @@ proof fn silence(view: View, from: Int, to: Int) {
 }
 
 // No less time has passed by a later id.
-proof fn time_grows(view: View, from: Int, to: Int) {
+pub proof fn time_grows(view: View, from: Int, to: Int) {
   decreases max(to, 0)
   claim if 0 <= from <= to <= past_all() { time_before(view, from) <= time_before(view, to) }
 
@@ -30,6 +30,58 @@ proof fn time_is_left(view: View, trail: [Spot]) {
     // The spot's own phrase ends no later than its text or note does.
     time_grows(view.under(spot.scope), spot.node + 1, past_all())
     time_is_left(view, trail[..trail.size - 1])
+  }
+}
+
+// Going on to the next enabled phrase passes over no time.
+proof fn resumes_in_time(view: View, trail: [Spot]) {
+  decreases trail.size
+  claim remaining(view, resumed(view, trail)) == remaining(view, trail)
+
+  if trail.last() is some(spot) {
+    text = view.under(spot.scope)
+    silence(
+      text,
+      spot.node,
+      if first_target(text, :phrase, spot.node) is some(next) { next } else { past_all() },
+    )
+    resumes_in_time(view, trail[..trail.size - 1])
+  }
+}
+
+pub proof fn plays_the_rest(view: View, trail: [Spot]) {
+  claim if trail.last() is some(spot) and is_enabled(view, spot) {
+    remaining(view, trail) - remaining(view, after_phrase(view, trail))
+      == length_of(view.book, spot.node) - spot.offset_ms
+  }
+
+  if trail.last() is some(spot) {
+    text = view.under(spot.scope)
+    silence(
+      text,
+      spot.node + 1,
+      if first_target(text, :phrase, spot.node + 1) is some(next) { next } else { past_all() },
+    )
+    resumes_in_time(view, trail[..trail.size - 1])
+  }
+}
+
+// No two moments have the same time, and none has that of the book's end.
+pub proof fn has_one_moment(view: View, ms: u64) {
+  claim every spot: Spot {
+    if is_playable(view, [spot]) and is_at_time(view, [spot], ms) {
+      ms < book_length(view) and every other: Spot {
+        if is_playable(view, [other]) and is_at_time(view, [other], ms) { other == spot }
+      }
+    }
+  }
+
+  prove every id: NodeId {
+    every end: Int {
+      if id < end <= past_all() { time_before(view, id + 1) <= time_before(view, end) }
+    }
+  } by {
+    time_grows(view, id + 1, end)
   }
 }
 

@@ -34,6 +34,24 @@ spec fn View.is_closed(self, first: NodeId, last: NodeId, end: Int) -> Bool {
   }
 }
 
+// In a sound book, a walk between the starts of two nodes has heard this much, and come to no
+// target.
+spec fn View.has_walked(self, target: Target?, from: NodeId, to: NodeId, ms: Int) -> Bool {
+  if not is_sound(@book) { return true }
+  ms == time_before(self, to) - time_before(self, from)
+    and if target is some(wanted) {
+      every id: NodeId {
+        if from < id <= to { not is_target(self, wanted, id) }
+      }
+    }
+}
+
+proof fn can_match(view: View, target: Target?, node: Node) {
+  claim if view.reaches(node) and target is some(wanted) {
+    is_target(view, wanted, node.id) == (view.is_on(node) and wanted.matches(node))
+  }
+}
+
 // In a sound book, no link is refused.
 proof fn can_follow(node: Node) {
   claim if is_sound(node.book) and node.is_as_given() {
