@@ -51,7 +51,6 @@ pub fn to_time(view: View, ms: u64) -> Trail {
     }
   }
 
-  proof moves.silence(view, 0, view.top)
   match seek_ahead(view, Spot { scope: view.top, node: view.top }, ms) {
     :reached(spot) => [spot]
     :left_over(0) => []

@@ -75,14 +75,6 @@ pub proof fn has_one_moment(view: View, ms: u64) {
       }
     }
   }
-
-  prove every id: NodeId {
-    every end: Int {
-      if id < end <= past_all() { time_before(view, id + 1) <= time_before(view, end) }
-    }
-  } by {
-    time_grows(view, id + 1, end)
-  }
 }
 
 // If no node before `at` can be escaped, the structure is the one around the node there.

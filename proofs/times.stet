@@ -53,9 +53,6 @@ spec fn Mark.is_at(self, view: View, time: Int) -> Bool {
 proof fn is_within(view: View, spot: Spot?) {
   claim time_before(view, view.top) == 0
   claim if is_in_text(view, spot) { time_at(view, spot) <= time_before(view, past_all()) }
-
-  moves.silence(view, 0, view.top)
-  if spot is some(at) { moves.time_grows(view, at.node + 1, past_all()) }
 }
 
 proof fn is_in_book_text(view: View, trail: [Spot]) {
@@ -65,8 +62,6 @@ proof fn is_in_book_text(view: View, trail: [Spot]) {
       and remaining(view, outside_notes(trail)) == book_length(view) - behind
       and behind <= book_length(view)
   }
-
-  is_within(view, trail.first())
 }
 
 proof fn is_in_chapter(view: View, level: u8, spot: Spot) {
@@ -75,9 +70,6 @@ proof fn is_in_chapter(view: View, level: u8, spot: Spot) {
   claim if is_in_text(view, spot) {
     time_before(view, start) <= time_to(view, spot) <= time_before(view, end)
   }
-
-  moves.time_grows(view, start, spot.node)
-  moves.time_grows(view, spot.node + 1, end)
 }
 
 proof fn is_in_own_text(view: View, id: NodeId) {
@@ -100,7 +92,6 @@ proof fn finds_edges(view: View, level: u8, id: NodeId) {
   claim chapter_end(view, level, id + 1)
     == if next is some(found) { Int(found) } else { past_all() }
 
-  moves.silence(view, 0, view.top)
   prove every other: NodeId {
     is_target(text, :heading_down_to(level), other) == divides(view, level, other)
   } by {
