@@ -45,7 +45,7 @@
 - A jump to a percentage lands on the first millisecond where at least that much is behind. The book's whole length and 100% give its end, and anything more is refused with `not_found`.
 - Play stops at a damaged link that it needs, with `broken_link` and the node's id, and no link is guessed. The player can `go_to` any later node, but a book doesn't open if the way to its first phrase is broken.
 - A move that needs a wrong or missing link is refused. If only the description needs it, the move is made, and its place has `broken_link` and leaves out what couldn't be found. In a book with no later page, every later place has it.
-- A time is left out, and the answer has `broken_link`, if play couldn't get from one end of that stretch to the other. So is a chapter's time if a jump by heading couldn't find that end of it. The percentage needs both of the book's times, unless nothing is ahead.
+- A time is left out, and the answer has `broken_link`, if play couldn't get from one end of that stretch to the other. So is a chapter's time if a jump by heading couldn't find that end of it. If several nodes are damaged, one of them is named. The percentage needs both of the book's times, unless nothing is ahead.
 - A jump to a time works if play could get from the book's start to the phrase that it lands in. A jump to a percentage needs the whole book's length. Otherwise they're refused with `broken_link`.
-- Links that are damaged to match may go unnoticed, as when a section has lost both its first and its last child, and looks empty. So may a reference to the wrong node.
+- Links that are damaged to match may go unnoticed, by play and by times alike, as when a section has lost both its first and its last child, and looks empty. So may a reference to the wrong node.
 - A reference may point to a node of any kind, which is then played as its note.
