@@ -278,7 +278,7 @@ pub fn View.run_from(self, id: NodeId, known: Run?, target: Target? = none) -> R
     succeeds and result.fits(self, target) and result.is_from(self, id, target)
   }
 
-  from = @surface(id).id
+  from = if known?.from == id { id } else { @surface(id).id }
   proof moves.silence(self, from, id)
   if known is some(other) {
     if other.from == from { return other }
