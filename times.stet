@@ -100,17 +100,27 @@ pub fn Timings.measure(edit self, view: View, trail: [Spot], level: u8) -> Times
     succeeds and @fits(view) and if is_sound(view.book) { result.measures(view, trail, level) }
   }
 
+  spec is_exact = is_in_book(view, trail) and @fits(view) and is_sound(view.book)
   var damage: NodeId? = none
   (in_book, book, now) = measure_text(edit damage, view, trail.first(), @book)
   var times = Times { book: in_book, percent: percent_of(in_book) }
   proof is_in_book_text(view, trail)
+
+  // Each figure is settled by itself, which keeps the search for the whole claim short.
+  prove if is_exact {
+    behind = elapsed(view, outside_notes(trail))
+    damage is none
+      and in_book.tells(behind, remaining(view, outside_notes(trail)))
+      and tells_percent(times.percent, behind, book_length(view))
+      and (in_book == Span { behind_ms: 0, ahead_ms: 0 }) == (book_length(view) == 0)
+  }
 
   var chapter: Chapter? = none
   if trail.first() is some(spot) and in_book != Span { behind_ms: 0, ahead_ms: 0 } {
     found = find_chapter(view, level, spot.node, book.here, @chapters.get(level))
     times.chapter = span(edit damage, found.behind(now), found.ahead(view, now))
     proof is_in_chapter(view, level, spot)
-    prove if is_in_book(view, trail) and (old self).fits(view) and is_sound(view.book) {
+    prove if is_exact {
       damage is none and times.chapter is some(told) and told.tells_chapter(view, spot, level)
     }
 
@@ -119,15 +129,17 @@ pub fn Timings.measure(edit self, view: View, trail: [Spot], level: u8) -> Times
 
   if trail.size > 1 {
     spot = trail[trail.size - 1]
-    (in_note, note, _) =
-      measure_text(edit damage, view.under(spot.scope), spot, @notes.get(spot.scope))
+    text = view.under(spot.scope)
+    (in_note, note, _) = measure_text(edit damage, text, spot, @notes.get(spot.scope))
+    prove if is_exact {
+      damage is none and in_note.tells(time_to(text, spot), time_from(text, spot))
+    }
+
     times.note = in_note
     @notes[spot.scope] = note
   }
 
-  prove if is_in_book(view, trail) and (old self).fits(view) and is_sound(view.book) {
-    damage is none and times.measures(view, trail, level)
-  }
+  prove if is_exact { damage is none and times.measures(view, trail, level) }
 
   if chapter is some(found) { @chapters[level] = found }
   @book = book
