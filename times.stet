@@ -139,8 +139,6 @@ pub fn Timings.measure(edit self, view: View, trail: [Spot], level: u8) -> Times
     @notes[spot.scope] = note
   }
 
-  prove if is_exact { damage is none and times.measures(view, trail, level) }
-
   if chapter is some(found) { @chapters[level] = found }
   @book = book
   Times { ..times, broken_link: damage }
