@@ -1,7 +1,7 @@
 # Notes
 
 ## Open questions
-- **Where should a jump go for the time at the very end of the last clip before a lost link?** A listener who has played that clip out is told that time, so rule 12 asks for that clip's end. But a time between two phrases means the later one, which is past the damage. The library refuses the jump with `broken_link`, and the listener keeps their place.
+None.
 
 ## Rules that must always hold
 1. If I just listen, I hear every enabled phrase once, in reading order.
@@ -17,6 +17,8 @@
 11. The time left that I'm told is, to the millisecond, what I'd hear if I just listened on from my place in the book's own text, however I got there and whatever I've turned on or off.
 12. If I go to the time that I was told, with the same kinds on, I'm at that very moment of the book again.
 13. I'm never told a time that silently leaves out a damaged part.
+14. If I undo a jump straight away, I'm where I was, and the book plays on as if I had never jumped.
+15. Undoing twice in a row leaves me where I began.
 
 ## Other rules
 - Any kind can be turned off. The book's root is always on, and so is a note while it's being followed, though not the kinds inside it.
@@ -39,6 +41,11 @@
 - Items, rows and columns are counted from 1 among siblings of the same kind. A cell that spans several columns counts as one.
 - A move by time that lands between two phrases gives the start of the later one.
 - From the end of the book, the listener can still go back.
+- Every jump that isn't refused remembers the place that it left, even if it lands there again. The jumps are those to a heading, a page, a bookmark or other node, a time and a percentage.
+- Undoing returns to the remembered place, and remembers the one that it leaves instead. No other call replaces it. Before the first jump, undoing is refused with `not_found`.
+- A remembered place may be the end of the book. It includes the notes that were open, so undoing opens them again, even while notes are off, and each still returns to its own entry.
+- If the remembered phrase is turned off at the time of undoing, play goes on as if it had been turned off while it played: at the next enabled phrase, or at the note's entry if its note has no more.
+- Damage between the two places doesn't hinder undoing. Only if the remembered phrase is off, and the way on from it is damaged, is undoing refused with `broken_link`. The place then stays remembered.
 - Times count only enabled material. They're given behind and ahead for the book, the chapter and the innermost followed note, and the book's percentage is rounded down.
 - A chapter runs from a heading of the level that's asked for, or a higher one, up to the next or the book's end. What comes before the first is a chapter too. A heading that's turned off still divides chapters, but one inside a sidebar, note, producer's note, list or table never does.
 - At the end of the book, and in a book with nothing enabled, the percentage is 100 and there's no chapter.
@@ -47,5 +54,6 @@
 - A move that needs a wrong or missing link is refused. If only the description needs it, the move is made, and its place has `broken_link` and leaves out what couldn't be found. In a book with no later page, every later place has it.
 - A time is left out, and the answer has `broken_link`, if play couldn't get from one end of that stretch to the other. So is a chapter's time if a jump by heading couldn't find that end of it. If several nodes are damaged, one of them is named. The percentage needs both of the book's times, unless nothing is ahead.
 - A jump to a time works if play could get from the book's start to the phrase that it lands in. A jump to a percentage needs the whole book's length. Otherwise they're refused with `broken_link`.
+- The time at the very end of the last clip before a lost link belongs to the phrase after the link, so a jump to it is refused with `broken_link`. That's the one exception to rule 12.
 - Links that are damaged to match may go unnoticed, by play and by times alike, as when a section has lost both its first and its last child, and looks empty. So may a reference to the wrong node.
 - A reference may point to a node of any kind, which is then played as its note.
