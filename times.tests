@@ -273,3 +273,13 @@ test "a jump needs the book to be sound as far as it goes" with Document = with_
   expect reader.go_to_time(4000).brief() == "a2"
   expect reader.go_to_time(13_999).brief() == "b1+2999"
 }
+
+test "the end of the last clip before a lost link can be had by a bookmark, but not by its time"
+    with Document = with_lost_link() {
+  lost = Document.id("b1")
+  var reader = reader_at("b1", 3000)
+  expect reader.times(1).book.behind_ms == 14_000
+  expect reader.go_to_time(14_000) fails :broken_link(lost)
+  expect reader.go_to_time(13_999).brief() == "b1+2999"
+  expect reader.go_to(lost, 3000).brief() == "b1+3000"
+}
