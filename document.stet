@@ -73,7 +73,7 @@ pub type Problem =
   // The listener isn't in a list, a table, a sidebar or a note.
   | nothing_to_escape
   // There's no such heading or page that has anything to hear from there on, or the time or
-  // percentage is past the book's end.
+  // percentage is past the book's end, or there's no jump to undo.
   | not_found
   // The node's clip has gone or shrunk since the player first gave it.
   | changed_clip(NodeId)

@@ -36,7 +36,14 @@ pub type Playback = play(Cue) | end_of_book
 pub data Bookmark { node: NodeId, offset_ms: u32 }
 
 // One listener's place in one book, and the kinds that they've turned off.
-pub type Reader { view: View, trail: Trail, memo: Memo = Memo {}, timings: Timings = Timings {} }
+pub type Reader {
+  view: View,
+  trail: Trail,
+  // The place that the last jump or undo left, as it was then. Its phrase may be turned off by now.
+  remembered: Trail? = none,
+  memo: Memo = Memo {},
+  timings: Timings = Timings {},
+}
 
 // This is true of every reader that a caller can have.
 spec fn Reader.is_valid(self) -> Bool {
@@ -311,7 +318,7 @@ export fn Reader.next_heading(edit self, level: u8) -> Playback fails Problem {
 
   claim if succeeds { went_ahead(old @trail, @trail) }
 
-  @arrive(@view, jumps.to_next(@view, @trail, @view.for_headings(), :heading_down_to(level)))
+  @jump(jumps.to_next(@view, @trail, @view.for_headings(), :heading_down_to(level)))
 }
 
 // Goes back to the latest such heading, or to the one before it if this is its first phrase.
@@ -330,7 +337,7 @@ export fn Reader.previous_heading(edit self, level: u8) -> Playback fails Proble
 
   claim if succeeds and is_sound(@view.book) { went_back(old @trail, @trail) }
 
-  @arrive(@view, jumps.to_previous(@view, @trail, @view.for_headings(), :heading_down_to(level)))
+  @jump(jumps.to_previous(@view, @trail, @view.for_headings(), :heading_down_to(level)))
 }
 
 // Goes to the first enabled phrase from the next page on.
@@ -349,7 +356,7 @@ export fn Reader.next_page(edit self) -> Playback fails Problem {
 
   claim if succeeds { went_ahead(old @trail, @trail) }
 
-  @arrive(@view, jumps.to_next(@view, @trail, @view.for_pages(), :of_kind(:page)))
+  @jump(jumps.to_next(@view, @trail, @view.for_pages(), :of_kind(:page)))
 }
 
 // Goes back to the top of this page, or of the one before it if this is its first phrase.
@@ -368,7 +375,7 @@ export fn Reader.previous_page(edit self) -> Playback fails Problem {
 
   claim if succeeds and is_sound(@view.book) { went_back(old @trail, @trail) }
 
-  @arrive(@view, jumps.to_previous(@view, @trail, @view.for_pages(), :of_kind(:page)))
+  @jump(jumps.to_previous(@view, @trail, @view.for_pages(), :of_kind(:page)))
 }
 
 // Goes to the first page that has this number.
@@ -385,7 +392,7 @@ export fn Reader.go_to_page(edit self, number: u32) -> Playback fails Problem {
     }
   }
 
-  @arrive(@view, jumps.to_page(@view, number))
+  @jump(jumps.to_page(@view, number))
 }
 
 // Goes to a bookmark, or an entry in the contents. If the node isn't an enabled phrase, it goes to
@@ -407,7 +414,7 @@ export fn Reader.go_to(edit self, node: NodeId, offset_ms: u32) -> Playback fail
     }
   }
 
-  @arrive(@view, jumps.to_bookmark(@view, node, offset_ms))
+  @jump(jumps.to_bookmark(@view, node, offset_ms))
 }
 
 // Goes to where `ms` of the book is behind. Between two phrases, that's the start of the later one.
@@ -434,7 +441,7 @@ export fn Reader.go_to_time(edit self, ms: u64) -> Playback fails Problem {
   }
 
   proof moves.has_one_moment(@view, ms)
-  @arrive(@view, jumps.to_time(@view, ms))
+  @jump(jumps.to_time(@view, ms))
 }
 
 // Goes to the first millisecond where at least this percentage of the book is behind.
@@ -451,7 +458,16 @@ export fn Reader.go_to_percent(edit self, percent: u32) -> Playback fails Proble
     succeeds and is_at_percent(@view, @trail, percent)
   }
 
-  @arrive(@view, jumps.to_percent(@view, percent))
+  @jump(jumps.to_percent(@view, percent))
+}
+
+// Returns to the place that the last jump left, with the notes that were open there, and remembers
+// this one instead. If its phrase has been turned off, play goes on at the next one that's enabled.
+export fn Reader.undo_jump(edit self) -> Playback fails Problem {
+  claim if fails { identical(self, old self) }
+  claim terminates
+
+  @jump(moves.resume(@view, @remembered else fail Problem.not_found))
 }
 
 // Turns a kind on or off, with all that's inside it. If that hides the current phrase, play goes on
@@ -475,6 +491,13 @@ export fn Reader.set_enabled(edit self, kind: Kind, is_enabled: Bool) -> Playbac
 
   view = @view.with_kind(kind, is_enabled)
   @arrive(view, moves.resume(view, @trail))
+}
+
+fn Reader.jump(edit self, take trail: Trail) -> Playback {
+  left = @trail
+  answer = @arrive(@view, trail)
+  @remembered = left
+  answer
 }
 
 // Every move ends here, and nothing is changed until all that can fail has been done.

@@ -1,0 +1,209 @@
+// Undoing a jump.
+
+import ./document { Document }
+import ./sample_books { Book }
+import ./talkbook { Playback, Reader }
+import ./times { Span }
+
+const book = Book.parse("""
+  heading H1 #1 2000ms
+  phrase A 3000ms
+  page P7 #7 500ms
+  phrase B 4000ms
+  heading H2 #1 2000ms
+  phrase C 5000ms
+  page P8 #8 500ms
+  phrase D 3000ms
+  """)
+
+with Document = book
+
+// A phrase's name, with the offset if there is one, as in "A+250".
+fn Playback.brief(self) -> Text {
+  :play(cue) = self else return "end"
+  name = Document.name(cue.node)
+  if cue.offset_ms == 0 { name } else { "{name}+{cue.offset_ms}" }
+}
+
+// Plays on as far as that moment, with no jump.
+fn Reader.play_to(edit self, name: Str, offset_ms: u32) {
+  while @current() is not :play(cue) or cue.node != Document.id(name) {
+    if @next_phrase() is :end_of_book { panic("{name} was never played") }
+  }
+
+  @played_to(offset_ms)
+}
+
+fn reader_at(name: Str, offset_ms: u32) -> Reader {
+  var reader = Reader.open(1, 0)
+  reader.play_to(name, offset_ms)
+  reader
+}
+
+fn with_lost_next(sound: Book, name: Str) -> Book {
+  var damaged = sound
+  damaged.links[sound.index_of(sound.id(name))].next = none
+  damaged
+}
+
+test "there's nothing to undo before the first jump, whatever other moves were made" {
+  var reader = Reader.open(1, 0)
+  expect reader.undo_jump() fails :not_found
+  expect reader.next_phrase().brief() == "A"
+  _ = reader.skip_ahead(5000)
+  _ = reader.rewind(1000)
+  expect reader.undo_jump() fails :not_found
+  expect reader.current().brief() == "B+500"
+}
+
+test "every kind of jump can be undone" {
+  var reader = reader_at("B", 1200)
+  for nth, landing in ["H2", "H1", "P8", "P7", "P8", "D+100", "C+3500", "H2+500"] {
+    answer = match nth {
+      0 => reader.next_heading(1)
+      1 => reader.previous_heading(1)
+      2 => reader.next_page()
+      3 => reader.previous_page()
+      4 => reader.go_to_page(8)
+      5 => reader.go_to(book.id("D"), 100)
+      6 => reader.go_to_time(15_000)
+      else => reader.go_to_percent(50)
+    }
+
+    expect answer.brief() == landing
+    :play(cue) = reader.undo_jump() else panic("the book ended")
+    expect (cue.node, cue.offset_ms) == (book.id("B"), 1200)
+    expect cue.place.heading?.node == book.id("H1") and cue.place.page?.number == 7
+    expect reader.times(1).book == Span { behind_ms: 6700, ahead_ms: 13_300 }
+  }
+}
+
+test "undoing goes to and fro, however far play has gone on" {
+  var reader = reader_at("B", 1200)
+  _ = reader.go_to_page(8)
+  reader.play_to("D", 700)
+  expect reader.undo_jump().brief() == "B+1200"
+  reader.play_to("H2", 300)
+  expect reader.undo_jump().brief() == "D+700"
+  expect reader.undo_jump().brief() == "H2+300"
+}
+
+test "only the last jump's place is remembered" {
+  var reader = reader_at("B", 1200)
+  _ = reader.next_heading(1)
+  _ = reader.next_page()
+  expect reader.undo_jump().brief() == "H2"
+  expect reader.undo_jump().brief() == "P8"
+}
+
+test "a jump that's refused doesn't count" {
+  var reader = reader_at("B", 1200)
+  _ = reader.next_heading(1)
+  expect reader.go_to_page(99) fails :not_found
+  expect reader.next_heading(1) fails :not_found
+  expect reader.go_to_percent(101) fails :not_found
+  expect reader.undo_jump().brief() == "B+1200"
+}
+
+test "a jump that lands where the listener was counts" {
+  var reader = reader_at("B", 1200)
+  _ = reader.go_to_page(8)
+  expect reader.go_to_page(8).brief() == "P8"
+  reader.play_to("D", 700)
+  expect reader.undo_jump().brief() == "P8"
+}
+
+test "the end of the book is a place like any other" {
+  var reader = reader_at("B", 1200)
+  expect reader.go_to_percent(100) is :end_of_book
+  expect reader.undo_jump().brief() == "B+1200"
+  expect reader.undo_jump() is :end_of_book
+}
+
+test "the very end of a clip is returned to, and not the start of the next" {
+  var reader = reader_at("B", 4000)
+  _ = reader.go_to_page(8)
+  expect reader.undo_jump().brief() == "B+4000"
+}
+
+test "damage between the two places doesn't hinder undoing"
+    with Document = with_lost_next(book, "B") {
+  var reader = reader_at("A", 1200)
+  _ = reader.go_to(book.id("D"), 100)
+  expect reader.undo_jump().brief() == "A+1200"
+  expect reader.undo_jump().brief() == "D+100"
+  expect reader.go_to_time(9500) fails :broken_link(_)
+  expect reader.go_to_time(9499).brief() == "B+3999"
+}
+
+test "a remembered phrase is passed over only if it's off at the time of undoing" {
+  var reader = reader_at("P7", 250)
+  _ = reader.go_to(book.id("D"), 100)
+  _ = reader.set_enabled(:page, false)
+  is_on_again = each(true, false)
+  _ = reader.set_enabled(:page, is_on_again)
+  expect reader.undo_jump().brief() == if is_on_again { "P7+250" } else { "B" }
+  expect reader.undo_jump().brief() == "D+100"
+}
+
+test "undoing reports a lost link on the way on from a phrase that's off, and forgets nothing"
+    with Document = with_lost_next(book, "B") {
+  var reader = reader_at("B", 1200)
+  _ = reader.go_to_page(7)
+  _ = reader.set_enabled(:phrase, false)
+  lost = book.id("B")
+  expect reader.undo_jump() fails :broken_link(lost)
+  expect reader.current().brief() == "P7"
+  _ = reader.set_enabled(:phrase, true)
+  expect reader.undo_jump().brief() == "B+1200"
+}
+
+test "undoing reports a clip that has shrunk, and changes nothing" {
+  var reader = reader_at("B", 1200), changed = book
+  _ = reader.go_to_page(8)
+  before = copy reader
+  changed.entries[book.index_of(book.id("B"))].length_ms = 1199
+  with Document = changed { expect reader.undo_jump() fails :changed_clip(_) }
+  expect reader == before
+}
+
+const with_notes = Book.parse("""
+  paragraph
+    phrase A 3000ms
+      note_reference ->outer
+  heading H #1 2000ms
+  note outer
+    phrase N 1000ms
+      note_reference ->inner
+  note inner
+    caption M 800ms
+  """)
+
+// The listener has followed a note from 1,200 in A and another from 400 in N, and has jumped from
+// 50 in M.
+fn reader_out_of_notes() -> Reader {
+  var reader = reader_at("A", 1200)
+  _ = reader.follow_note()
+  reader.played_to(400)
+  _ = reader.follow_note()
+  reader.played_to(50)
+  expect reader.next_heading(1).brief() == "H"
+  reader
+}
+
+test "undoing opens the notes that the jump closed, even if notes are off"
+    with Document = with_notes {
+  var reader = reader_out_of_notes()
+  _ = reader.set_enabled(:note, each(true, false))
+  expect reader.undo_jump() is :play(cue) and cue.place.open_notes == 2
+  expect reader.undo_jump() is :play(cue) and cue.place.open_notes == 0
+  expect reader.undo_jump().brief() == "M+50"
+  for place in ["N+400", "A+1200", "H"] { expect reader.next_phrase().brief() == place }
+}
+
+test "undoing into a note that has no more to hear returns to its entry"
+    with Document = with_notes {
+  var reader = reader_out_of_notes()
+  _ = reader.set_enabled(:caption, false)
+  expect reader.undo_jump().brief() == "N+400"
+}
