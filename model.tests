@@ -13,7 +13,13 @@ pub data Position { scope: Int, node: Int, offset: Int = 0 }
 data Stretch { open_notes: Int, start: Position, length: Int }
 
 // A move that's refused fails with the problem that the reader has to give.
-pub data Model { book: Book, root: Int, off: List<Kind> = [], stack: List<Position> = [] }
+pub data Model {
+  book: Book,
+  root: Int,
+  off: List<Kind> = [],
+  stack: List<Position> = [],
+  remembered: List<Position>? = none,
+}
 
 fn Model.kind(self, node: Int) -> Kind { @book.entries[node].kind }
 fn Model.length(self, node: Int) -> Int { @book.entries[node].length_ms else 0 }
@@ -303,4 +309,10 @@ pub fn Model.go_to_percent(edit self, percent: Int) {
   var ms = length * percent / 100
   while 100 * ms < percent * length { ms += 1 }
   @go_to_time(ms)
+}
+
+pub fn Model.undo_jump(edit self) {
+  place = @remembered else fail Problem.not_found
+  (@stack, @remembered) = (place, @stack)
+  if @stack.last() is some(at) { @go_on(at.node) }
 }

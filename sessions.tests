@@ -24,7 +24,19 @@ type Move =
   | go_to
   | go_to_time
   | go_to_percent
+  | undo_jump
   | set_enabled
+
+const jumps: List<Move> = [
+  :next_heading,
+  :previous_heading,
+  :next_page,
+  :previous_page,
+  :go_to_page,
+  :go_to,
+  :go_to_time,
+  :go_to_percent,
+]
 
 // A move uses whichever of the arguments it needs.
 data Step {
@@ -80,11 +92,13 @@ fn Step.on_reader(self, edit reader: Reader) -> Playback {
     :go_to => reader.go_to(@node, @offset_ms)
     :go_to_time => reader.go_to_time(@ms)
     :go_to_percent => reader.go_to_percent(@percent)
+    :undo_jump => reader.undo_jump()
     :set_enabled => reader.set_enabled(@kind, @is_enabled)
   }
 }
 
 fn Step.on_model(self, edit model: Model) {
+  left = model.stack
   match @move {
     :played_to => model.played_to(@offset_ms)
     :next_phrase => model.next_phrase()
@@ -104,8 +118,11 @@ fn Step.on_model(self, edit model: Model) {
     :go_to => model.go_to(@node, @offset_ms)
     :go_to_time => model.go_to_time(@ms)
     :go_to_percent => model.go_to_percent(@percent)
+    :undo_jump => model.undo_jump()
     :set_enabled => model.set_enabled(@kind, @is_enabled)
   }
+
+  if jumps.has(@move) { model.remembered = left }
 }
 
 type Outcome = moved(Playback) | refused(Problem)
@@ -126,10 +143,21 @@ test "a reader agrees with a plain model" (seed: u64) {
 }
 
 // Among all the kinds, a table is too seldom inside a cell, or an item beside many others.
+const lists_and_tables: List<Kind> = [
+  :list,
+  :list_item,
+  :table,
+  :table,
+  :row,
+  :row,
+  :cell,
+  :cell,
+  :note_reference,
+]
+
 test "a reader agrees with the model in a book of nested lists and tables" (seed: u64) {
   var rng = random.new(seed)
-  kinds: List<Kind> = [:list, :list_item, :table, :table, :row, :row, :cell, :cell, :note_reference]
-  compare_with_model(Book.generate_of(edit rng, kinds), edit rng)
+  compare_with_model(Book.generate_of(edit rng, lists_and_tables), edit rng)
 }
 
 // Among all the kinds, several silent references too seldom follow one phrase.
@@ -396,6 +424,39 @@ test "a heading doesn't depend on the way to its place, even with a damaged link
       var direct = copy opened
       answer = direct.go_to(bookmark.node, 0) catch :broken_link(_) { continue }
       expect answer is :play(other) and other.place.heading == cue.place.heading
+    }
+  }
+}
+
+test "a jump that's undone, or two undos, make no difference, even in a damaged book" (seed: u64) {
+  var rng = random.new(seed)
+  var book = match each(0..3) {
+    0 => Book.generate(edit rng)
+    1 => Book.generate_of(edit rng, boxes)
+    else => Book.generate_of(edit rng, lists_and_tables)
+  }
+
+  for _ in 0..each(0..3) { book.damage(rng.below(book.links.size), edit rng) }
+
+  with Document = book {
+    var reader = Reader.open(1, book.ids[0]) catch _ { return }
+    var undisturbed = copy reader
+    for _ in 0..40 {
+      step = Step.generate(edit rng, book)
+      if step.move != :undo_jump {
+        expect step.attempt(edit reader) == step.attempt(edit undisturbed)
+      }
+
+      detour = Step {
+        ..Step.generate(edit rng, book),
+        move: rng.choice(jumps + [:undo_jump]) else :go_to,
+      }
+
+      if detour.attempt(edit reader) is :moved(_) {
+        expect reader.undo_jump() == undisturbed.current()
+      }
+
+      expect reader.times(step.small) == undisturbed.times(step.small)
     }
   }
 }

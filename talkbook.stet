@@ -39,11 +39,14 @@ pub data Bookmark { node: NodeId, offset_ms: u32 }
 pub type Reader {
   view: View,
   trail: Trail,
-  // The place that the last jump or undo left, as it was then. Its phrase may be turned off by now.
-  remembered: Trail? = none,
   memo: Memo = Memo {},
   timings: Timings = Timings {},
+  remembered: Departure? = none,
 }
+
+// The place that the last jump or undo left, whose phrase may be turned off by now. Its memo goes
+// with it, since one from the other place could report damage that was only met there.
+data Departure { trail: Trail, memo: Memo }
 
 // This is true of every reader that a caller can have.
 spec fn Reader.is_valid(self) -> Bool {
@@ -467,7 +470,11 @@ export fn Reader.undo_jump(edit self) -> Playback fails Problem {
   claim if fails { identical(self, old self) }
   claim terminates
 
-  @jump(moves.resume(@view, @remembered else fail Problem.not_found))
+  back = @remembered else fail Problem.not_found
+  trail = moves.resume(@view, back.trail)
+  (answer, memo) = playback(@view, trail, back.memo)
+  @depart_for(trail, memo)
+  answer
 }
 
 // Turns a kind on or off, with all that's inside it. If that hides the current phrase, play goes on
@@ -493,19 +500,28 @@ export fn Reader.set_enabled(edit self, kind: Kind, is_enabled: Bool) -> Playbac
   @arrive(view, moves.resume(view, @trail))
 }
 
-fn Reader.jump(edit self, take trail: Trail) -> Playback {
-  left = @trail
-  answer = @arrive(@view, trail)
-  @remembered = left
+// Every move that remembers no place ends here. Nothing is changed until all that can fail has been
+// done.
+fn Reader.arrive(edit self, view: View, take trail: Trail) -> Playback {
+  (answer, memo) = playback(view, trail, if view == @view { @memo } else { Memo {} })
+  if view != @view {
+    @timings = Timings {}
+    if edit @remembered is some(back) { back.memo = Memo {} }
+  }
+
+  (@view, @trail, @memo) = (view, trail, memo)
   answer
 }
 
-// Every move ends here, and nothing is changed until all that can fail has been done.
-fn Reader.arrive(edit self, view: View, take trail: Trail) -> Playback {
-  (answer, memo) = playback(view, trail, if view == @view { @memo } else { Memo {} })
-  if view != @view { @timings = Timings {} }
-  (@view, @trail, @memo) = (view, trail, memo)
+// The same for a jump, which remembers the place that it leaves.
+fn Reader.jump(edit self, take trail: Trail) -> Playback {
+  (answer, memo) = playback(@view, trail, @memo)
+  @depart_for(trail, memo)
   answer
+}
+
+fn Reader.depart_for(edit self, take trail: Trail, take memo: Memo) {
+  @remembered = Departure { trail: replace(edit @trail, trail), memo: replace(edit @memo, memo) }
 }
 
 fn playback(view: View, trail: [Spot], last: Memo) -> (Playback, Memo) {

@@ -136,6 +136,22 @@ test "damage between the two places doesn't hinder undoing"
   expect reader.go_to_time(9499).brief() == "B+3999"
 }
 
+const short_list = Book.parse("""
+  list
+    caption title 100ms
+    list_item first 100ms
+    list_item second 100ms
+  """)
+
+test "undoing doesn't bring back a report of damage from the other place"
+    with Document = with_lost_next(short_list, "first") {
+  var reader = reader_at("title", 50)
+  before = reader.current()
+  expect reader.go_to(short_list.id("second"), 0) is :play(cue)
+    and cue.place.broken_link is not none
+  expect reader.undo_jump() == before
+}
+
 test "a remembered phrase is passed over only if it's off at the time of undoing" {
   var reader = reader_at("P7", 250)
   _ = reader.go_to(book.id("D"), 100)
@@ -206,4 +222,18 @@ test "undoing into a note that has no more to hear returns to its entry"
   var reader = reader_out_of_notes()
   _ = reader.set_enabled(:caption, false)
   expect reader.undo_jump().brief() == "N+400"
+}
+
+const with_caption = Book.parse("""
+  heading H1 #1 2000ms
+  caption
+    heading inner #2 500ms
+  phrase A 3000ms
+  """)
+
+test "undoing describes the place by the kinds that are on now" with Document = with_caption {
+  var reader = reader_at("A", 1200)
+  _ = reader.go_to_time(0)
+  _ = reader.set_enabled(:caption, false)
+  expect reader.undo_jump() is :play(cue) and cue.place.heading?.node == with_caption.id("H1")
 }
