@@ -19,6 +19,7 @@ ahead 3690       | "Gräsand" 14200+0 ms, Räkningen, sidan 2, rad 2, kolumn 2, 
 escape           | "Sångsvan" 15900+0 ms, Räkningen, sidan 2, rad 3, kolumn 1
 escape           | "I april flyger de norrut." 17500+0 ms, Räkningen, sidan 2
 next             | Boken är slut.
+undo             | Det finns inget hopp att ångra.
 previous-heading | "Räkningen" 10500+0 ms, Räkningen, sidan 2
 next-heading     | Det finns ingen sådan rubrik eller sida.
 previous-page    | "Fåglar vid sjön" 800+0 ms, Fåglar vid sjön, sidan 1
@@ -33,5 +34,8 @@ times 2          | Boken 5650/10450 ms, 35 %, kapitlet 5650/1350 ms, noten 0/190
 percent 50       | "Räkningen" 10500+1050 ms, Räkningen, sidan 2
 percent 101      | Så lång är inte boken.
 time 16101       | Så lång är inte boken.
+undo             | "Vissa år redan i februari." 7800+0 ms, Fåglar vid sjön, sidan 1, i en not
+next             | "De dansar på stranden." 5200+1250 ms, Fåglar vid sjön, sidan 1
+undo             | "Räkningen" 10500+1050 ms, Räkningen, sidan 2
 time 16100       | Boken är slut.
 times            | Boken 16100/0 ms, 100 %

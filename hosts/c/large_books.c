@@ -123,6 +123,15 @@ static void *one_long_list(void *unused) {
   play_and_rewind(&book, &reader);
   CHECK(talkbook_Reader_next_page(&reader).failed.kind == talkbook_Problem_not_found);
   CHECK(cue(talkbook_Reader_go_to(&reader, book.size - 1, 0)).place.item.value == SIZE);
+
+  // Going to and fro between the ends doesn't count the items in between again.
+  book.questions = 0;
+  for (int i = 0; i < 1000; i++) {
+    CHECK(cue(talkbook_Reader_undo_jump(&reader)).place.item.value == 1);
+    CHECK(cue(talkbook_Reader_undo_jump(&reader)).place.item.value == SIZE);
+    CHECK(book.questions < 80 * 1000);
+  }
+
   book.questions = 0;
   for (int item = SIZE - 1; item > 0; item--) {
     CHECK(cue(talkbook_Reader_previous_phrase(&reader)).place.item.value == item);
@@ -161,6 +170,8 @@ static void *deep_lists(void *unused) {
   play_and_rewind(&book, &reader);
   CHECK(talkbook_Reader_played_to(&reader, 123).kind == talkbook_NothingOrProblem_ok);
   CHECK(cue(talkbook_Reader_follow_note(&reader)).node == SIZE + 1);
+  CHECK(is_end(talkbook_Reader_go_to_percent(&reader, 100)));
+  CHECK(cue(talkbook_Reader_undo_jump(&reader)).place.open_notes == 1);
   talkbook_Cue back = cue(talkbook_Reader_next_phrase(&reader));
   CHECK(back.node == SIZE && back.offset_ms == 123 && back.place.list_depth == SIZE - 1);
   talkbook_drop_Reader(&reader);

@@ -78,11 +78,13 @@ static void played_to(talkbook_Reader *reader, uint32_t offset_ms) {
   else show(talkbook_Reader_current(reader));
 }
 
-static void show_jump_by_time(talkbook_PlaybackOrProblem answer) {
-  bool is_too_far = answer.kind == talkbook_PlaybackOrProblem_failed && answer.failed.kind == talkbook_Problem_not_found;
-  if (is_too_far) puts("Så lång är inte boken.");
+// For a move whose `not_found` isn't about a heading or a page.
+static void show_or_say(talkbook_PlaybackOrProblem answer, const char *not_found) {
+  if (answer.kind == talkbook_PlaybackOrProblem_failed && answer.failed.kind == talkbook_Problem_not_found) puts(not_found);
   else show(answer);
 }
+
+static void show_jump_by_time(talkbook_PlaybackOrProblem answer) { show_or_say(answer, "Så lång är inte boken."); }
 
 static void print_ms(talkbook_U64OrNone ms) {
   if (ms.is_some) printf("%" PRIu64, ms.value);
@@ -134,6 +136,7 @@ static void obey(talkbook_Reader *reader, const char *line) {
   else if (!strcmp(word, "times")) show_times(talkbook_Reader_times(reader, n == 0 ? 1 : n > UINT8_MAX ? UINT8_MAX : n));
   else if (!strcmp(word, "time")) show_jump_by_time(talkbook_Reader_go_to_time(reader, n));
   else if (!strcmp(word, "percent")) show_jump_by_time(talkbook_Reader_go_to_percent(reader, n));
+  else if (!strcmp(word, "undo")) show_or_say(talkbook_Reader_undo_jump(reader), "Det finns inget hopp att ångra.");
   else if (!strcmp(word, "notes")) show(talkbook_Reader_set_enabled(reader, talkbook_Kind_note, n));
   else if (!strcmp(word, "pages")) show(talkbook_Reader_set_enabled(reader, talkbook_Kind_page, n));
   else puts("Okänt kommando.");
