@@ -43,6 +43,7 @@ pub fn start(view: View) -> Trail {
 // Stays at the trail's last spot if it's enabled, and otherwise goes on to the next phrase that is.
 pub fn resume(view: View, trail: [Spot]) -> Trail {
   claim if is_sound(view.book) and is_in_book(view, trail) { succeeds }
+  claim if is_playable(view, trail) { succeeds }
   claim if succeeds { result.size <= trail.size }
   claim if succeeds and trail.last() is some(spot) and is_enabled(view, spot) { result == trail }
   claim if succeeds and is_in_book(view, trail) { is_playable(view, result) }

@@ -5,6 +5,8 @@
 
 must not panic
 
+part proofs/talkbook
+
 import ./document { BookId, Clip, Document, Kind, NodeId, Problem }
 import ./jumps
 import ./landings {
@@ -16,8 +18,8 @@ import ./moves { Spot, Trail, clip_at }
 import ./place { Memo, Place, describe }
 import ./rules {
   book_length, elapsed, enters_no_note, is_at_percent, is_at_time, is_before_clip_end, is_node,
-  is_playable, is_sound, is_target, is_under, keeps_entries, length_of, remaining, returns_after,
-  returns_exactly, rewound_past_notes, skipped_past_notes,
+  is_in_book, is_playable, is_sound, is_target, is_under, keeps_entries, length_of, remaining,
+  returns_after, returns_exactly, rewound_past_notes, skipped_past_notes,
 }
 import ./times { Times, Timings }
 import ./walk { View }
@@ -50,12 +52,15 @@ data Departure { trail: Trail, memo: Memo }
 
 // This is true of every reader that a caller can have.
 spec fn Reader.is_valid(self) -> Bool {
-  is_playable(@view, @trail) and @memo.fits(@view) and @timings.fits(@view)
+  is_playable(@view, @trail)
+    and @memo.fits(@view)
+    and @timings.fits(@view)
+    and if @remembered is some(back) { is_in_book(@view, back.trail) and back.memo.fits(@view) }
 }
 
-// Each method that edits a reader claims `may_follow` or `is_move_from`, and test/header.sh checks
-// that none is left out. A `claim every pub method` would be shorter, but the C header lists such a
-// claim as not proved even when it is.
+// Each method that edits a reader claims `may_follow`, `is_move_from` or `is_undo_from`, and says
+// what it remembers. test/header.sh checks that none is left out. A `claim every pub method` would
+// be shorter, but the C header lists such a claim as not proved even when it is.
 
 // The call ends in an enabled phrase or at the end of the book, and it doesn't change the place
 // that an open note will return to.
@@ -66,6 +71,22 @@ spec fn Reader.may_follow(self, before: Reader) -> Bool {
 // Nor does it enter a note, or turn a kind on or off.
 spec fn Reader.is_move_from(self, before: Reader) -> Bool {
   @may_follow(before) and enters_no_note(before.trail, @trail) and @view == before.view
+}
+
+// An undo ends in an enabled phrase or at the end of the book too. It only opens notes that were
+// open at the remembered place, and they return to where they would have then.
+spec fn Reader.is_undo_from(self, before: Reader) -> Bool {
+  (not before.is_valid() or @is_valid())
+    and @view == before.view
+    and before.remembered is some(back)
+    and keeps_entries(back.trail, @trail)
+    and enters_no_note(back.trail, @trail)
+}
+
+spec fn Reader.remembers(self, trail: Trail) -> Bool { @remembered?.trail == trail }
+
+spec fn Reader.remembers_the_same(self, before: Reader) -> Bool {
+  @remembered?.trail == before.remembered?.trail
 }
 
 // The player is told to play the reader's own spot, from the clip that the player gave for it, and
@@ -84,7 +105,7 @@ export fn Reader.open(book: BookId, root: NodeId) -> Reader fails Problem {
   claim terminates
   claim if is_sound(book) and is_node(book, root) { succeeds }
   claim if succeeds {
-    result.view == View { book, top: root } and result.trail.size <= 1
+    result.view == View { book, top: root } and result.trail.size <= 1 and result.remembered is none
   }
 
   claim if succeeds and is_sound(book) {
@@ -127,6 +148,7 @@ export fn Reader.bookmark(self) -> Bookmark? {
 export fn Reader.times(edit self, level: u8) -> Times fails Problem {
   claim if fails { identical(self, old self) }
   claim @is_move_from(old self)
+  claim @remembers_the_same(old self)
   claim terminates
   claim @trail == old @trail and identical(@memo, old @memo)
   claim if (old self).is_valid() { succeeds }
@@ -142,6 +164,7 @@ export fn Reader.times(edit self, level: u8) -> Times fails Problem {
 export fn Reader.played_to(edit self, offset_ms: u32) fails Problem {
   claim if fails { identical(self, old self) }
   claim @is_move_from(old self)
+  claim @remembers_the_same(old self)
   claim if succeeds and (old @trail).last() is some(spot) {
     @trail == (old @trail)[..(old @trail).size - 1] + [Spot { ..spot, offset_ms }]
   }
@@ -163,6 +186,7 @@ export fn Reader.played_to(edit self, offset_ms: u32) fails Problem {
 export fn Reader.next_phrase(edit self) -> Playback fails Problem {
   claim if fails { identical(self, old self) }
   claim @is_move_from(old self)
+  claim @remembers_the_same(old self)
   claim if is_sound(@view.book) and (old self).is_valid() { succeeds }
   claim terminates
   claim if succeeds { @answers(result) }
@@ -208,6 +232,7 @@ export fn Reader.next_phrase(edit self) -> Playback fails Problem {
 export fn Reader.previous_phrase(edit self) -> Playback fails Problem {
   claim if fails { identical(self, old self) }
   claim @is_move_from(old self)
+  claim @remembers_the_same(old self)
   claim if is_sound(@view.book) and (old self).is_valid() { succeeds }
   claim terminates
   claim if succeeds { @answers(result) }
@@ -221,6 +246,7 @@ export fn Reader.previous_phrase(edit self) -> Playback fails Problem {
 export fn Reader.rewind(edit self, ms: u64) -> Playback fails Problem {
   claim if fails { identical(self, old self) }
   claim @is_move_from(old self)
+  claim @remembers_the_same(old self)
   claim if is_sound(@view.book) and (old self).is_valid() { succeeds }
   claim terminates
   claim if succeeds { @answers(result) }
@@ -240,6 +266,7 @@ export fn Reader.rewind(edit self, ms: u64) -> Playback fails Problem {
 export fn Reader.skip_ahead(edit self, ms: u64) -> Playback fails Problem {
   claim if fails { identical(self, old self) }
   claim @is_move_from(old self)
+  claim @remembers_the_same(old self)
   claim if is_sound(@view.book) and (old self).is_valid() { succeeds }
   claim terminates
   claim if succeeds { @answers(result) }
@@ -260,6 +287,7 @@ export fn Reader.skip_ahead(edit self, ms: u64) -> Playback fails Problem {
 export fn Reader.follow_note(edit self) -> Playback fails Problem {
   claim if fails { identical(self, old self) }
   claim @may_follow(old self) and @view == old @view
+  claim @remembers_the_same(old self)
   claim terminates
   claim if succeeds { @answers(result) }
   claim if succeeds { @trail.size == (old @trail).size + 1 }
@@ -291,6 +319,7 @@ export fn Reader.follow_note(edit self) -> Playback fails Problem {
 export fn Reader.escape(edit self) -> Playback fails Problem {
   claim if fails { identical(self, old self) }
   claim @is_move_from(old self)
+  claim @remembers_the_same(old self)
   claim terminates
   claim if succeeds { @answers(result) }
   claim if succeeds { returns_exactly(@view, old @trail, @trail) }
@@ -309,6 +338,7 @@ export fn Reader.escape(edit self) -> Playback fails Problem {
 export fn Reader.next_heading(edit self, level: u8) -> Playback fails Problem {
   claim if fails { identical(self, old self) }
   claim @is_move_from(old self)
+  claim if succeeds { @remembers(old @trail) }
   claim terminates
   claim if succeeds { @answers(result) }
   claim if is_sound(@view.book) and (old self).is_valid() {
@@ -328,6 +358,7 @@ export fn Reader.next_heading(edit self, level: u8) -> Playback fails Problem {
 export fn Reader.previous_heading(edit self, level: u8) -> Playback fails Problem {
   claim if fails { identical(self, old self) }
   claim @is_move_from(old self)
+  claim if succeeds { @remembers(old @trail) }
   claim terminates
   claim if succeeds { @answers(result) }
   claim if is_sound(@view.book) and (old self).is_valid() {
@@ -347,6 +378,7 @@ export fn Reader.previous_heading(edit self, level: u8) -> Playback fails Proble
 export fn Reader.next_page(edit self) -> Playback fails Problem {
   claim if fails { identical(self, old self) }
   claim @is_move_from(old self)
+  claim if succeeds { @remembers(old @trail) }
   claim terminates
   claim if succeeds { @answers(result) }
   claim if is_sound(@view.book) and (old self).is_valid() {
@@ -366,6 +398,7 @@ export fn Reader.next_page(edit self) -> Playback fails Problem {
 export fn Reader.previous_page(edit self) -> Playback fails Problem {
   claim if fails { identical(self, old self) }
   claim @is_move_from(old self)
+  claim if succeeds { @remembers(old @trail) }
   claim terminates
   claim if succeeds { @answers(result) }
   claim if is_sound(@view.book) and (old self).is_valid() {
@@ -385,6 +418,7 @@ export fn Reader.previous_page(edit self) -> Playback fails Problem {
 export fn Reader.go_to_page(edit self, number: u32) -> Playback fails Problem {
   claim if fails { identical(self, old self) }
   claim @is_move_from(old self)
+  claim if succeeds { @remembers(old @trail) }
   claim terminates
   claim if succeeds { @answers(result) }
   claim if is_sound(@view.book) and (old self).is_valid() {
@@ -403,6 +437,7 @@ export fn Reader.go_to_page(edit self, number: u32) -> Playback fails Problem {
 export fn Reader.go_to(edit self, node: NodeId, offset_ms: u32) -> Playback fails Problem {
   claim if fails { identical(self, old self) }
   claim @is_move_from(old self)
+  claim if succeeds { @remembers(old @trail) }
   claim terminates
   claim if succeeds { @answers(result) }
   claim if is_sound(@view.book) and (old self).is_valid() {
@@ -424,6 +459,7 @@ export fn Reader.go_to(edit self, node: NodeId, offset_ms: u32) -> Playback fail
 export fn Reader.go_to_time(edit self, ms: u64) -> Playback fails Problem {
   claim if fails { identical(self, old self) }
   claim @is_move_from(old self)
+  claim if succeeds { @remembers(old @trail) }
   claim terminates
   claim if succeeds { @answers(result) }
   claim if is_sound(@view.book) and (old self).is_valid() {
@@ -451,6 +487,7 @@ export fn Reader.go_to_time(edit self, ms: u64) -> Playback fails Problem {
 export fn Reader.go_to_percent(edit self, percent: u32) -> Playback fails Problem {
   claim if fails { identical(self, old self) }
   claim @is_move_from(old self)
+  claim if succeeds { @remembers(old @trail) }
   claim terminates
   claim if succeeds { @answers(result) }
   claim if percent > 100 { fails :not_found }
@@ -468,7 +505,22 @@ export fn Reader.go_to_percent(edit self, percent: u32) -> Playback fails Proble
 // this one instead. If its phrase has been turned off, play goes on at the next one that's enabled.
 export fn Reader.undo_jump(edit self) -> Playback fails Problem {
   claim if fails { identical(self, old self) }
+  claim if succeeds { @is_undo_from(old self) }
+  claim if succeeds { @remembers(old @trail) }
   claim terminates
+  claim if succeeds { @answers(result) }
+  claim if (old @remembered) is none { fails :not_found }
+
+  // No damage is in the way of a place that's still enabled.
+  claim if (old self).is_valid()
+      and (old @remembered) is some(place)
+      and is_playable(@view, place.trail) {
+    succeeds and @trail == place.trail
+  }
+
+  claim if is_sound(@view.book) and (old self).is_valid() and (old @remembered) is some(place) {
+    succeeds and @trail == resumed(@view, place.trail)
+  }
 
   back = @remembered else fail Problem.not_found
   trail = moves.resume(@view, back.trail)
@@ -482,6 +534,7 @@ export fn Reader.undo_jump(edit self) -> Playback fails Problem {
 export fn Reader.set_enabled(edit self, kind: Kind, is_enabled: Bool) -> Playback fails Problem {
   claim if fails { identical(self, old self) }
   claim @may_follow(old self) and enters_no_note(old @trail, @trail)
+  claim @remembers_the_same(old self)
   claim if is_sound(@view.book) and (old self).is_valid() { succeeds }
   claim terminates
   claim if succeeds { @answers(result) }
