@@ -25,7 +25,7 @@ The root is node 0, and times are in milliseconds.
 | 10's `previous` and 7's `first_child` | `go_to(10, 0)` | Heading 9 and page 2, or else left out with `broken_link` | Heading 3 and page 1, and no `broken_link` |
 | The same | then `rewind(500)` | 9 at 500, or else refused with `broken_link` | 6 at 2,500, in the chapter before, and no `broken_link` |
 
-NOTES.md's rules 4, 7 and 13 rule these out. With only 4's `next` lost, the damage is reported, so losing a second link takes the warning away. NOTES.md excuses links that are "damaged to match", but I don't read these as matching: the section has a first child and no last one, or the reverse, which no sound book has. In the first book, `previous_phrase` from 8 is refused for that very link.
+NOTES.md's rules 4, 7 and 13 rule these out. With only 4's `next` lost, the damage is reported, so losing a second link takes the warning away. NOTES.md excuses links that are "damaged to match", but I don't read these as matching: the section has a first child and no last one, or the reverse, which no sound book has. With the first pair lost, `previous_phrase` from 8 is refused for that very link.
 
 ### Bug 2: one lost parent link puts every chapter under it out of reach
     1 heading (1,000)
