@@ -133,6 +133,26 @@ pub fn Book.id(self, name: Str) -> NodeId {
 
 pub fn Book.name(self, id: NodeId) -> Text { @entries[@index_of(id)].name }
 
+pub type Link = parent | previous | next | first_child | last_child
+
+pub fn Book.set_link(edit self, at: Int, link: Link, wrong: NodeId?) {
+  edit links = @links[at]
+  match link {
+    :parent => links.parent = wrong
+    :previous => links.previous = wrong
+    :next => links.next = wrong
+    :first_child => links.first_child = wrong
+    :last_child => links.last_child = wrong
+  }
+}
+
+// The book in which that node has lost that link.
+pub fn Book.losing(self, name: Str, link: Link) -> Book {
+  var book = self
+  book.set_link(@index_of(@id(name)), link, none)
+  book
+}
+
 pub Book is Document {
   fn neighbors(self, _book: BookId, node: NodeId) -> Neighbors? { @links[try @ids.find(node)] }
 

@@ -4,7 +4,7 @@ import random
 import ./document { Document, Kind, NodeId, Problem }
 import ./model { Model }
 import ./place { Place }
-import ./sample_books { Book, Entry }
+import ./sample_books { Book, Entry, Link }
 import ./talkbook { Bookmark, Cue, Playback, Reader }
 import ./times { Span, Times }
 
@@ -217,18 +217,7 @@ fn compare_with_model(book: Book, edit rng: random.Rng) {
 
 fn Book.damage(edit self, at: Int, edit rng: random.Rng) {
   wrong: NodeId? = if rng.below(5) == 0 { none } else { @random_id(edit rng) }
-  @set_link(at, rng.below(5), wrong)
-}
-
-fn Book.set_link(edit self, at: Int, link: Int, wrong: NodeId?) {
-  edit links = @links[at]
-  match link {
-    0 => links.parent = wrong
-    1 => links.previous = wrong
-    2 => links.next = wrong
-    3 => links.first_child = wrong
-    else => links.last_child = wrong
-  }
+  @set_link(at, Link.all[rng.below(5)], wrong)
 }
 
 test "in a damaged book, a refusal changes nothing and play never goes back" (seed: u64) {
@@ -534,7 +523,7 @@ type Loss = early | late | everywhere
 
 // The same work, with questions, in a book where one of the pattern's nodes has lost one of its
 // five links. Where a step is refused, the listener goes past the damage by a bookmark.
-fn work_past_damage(pattern: Book, times: Int, off: Kind, loss: Loss, at: Int, link: Int) -> Int {
+fn work_past_damage(pattern: Book, times: Int, off: Kind, loss: Loss, at: Int, link: Link) -> Int {
   book = pattern.repeated(times)
   var damaged = copy book
   for nth in 0..times {
@@ -587,6 +576,6 @@ test "each further stretch adds the same work in a damaged book too" (seed: u64)
 
   off = pattern.entries[rng.below(pattern.entries.size)].kind
   (loss, at, link) = (Loss.all[rng.below(3)], 1 + rng.below(pattern.entries.size - 1), rng.below(5))
-  work = [5, 6, 7].map(times => work_past_damage(pattern, times, off, loss, at, link))
+  work = [5, 6, 7].map(times => work_past_damage(pattern, times, off, loss, at, Link.all[link]))
   expect work[2] - work[1] == work[1] - work[0]
 }

@@ -1,0 +1,100 @@
+// Books that have lost several links, or whole parts.
+
+import ./document { Document }
+import ./place { Place }
+import ./sample_books { Book }
+import ./talkbook { Playback, Reader }
+import ./times { Span }
+
+const two_sections = Book.parse("""
+  section S1
+    page P1 #1 500ms
+    heading H1 1000ms
+    phrase A 3000ms
+    phrase B 3000ms
+    phrase C 3000ms
+  section S2
+    page P2 #2 500ms
+    heading H2 1000ms
+    phrase D 3000ms
+  """)
+
+with Document = two_sections
+
+// A phrase's name, with the offset if there is one, as in "A+250".
+fn Playback.brief(self) -> Text {
+  :play(cue) = self else return "end"
+  name = Document.name(cue.node)
+  if cue.offset_ms == 0 { name } else { "{name}+{cue.offset_ms}" }
+}
+
+fn Playback.place(self) -> Place {
+  :play(cue) = self else panic("the end of the book has no place")
+  cue.place
+}
+
+// The name of the heading that a cue is under, or "-" if it has none.
+fn Playback.heading(self) -> Text {
+  @place().heading.map(found => Document.name(found.node)) else "-"
+}
+
+fn Reader.go_to_name(edit self, name: Str, offset_ms: u32 = 0) -> Playback {
+  @go_to(Document.id(name), offset_ms)
+}
+
+test "the rest of a section isn't passed over because both links to it are lost" {
+  with Document = two_sections.losing("A", :next).losing("S1", :last_child) {
+    var reader = Reader.open(1, 0)
+    section = Document.id("S1")
+    expect reader.times(1).book == Span { behind_ms: 0, ahead_ms: none }
+    expect reader.times(1).broken_link == section
+    expect reader.go_to_percent(50) fails :broken_link(section)
+
+    for name in ["H1", "A"] { expect reader.next_phrase().brief() == name }
+    expect reader.next_phrase() fails :broken_link(section)
+    expect reader.next_heading(1) fails :broken_link(section)
+    expect reader.current().brief() == "A"
+
+    answer = reader.go_to_name("D", 100)
+    expect (answer.brief(), answer.heading()) == ("D+100", "H2")
+    expect answer.place().page?.number == 2
+    expect reader.times(1).book == Span { behind_ms: none, ahead_ms: 2900 }
+    expect reader.times(1).chapter == Span { behind_ms: 1100, ahead_ms: 2900 }
+  }
+}
+
+test "the start of a section isn't passed over because both links to it are lost" {
+  with Document = two_sections.losing("D", :previous).losing("S2", :first_child) {
+    var reader = Reader.open(1, 0)
+    section = Document.id("S2")
+    expect reader.go_to_name("D").place() == Place { broken_link: section }
+    expect reader.rewind(500) fails :broken_link(section)
+    expect reader.previous_phrase() fails :broken_link(section)
+    expect reader.current().brief() == "D"
+  }
+}
+
+test "playing on out of a section needs its last child, even if nothing else is damaged" {
+  with Document = two_sections.losing("S1", :last_child) {
+    var reader = Reader.open(1, 0)
+    section = Document.id("S1")
+    expect (reader.times(1).book.ahead_ms, reader.times(1).broken_link) == (none, section)
+    expect reader.current().brief() == "P1"
+    for name in ["H1", "A", "B", "C"] { expect reader.next_phrase().brief() == name }
+    expect reader.next_phrase() fails :broken_link(section)
+
+    answer = reader.go_to_name("H2")
+    expect answer.brief() == "H2" and answer.place().page?.number == 2
+    expect reader.next_phrase().brief() == "D"
+  }
+}
+
+test "stepping back out of a section needs its first child, even if nothing else is damaged" {
+  with Document = two_sections.losing("S2", :first_child) {
+    var reader = Reader.open(1, 0)
+    section = Document.id("S2")
+    _ = reader.go_to_name("H2")
+    expect reader.previous_phrase().brief() == "P2"
+    expect reader.previous_phrase() fails :broken_link(section)
+  }
+}
