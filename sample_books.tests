@@ -11,8 +11,14 @@ pub data Entry {
   number: u8? = none,
 }
 
-// A book's nodes in reading order.
-pub data Book { entries: List<Entry>, ids: List<NodeId>, links: List<Neighbors> }
+// A book's nodes in reading order. The player doesn't have those that are `missing`, though the
+// links to them are as they were.
+pub data Book {
+  entries: List<Entry>,
+  ids: List<NodeId>,
+  links: List<Neighbors>,
+  missing: List<NodeId> = [],
+}
 
 pub fn Book.new(entries: [Entry], ids: [NodeId]) -> Book {
   var book = Book { entries, ids, links: List.filled(entries.size, Neighbors {}) }
@@ -125,7 +131,10 @@ pub fn Book.random_id(self, edit rng: random.Rng) -> NodeId {
 }
 
 // The real player would read outside its book if it were asked about a node that it doesn't have.
-pub fn Book.index_of(self, id: NodeId) -> Int { @ids.find(id) else panic("there's no node {id}") }
+pub fn Book.index_of(self, id: NodeId) -> Int {
+  if @missing.has(id) { panic("node {id} is missing") }
+  @ids.find(id) else panic("there's no node {id}")
+}
 
 pub fn Book.id(self, name: Str) -> NodeId {
   @ids[@entries.find_where(entry => entry.name == name) else panic("no node is called {name}")]
@@ -153,8 +162,39 @@ pub fn Book.losing(self, name: Str, link: Link) -> Book {
   book
 }
 
+// The index after the node and all that's inside it.
+pub fn Book.end_of(self, at: Int) -> Int {
+  inside = @entries[at + 1..].find_where(entry => entry.depth <= @entries[at].depth)
+  at + 1 + (inside else return @entries.size)
+}
+
+// Takes the node away, with all that's inside it.
+pub fn Book.remove(edit self, at: Int) {
+  for inner in at..@end_of(at) { @missing.push_unique(@ids[inner]) }
+}
+
+// Loses a few links, or many, and takes some nodes away. A node may lose several links at once.
+pub fn Book.wear(edit self, edit rng: random.Rng) {
+  size = @entries.size
+  for _ in 0..=rng.below([3, size, 2 * size][rng.below(3)]) {
+    at = rng.below(size)
+    if at > 0 and rng.below(6) == 0 {
+      @remove(at)
+    } else {
+      @set_link(at, Link.all[rng.below(5)], none)
+    }
+  }
+}
+
+// Whether the node has lost both its child links, and so looks as if it never had children.
+pub fn Book.is_hollow(self, at: Int) -> Bool {
+  @end_of(at) > at + 1 and @links[at].first_child is none and @links[at].last_child is none
+}
+
 pub Book is Document {
-  fn neighbors(self, _book: BookId, node: NodeId) -> Neighbors? { @links[try @ids.find(node)] }
+  fn neighbors(self, _book: BookId, node: NodeId) -> Neighbors? {
+    if @missing.has(node) { none } else { @links[try @ids.find(node)] }
+  }
 
   fn kind(self, _book: BookId, node: NodeId) -> Kind { @entries[@index_of(node)].kind }
 

@@ -304,6 +304,56 @@ test "one damaged link is reported, or else makes no difference" (seed: u64) {
   }
 }
 
+// Each figure is the sound book's, or else is left out with the damage named.
+fn expect_same_times(times: Times, sound: Times) {
+  expect_damage_named(times)
+  expect times.figures().size == sound.figures().size
+  for at, figure in times.figures() { expect figure is none or figure == sound.figures()[at] }
+}
+
+fn any_book(edit rng: random.Rng) -> Book {
+  match rng.below(3) {
+    0 => Book.generate(edit rng)
+    1 => Book.generate_of(edit rng, boxes)
+    else => Book.generate_of(edit rng, lists_and_tables)
+  }
+}
+
+test "however much is lost, an answer is the sound book's or tells of the damage" (seed: u64) {
+  var rng = random.new(seed)
+  for _ in 0..20 {
+    var book = any_book(edit rng)
+    var damaged = copy book
+    damaged.wear(edit rng)
+
+    // The exceptions are a node without either child link, and a reference without its note.
+    for at, links in copy book.links {
+      if damaged.is_hollow(at) { damaged.links[at].first_child = links.first_child }
+      if links.note is some(note) and damaged.missing.has(note) { book.links[at].note = none }
+    }
+
+    var reader = with Document = damaged {
+      Reader.open(1, book.ids[0]) catch :broken_link(_) { continue }
+    }
+
+    var sound = with Document = book { Reader.open(1, book.ids[0]) }
+    first = with Document = damaged { reader.current() }
+    expect_same(:moved(first), :moved(with Document = book { sound.current() }))
+    for _ in 0..30 {
+      step = Step.generate(edit rng, book)
+      answer = with Document = damaged { step.attempt(edit reader) }
+      if step.move == :go_to and damaged.missing.has(step.node) {
+        expect answer == :refused(:unknown_node(step.node))
+      } else if answer is not :refused(:broken_link(_)) {
+        expect_same(answer, with Document = book { step.attempt(edit sound) })
+      }
+
+      times = with Document = damaged { reader.times(step.small) }
+      expect_same_times(times, with Document = book { sound.times(step.small) })
+    }
+  }
+}
+
 // How long it takes to listen on to the end of the book. Returns none if damage stops play.
 fn time_to_listen(take reader: Reader) -> u64? {
   var total: u64 = 0, answer = reader.current()
@@ -350,12 +400,7 @@ test "with one damaged link, a time is right or left out, whatever was asked bef
       var afresh = copy never_asked
       times = reader.times(step.small)
       expect times == afresh.times(step.small)
-      expect_damage_named(times)
-      expect times.figures().size == expected.figures().size
-      for at, figure in times.figures() {
-        expect figure is none or figure == expected.figures()[at]
-      }
-
+      expect_same_times(times, expected)
       if reader.current() is :play(cue) and cue.place.open_notes == 0 {
         expect times.book.ahead_ms == time_to_listen(reader)
       }
