@@ -19,6 +19,7 @@ None.
 13. I'm never told a time that silently leaves out a damaged part.
 14. If I undo a jump straight away, I'm where I was, and the book plays on as if I had never jumped.
 15. Undoing twice in a row leaves me where I began.
+16. However many links are lost or nodes are missing, I get the sound book's answer or am told of the damage. The exceptions are a node without either child link, and a reference without its note.
 
 ## Other rules
 - Any kind can be turned off. The book's root is always on, and so is a note while it's being followed, though not the kinds inside it.
@@ -51,6 +52,8 @@ None.
 - At the end of the book, and in a book with nothing enabled, the percentage is 100 and there's no chapter.
 - A jump to a percentage lands on the first millisecond where at least that much is behind. The book's whole length and 100% give its end, and anything more is refused with `not_found`.
 - Play stops at a damaged link that it needs, with `broken_link` and the node's id, and no link is guessed. The player can `go_to` any later node, but a book doesn't open if the way to its first phrase is broken.
+- Playing on out of a node that has children needs its link to its last child, and stepping back out of it needs the link to its first. If that link is lost, `broken_link` names the node that has lost it.
+- A bookmark in a node that's missing is refused with `unknown_node`, like any id that the book doesn't have.
 - A move that needs a wrong or missing link is refused. If only the description needs it, the move is made, and its place has `broken_link` and leaves out what couldn't be found. In a book with no later page, every later place has it.
 - A time is left out, and the answer has `broken_link`, if play couldn't get from one end of that stretch to the other. So is a chapter's time if a jump by heading couldn't find that end of it. If several nodes are damaged, one of them is named. The percentage needs both of the book's times, unless nothing is ahead.
 - A jump to a time works if play could get from the book's start to the phrase that it lands in. A jump to a percentage needs the whole book's length. Otherwise they're refused with `broken_link`.

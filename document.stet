@@ -126,25 +126,24 @@ pub fn Node.confirmed_parent(self) -> Node? {
   parent
 }
 
-// The parent of a node that has no previous sibling. It's refused if the parent has another first
-// child. If the parent has only lost that link, the way back out passes over nothing.
+// The parent of a node that has no previous sibling. The node may only have lost that link, so it's
+// refused unless the parent says that this is its first child.
 pub fn Node.parent_of_first(self) -> Node? {
   parent = try @parent()
-  if parent.is_childless() or (parent.links.first_child else @id) != @id {
-    fail Problem.broken_link(@id)
-  }
-
+  @check_edge(parent, parent.links.first_child)
   parent
 }
 
 // The same for a node that has no next sibling.
 pub fn Node.parent_of_last(self) -> Node? {
   parent = try @parent()
-  if parent.is_childless() or (parent.links.last_child else @id) != @id {
-    fail Problem.broken_link(@id)
-  }
-
+  @check_edge(parent, parent.links.last_child)
   parent
+}
+
+fn Node.check_edge(self, parent: Node, edge: NodeId?) {
+  if edge is none and not parent.is_childless() { fail Problem.broken_link(parent.id) }
+  if edge != @id { fail Problem.broken_link(@id) }
 }
 
 pub fn Node.previous(self) -> Node? {

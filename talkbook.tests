@@ -683,12 +683,13 @@ const without_pages = Book.parse("""
   paragraph b 100ms
   """)
 
-test "play goes on past a section that has lost only its last child" {
-  var damaged = without_pages
-  damaged.links[damaged.index_of(damaged.id("middle"))].last_child = none
-  with Document = damaged {
-    var reader = Reader.open(1, 0)
-    expect reader.listen_to_end() == "one a three b end"
+test "play reports a section that has lost only its last child, and a bookmark gets past it" {
+  with Document = without_pages.losing("middle", :last_child) {
+    var reader = reader_at("a")
+    middle = Document.id("middle")
+    expect reader.next_phrase() fails :broken_link(middle)
+    _ = reader.go_to(Document.id("three"), 0)
+    expect reader.listen_to_end() == "three b end"
   }
 }
 
@@ -719,14 +720,15 @@ test "a description leaves out just what's behind a lost link, and says so" {
     var reader = reader_at("a")
     before = reader.current().place()
     expect (before.page?.number, before.broken_link) == (1, none)
-    expect reader.next_phrase().place() == Place { broken_link: middle }
+    expect reader.go_to(damaged.id("b"), 0).place() == Place { broken_link: middle }
 
     heading = Heading { node: damaged.id("two"), level: 1 }
     expect reader.next_phrase().place() == Place { heading, broken_link: middle }
     expect reader.go_to(damaged.id("a"), 0).place() == before
 
     page = Page { node: damaged.id("second"), number: 2 }
-    expect reader.go_to_page(2).place() == Place { heading, page }
+    expect reader.go_to_page(2) fails :broken_link(middle)
+    expect reader.go_to(page.node, 0).place() == Place { heading, page }
   }
 }
 
