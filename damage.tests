@@ -98,3 +98,45 @@ test "stepping back out of a section needs its first child, even if nothing else
     expect reader.previous_phrase() fails :broken_link(section)
   }
 }
+
+const with_body = Book.parse("""
+  heading T 1000ms
+  section body
+    section
+      heading H1 1000ms
+      phrase A 3000ms
+    section
+      heading H2 1000ms
+      phrase B 3000ms
+  heading E 1000ms
+  """)
+
+test "the chapters in a body that has lost its parent can be heard" {
+  with Document = with_body.losing("body", :parent) {
+    var reader = Reader.open(1, 0)
+    answer = reader.go_to_name("A", 100)
+    expect (answer.brief(), answer.heading()) == ("A+100", "H1")
+    for name in ["H2", "B"] { expect reader.next_phrase().brief() == name }
+    expect reader.rewind(1500).brief() == "A+2500"
+  }
+}
+
+const with_sidebar = Book.parse("""
+  heading T 1000ms
+  sidebar
+    phrase Q 500ms
+    section inner
+      phrase A 3000ms
+  phrase Z 1000ms
+  """)
+
+test "a section that has lost its parent is still in its sidebar, and is turned off with it" {
+  with Document = with_sidebar.losing("inner", :parent) {
+    var reader = Reader.open(1, 0)
+    answer = reader.go_to_name("A", 100)
+    expect answer.brief() == "A+100" and answer.place().inside == :sidebar
+    expect reader.set_enabled(:sidebar, false).brief() == "Z"
+    _ = reader.go_to_name("T")
+    expect reader.go_to_name("A", 100).brief() == "Z"
+  }
+}
