@@ -1,5 +1,7 @@
 // What the player reveals about a book, and the checks on the links that it gives.
 
+import ./rules { is_node, links_of }
+
 // The player's name for an open book. The library only passes it back.
 pub type BookId = u64
 
@@ -86,7 +88,9 @@ pub fn Node.read(book: BookId, id: NodeId) -> Node {
   Node { book, id, links }
 }
 
-pub spec fn Node.is_as_given(self) -> Bool { Document.neighbors(@book, @id) == @links }
+pub spec fn Node.is_as_given(self) -> Bool {
+  is_node(@book, @id) and @links == links_of(@book, @id)
+}
 
 pub fn Node.kind(self) -> Kind { Document.kind(@book, @id) }
 

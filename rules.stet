@@ -7,8 +7,22 @@ import ./walk { Target, View }
 
 pub fn is_node(book: BookId, id: NodeId) -> Bool { Document.neighbors(book, id) is not none }
 
+// A node that has lost its parent has that of a sibling, if the two still link to each other. So a
+// book with no other damage counts as sound.
 pub fn links_of(book: BookId, id: NodeId) -> Neighbors {
-  Document.neighbors(book, id) else Neighbors {}
+  links = given_links(book, id)
+  if links.parent is not none { return links }
+
+  (before, after) = (given_links(book, links.previous), given_links(book, links.next))
+  if before.next == id and before.parent is not none {
+    return Neighbors { ..links, parent: before.parent }
+  }
+
+  if after.previous == id { Neighbors { ..links, parent: after.parent } } else { links }
+}
+
+fn given_links(book: BookId, id: NodeId?) -> Neighbors {
+  Document.neighbors(book, id else return Neighbors {}) else Neighbors {}
 }
 
 pub fn parent_of(book: BookId, id: NodeId) -> NodeId? { links_of(book, id).parent }

@@ -186,6 +186,29 @@ pub fn Book.wear(edit self, edit rng: random.Rng) {
   }
 }
 
+// Whether a sibling still links to the node and it to that sibling, and the sibling has its parent.
+pub fn Book.has_witness(self, at: Int) -> Bool {
+  links = @links[at]
+  @ids.any(id => {
+    other = @neighbors(1, id) else return false
+    other.parent is not none
+      and ((links.next == id and other.previous == @ids[at])
+        or (links.previous == id and other.next == @ids[at]))
+  })
+}
+
+// Some nodes lose their links to their parents. Each keeps a sibling that has its own.
+pub fn Book.lose_parents(edit self, edit rng: random.Rng) {
+  var families = Set<NodeId>()
+  for at in 0..@links.size {
+    parent = @links[at].parent else continue
+    if rng.below(2) == 0 and @has_witness(at) and not families.has(parent) {
+      families.add(parent)
+      @links[at].parent = none
+    }
+  }
+}
+
 // Whether the node has lost both its child links, and so looks as if it never had children.
 pub fn Book.is_hollow(self, at: Int) -> Bool {
   @end_of(at) > at + 1 and @links[at].first_child is none and @links[at].last_child is none

@@ -175,6 +175,21 @@ test "a reader agrees with the model in a book of headings in nested structures"
   compare_with_model(Book.generate_of(edit rng, boxes), edit rng)
 }
 
+fn any_book(edit rng: random.Rng) -> Book {
+  match rng.below(3) {
+    0 => Book.generate(edit rng)
+    1 => Book.generate_of(edit rng, boxes)
+    else => Book.generate_of(edit rng, lists_and_tables)
+  }
+}
+
+test "a reader agrees with the model where a sibling can tell each lost parent" (seed: u64) {
+  var rng = random.new(seed)
+  var book = any_book(edit rng)
+  book.lose_parents(edit rng)
+  compare_with_model(book, edit rng)
+}
+
 fn compare_with_model(book: Book, edit rng: random.Rng) {
   // A player may open just one part of its document, whose notes may be outside that part.
   parents = book.links.filter_map(links => links.parent)
@@ -309,14 +324,6 @@ fn expect_same_times(times: Times, sound: Times) {
   expect_damage_named(times)
   expect times.figures().size == sound.figures().size
   for at, figure in times.figures() { expect figure is none or figure == sound.figures()[at] }
-}
-
-fn any_book(edit rng: random.Rng) -> Book {
-  match rng.below(3) {
-    0 => Book.generate(edit rng)
-    1 => Book.generate_of(edit rng, boxes)
-    else => Book.generate_of(edit rng, lists_and_tables)
-  }
 }
 
 test "however much is lost, an answer is the sound book's or tells of the damage" (seed: u64) {
