@@ -51,8 +51,9 @@ None.
 - A chapter runs from a heading of the level that's asked for, or a higher one, up to the next or the book's end. What comes before the first is a chapter too. A heading that's turned off still divides chapters, but one inside a sidebar, note, producer's note, list or table never does.
 - At the end of the book, and in a book with nothing enabled, the percentage is 100 and there's no chapter.
 - A jump to a percentage lands on the first millisecond where at least that much is behind. The book's whole length and 100% give its end, and anything more is refused with `not_found`.
-- Play stops at a damaged link that it needs, with `broken_link` and the node's id, and no link is guessed. The player can `go_to` any later node, but a book doesn't open if the way to its first phrase is broken.
+- Play stops at a damaged link that it needs, with `broken_link` and the node's id. The player can `go_to` any later node, but a book doesn't open if the way to its first phrase is broken.
 - Playing on out of a node that has children needs its link to its last child, and stepping back out of it needs the link to its first. If that link is lost, `broken_link` names the node that has lost it.
+- A node that has lost its parent link takes the parent of a sibling next to it, if they still link to each other and that sibling has its own. The book then plays as the sound one does, into and out of the node too, and no damage is reported.
 - A bookmark in a node that's missing is refused with `unknown_node`, like any id that the book doesn't have.
 - A move that needs a wrong or missing link is refused. If only the description needs it, the move is made, and its place has `broken_link` and leaves out what couldn't be found. In a book with no later page, every later place has it.
 - A time is left out, and the answer has `broken_link`, if play couldn't get from one end of that stretch to the other. So is a chapter's time if a jump by heading couldn't find that end of it. If several nodes are damaged, one of them is named. The percentage needs both of the book's times, unless nothing is ahead.

@@ -2,7 +2,7 @@
 
 import ./document { Document }
 import ./place { Place }
-import ./sample_books { Book }
+import ./sample_books { Book, Link }
 import ./talkbook { Playback, Reader }
 import ./times { Span }
 
@@ -138,5 +138,34 @@ test "a section that has lost its parent is still in its sidebar, and is turned 
     expect reader.set_enabled(:sidebar, false).brief() == "Z"
     _ = reader.go_to_name("T")
     expect reader.go_to_name("A", 100).brief() == "Z"
+  }
+}
+
+test "a lost parent isn't taken from a sibling whose own is wrong" {
+  var damaged = with_sidebar.losing("inner", :parent)
+  wrong = damaged.id(each("root", "T"))
+  damaged.set_link(damaged.index_of(damaged.id("Q")), :parent, wrong)
+  with Document = damaged {
+    var reader = Reader.open(1, 0)
+    _ = reader.set_enabled(:sidebar, false)
+    for name in ["Q", "A"] { expect reader.go_to_name(name) fails :broken_link(_) }
+  }
+}
+
+test "one sibling is enough to tell a lost parent, even in the middle of others" {
+  lost: Link = each(Link.previous, Link.next)
+  with Document = with_body.losing("body", :parent).losing("body", lost) {
+    var reader = Reader.open(1, 0)
+    expect reader.go_to_name("A", 100).brief() == "A+100"
+  }
+}
+
+test "a lost parent that no sibling can tell is reported" {
+  // If the root's last child has lost its parent too, that damage is met first.
+  (link, named) = each((Link.previous, "body"), (Link.parent, "root"))
+  with Document = with_body.losing("body", :parent).losing("T", :next).losing("E", link) {
+    var reader = Reader.open(1, 0)
+    node = Document.id(named)
+    expect reader.go_to_name("A", 100) fails :broken_link(node)
   }
 }

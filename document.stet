@@ -84,9 +84,30 @@ pub type Problem =
 pub data Node { book: BookId, id: NodeId, links: Neighbors }
 
 pub fn Node.read(book: BookId, id: NodeId) -> Node {
-  links = Document.neighbors(book, id) else fail Problem.unknown_node(id)
+  Node.find(book, id) else fail Problem.unknown_node(id)
+}
+
+// Siblings share a parent, so a node that has lost that link is given a sibling's.
+fn Node.find(book: BookId, id: NodeId) -> Node? {
+  claim if result is some(node) {
+    node.book == book and node.id == id and node.is_as_given()
+  } else {
+    not is_node(book, id)
+  }
+
+  var links = try Document.neighbors(book, id)
+  if links.parent is none and neighbors_of(book, links.previous) is some(previous) {
+    if previous.next == id { links.parent = previous.parent }
+  }
+
+  if links.parent is none and neighbors_of(book, links.next) is some(next) {
+    if next.previous == id { links.parent = next.parent }
+  }
+
   Node { book, id, links }
 }
+
+fn neighbors_of(book: BookId, id: NodeId?) -> Neighbors? { Document.neighbors(book, try id) }
 
 pub spec fn Node.is_as_given(self) -> Bool {
   is_node(@book, @id) and @links == links_of(@book, @id)
@@ -118,16 +139,41 @@ pub fn Node.parent(self) -> Node? {
   parent
 }
 
-// The parent of a node that no walk has led to, so that there's only its own word for it. It's
-// refused unless the parent or a sibling agrees.
+// The parent of a node that no walk has led to, so that nothing has checked the link that names it.
 pub fn Node.confirmed_parent(self) -> Node? {
   parent = try @parent()
-  is_confirmed = parent.links.first_child == @id
-    or parent.links.last_child == @id
-    or parent.is_parent_of(@links.previous)
-    or parent.is_parent_of(@links.next)
-  if not is_confirmed { fail Problem.broken_link(@id) }
+  if not @is_child_of(parent) { fail Problem.broken_link(@id) }
   parent
+}
+
+// One link may be wrong, so the parent or a sibling has to agree with it. These are the links as
+// the player gave them, since a parent that was taken from a sibling would only repeat its word.
+fn Node.is_child_of(self, parent: Node) -> Bool {
+  if parent.links.first_child == @id or parent.links.last_child == @id { return true }
+
+  before = neighbors_of(@book, @links.previous)?.parent
+  after = neighbors_of(@book, @links.next)?.parent
+  if neighbors_of(@book, @id)?.parent is none {
+    return before == after or not parent.passes_over(@id)
+  }
+
+  before == parent.id or after == parent.id
+}
+
+// Whether the links among the node's children hold as far as this id, and leave it out.
+fn Node.passes_over(self, id: NodeId) -> Bool {
+  {
+    var child = @first_child() else return true
+    while child.id < id {
+      decreases u64.max_value() - child.id
+
+      child = child.next() else return @links.last_child == child.id
+    }
+
+    child.id != id
+  } catch :broken_link(_) {
+    false
+  }
 }
 
 // The parent of a node that has no previous sibling. The node may only have lost that link, so it's
@@ -176,18 +222,11 @@ pub fn Node.last_child(self) -> Node? {
   child
 }
 
-fn Node.follow(self, id: NodeId) -> Node {
-  links = Document.neighbors(@book, id) else fail Problem.broken_link(@id)
-  Node { book: @book, id, links }
-}
+fn Node.follow(self, id: NodeId) -> Node { Node.find(@book, id) else fail Problem.broken_link(@id) }
 
 fn Node.is_childless(self) -> Bool { @links.first_child is none and @links.last_child is none }
 
 fn Node.has_child(self, child: Node) -> Bool { @id < child.id and child.links.parent == @id }
-
-fn Node.is_parent_of(self, other: NodeId?) -> Bool {
-  other is some(id) and Document.neighbors(@book, id) is some(links) and links.parent == @id
-}
 
 fn are_adjacent(first: Node, second: Node) -> Bool {
   first.id < second.id

@@ -806,6 +806,7 @@ test "a bookmark isn't called unknown because a parent is lost" {
   var damaged = boxed_text
   orphan = damaged.id(each("inner", "boxed"))
   damaged.links[damaged.index_of(orphan)].parent = none
+  damaged.links[damaged.index_of(orphan)].previous = none  // No sibling can tell its parent.
   with Document = damaged {
     var reader = Reader.open(1, 0)
     expect reader.go_to(damaged.id("boxed"), 0) fails :broken_link(orphan)
