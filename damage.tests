@@ -169,3 +169,23 @@ test "a lost parent that no sibling can tell is reported" {
     expect reader.go_to_name("A", 100) fails :broken_link(node)
   }
 }
+
+const five_chapters = Book.parse(
+  ["1", "2", "3", "4", "5"]
+    .map(n => "section C{n}\n  heading H{n} 1000ms\n  phrase A{n} 3000ms")
+    .join("\n")
+)
+
+test "a whole chapter between two that are missing or damaged can be heard" {
+  with Document = match each(0..3) {
+    0 => five_chapters.without(["C2", "C4"])
+    1 => five_chapters.without(["C2", "C4", "C5"])
+    else => five_chapters.losing("C2", :parent).losing("C4", :parent)
+  } {
+    var reader = Reader.open(1, 0)
+    answer = reader.go_to_name("A3", 100)
+    expect (answer.brief(), answer.heading()) == ("A3+100", "H3")
+    expect reader.previous_phrase().brief() == "H3"
+    if not Document.missing.is_empty() { expect reader.previous_phrase() fails :broken_link(_) }
+  }
+}

@@ -173,6 +173,12 @@ pub fn Book.remove(edit self, at: Int) {
   for inner in at..@end_of(at) { @missing.push_unique(@ids[inner]) }
 }
 
+pub fn Book.without(self, names: [Str]) -> Book {
+  var book = self
+  for name in names { book.remove(@index_of(@id(name))) }
+  book
+}
+
 // Loses a few links, or many, and takes some nodes away. A node may lose several links at once.
 pub fn Book.wear(edit self, edit rng: random.Rng) {
   size = @entries.size
