@@ -205,12 +205,11 @@ pub fn Book.has_witness(self, at: Int) -> Bool {
 
 // Some nodes lose their links to their parents. Each keeps a sibling that has its own.
 pub fn Book.lose_parents(edit self, edit rng: random.Rng) {
-  var families = Set<NodeId>()
-  for at in 0..@links.size {
-    parent = @links[at].parent else continue
-    if rng.below(2) == 0 and @has_witness(at) and not families.has(parent) {
-      families.add(parent)
-      @links[at].parent = none
+  for at in 1..@links.size {
+    if rng.below(2) == 0 { continue }
+    parent = @links[at].parent.take()
+    for other in 1..=at {
+      if @links[other].parent is none and not @has_witness(other) { @links[at].parent = parent }
     }
   }
 }

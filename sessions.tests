@@ -502,16 +502,15 @@ test "a jump that's undone, or two undos, make no difference, even in a damaged 
   }
 }
 
+fn Book.has_clip(self, at: Int) -> Bool { (@entries[at].length_ms else 0) > 0 }
+
 test "all that comes after a damaged node can still be heard" (seed: u64) {
   var rng = random.new(seed)
   book = Book.generate(edit rng)
-  for at, entry in book.entries {
+  for at in 0..book.entries.size {
     var damaged = copy book
     damaged.damage(at, edit rng)
-    inside = book.entries[at + 1..].find_where(other => other.depth <= entry.depth) else continue
-    phrases = book.ids[at + 1 + inside..].filter(
-      id => (book.entries[book.index_of(id)].length_ms else 0) > 0
-    )
+    phrases = book.ids[book.end_of(at)..].filter(id => book.has_clip(book.index_of(id)))
 
     with Document = damaged {
       // A book doesn't open if the way to its first phrase is broken.
@@ -520,6 +519,46 @@ test "all that comes after a damaged node can still be heard" (seed: u64) {
       for id in phrases {
         expect reader.current() is :play(cue) and cue.node == id
         if id != phrases.last() { _ = reader.next_phrase() }
+      }
+    }
+  }
+}
+
+// The node has all its own links, or has lost only a parent that a sibling can tell.
+fn Book.is_whole(self, at: Int, sound: Book) -> Bool {
+  var links = @links[at]
+  if @has_witness(at) { links.parent = sound.links[at].parent }
+  links == sound.links[at] and not @missing.has(@ids[at])
+}
+
+test "whatever else is lost, a whole part can be reached and heard both ways" (seed: u64) {
+  var rng = random.new(seed)
+  for _ in 0..20 {
+    book = Book.generate(edit rng)
+    var damaged = copy book
+    damaged.wear(edit rng)
+    indexes = List.filled_by(book.ids.size, at => at)
+    whole = indexes.filter(at => {
+      indexes.all(outer => not (outer <= at < book.end_of(outer)) or damaged.is_whole(outer, book))
+    })
+
+    with Document = damaged {
+      var reader = Reader.open(1, book.ids[0]) catch :broken_link(_) { continue }
+      for at in whole {
+        id = book.ids[at]
+        if book.has_clip(at) { expect reader.go_to(id, 1) is :play(cue) and cue.node == id }
+
+        inside = indexes[at..book.end_of(at)]
+        phrases = inside.filter(inner => book.has_clip(inner)).map(inner => book.ids[inner])
+        if phrases.is_empty() or not inside.all(inner => whole.has(inner)) { continue }
+        expect reader.go_to(id, 0) is :play(cue) and cue.node == phrases[0]
+        for next in phrases[1..] {
+          expect reader.next_phrase() is :play(cue) and cue.node == next
+        }
+
+        for previous in reverse phrases[..phrases.size - 1] {
+          expect reader.previous_phrase() is :play(cue) and cue.node == previous
+        }
       }
     }
   }
