@@ -189,3 +189,13 @@ test "a whole chapter between two that are missing or damaged can be heard" {
     if not Document.missing.is_empty() { expect reader.previous_phrase() fails :broken_link(_) }
   }
 }
+
+test "a chapter between two missing ones isn't put inside another by a wrong link" {
+  var damaged = five_chapters.without(["C2", "C4"])
+  chapter = damaged.id("C3")
+  damaged.set_link(damaged.index_of(chapter), :parent, damaged.id(each("C1", "A1")))
+  with Document = damaged {
+    var reader = Reader.open(1, 0)
+    expect reader.go_to_name("A3") fails :broken_link(chapter)
+  }
+}

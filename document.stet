@@ -146,18 +146,26 @@ pub fn Node.confirmed_parent(self) -> Node? {
   parent
 }
 
-// One link may be wrong, so the parent or a sibling has to agree with it. These are the links as
-// the player gave them, since a parent that was taken from a sibling would only repeat its word.
+// One link may be wrong, so the parent or a sibling has to agree with it, if any of them can say.
 fn Node.is_child_of(self, parent: Node) -> Bool {
   if parent.links.first_child == @id or parent.links.last_child == @id { return true }
 
+  // These are as the player gave them, since a parent taken from a sibling only repeats its word.
   before = neighbors_of(@book, @links.previous)?.parent
   after = neighbors_of(@book, @links.next)?.parent
   if neighbors_of(@book, @id)?.parent is none {
     return before == after or not parent.passes_over(@id)
   }
 
-  before == parent.id or after == parent.id
+  if before is not none or after is not none { return before == parent.id or after == parent.id }
+
+  // Both siblings are missing, or have lost their parent.
+  @links.previous is not none and @links.next is not none and parent.has_room_for(@id)
+}
+
+// Whether the id lies between the node's first and last child, as far as it still knows them.
+fn Node.has_room_for(self, id: NodeId) -> Bool {
+  not @is_childless() and (@links.first_child else id) <= id <= (@links.last_child else id)
 }
 
 // Whether the links among the node's children hold as far as this id, and leave it out.
