@@ -199,3 +199,34 @@ test "a chapter between two missing ones isn't put inside another by a wrong lin
     expect reader.go_to_name("A3") fails :broken_link(chapter)
   }
 }
+
+const with_table = Book.parse("""
+  table grid
+    row
+      cell A 500ms
+      cell B 500ms
+    row
+      cell C 500ms
+      cell D 500ms
+  phrase Z 1000ms
+  """)
+
+test "a table can be escaped if its last cell is missing" {
+  with Document = with_table.without(["D"]) {
+    var reader = Reader.open(1, 0)
+    if each(true, false) {
+      for name in ["B", "C"] { expect reader.next_phrase().brief() == name }
+      expect reader.next_phrase() fails :broken_link(_)
+    }
+
+    expect reader.escape().brief() == "Z"
+  }
+}
+
+test "a table can be escaped if it has lost its last child" {
+  with Document = with_table.losing("grid", :last_child) {
+    var reader = Reader.open(1, 0)
+    _ = reader.go_to_name(each("A", "D"))
+    expect reader.escape().brief() == "Z"
+  }
+}
