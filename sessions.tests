@@ -564,6 +564,42 @@ test "whatever else is lost, a whole part can be reached and heard both ways" (s
   }
 }
 
+test "nothing that's lost inside a structure hinders escaping it" (seed: u64) {
+  var rng = random.new(seed)
+  book = any_book(edit rng)
+  for at in 1..book.entries.size {
+    if not book.entries[at].kind.is_escapable { continue }
+    var worn = copy book, damaged = copy book
+    worn.wear(edit rng)
+    damaged.links[at].first_child = worn.links[at].first_child
+    damaged.links[at].last_child = worn.links[at].last_child
+    for inner in at + 1..book.end_of(at) {
+      damaged.links[inner] = worn.links[inner]
+      if rng.below(6) == 0 { damaged.remove(inner) }
+    }
+
+    // The listener is in the structure's own text, and not in another one inside it.
+    for inner in at..book.end_of(at) {
+      is_nested = List
+        .filled_by(inner - at, n => at + 1 + n)
+        .any(outer => book.entries[outer].kind.is_escapable and inner < book.end_of(outer))
+      if is_nested or not book.has_clip(inner) { continue }
+
+      answer = with Document = damaged {
+        var reader = Reader.open(1, book.ids[0]) catch :broken_link(_) { break }
+        _ = reader.go_to(book.ids[inner], 0) catch _ { continue }
+        reader.escape()
+      }
+
+      with Document = book {
+        var sound = Reader.open(1, book.ids[0])
+        _ = sound.go_to(book.ids[inner], 0)
+        expect_same(:moved(answer), :moved(sound.escape()))
+      }
+    }
+  }
+}
+
 // A book that has all that's under this one's root several times over.
 fn Book.repeated(self, times: Int) -> Book {
   var entries = copy @entries[..1]
