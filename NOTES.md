@@ -56,6 +56,7 @@ None.
 - Playing on out of a node that has children needs its link to its last child, and stepping back out of it needs the link to its first. If that link is lost, `broken_link` names the node that has lost it.
 - A node that has lost its parent link takes the parent of a sibling next to it, if they still link to each other and that sibling has its own. The book then plays as the sound one does, into and out of the node too, and no damage is reported.
 - A bookmark works if its phrase, and everything that it's inside, have all their own links, whatever else is missing or has lost links.
+- Escaping needs only the way up out of the structure, and on from there.
 - A bookmark in a node that's missing is refused with `unknown_node`, like any id that the book doesn't have.
 - A move that needs a wrong or missing link is refused. If only the description needs it, the move is made, and its place has `broken_link` and leaves out what couldn't be found. In a book with no later page, every later place has it.
 - A time is left out, and the answer has `broken_link`, if play couldn't get from one end of that stretch to the other. So is a chapter's time if a jump by heading couldn't find that end of it. If several nodes are damaged, one of them is named. The percentage needs both of the book's times, unless nothing is ahead.

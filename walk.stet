@@ -198,7 +198,7 @@ pub fn View.last(self, target: Target) -> NodeId? {
   @last_up_to(target, end.id)
 }
 
-// The first target that comes after the node and all that's inside it.
+// The first target that comes after the node and all that's inside it, which may be damaged.
 pub fn View.first_past(self, target: Target, outer: Node) -> NodeId? {
   claim if succeeds and result is some(found) { is_target(self, target, found) }
   claim if is_sound(@book)
@@ -218,21 +218,8 @@ pub fn View.first_past(self, target: Target, outer: Node) -> NodeId? {
       }
   }
 
-  last = @last_inside(outer).id
-  prove every id: NodeId {
-    if is_sound(@book)
-        and @reaches(outer)
-        and is_shown(self, outer.id)
-        and id >= outer.id
-        and is_shown(self, id) {
-      is_under(@book, outer.id, id) == (id <= last)
-    }
-  } by {
-    enclosed_is_under(@book, outer.id, last + 1, id)
-    closed_is_outside(self, outer.id, last, id)
-  }
-
-  @first_after(target, last)
+  next = try @step_past(outer)
+  @first_from(target, next.id)
 }
 
 // Milliseconds of enabled material. This holds the longest clip for every id that there is.
@@ -434,6 +421,15 @@ fn View.step_forward(self, from: Node) -> Node? {
 
   proof enters(self, from.id, from.links.first_child else 0)
   if @is_on(from) and from.first_child() is some(child) { return child }
+  @step_past(from)
+}
+
+// The first node after this one and all that's inside it.
+fn View.step_past(self, from: Node) -> Node? {
+  claim terminates
+  claim if succeeds and result is some(to) {
+    to.id > from.id and if @reaches(from) { @reaches(to) }
+  }
 
   var node = from
   while node.id != @top {
