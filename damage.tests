@@ -230,3 +230,49 @@ test "a table can be escaped if it has lost its last child" {
     expect reader.escape().brief() == "Z"
   }
 }
+
+const short_list = Book.parse("""
+  list
+    caption title 500ms
+    list_item I1 500ms
+    list_item I2 500ms
+  """)
+
+test "a caption doesn't report the damage that an item's number met" {
+  with Document = short_list.losing("I1", :next) {
+    var reader = Reader.open(1, 0)
+    opened = reader.current()
+    expect opened.brief() == "title" and opened.place().broken_link is none
+
+    place = reader.go_to_name("I2").place()
+    expect (place.item, place.broken_link) == (none, Document.id("I2"))
+    expect reader.go_to_name("title") == opened
+  }
+}
+
+test "damage isn't reported for an outer item, whose number is no part of the description" {
+  nested = Book.parse("""
+    list
+      list_item I1 500ms
+      list_item
+        page #1
+        list
+          heading
+          list_item inner 500ms
+    """)
+  with Document = nested.losing("I1", :next) {
+    var reader = Reader.open(1, 0)
+    place = reader.go_to_name("inner").place()
+    expect (place.item, place.broken_link) == (1, none)
+  }
+}
+
+test "a section without either child link is described the same, whichever way it's come to" {
+  with Document = two_sections.losing("S1", :first_child).losing("S1", :last_child) {
+    var reader = Reader.open(1, 0)
+    opened = reader.current()
+    expect opened.brief() == "P2"
+    expect reader.go_to_name("A").heading() == "H1"
+    expect reader.go_to_name("P2") == opened
+  }
+}
