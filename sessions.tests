@@ -176,10 +176,12 @@ test "a reader agrees with the model in a book of headings in nested structures"
 }
 
 fn any_book(edit rng: random.Rng) -> Book {
-  match rng.below(3) {
+  match rng.below(4) {
     0 => Book.generate(edit rng)
     1 => Book.generate_of(edit rng, boxes)
-    else => Book.generate_of(edit rng, lists_and_tables)
+    2 => Book.generate_of(edit rng, lists_and_tables)
+    else =>
+      Book.generate_of(edit rng, [:list, :list_item, :list_item, :row, :cell, :heading, :page])
   }
 }
 
@@ -273,10 +275,13 @@ fn expect_damage_named(times: Times) {
 }
 
 // The answer is the sound book's, except that a place which reports damage may leave out the parts
-// that have to be searched for.
+// that have to be searched for. It has to lack one of them.
 fn expect_same(answer: Outcome, sound: Outcome) {
   if answer is :moved(:play(cue)) and cue.place.broken_link is not none {
     :moved(:play(expected)) = sound else panic("the sound book has no cue here")
+    expect cue.place.heading is none
+      or cue.place.page is none
+      or expected.place != Place { ..cue.place, broken_link: none }
     expect expected == Cue {
       ..cue,
       place: Place {
@@ -465,6 +470,44 @@ test "a heading doesn't depend on the way to its place, even with a damaged link
       var direct = copy opened
       answer = direct.go_to(bookmark.node, 0) catch :broken_link(_) { continue }
       expect answer is :play(other) and other.place.heading == cue.place.heading
+    }
+  }
+}
+
+// The reader at the same place, with nothing left of how it got there. Turning a kind off and on
+// has it find everything again.
+fn Reader.afresh(take self, book: Book) -> Reader {
+  unused = Kind.all.first_where(kind => book.entries.all(entry => entry.kind != kind))
+  for is_on in [false, true] {
+    _ = @set_enabled(unused else panic("every kind is used"), is_on)
+  }
+
+  self
+}
+
+test "a place and its times report the same damage, however the listener got there" (seed: u64) {
+  var rng = random.new(seed)
+  is_worn = each(true, false)
+  for _ in 0..10 {
+    book = any_book(edit rng)
+    var damaged = copy book
+    if is_worn {
+      damaged.wear(edit rng)
+    } else {
+      damaged.damage(rng.below(book.ids.size), edit rng)
+    }
+
+    with Document = damaged {
+      var reader = Reader.open(1, book.ids[0]) catch :broken_link(_) { continue }
+      for _ in 0..40 {
+        var step = Step.generate(edit rng, book)
+        if rng.below(2) == 0 { (step.move, step.offset_ms) = (:go_to, 0) }
+        :moved(answer) = step.attempt(edit reader) else continue
+
+        var fresh = reader.afresh(book)
+        expect answer == fresh.current()
+        expect reader.times(step.small) == fresh.times(step.small)
+      }
     }
   }
 }
