@@ -21,6 +21,7 @@ None.
 15. Undoing twice in a row leaves me where I began.
 16. However many links are lost or nodes are missing, I get the sound book's answer or am told of the damage. The exceptions are a node without either child link, and a reference without its note.
 17. Once the book is open, damage in other chapters never keeps me from a whole one.
+18. Whether a place reports damage doesn't depend on how I got there.
 
 ## Other rules
 - Any kind can be turned off. The book's root is always on, and so is a note while it's being followed, though not the kinds inside it.
@@ -58,7 +59,7 @@ None.
 - A bookmark works if its phrase, and everything that it's inside, have all their own links, whatever else is missing or has lost links.
 - Escaping needs only the way up out of the structure, and on from there.
 - A bookmark in a node that's missing is refused with `unknown_node`, like any id that the book doesn't have.
-- A move that needs a wrong or missing link is refused. If only the description needs it, the move is made, and its place has `broken_link` and leaves out what couldn't be found. In a book with no later page, every later place has it.
+- A move that needs a wrong or missing link is refused. If only the description needs it, the move is made, and its place has `broken_link` and leaves out what couldn't be found. In a book with no later page, every later place has it. Damage that only keeps an outer list's item, or an outer table's row or column, from being counted isn't reported.
 - A time is left out, and the answer has `broken_link`, if play couldn't get from one end of that stretch to the other. So is a chapter's time if a jump by heading couldn't find that end of it. If several nodes are damaged, one of them is named. The percentage needs both of the book's times, unless nothing is ahead.
 - A jump to a time works if play could get from the book's start to the phrase that it lands in. A jump to a percentage needs the whole book's length. Otherwise they're refused with `broken_link`.
 - The time at the very end of the last clip before a lost link belongs to the phrase after the link, so a jump to it is refused with `broken_link`. That's the one exception to rule 12.

@@ -232,7 +232,7 @@ pub fn Node.last_child(self) -> Node? {
 
 fn Node.follow(self, id: NodeId) -> Node { Node.find(@book, id) else fail Problem.broken_link(@id) }
 
-fn Node.is_childless(self) -> Bool { @links.first_child is none and @links.last_child is none }
+pub fn Node.is_childless(self) -> Bool { @links.first_child is none and @links.last_child is none }
 
 fn Node.has_child(self, child: Node) -> Bool { @id < child.id and child.links.parent == @id }
 

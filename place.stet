@@ -46,7 +46,14 @@ pub type Searches = Map<NodeId, Search>
 
 // For each node that the listener is in, the child of each kind that was last counted there.
 pub type Counts = Map<(NodeId, Kind), Count>
-pub data Count { node: NodeId, position: Size? = none, broken_link: NodeId? = none }
+
+// A count that came to a broken link had got back as far as the sibling `reached`.
+pub data Count {
+  node: NodeId,
+  position: Size? = none,
+  broken_link: NodeId? = none,
+  reached: NodeId = 0,
+}
 
 const counted_kinds: [Kind; 3] = [:list_item, :row, :cell]
 
@@ -91,9 +98,17 @@ pub spec fn Place.locates(self, view: View, trail: [Spot]) -> Bool {
 // then got as far as `reached`.
 pub data Search {
   from: NodeId,
+  hollow: NodeId?,
   found: NodeId? = none,
   broken_link: NodeId? = none,
   reached: NodeId = 0,
+}
+
+// The innermost node above the path's first that has lost both its child links. A walk passes over
+// all that's inside one, so a search from outside it says nothing about a place inside.
+pub fn hollow_around(path: [Node]) -> NodeId? {
+  inner = try path.first()
+  path.first_where(node => node.id != inner.id and node.is_childless())?.id
 }
 
 pub fn describe(view: View, trail: [Spot], memo: Memo) -> (Place, Memo) {
@@ -111,7 +126,7 @@ pub fn describe(view: View, trail: [Spot], memo: Memo) -> (Place, Memo) {
   var path = view.path_up(in_book.node)
   (heading, headings) = search_headings(view.for_headings(), in_book.node, path, memo.headings)
   proof open_shares_structures(view.for_headings(), heading.found else 0, in_book.node)
-  page = search(view.for_pages(), :of_kind(:page), in_book.node, memo.page)
+  page = search(view.for_pages(), :of_kind(:page), in_book.node, hollow_around(path), memo.page)
 
   var place = Place { open_notes: trail.size - 1 }, counts: Counts = Map()
   if place.open_notes > 0 { place.inside = :note }
@@ -124,26 +139,30 @@ pub fn describe(view: View, trail: [Spot], memo: Memo) -> (Place, Memo) {
   }
 
   if place.open_notes > 0 { path = view.under(current.scope).path_up(current.node) }
+  var item: Count? = none, row: Count? = none, column: Count? = none
   for node in reverse path {
     invariant if is_sound(view.book) and is_in_book(view, trail) and memo.fits(view) {
       are_unbroken(counts)
+        and (item?.broken_link else row?.broken_link else column?.broken_link) is none
     }
 
     kind = node.kind()
     if kind.is_escapable { place.inside = kind }
-    position = count_in(edit counts, node, memo.counts)
+    count = count_in(edit counts, node, memo.counts)
     match kind {
-      :list => (place.list_depth, place.item) = (place.list_depth + 1, none)
-      :list_item => place.item = position
-      :table => (place.table_depth, place.row, place.column) = (place.table_depth + 1, none, none)
-      :row => (place.row, place.column) = (position, none)
-      :cell => place.column = position
+      :list => (place.list_depth, item) = (place.list_depth + 1, none)
+      :list_item => item = count
+      :table => (place.table_depth, row, column) = (place.table_depth + 1, none, none)
+      :row => (row, column) = (count, none)
+      :cell => column = count
       else => {}
     }
   }
 
-  place.broken_link = heading.broken_link else page.broken_link
-  for _, count in counts { place.broken_link = place.broken_link else count.broken_link }
+  // The other counts are only kept for later, so their damage takes nothing from this place.
+  (place.item, place.row, place.column) = (item?.position, row?.position, column?.position)
+  in_counts = item?.broken_link else row?.broken_link else column?.broken_link
+  place.broken_link = heading.broken_link else page.broken_link else in_counts
 
   (place, Memo { headings, page, counts })
 }
@@ -157,8 +176,8 @@ fn search_headings(view: View, from: NodeId, path: [Node], known: Searches) -> (
     is_heading_at(view, from, result.0)
   }
 
-  layers = open_layers(view, from, path)
-  var heading = Search { from }, searches: Searches = Map(), inner = from
+  (layers, hollow) = (open_layers(view, from, path), hollow_around(path))
+  var heading = Search { from, hollow }, searches: Searches = Map(), inner = from
   for at, top in reverse layers {
     invariant inner == (layers.get(at) else from)
     invariant if is_placed {
@@ -178,7 +197,7 @@ fn search_headings(view: View, from: NodeId, path: [Node], known: Searches) -> (
 
     proof looks_outward(view, inner, top)
     if heading.found is none and heading.broken_link is none {
-      heading = search(view.own_text(top), :of_kind(:heading), inner, known.get(top))
+      heading = search(view.own_text(top), :of_kind(:heading), inner, hollow, known.get(top))
       searches[top] = heading
     } else if known.get(top) is some(unused) {
       searches[top] = unused
@@ -216,7 +235,7 @@ fn open_layers(view: View, id: NodeId, path: [Node]) -> List<NodeId> {
   layers
 }
 
-pub fn search(view: View, target: Target, from: NodeId, last: Search?) -> Search {
+pub fn search(view: View, target: Target, from: NodeId, hollow: NodeId?, last: Search?) -> Search {
   claim if is_under(view.book, view.top, from) {
     succeeds and if is_up_to_date(view, target, last) { is_up_to_date(view, target, result) }
   }
@@ -225,19 +244,19 @@ pub fn search(view: View, target: Target, from: NodeId, last: Search?) -> Search
     result.found == last_target(view, target, from)
   }
 
-  var earliest: NodeId = 0, otherwise = Search { from }
-  if last is some(known) and known.holds_from() <= from {
+  var earliest: NodeId = 0, otherwise = Search { from, hollow }
+  if last is some(known) and known.hollow == hollow and known.holds_from() <= from {
     if from <= known.from { return known }
     (earliest, otherwise) = (known.from, Search { ..known, from })
   }
 
   var reached = from
   {
-    if view.has(target, from) { return Search { from, found: from } }
+    if view.has(target, from) { return Search { from, hollow, found: from } }
     found = view.trace_back(target, from, earliest, edit reached) else return otherwise
-    Search { from, found }
+    Search { from, hollow, found }
   } catch :broken_link(at) {
-    Search { from, broken_link: at, reached }
+    Search { from, hollow, broken_link: at, reached }
   }
 }
 
@@ -246,13 +265,13 @@ fn Search.holds_from(self) -> NodeId { @found else @reached }
 
 // Counts the node if it's an item, a row or a cell. What's known of its siblings of other kinds is
 // kept, so that a page number between two items doesn't make the list be counted again.
-fn count_in(edit counts: Counts, node: Node, known: Counts) -> Size? {
+fn count_in(edit counts: Counts, node: Node, known: Counts) -> Count? {
   claim succeeds
   claim if is_sound(node.book)
       and node.is_as_given()
       and are_unbroken(known)
       and are_unbroken(old counts) {
-    are_unbroken(counts)
+    are_unbroken(counts) and if succeeds { result?.broken_link is none }
   }
 
   (parent, kind) = (try node.links.parent, node.kind())
@@ -261,25 +280,29 @@ fn count_in(edit counts: Counts, node: Node, known: Counts) -> Size? {
   }
 
   if not counted_kinds.has(kind) { return none }
+  last = known.get((parent, kind))
   var count = Count { node: node.id }
-  count.position = ordinal(node, known.get((parent, kind))) catch :broken_link(at) {
+  count.position = ordinal(node, last, edit count.reached) catch :broken_link(at) {
     count.broken_link = at
     none
   }
 
   counts[(parent, kind)] = count
-  count.position
+  count
 }
 
 // The node's position among those of its siblings that are of its kind, counted from 1. Returns
 // none if that's more than a Size holds.
-fn ordinal(node: Node, last: Count?) -> Size? {
+fn ordinal(node: Node, last: Count?, edit reached: NodeId) -> Size? {
   claim terminates
   claim if is_sound(node.book) and node.is_as_given() and last?.broken_link is none { succeeds }
   claim if fails { fails :broken_link(_) }
 
   // The later count came this way, and went on to a broken link.
-  if last is some(later) and later.broken_link is some(at) and at <= node.id <= later.node {
+  if last is some(later)
+      and later.broken_link is some(at)
+      and later.reached <= node.id <= later.node {
+    reached = later.reached
     fail Problem.broken_link(at)
   }
 
@@ -300,10 +323,12 @@ fn ordinal(node: Node, last: Count?) -> Size? {
     decreases if found is some(other) { other.id + 1 } else { 0 }
 
     if last is some(earlier) and earlier.node == sibling.id {
+      reached = earlier.reached
       if earlier.broken_link is some(at) { fail Problem.broken_link(at) }
       return Size.of((try earlier.position) + count)
     }
 
+    reached = sibling.id
     if sibling.kind() == kind { count += 1 }
     found = sibling.previous()
     if found is none { _ = sibling.parent_of_first() }  // A lost link would cut the count short.

@@ -361,7 +361,15 @@ test "however much is lost, an answer is the sound book's or tells of the damage
       }
 
       times = with Document = damaged { reader.times(step.small) }
-      expect_same_times(times, with Document = book { sound.times(step.small) })
+      var expected = with Document = book { sound.times(step.small) }
+
+      // In a followed note, damage can hide that the book's own text has nothing enabled.
+      nothing = Span { behind_ms: 0, ahead_ms: 0 }
+      if expected.book == nothing and expected.note is not none and times.book != nothing {
+        expected.chapter = nothing
+      }
+
+      expect_same_times(times, expected)
     }
   }
 }

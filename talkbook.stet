@@ -47,7 +47,7 @@ pub type Reader {
 }
 
 // The place that the last jump or undo left, whose phrase may be turned off by now. Its memo goes
-// with it, since one from the other place could report damage that was only met there.
+// with it, so that undoing doesn't search what's between the two places.
 data Departure { trail: Trail, memo: Memo }
 
 // This is true of every reader that a caller can have.

@@ -10,7 +10,7 @@ import ./landings {
   chapter_end, chapter_start, divides, first_target, last_target, structure_around,
 }
 import ./moves { Spot, clip_at }
-import ./place { Search, is_up_to_date, search }
+import ./place { Search, hollow_around, is_up_to_date, search }
 import ./rules {
   book_length, elapsed, outside_notes, is_in_book, is_shown, is_sound, is_target, is_under,
   length_of, parent_of, past_all, remaining, time_before, time_from, time_to,
@@ -189,7 +189,7 @@ fn find_chapter(view: View, level: u8, id: NodeId, here: Run, known: Chapter?) -
   }
 
   (text, heading) = (view.for_headings().own_text(view.top), Target.heading_down_to(level))
-  previous = search(text, heading, id, known?.previous)
+  previous = search(text, heading, id, hollow_around(view.path_up(id)), known?.previous)
   next = text.run_from(id, known?.next, heading)
 
   proof finds_edges(view, level, id)
