@@ -1,6 +1,6 @@
 // What the player reveals about a book, and the checks on the links that it gives.
 
-import ./rules { is_node, links_of }
+import ./rules { is_node, is_sound, links_of, parent_of }
 
 // The player's name for an open book. The library only passes it back.
 pub type BookId = u64
@@ -84,6 +84,12 @@ pub type Problem =
 pub data Node { book: BookId, id: NodeId, links: Neighbors }
 
 pub fn Node.read(book: BookId, id: NodeId) -> Node {
+  claim if is_node(book, id) {
+    succeeds and result == Node { book, id, links: links_of(book, id) }
+  } else {
+    fails :unknown_node(id)
+  }
+
   Node.find(book, id) else fail Problem.unknown_node(id)
 }
 
@@ -134,6 +140,16 @@ pub fn Node.note(self) -> NodeId? {
 // missing is checked against the opposite link, so that a walk can't silently leave out a chapter.
 
 pub fn Node.parent(self) -> Node? {
+  claim if @links.parent is some(id) {
+    if id < @id and is_node(@book, id) {
+      succeeds and result == Node { book: @book, id, links: links_of(@book, id) }
+    } else {
+      fails :broken_link(_)
+    }
+  } else {
+    succeeds and result is none
+  }
+
   parent = @follow(try @links.parent)
   if parent.id >= @id { fail Problem.broken_link(@id) }
   parent
@@ -148,6 +164,14 @@ pub fn Node.confirmed_parent(self) -> Node? {
 
 // One link may be wrong, so the parent or a sibling has to agree with it, if any of them can say.
 fn Node.is_child_of(self, parent: Node) -> Bool {
+  claim if is_sound(@book)
+      and @is_as_given()
+      and parent.book == @book
+      and parent.is_as_given()
+      and @links.parent == parent.id {
+    succeeds and result
+  }
+
   if parent.links.first_child == @id or parent.links.last_child == @id { return true }
 
   // These are as the player gave them, since a parent taken from a sibling only repeats its word.
@@ -170,9 +194,17 @@ fn Node.has_room_for(self, id: NodeId) -> Bool {
 
 // Whether the links among the node's children hold as far as this id, and leave it out.
 fn Node.passes_over(self, id: NodeId) -> Bool {
+  spec is_child = is_sound(@book) and @is_as_given() and parent_of(@book, id) == @id
+  claim terminates
+  claim if is_child { succeeds and not result }
+
   {
     var child = @first_child() else return true
     while child.id < id {
+      invariant if is_child {
+        child.book == @book and child.is_as_given() and child.links.parent == @id and child.id <= id
+      }
+
       decreases u64.max_value() - child.id
 
       child = child.next() else return @links.last_child == child.id

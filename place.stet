@@ -140,10 +140,14 @@ pub fn describe(view: View, trail: [Spot], memo: Memo) -> (Place, Memo) {
 
   if place.open_notes > 0 { path = view.under(current.scope).path_up(current.node) }
   var item: Count? = none, row: Count? = none, column: Count? = none
-  for node in reverse path {
+  for at, node in reverse path {
     invariant if is_sound(view.book) and is_in_book(view, trail) and memo.fits(view) {
       are_unbroken(counts)
-        and (item?.broken_link else row?.broken_link else column?.broken_link) is none
+    }
+
+    invariant every key, _ in counts { at < path.size and key.0 < path[at].id }
+    invariant if are_unbroken(counts) {
+      item?.broken_link is none and row?.broken_link is none and column?.broken_link is none
     }
 
     kind = node.kind()
@@ -271,8 +275,13 @@ fn count_in(edit counts: Counts, node: Node, known: Counts) -> Count? {
       and node.is_as_given()
       and are_unbroken(known)
       and are_unbroken(old counts) {
-    are_unbroken(counts) and if succeeds { result?.broken_link is none }
+    are_unbroken(counts)
   }
+
+  // It only adds counts among the node's siblings, and the result is one of them.
+  claim every key, _ in counts { (old counts).has(key) or key.0 == node.links.parent }
+  claim every key, count in old counts { key.0 == node.links.parent or counts.get(key) == count }
+  claim if succeeds and result is some(count) and are_unbroken(counts) { count.broken_link is none }
 
   (parent, kind) = (try node.links.parent, node.kind())
   for other in counted_kinds {

@@ -83,7 +83,7 @@ fn Target.matches(self, node: Node) -> Bool {
 // Whether the node is shown, and is such a target.
 pub fn View.has(self, target: Target, id: NodeId) -> Bool {
   claim if succeeds { result == is_target(self, target, id) }
-  claim if is_sound(@book) and is_under(@book, @top, id) { succeeds }
+  claim if is_under(@book, @top, id) { succeeds }
 
   node = @surface(id)
   @is_on(node) and target.matches(node)
@@ -218,7 +218,19 @@ pub fn View.first_past(self, target: Target, outer: Node) -> NodeId? {
       }
   }
 
-  next = try @step_past(outer)
+  found = @step_past(outer)
+  spec end = if found is some(to) { Int(to.id) } else { past_all() }
+  prove every id: NodeId {
+    if is_sound(@book) and @reaches(outer) and id >= outer.id and is_shown(self, id) {
+      is_under(@book, outer.id, id) == (id < end)
+    }
+  } by {
+    enclosed_is_under(@book, outer.id, end, id)
+    between_is_under(@book, outer.id, found?.id else 0, id)
+    rightmost_has_the_rest(@book, @top, outer.id, id)
+  }
+
+  next = try found
   @first_from(target, next.id)
 }
 
@@ -327,7 +339,7 @@ pub fn View.path_up(self, id: NodeId) -> List<Node> {
     }
   }
 
-  claim if is_sound(@book) and is_under(@book, @top, id) { succeeds }
+  claim if is_under(@book, @top, id) { succeeds }
   claim if succeeds { is_way_up(id, result, @top) and is_under(@book, @top, id) }
 
   var path = List<Node>(), node = Node.read(@book, id)
@@ -381,7 +393,7 @@ fn View.surface(self, id: NodeId) -> Node {
     if @is_on(result) { result.id == id } else { not is_shown(self, id) }
   }
 
-  claim if is_sound(@book) and is_under(@book, @top, id) { succeeds }
+  claim if is_under(@book, @top, id) { succeeds }
   claim if is_sound(@book) and not is_under(@book, @top, id) { fails :unknown_node(id) }
   claim if is_sound(@book) and succeeds { @shows_none(result.id, id) } by {
     if succeeds { closed_shows_none(self, result.id, id) }
@@ -411,6 +423,7 @@ fn View.surface(self, id: NodeId) -> Node {
 
 fn View.step_forward(self, from: Node) -> Node? {
   claim terminates
+  claim if fails { fails :broken_link(_) }
   claim if succeeds and result is some(to) {
     to.id > from.id and if @reaches(from) { @reaches(to) }
   }
@@ -421,14 +434,27 @@ fn View.step_forward(self, from: Node) -> Node? {
 
   proof enters(self, from.id, from.links.first_child else 0)
   if @is_on(from) and from.first_child() is some(child) { return child }
-  @step_past(from)
+
+  next = @step_past(from)
+  proof closed_shows_none(self, from.id, if next is some(to) { to.id } else { past_all() })
+  next
 }
 
 // The first node after this one and all that's inside it.
 fn View.step_past(self, from: Node) -> Node? {
   claim terminates
+  claim if fails { fails :broken_link(_) }
   claim if succeeds and result is some(to) {
     to.id > from.id and if @reaches(from) { @reaches(to) }
+  }
+
+  claim if @reaches(from) and is_sound(@book) {
+    succeeds
+      and if result is some(to) {
+        encloses(@book, from.id, to.id) and to.links.parent is some(parent) and parent < from.id
+      } else {
+        is_rightmost(@book, @top, from.id)
+      }
   }
 
   var node = from
@@ -436,7 +462,7 @@ fn View.step_past(self, from: Node) -> Node? {
     invariant if @reaches(from) { @reaches(node) }
     invariant node.id <= from.id
     invariant if @reaches(from) and is_sound(@book) {
-      encloses(@book, node.id, from.id + 1) and @is_closed(node.id, from.id, past_all())
+      encloses(@book, node.id, from.id + 1) and is_rightmost(@book, node.id, from.id)
     }
 
     decreases node.id
@@ -444,7 +470,6 @@ fn View.step_past(self, from: Node) -> Node? {
     proof can_follow(node)
     if node.next() is some(next) {
       proof crosses(@book, node.id, next.id)
-      proof closed_shows_none(self, from.id, next.id)
       if next.id <= from.id { fail Problem.broken_link(node.id) }
       return next
     }
@@ -453,7 +478,6 @@ fn View.step_past(self, from: Node) -> Node? {
     node = node.parent_of_last() else fail Problem.broken_link(node.id)
   }
 
-  proof closed_shows_none(self, from.id, past_all())
   none
 }
 

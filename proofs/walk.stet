@@ -129,16 +129,15 @@ proof fn enclosed_is_under(book: BookId, outer: NodeId, end: Int, id: NodeId) {
   }
 }
 
-proof fn closed_is_outside(view: View, outer: NodeId, last: NodeId, id: NodeId) {
+// All that comes after a node at the end of `top` is inside that node.
+proof fn rightmost_has_the_rest(book: BookId, top: NodeId, outer: NodeId, id: NodeId) {
   decreases id
-  claim if view.top <= outer <= last < id
-      and view.is_closed(outer, last, past_all())
-      and is_shown(view, id) {
-    not is_under(view.book, outer, id)
+  claim if top <= outer <= id and is_rightmost(book, top, outer) and is_under(book, top, id) {
+    is_under(book, outer, id)
   }
 
-  if parent_of(view.book, id) is some(parent) and parent < id {
-    closed_is_outside(view, outer, last, parent)
+  if parent_of(book, id) is some(parent) and parent < id {
+    rightmost_has_the_rest(book, top, outer, parent)
   }
 }
 
