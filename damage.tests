@@ -276,3 +276,22 @@ test "a section without either child link is described the same, whichever way i
     expect reader.go_to_name("P2") == opened
   }
 }
+
+test "a bookmark in a node that has lost its parent doesn't go over all the siblings before it" {
+  var damaged = Book.parse("heading 100ms\npage 100ms\nphrase 100ms\n".repeat(100))
+  for at in [298, 299] { damaged.set_link(at, :parent, none) }
+  with Document = damaged {
+    var reader = Reader.open(1, 0)
+    _ = reader.go_to(damaged.ids[297], 0)
+    asked = Document.neighbors.calls.size
+    expect reader.go_to(damaged.ids[298], 0) is :play(cue) and cue.node == damaged.ids[298]
+    expect Document.neighbors.calls.size - asked < 60
+  }
+}
+
+test "a lost parent is told by a sibling that has lost its own other link" {
+  with Document = five_chapters.losing("C3", :parent).losing("C3", :next).losing("C2", :previous) {
+    var reader = Reader.open(1, 0)
+    expect reader.go_to_name("A3", 100).brief() == "A3+100"
+  }
+}

@@ -157,34 +157,49 @@ pub fn Node.parent(self) -> Node? {
 
 // The parent of a node that no walk has led to, so that nothing has checked the link that names it.
 pub fn Node.confirmed_parent(self) -> Node? {
+  claim if is_sound(@book) and @is_as_given() { succeeds }
+
   parent = try @parent()
-  if not @is_child_of(parent) { fail Problem.broken_link(@id) }
+  has_own_link = neighbors_of(@book, @id)?.parent is not none
+  is_confirmed = if has_own_link { @link_stands(parent) } else { @sibling_link_stands(parent) }
+  if not is_confirmed { fail Problem.broken_link(@id) }
   parent
 }
 
 // One link may be wrong, so the parent or a sibling has to agree with it, if any of them can say.
-fn Node.is_child_of(self, parent: Node) -> Bool {
-  claim if is_sound(@book)
-      and @is_as_given()
-      and parent.book == @book
-      and parent.is_as_given()
-      and @links.parent == parent.id {
-    succeeds and result
-  }
+fn Node.link_stands(self, parent: Node) -> Bool {
+  if parent.has_at_edge(@id) { return true }
 
-  if parent.links.first_child == @id or parent.links.last_child == @id { return true }
-
-  // These are as the player gave them, since a parent taken from a sibling only repeats its word.
-  before = neighbors_of(@book, @links.previous)?.parent
-  after = neighbors_of(@book, @links.next)?.parent
-  if neighbors_of(@book, @id)?.parent is none {
-    return before == after or not parent.passes_over(@id)
-  }
-
+  (before, after) = @parents_of_siblings()
   if before is not none or after is not none { return before == parent.id or after == parent.id }
 
   // Both siblings are missing, or have lost their parent.
   @links.previous is not none and @links.next is not none and parent.has_room_for(@id)
+}
+
+// The same for a parent that was taken from a sibling. If nothing near agrees with that sibling, it
+// may only have lost links too, so the parent's other children decide.
+fn Node.sibling_link_stands(self, parent: Node) -> Bool {
+  (before, after) = @parents_of_siblings()
+  if parent.has_at_edge(@id) or before == after { return true }
+
+  for link in [@links.previous, @links.next] {
+    if link is some(id) and Document.neighbors(@book, id) is some(links) {
+      sibling = Node { book: @book, id, links }
+      if links.parent == parent.id and sibling.link_stands(parent) { return true }
+    }
+  }
+
+  not parent.passes_over(@id)
+}
+
+// These are as the player gave them, since a parent that's taken from a node only repeats its word.
+fn Node.parents_of_siblings(self) -> (NodeId?, NodeId?) {
+  (neighbors_of(@book, @links.previous)?.parent, neighbors_of(@book, @links.next)?.parent)
+}
+
+fn Node.has_at_edge(self, id: NodeId) -> Bool {
+  @links.first_child == id or @links.last_child == id
 }
 
 // Whether the id lies between the node's first and last child, as far as it still knows them.

@@ -710,14 +710,16 @@ test "each further stretch of a book adds the same work, in either direction" (s
 // Which of a pattern's copies have lost a link.
 type Loss = early | late | everywhere
 
-// The same work, with questions, in a book where one of the pattern's nodes has lost one of its
-// five links. Where a step is refused, the listener goes past the damage by a bookmark.
-fn work_past_damage(pattern: Book, times: Int, off: Kind, loss: Loss, at: Int, link: Link) -> Int {
+// The same work, with questions, in a book where some of the pattern's nodes have lost these
+// links. Where a step is refused, the listener goes past the damage by a bookmark.
+fn work_past_damage(pattern: Book, times: Int, off: Kind, loss: Loss, lost: [(Int, Link)]) -> Int {
   book = pattern.repeated(times)
   var damaged = copy book
   for nth in 0..times {
     if loss == :everywhere or nth == (if loss == :early { 1 } else { times - 2 }) {
-      damaged.set_link(at + nth * (pattern.entries.size - 1), link, none)
+      for (at, link) in lost {
+        damaged.set_link(at + nth * (pattern.entries.size - 1), link, none)
+      }
     }
   }
 
@@ -764,7 +766,12 @@ test "each further stretch adds the same work in a damaged book too" (seed: u64)
   if pattern.entries.size == 1 { return }
 
   off = pattern.entries[rng.below(pattern.entries.size)].kind
-  (loss, at, link) = (Loss.all[rng.below(3)], 1 + rng.below(pattern.entries.size - 1), rng.below(5))
-  work = [5, 6, 7].map(times => work_past_damage(pattern, times, off, loss, at, Link.all[link]))
+  loss = Loss.all[rng.below(3)]
+  var lost = List<(Int, Link)>()
+  for _ in 0..=rng.below(4) {
+    lost.push((1 + rng.below(pattern.entries.size - 1), Link.all[rng.below(5)]))
+  }
+
+  work = [5, 6, 7].map(times => work_past_damage(pattern, times, off, loss, lost))
   expect work[2] - work[1] == work[1] - work[0]
 }
