@@ -297,9 +297,54 @@ static void *many_chapters(void *unused) {
   return unused;
 }
 
+// A body that has lost its parent, between a title and a last sentence. It holds tables, each of
+// which has lost its last child.
+static void *damaged_tables(void *unused) {
+  enum { TABLES = 1000, ROWS = SIZE / TABLES / 2, BODY = 2 };
+  Book book = new_book();
+  add(&book, 1, talkbook_Kind_heading, 3000);
+  add(&book, 1, talkbook_Kind_section, 0);
+  for (int table = 0; table < TABLES; table++) {
+    add(&book, 2, talkbook_Kind_table, PHRASE_MS);
+    for (int row = 1; row < ROWS; row++) {
+      add(&book, 3, talkbook_Kind_row, 0);
+      add(&book, 4, talkbook_Kind_cell, 500);
+    }
+  }
+  add(&book, 1, talkbook_Kind_phrase, PHRASE_MS);
+
+  book_link(&book);
+  book.nodes[BODY].neighbors.parent.is_some = false;
+  for (size_t id = 0; id < book.size; id++) {
+    if (book.nodes[id].kind == talkbook_Kind_table) book.nodes[id].neighbors.last_child.is_some = false;
+  }
+
+  talkbook_ReaderOrProblem opened = talkbook_Reader_open((uintptr_t)&book, 0);
+  CHECK(opened.kind == talkbook_ReaderOrProblem_ok);
+  talkbook_Reader reader = opened.ok;
+  uint64_t table = cue(talkbook_Reader_go_to(&reader, BODY, 0)).node;
+  for (int nth = 0; nth < TABLES; nth++) {
+    for (int row = 1; row < ROWS; row++) {
+      CHECK(cue(talkbook_Reader_next_phrase(&reader)).place.row.value == row);
+      CHECK(is_span(times(&reader, 1).book, nth == 0 ? 3000 + PHRASE_MS + (row - 1) * 500 : -1, -1));
+    }
+    talkbook_PlaybackOrProblem answer = talkbook_Reader_next_phrase(&reader);
+    CHECK(answer.kind == talkbook_PlaybackOrProblem_failed && answer.failed.kind == talkbook_Problem_broken_link);
+    CHECK(answer.failed.broken_link == table);
+
+    table += 2 * ROWS - 1;
+    CHECK(cue(talkbook_Reader_escape(&reader)).node == table);
+    CHECK(book.questions < 100 * book.size);
+  }
+  CHECK(is_end(talkbook_Reader_next_phrase(&reader)));
+  talkbook_drop_Reader(&reader);
+  free(book.nodes);
+  return unused;
+}
+
 // The books are read at the same time, on threads with small stacks.
 int main(void) {
-  void *(*checks[])(void *) = {textbook, one_long_list, deep_lists, many_sidebars, many_references, many_chapters};
+  void *(*checks[])(void *) = {textbook, one_long_list, deep_lists, many_sidebars, many_references, many_chapters, damaged_tables};
   enum { COUNT = sizeof checks / sizeof *checks };
   pthread_t threads[COUNT];
   pthread_attr_t attributes;
