@@ -106,7 +106,7 @@ pub data Search {
 
 // The innermost node above the path's first that has lost both its child links. A walk passes over
 // all that's inside one, so a search from outside it says nothing about a place inside.
-pub fn hollow_around(path: [Node]) -> NodeId? {
+fn hollow_around(path: [Node]) -> NodeId? {
   inner = try path.first()
   path.first_where(node => node.id != inner.id and node.is_childless())?.id
 }

@@ -10,6 +10,8 @@ pub fn is_node(book: BookId, id: NodeId) -> Bool { Document.neighbors(book, id) 
 // A node that has lost its parent has that of a sibling, if the two still link to each other. So a
 // book with no other damage counts as sound.
 pub fn links_of(book: BookId, id: NodeId) -> Neighbors {
+  claim is_node(book, id) or result == Neighbors {}
+
   links = given_links(book, id)
   if links.parent is not none { return links }
 

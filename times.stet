@@ -10,7 +10,7 @@ import ./landings {
   chapter_end, chapter_start, divides, first_target, last_target, structure_around,
 }
 import ./moves { Spot, clip_at }
-import ./place { Search, hollow_around, is_up_to_date, search }
+import ./place { Search, is_up_to_date, search }
 import ./rules {
   book_length, elapsed, outside_notes, is_in_book, is_shown, is_sound, is_target, is_under,
   length_of, parent_of, past_all, remaining, time_before, time_from, time_to,
@@ -92,8 +92,9 @@ data Mark { node: NodeId, left_ms: i128 where -(1 << 32) <= it <= 1 << 96, stop:
 
 type Figure = known(i128) | damaged(NodeId)
 
-// Nothing is changed until all that can fail has been done.
-pub fn Timings.measure(edit self, view: View, trail: [Spot], level: u8) -> Times {
+// `hollow` is what the description found for the trail's first spot. Nothing is changed until all
+// that can fail has been done.
+pub fn Timings.measure(edit self, view: View, trail: [Spot], hollow: NodeId?, level: u8) -> Times {
   claim terminates
   claim if fails { identical(self, old self) }
   claim if is_in_book(view, trail) and (old self).fits(view) {
@@ -117,7 +118,7 @@ pub fn Timings.measure(edit self, view: View, trail: [Spot], level: u8) -> Times
 
   var chapter: Chapter? = none
   if trail.first() is some(spot) and in_book != Span { behind_ms: 0, ahead_ms: 0 } {
-    found = find_chapter(view, level, spot.node, book.here, @chapters.get(level))
+    found = find_chapter(view, level, spot.node, hollow, book.here, @chapters.get(level))
     times.chapter = span(edit damage, found.behind(now), found.ahead(view, now))
     proof is_in_chapter(view, level, spot)
     prove if is_exact {
@@ -180,7 +181,14 @@ fn measure_text(
 
 // Only a heading in the book's own text divides chapters. A walk from an edge that isn't found
 // stays where it was, so that it doesn't have far to go when the next one is.
-fn find_chapter(view: View, level: u8, id: NodeId, here: Run, known: Chapter?) -> Chapter {
+fn find_chapter(
+  view: View,
+  level: u8,
+  id: NodeId,
+  hollow: NodeId?,
+  here: Run,
+  known: Chapter?,
+) -> Chapter {
   claim terminates
   claim if is_under(view.book, view.top, id)
       and here.fits(view, none)
@@ -189,7 +197,7 @@ fn find_chapter(view: View, level: u8, id: NodeId, here: Run, known: Chapter?) -
   }
 
   (text, heading) = (view.for_headings().own_text(view.top), Target.heading_down_to(level))
-  previous = search(text, heading, id, hollow_around(view.path_up(id)), known?.previous)
+  previous = search(text, heading, id, hollow, known?.previous)
   next = text.run_from(id, known?.next, heading)
 
   proof finds_edges(view, level, id)

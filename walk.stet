@@ -133,6 +133,7 @@ pub fn View.trace_back(
   edit reached: NodeId,
 ) -> NodeId? {
   claim terminates
+  claim if is_under(@book, @top, id) and fails { fails :broken_link(_) }
   claim if succeeds and result is some(found) {
     earliest <= found < id and is_target(self, target, found)
   }
@@ -151,6 +152,7 @@ pub fn View.trace_back(
   }
 
   var node = @surface(id)
+  proof can_match(self, target, node)
   loop {
     invariant @reaches(node) and node.id <= id
     invariant if is_sound(@book) {
@@ -164,6 +166,7 @@ pub fn View.trace_back(
     reached = node.id
     node = try @step_back(node)
     if node.id < earliest { return none }
+    proof can_match(self, target, node)
     if @is_on(node) and target.matches(node) { return node.id }
   }
 }
@@ -406,7 +409,7 @@ fn View.surface(self, id: NodeId) -> Node {
     invariant if is_shown(self, node.id) { @reaches(surface) }
     invariant if is_shown(self, id) { is_shown(self, node.id) }
     invariant surface.id == id or not (@is_on(surface) or is_shown(self, id))
-    invariant if is_under(@book, @top, id) { is_under(@book, @top, node.id) }
+    invariant is_under(@book, @top, id) == is_under(@book, @top, node.id)
     invariant if is_sound(@book) {
       encloses(@book, node.id, id) and encloses(@book, surface.id, id)
     }
@@ -482,6 +485,7 @@ fn View.step_past(self, from: Node) -> Node? {
 }
 
 fn View.step_back(self, from: Node) -> Node? {
+  claim if fails { fails :broken_link(_) }
   claim if @reaches(from) and succeeds and result is some(to) { @reaches(to) and to.id < from.id }
   claim if @reaches(from) and is_sound(@book) {
     succeeds and if result is some(to) { @shows_none(to.id, from.id) } else { from.id == @top }
@@ -502,6 +506,7 @@ fn View.step_back(self, from: Node) -> Node? {
 // The last node that a walk through this one comes to.
 fn View.last_inside(self, outer: Node) -> Node {
   claim terminates
+  claim if fails { fails :broken_link(_) }
   claim if succeeds and @reaches(outer) { @reaches(result) }
   claim if @reaches(outer) and is_sound(@book) {
     succeeds
