@@ -1,7 +1,8 @@
 # Notes
 
 ## Open questions
-None.
+- Should rule 18 hold where a wrong link is matched by other damage, as when two siblings link to each other past a third? It holds for any number of lost links and missing nodes, and for one wrong link. Keeping it there too would have a bookmark go over all that's between the two places, even in a sound book, so I left it.
+- Does `unknown_node` count as being told of the damage, in rule 16? It's what a bookmark in a missing node gets, since that id looks like any other that the book doesn't have.
 
 ## Rules that must always hold
 1. If I just listen, I hear every enabled phrase once, in reading order.
@@ -32,7 +33,7 @@ None.
 - If the place that a note was entered from is turned off before the note ends, play goes on at the next enabled phrase after that place.
 - A reference can be followed from the rest of its own paragraph, heading, item or cell, but not from a list or other block inside that, and not while references are off. One whose note is missing or silent is refused, and play can go on.
 - A silent reference doesn't go with any phrase if the nearest one before it is in another block, such as a list inside its paragraph.
-- A silent reference after a sentence's spoken page number goes with the page number, even if the narrator read it in the sentence's own clip.
+- A silent reference after a sentence's spoken page or line number goes with that number, even if the narrator read it in the sentence's own clip.
 - A spoken reference is playing while any phrase in it is, however deep. Until it ends, no silent reference counts before play has passed it.
 - `follow_note` looks ahead as far as the next phrase or the block's end, and is refused with `broken_link` if that stretch is damaged.
 - Notes may be followed from notes to any depth, even in a circle.
@@ -53,15 +54,11 @@ None.
 - A chapter runs from a heading of the level that's asked for, or a higher one, up to the next or the book's end. What comes before the first is a chapter too. A heading that's turned off still divides chapters, but one inside a sidebar, note, producer's note, list or table never does.
 - At the end of the book, and in a book with nothing enabled, the percentage is 100 and there's no chapter.
 - A jump to a percentage lands on the first millisecond where at least that much is behind. The book's whole length and 100% give its end, and anything more is refused with `not_found`.
-- Play stops at a damaged link that it needs, with `broken_link` and the node's id. The player can `go_to` any later node, but a book doesn't open if the way to its first phrase is broken.
-- Playing on out of a node that has children needs its link to its last child, and stepping back out of it needs the link to its first. If that link is lost, `broken_link` names the node that has lost it.
-- A node that has lost its parent link takes the parent of a sibling next to it, if they still link to each other and that sibling has its own. The book then plays as the sound one does, into and out of the node too, and no damage is reported.
-- A bookmark works if its phrase, and everything that it's inside, have all their own links, whatever else is missing or has lost links.
-- Escaping needs only the way up out of the structure, and on from there.
-- A bookmark in a node that's missing is refused with `unknown_node`, like any id that the book doesn't have.
+- Play stops at a damaged link that it needs, with `broken_link` and the node's id. The player can `go_to` past it, but a book doesn't open if the way to its first phrase is broken.
+- If a node can't be left because it has lost its link to its first or last child, `broken_link` names that node.
 - A move that needs a wrong or missing link is refused. If only the description needs it, the move is made, and its place has `broken_link` and leaves out what couldn't be found. In a book with no later page, every later place has it. Damage that only keeps an outer list's item, or an outer table's row or column, from being counted isn't reported.
 - A time is left out, and the answer has `broken_link`, if play couldn't get from one end of that stretch to the other. So is a chapter's time if a jump by heading couldn't find that end of it. If several nodes are damaged, one of them is named. The percentage needs both of the book's times, unless nothing is ahead.
 - A jump to a time works if play could get from the book's start to the phrase that it lands in. A jump to a percentage needs the whole book's length. Otherwise they're refused with `broken_link`.
 - The time at the very end of the last clip before a lost link belongs to the phrase after the link, so a jump to it is refused with `broken_link`. That's the one exception to rule 12.
-- Links that are damaged to match may go unnoticed, by play and by times alike, as when a section has lost both its first and its last child, and looks empty. So may a reference to the wrong node.
+- A node that has lost both its child links looks empty, and may go unnoticed by play and by times alike. So may a wrong link that other damage matches, and a reference to the wrong node.
 - A reference may point to a node of any kind, which is then played as its note.

@@ -252,16 +252,17 @@ test "only an enabled phrase comes between a silent reference and its sentence" 
   }
 }
 
-test "a silent reference after a sentence's spoken page number goes with that number" {
+test "a silent reference after a sentence's spoken page or line number goes with that number" {
+  kind = each(Kind.page, Kind.line_number)
   with Document = with_notes("""
     paragraph
       phrase a 3000ms
-        page number 500ms
+        {kind.name} number 500ms
         note_reference ->1
     """) {
     expect notes_at("a number") == "- n1"
     var reader = reader_at("a")
-    _ = reader.set_enabled(:page, false)
+    _ = reader.set_enabled(kind, false)
     expect reader.follow_note().brief() == "n1"
   }
 }
