@@ -295,3 +295,13 @@ test "a lost parent is told by a sibling that has lost its own other link" {
     expect reader.go_to_name("A3", 100).brief() == "A3+100"
   }
 }
+
+test "a whole chapter can be heard between a missing one and one whose parent is wrong" {
+  var damaged = five_chapters.without(["C4"])
+  damaged.set_link(damaged.index_of(damaged.id("C2")), :parent, damaged.id(each("C1", "A1", "C5")))
+  with Document = damaged {
+    var reader = Reader.open(1, 0)
+    expect reader.go_to_name("A3", 100).brief() == "A3+100"
+    expect reader.go_to_name("A2") fails :broken_link(_)
+  }
+}

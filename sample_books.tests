@@ -192,6 +192,17 @@ pub fn Book.wear(edit self, edit rng: random.Rng) {
   }
 }
 
+// Gives some nodes a wrong parent, and takes some away.
+pub fn Book.mix_up_parents(edit self, edit rng: random.Rng) {
+  for at in 1..@entries.size {
+    match rng.below(8) {
+      0 => @remove(at)
+      1 | 2 => @links[at].parent = @random_id(edit rng)
+      else => {}
+    }
+  }
+}
+
 // Whether a sibling still links to the node and it to that sibling, and the sibling has its parent.
 pub fn Book.has_witness(self, at: Int) -> Bool {
   links = @links[at]

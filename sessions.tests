@@ -578,16 +578,17 @@ test "all that comes after a damaged node can still be heard" (seed: u64) {
 // The node has all its own links, or has lost only a parent that a sibling can tell.
 fn Book.is_whole(self, at: Int, sound: Book) -> Bool {
   var links = @links[at]
-  if @has_witness(at) { links.parent = sound.links[at].parent }
+  if links.parent is none and @has_witness(at) { links.parent = sound.links[at].parent }
   links == sound.links[at] and not @missing.has(@ids[at])
 }
 
-test "whatever else is lost, a whole part can be reached and heard both ways" (seed: u64) {
+test "whatever else is damaged, a whole part can be reached and heard both ways" (seed: u64) {
   var rng = random.new(seed)
+  is_worn = each(true, false)
   for _ in 0..20 {
     book = Book.generate(edit rng)
     var damaged = copy book
-    damaged.wear(edit rng)
+    if is_worn { damaged.wear(edit rng) } else { damaged.mix_up_parents(edit rng) }
     indexes = List.filled_by(book.ids.size, at => at)
     whole = indexes.filter(at => {
       indexes.all(outer => not (outer <= at < book.end_of(outer)) or damaged.is_whole(outer, book))
