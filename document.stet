@@ -169,15 +169,24 @@ pub fn Node.confirmed_parent(self) -> Node? {
   parent
 }
 
-// One link may be wrong, so the parent or a sibling has to agree with it, if any of them can say.
+// The link may be wrong, so the parent or a sibling has to agree with it, unless both siblings are
+// damaged themselves.
 fn Node.link_stands(self, parent: Node) -> Bool {
   if parent.has_at_edge(@id) { return true }
 
   (before, after) = @parents_of_siblings()
-  if before is not none or after is not none { return before == parent.id or after == parent.id }
+  if before == parent.id or after == parent.id { return true }
 
-  // Both siblings are missing, or have lost their parent.
-  @links.previous is not none and @links.next is not none and parent.has_room_for(@id)
+  @links.previous is not none
+    and @links.next is not none
+    and parent.has_room_for(@id)
+    and not (@is_nearer(before, parent) or @is_nearer(after, parent))
+}
+
+// Of two nodes that both have room for this one, the outer can't be its parent.
+fn Node.is_nearer(self, rival: NodeId?, parent: Node) -> Bool {
+  id = rival else return false
+  id > parent.id and Node.find(@book, id) is some(node) and node.has_room_for(@id)
 }
 
 // The same for a parent that was taken from a sibling. If nothing near agrees with that sibling, it
