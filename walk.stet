@@ -152,7 +152,6 @@ pub fn View.trace_back(
   }
 
   var node = @surface(id)
-  proof can_match(self, target, node)
   loop {
     invariant @reaches(node) and node.id <= id
     invariant if is_sound(@book) {
@@ -166,7 +165,6 @@ pub fn View.trace_back(
     reached = node.id
     node = try @step_back(node)
     if node.id < earliest { return none }
-    proof can_match(self, target, node)
     if @is_on(node) and target.matches(node) { return node.id }
   }
 }
@@ -408,7 +406,6 @@ fn View.surface(self, id: NodeId) -> Node {
     invariant node.book == @book and node.is_as_given()
     invariant if is_shown(self, node.id) { @reaches(surface) }
     invariant if is_shown(self, id) { is_shown(self, node.id) }
-    invariant surface.id == id or not (@is_on(surface) or is_shown(self, id))
     invariant is_under(@book, @top, id) == is_under(@book, @top, node.id)
     invariant if is_sound(@book) {
       encloses(@book, node.id, id) and encloses(@book, surface.id, id)
@@ -416,7 +413,6 @@ fn View.surface(self, id: NodeId) -> Node {
 
     decreases node.id
 
-    proof can_follow(node)
     if not @is_on(node) { surface = node }
     node = node.parent() else fail Problem.unknown_node(id)
   }
@@ -472,7 +468,6 @@ fn View.step_past(self, from: Node) -> Node? {
 
     proof can_follow(node)
     if node.next() is some(next) {
-      proof crosses(@book, node.id, next.id)
       if next.id <= from.id { fail Problem.broken_link(node.id) }
       return next
     }
@@ -493,7 +488,6 @@ fn View.step_back(self, from: Node) -> Node? {
 
   // Nothing that's shown lies between a first child and its parent.
   proof enters(self, from.links.parent else 0, from.id)
-  proof crosses(@book, from.links.previous else 0, from.id)
   if from.id == @top { return none }
 
   previous = from.previous() else return from.parent_of_first()

@@ -91,11 +91,6 @@ proof fn climbs(book: BookId, id: NodeId, parent: NodeId) {
   claim if is_sound(book) and parent_of(book, id) == parent { encloses(book, parent, id + 1) }
 }
 
-// What its link to its next sibling says about the nodes between them.
-proof fn crosses(book: BookId, id: NodeId, next: NodeId) {
-  claim if is_sound(book) and links_of(book, id).next == next { encloses(book, id, next) }
-}
-
 // Nothing comes between a node and its first child.
 proof fn enters(view: View, id: NodeId, child: NodeId) {
   claim if is_sound(view.book)
