@@ -1,9 +1,5 @@
 # Notes
 
-## Open questions
-- Should rule 18 hold where a wrong link is matched by other damage, as when two siblings link to each other past a third? It holds for any number of lost links and missing nodes, and for one wrong link. Keeping it there too would have a bookmark go over all that's between the two places, even in a sound book, so I left it.
-- Does `unknown_node` count as being told of the damage, in rule 16? It's what a bookmark in a missing node gets, since that id looks like any other that the book doesn't have.
-
 ## Rules that must always hold
 1. If I just listen, I hear every enabled phrase once, in reading order.
 2. I never hear a kind that I've turned off, apart from a note that I ask for.
@@ -11,18 +7,14 @@
 4. Rewinding takes me back by exactly that much enabled material, and stops at the book's start.
 5. A move that can't be made doesn't lose my place.
 6. A damaged book never hangs or crashes my player.
-7. If a link in the book is lost, I'm told, and I don't silently miss what it led to.
-8. Once the book is open, damage in one chapter doesn't keep me from the ones after it.
+7. However many links are lost or nodes are missing, I get the sound book's answer or am told of the damage. I don't silently miss what a lost link led to, and I'm never told a time that silently leaves out a damaged part. The exceptions are a node without either child link, and a reference without its note. A bookmark in a missing node is refused with `unknown_node`, which counts as being told.
+8. Once the book is open, damage in other chapters never keeps me from a whole one, or from any that comes after them.
 9. With references on, when just one is read as a part of the sentence that I'm hearing, the note that I get is that reference's.
-10. I'm never told that I'm under the heading of a sidebar or other structure that has ended, and my heading doesn't depend on how I got to the place.
-11. The time left that I'm told is, to the millisecond, what I'd hear if I just listened on from my place in the book's own text, however I got there and whatever I've turned on or off.
-12. If I go to the time that I was told, with the same kinds on, I'm at that very moment of the book again.
-13. I'm never told a time that silently leaves out a damaged part.
-14. If I undo a jump straight away, I'm where I was, and the book plays on as if I had never jumped.
-15. Undoing twice in a row leaves me where I began.
-16. However many links are lost or nodes are missing, I get the sound book's answer or am told of the damage. The exceptions are a node without either child link, and a reference without its note.
-17. Once the book is open, damage in other chapters never keeps me from a whole one.
-18. Whether a place reports damage doesn't depend on how I got there.
+10. I'm never told that I'm under the heading of a sidebar or other structure that has ended.
+11. My heading doesn't depend on how I got to the place. Nor does whether the place reports damage, with any number of lost links and missing nodes, or with one wrong link.
+12. The time left that I'm told is, to the millisecond, what I'd hear if I just listened on from my place in the book's own text, however I got there and whatever I've turned on or off.
+13. If I go to the time that I was told, with the same kinds on, I'm at that very moment of the book again. The one exception is the very end of the last clip before a lost link.
+14. If I undo a jump straight away, or undo twice in a row, I'm where I began. After such a jump, the book plays on as if I had never made it.
 
 ## Other rules
 - Any kind can be turned off. The book's root is always on, and so is a note while it's being followed, though not the kinds inside it.
@@ -59,6 +51,6 @@
 - A move that needs a wrong or missing link is refused. If only the description needs it, the move is made, and its place has `broken_link` and leaves out what couldn't be found. In a book with no later page, every later place has it. Damage that only keeps an outer list's item, or an outer table's row or column, from being counted isn't reported.
 - A time is left out, and the answer has `broken_link`, if play couldn't get from one end of that stretch to the other. So is a chapter's time if a jump by heading couldn't find that end of it. If several nodes are damaged, one of them is named. The percentage needs both of the book's times, unless nothing is ahead.
 - A jump to a time works if play could get from the book's start to the phrase that it lands in. A jump to a percentage needs the whole book's length. Otherwise they're refused with `broken_link`.
-- The time at the very end of the last clip before a lost link belongs to the phrase after the link, so a jump to it is refused with `broken_link`. That's the one exception to rule 12.
+- The time at the very end of the last clip before a lost link belongs to the phrase after the link, so a jump to it is refused with `broken_link`.
 - A node that has lost both its child links looks empty, and may go unnoticed by play and by times alike. So may a wrong link that other damage matches, and a reference to the wrong node.
 - A reference may point to a node of any kind, which is then played as its note.
