@@ -1,6 +1,7 @@
 // Books that have lost several links, or whole parts.
 
 import ./document { Document }
+import ./listening { brief, heading_of, place_of }
 import ./place { Place }
 import ./sample_books { Book, Link }
 import ./talkbook { Playback, Reader }
@@ -21,23 +22,6 @@ const two_sections = Book.parse("""
 
 with Document = two_sections
 
-// A phrase's name, with the offset if there is one, as in "A+250".
-fn Playback.brief(self) -> Text {
-  :play(cue) = self else return "end"
-  name = Document.name(cue.node)
-  if cue.offset_ms == 0 { name } else { "{name}+{cue.offset_ms}" }
-}
-
-fn Playback.place(self) -> Place {
-  :play(cue) = self else panic("the end of the book has no place")
-  cue.place
-}
-
-// The name of the heading that a cue is under, or "-" if it has none.
-fn Playback.heading(self) -> Text {
-  @place().heading.map(found => Document.name(found.node)) else "-"
-}
-
 fn Reader.go_to_name(edit self, name: Str, offset_ms: u32 = 0) -> Playback {
   @go_to(Document.id(name), offset_ms)
 }
@@ -50,14 +34,14 @@ test "the rest of a section isn't passed over because both links to it are lost"
     expect reader.times(1).broken_link == section
     expect reader.go_to_percent(50) fails :broken_link(section)
 
-    for name in ["H1", "A"] { expect reader.next_phrase().brief() == name }
+    for name in ["H1", "A"] { expect brief(reader.next_phrase()) == name }
     expect reader.next_phrase() fails :broken_link(section)
     expect reader.next_heading(1) fails :broken_link(section)
-    expect reader.current().brief() == "A"
+    expect brief(reader.current()) == "A"
 
     answer = reader.go_to_name("D", 100)
-    expect (answer.brief(), answer.heading()) == ("D+100", "H2")
-    expect answer.place().page?.number == 2
+    expect (brief(answer), heading_of(answer)) == ("D+100", "H2")
+    expect place_of(answer).page?.number == 2
     expect reader.times(1).book == Span { behind_ms: none, ahead_ms: 2900 }
     expect reader.times(1).chapter == Span { behind_ms: 1100, ahead_ms: 2900 }
   }
@@ -67,10 +51,10 @@ test "the start of a section isn't passed over because both links to it are lost
   with Document = two_sections.losing("D", :previous).losing("S2", :first_child) {
     var reader = Reader.open(1, 0)
     section = Document.id("S2")
-    expect reader.go_to_name("D").place() == Place { broken_link: section }
+    expect place_of(reader.go_to_name("D")) == Place { broken_link: section }
     expect reader.rewind(500) fails :broken_link(section)
     expect reader.previous_phrase() fails :broken_link(section)
-    expect reader.current().brief() == "D"
+    expect brief(reader.current()) == "D"
   }
 }
 
@@ -79,13 +63,13 @@ test "playing on out of a section needs its last child, even if nothing else is 
     var reader = Reader.open(1, 0)
     section = Document.id("S1")
     expect (reader.times(1).book.ahead_ms, reader.times(1).broken_link) == (none, section)
-    expect reader.current().brief() == "P1"
-    for name in ["H1", "A", "B", "C"] { expect reader.next_phrase().brief() == name }
+    expect brief(reader.current()) == "P1"
+    for name in ["H1", "A", "B", "C"] { expect brief(reader.next_phrase()) == name }
     expect reader.next_phrase() fails :broken_link(section)
 
     answer = reader.go_to_name("H2")
-    expect answer.brief() == "H2" and answer.place().page?.number == 2
-    expect reader.next_phrase().brief() == "D"
+    expect brief(answer) == "H2" and place_of(answer).page?.number == 2
+    expect brief(reader.next_phrase()) == "D"
   }
 }
 
@@ -94,7 +78,7 @@ test "stepping back out of a section needs its first child, even if nothing else
     var reader = Reader.open(1, 0)
     section = Document.id("S2")
     _ = reader.go_to_name("H2")
-    expect reader.previous_phrase().brief() == "P2"
+    expect brief(reader.previous_phrase()) == "P2"
     expect reader.previous_phrase() fails :broken_link(section)
   }
 }
@@ -115,9 +99,9 @@ test "the chapters in a body that has lost its parent can be heard" {
   with Document = with_body.losing("body", :parent) {
     var reader = Reader.open(1, 0)
     answer = reader.go_to_name("A", 100)
-    expect (answer.brief(), answer.heading()) == ("A+100", "H1")
-    for name in ["H2", "B"] { expect reader.next_phrase().brief() == name }
-    expect reader.rewind(1500).brief() == "A+2500"
+    expect (brief(answer), heading_of(answer)) == ("A+100", "H1")
+    for name in ["H2", "B"] { expect brief(reader.next_phrase()) == name }
+    expect brief(reader.rewind(1500)) == "A+2500"
   }
 }
 
@@ -134,10 +118,10 @@ test "a section that has lost its parent is still in its sidebar, and is turned 
   with Document = with_sidebar.losing("inner", :parent) {
     var reader = Reader.open(1, 0)
     answer = reader.go_to_name("A", 100)
-    expect answer.brief() == "A+100" and answer.place().inside == :sidebar
-    expect reader.set_enabled(:sidebar, false).brief() == "Z"
+    expect brief(answer) == "A+100" and place_of(answer).inside == :sidebar
+    expect brief(reader.set_enabled(:sidebar, false)) == "Z"
     _ = reader.go_to_name("T")
-    expect reader.go_to_name("A", 100).brief() == "Z"
+    expect brief(reader.go_to_name("A", 100)) == "Z"
   }
 }
 
@@ -156,7 +140,7 @@ test "one sibling is enough to tell a lost parent, even in the middle of others"
   lost: Link = each(Link.previous, Link.next)
   with Document = with_body.losing("body", :parent).losing("body", lost) {
     var reader = Reader.open(1, 0)
-    expect reader.go_to_name("A", 100).brief() == "A+100"
+    expect brief(reader.go_to_name("A", 100)) == "A+100"
   }
 }
 
@@ -184,8 +168,8 @@ test "a whole chapter between two that are missing or damaged can be heard" {
   } {
     var reader = Reader.open(1, 0)
     answer = reader.go_to_name("A3", 100)
-    expect (answer.brief(), answer.heading()) == ("A3+100", "H3")
-    expect reader.previous_phrase().brief() == "H3"
+    expect (brief(answer), heading_of(answer)) == ("A3+100", "H3")
+    expect brief(reader.previous_phrase()) == "H3"
     if not Document.missing.is_empty() { expect reader.previous_phrase() fails :broken_link(_) }
   }
 }
@@ -215,11 +199,11 @@ test "a table can be escaped if its last cell is missing" {
   with Document = with_table.without(["D"]) {
     var reader = Reader.open(1, 0)
     if each(true, false) {
-      for name in ["B", "C"] { expect reader.next_phrase().brief() == name }
+      for name in ["B", "C"] { expect brief(reader.next_phrase()) == name }
       expect reader.next_phrase() fails :broken_link(_)
     }
 
-    expect reader.escape().brief() == "Z"
+    expect brief(reader.escape()) == "Z"
   }
 }
 
@@ -227,7 +211,7 @@ test "a table can be escaped if it has lost its last child" {
   with Document = with_table.losing("grid", :last_child) {
     var reader = Reader.open(1, 0)
     _ = reader.go_to_name(each("A", "D"))
-    expect reader.escape().brief() == "Z"
+    expect brief(reader.escape()) == "Z"
   }
 }
 
@@ -242,9 +226,9 @@ test "a caption doesn't report the damage that an item's number met" {
   with Document = short_list.losing("I1", :next) {
     var reader = Reader.open(1, 0)
     opened = reader.current()
-    expect opened.brief() == "title" and opened.place().broken_link is none
+    expect brief(opened) == "title" and place_of(opened).broken_link is none
 
-    place = reader.go_to_name("I2").place()
+    place = place_of(reader.go_to_name("I2"))
     expect (place.item, place.broken_link) == (none, Document.id("I2"))
     expect reader.go_to_name("title") == opened
   }
@@ -262,7 +246,7 @@ test "damage isn't reported for an outer item, whose number is no part of the de
     """)
   with Document = nested.losing("I1", :next) {
     var reader = Reader.open(1, 0)
-    place = reader.go_to_name("inner").place()
+    place = place_of(reader.go_to_name("inner"))
     expect (place.item, place.broken_link) == (1, none)
   }
 }
@@ -271,8 +255,8 @@ test "a section without either child link is described the same, whichever way i
   with Document = two_sections.losing("S1", :first_child).losing("S1", :last_child) {
     var reader = Reader.open(1, 0)
     opened = reader.current()
-    expect opened.brief() == "P2"
-    expect reader.go_to_name("A").heading() == "H1"
+    expect brief(opened) == "P2"
+    expect heading_of(reader.go_to_name("A")) == "H1"
     expect reader.go_to_name("P2") == opened
   }
 }
@@ -292,7 +276,7 @@ test "a bookmark in a node that has lost its parent doesn't go over all the sibl
 test "a lost parent is told by a sibling that has lost its own other link" {
   with Document = five_chapters.losing("C3", :parent).losing("C3", :next).losing("C2", :previous) {
     var reader = Reader.open(1, 0)
-    expect reader.go_to_name("A3", 100).brief() == "A3+100"
+    expect brief(reader.go_to_name("A3", 100)) == "A3+100"
   }
 }
 
@@ -301,7 +285,7 @@ test "a whole chapter can be heard between a missing one and one whose parent is
   damaged.set_link(damaged.index_of(damaged.id("C2")), :parent, damaged.id(each("C1", "A1", "C5")))
   with Document = damaged {
     var reader = Reader.open(1, 0)
-    expect reader.go_to_name("A3", 100).brief() == "A3+100"
+    expect brief(reader.go_to_name("A3", 100)) == "A3+100"
     expect reader.go_to_name("A2") fails :broken_link(_)
   }
 }

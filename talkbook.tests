@@ -1,4 +1,5 @@
 import ./document { Document, Neighbors }
+import ./listening { brief, heading_of, listen_to_end, place_of, reader_played_to }
 import ./place { Heading, Page }
 import ./sample_books { Book }
 
@@ -17,71 +18,47 @@ const book = Book.parse("""
 
 with Document = book
 
-// A phrase's name, with the offset if there is one, as in "a+250".
-fn Playback.brief(self) -> Text {
-  :play(cue) = self else return "end"
-  name = Document.name(cue.node)
-  if cue.offset_ms == 0 { name } else { "{name}+{cue.offset_ms}" }
-}
-
-fn Reader.listen_to_end(edit self) -> Text {
-  var heard = [@current().brief()] + List<Text>()
-  while heard.last() != "end" { heard.push(@next_phrase().brief()) }
-  heard.join(" ")
-}
-
-// Opens the book, and plays it as far as that moment.
-fn reader_at(name: Str, offset_ms: u32 = 0) -> Reader {
-  var reader = Reader.open(1, 0)
-  while reader.current().brief() != name {
-    if reader.next_phrase() is :end_of_book { panic("{name} was never played") }
-  }
-
-  reader.played_to(offset_ms)
-  reader
-}
-
 test "a cue has the player's own clip" {
-  :play(cue) = reader_at("a", 250).current() else panic("nothing to play")
+  :play(cue) = reader_played_to("a", 250).current() else panic("nothing to play")
   expect cue.clip == Clip { audio: book.id("a"), begin_ms: 7, length_ms: 2000 }
   expect cue.offset_ms == 250
 }
 
 test "continuous play visits each phrase once, and stays at the end" {
   var reader = Reader.open(1, 0)
-  expect reader.listen_to_end() == "title a ref b n1 n2 c end"
+  expect listen_to_end(edit reader) == "title a ref b n1 n2 c end"
   expect reader.next_phrase() is :end_of_book
-  expect reader.previous_phrase().brief() == "c"
+  expect brief(reader.previous_phrase()) == "c"
 }
 
 test "kinds that are off are left out in both directions" {
   var reader = Reader.open(1, 0)
   _ = reader.set_enabled(:note, false)
   _ = reader.set_enabled(:note_reference, false)
-  expect reader.listen_to_end() == "title a b c end"
-  for name in ["c", "b", "a", "title", "title"] { expect reader.previous_phrase().brief() == name }
+  expect listen_to_end(edit reader) == "title a b c end"
+  for name in ["c", "b", "a", "title", "title"] { expect brief(reader.previous_phrase()) == name }
 }
 
 test "turning a kind off leaves out that kind and no other" {
   (kind, off) = (each(Kind.all), each(Kind.all))
   with Document = Book.parse("{kind.name} only 100ms") {
     var reader = Reader.open(1, 0)
-    expect reader.set_enabled(off, false).brief() == if kind == off { "end" } else { "only" }
+    expect brief(reader.set_enabled(off, false)) == if kind == off { "end" } else { "only" }
   }
 }
 
 test "turning a kind off moves the listener only if they're in it" {
-  var reader = reader_at("n1", 250)
-  expect reader.set_enabled(:sidebar, false).brief() == "n1+250"
-  expect reader.set_enabled(:note, false).brief() == "c"
-  expect reader.set_enabled(:note, true).brief() == "c"
-  expect reader.previous_phrase().brief() == "n2"
+  var reader = reader_played_to("n1", 250)
+  expect brief(reader.set_enabled(:sidebar, false)) == "n1+250"
+  expect brief(reader.set_enabled(:note, false)) == "c"
+  expect brief(reader.set_enabled(:note, true)) == "c"
+  expect brief(reader.previous_phrase()) == "n2"
 }
 
 test "an offset has to be in the clip" {
-  var reader = reader_at("c", 500)
+  var reader = reader_played_to("c", 500)
   expect reader.played_to(501) fails :past_end_of_clip
-  expect reader.current().brief() == "c+500"
+  expect brief(reader.current()) == "c+500"
   _ = reader.next_phrase()
   expect reader.played_to(0) succeeds
   expect reader.played_to(1) fails :past_end_of_clip
@@ -96,19 +73,19 @@ test "a book with nothing to hear is at its end" with Document = Book.parse("par
 
 test "a note returns to the exact place that it was entered from, even if notes are off" {
   (name, offset_ms) = each(("ref", u32(120)), ("ref", u32(300)), ("b", u32(1499)))
-  var reader = reader_at(name, offset_ms)
+  var reader = reader_played_to(name, offset_ms)
   _ = reader.set_enabled(:note, each(true, false))
-  expect reader.follow_note().brief() == "n1"
+  expect brief(reader.follow_note()) == "n1"
   reader.played_to(700)
-  expect reader.next_phrase().brief() == "n2"
-  expect reader.next_phrase().brief() == "{name}+{offset_ms}"
+  expect brief(reader.next_phrase()) == "n2"
+  expect brief(reader.next_phrase()) == "{name}+{offset_ms}"
 }
 
 test "only a reference that has been heard in this paragraph can be followed" {
   name = each("title", "a", "n1", "c")
-  var reader = reader_at(name, 5)
+  var reader = reader_played_to(name, 5)
   expect reader.follow_note() fails :no_reference
-  expect reader.current().brief() == "{name}+5"
+  expect brief(reader.current()) == "{name}+5"
 }
 
 test "a reference outlasts the kind that it's in only if that's running text" {
@@ -120,9 +97,9 @@ test "a reference outlasts the kind that it's in only if that's running text" {
       {kind.name} next 100ms
     note footnote 100ms
     """) {
-    var reader = reader_at("next")
+    var reader = reader_played_to("next")
     if kind is :phrase | :page | :line_number {
-      expect reader.follow_note().brief() == "footnote"
+      expect brief(reader.follow_note()) == "footnote"
     } else if kind is :note_reference {
       expect reader.follow_note() fails :no_note  // The later reference has no note of its own.
     } else {
@@ -144,9 +121,9 @@ const ended_paragraphs = Book.parse("""
   """)
 
 test "a reference can't be followed once its paragraph has ended" with Document = ended_paragraphs {
-  var between = reader_at("between"), after_list = reader_at("after_list")
+  var between = reader_played_to("between"), after_list = reader_played_to("after_list")
   expect between.follow_note() fails :no_reference
-  expect after_list.follow_note().brief() == "outer"
+  expect brief(after_list.follow_note()) == "outer"
 }
 
 // Ends the outline with two notes, called 1 and 2, whose sentences are n1 and n2.
@@ -158,8 +135,8 @@ fn with_notes(outline: Str) -> Book {
 fn notes_at(names: Str) -> Text {
   names.words()
     .map(name => {
-      var reader = reader_at(name)
-      reader.follow_note().brief() catch :no_reference { "-" }
+      var reader = reader_played_to(name)
+      brief(reader.follow_note()) catch :no_reference { "-" }
     })
     .join(" ")
 }
@@ -173,9 +150,9 @@ test "each sentence gives the note of the silent reference inside it" {
         note_reference ->2
     """) {
     expect notes_at("a") == "n1"
-    var reader = reader_at("b", 2900)
-    expect reader.follow_note().brief() == "n2"
-    expect reader.next_phrase().brief() == "b+2900"
+    var reader = reader_played_to("b", 2900)
+    expect brief(reader.follow_note()) == "n2"
+    expect brief(reader.next_phrase()) == "b+2900"
   }
 }
 
@@ -202,7 +179,7 @@ test "a sentence with several silent references gives the last, unless they're o
       phrase b 3000ms
     """) {
     expect notes_at("a b") == "n2 n2"
-    var reader = reader_at(each("a", "b"))
+    var reader = reader_played_to(each("a", "b"))
     _ = reader.set_enabled(:note_reference, false)
     expect reader.follow_note() fails :no_reference
   }
@@ -246,9 +223,9 @@ test "only an enabled phrase comes between a silent reference and its sentence" 
     """) {
     expect notes_at("a boxed b") == "- - n1"
     (name, off, note) = each(("a", Kind.sidebar, "n1"), ("b", Kind.page, "n2"))
-    var reader = reader_at(name)
+    var reader = reader_played_to(name)
     _ = reader.set_enabled(off, false)
-    expect reader.follow_note().brief() == note
+    expect brief(reader.follow_note()) == note
   }
 }
 
@@ -261,9 +238,9 @@ test "a silent reference after a sentence's spoken page or line number goes with
         note_reference ->1
     """) {
     expect notes_at("a number") == "- n1"
-    var reader = reader_at("a")
+    var reader = reader_played_to("a")
     _ = reader.set_enabled(kind, false)
-    expect reader.follow_note().brief() == "n1"
+    expect brief(reader.follow_note()) == "n1"
   }
 }
 
@@ -291,17 +268,17 @@ test "however its sentences are marked up, each gives its own note" (markups: [M
 }
 
 test "a note whose entry has been turned off returns to the next enabled phrase" {
-  var reader = reader_at("ref", 120)
+  var reader = reader_played_to("ref", 120)
   _ = reader.follow_note()
-  expect reader.set_enabled(:note_reference, false).brief() == "n1"
-  expect reader.listen_to_end() == "n1 n2 b n1 n2 c end"
+  expect brief(reader.set_enabled(:note_reference, false)) == "n1"
+  expect listen_to_end(edit reader) == "n1 n2 b n1 n2 c end"
 }
 
 test "going back from the start of a note leaves it" {
-  var reader = reader_at("b", 900)
+  var reader = reader_played_to("b", 900)
   _ = reader.follow_note()
-  expect reader.previous_phrase().brief() == "b"
-  expect reader.listen_to_end() == "b n1 n2 c end"
+  expect brief(reader.previous_phrase()) == "b"
+  expect listen_to_end(edit reader) == "b n1 n2 c end"
 }
 
 const circular_notes = Book.parse("""
@@ -316,18 +293,18 @@ const circular_notes = Book.parse("""
   """)
 
 test "notes inside notes unwind in order, even in a circle" with Document = circular_notes {
-  var reader = reader_at("r1")
+  var reader = reader_played_to("r1")
   _ = reader.set_enabled(:note, false)
   for offset_ms in 1..=4 {
     reader.played_to(u32(offset_ms))
     _ = reader.follow_note()
   }
 
-  expect reader.listen_to_end() == "r3 r2+4 r3+3 r2+2 r1+1 to_nothing to_silence end"
+  expect listen_to_end(edit reader) == "r3 r2+4 r3+3 r2+2 r1+1 to_nothing to_silence end"
 }
 
 test "a note that's missing or silent is refused" with Document = circular_notes {
-  var reader = reader_at(each("to_nothing", "to_silence"))
+  var reader = reader_played_to(each("to_nothing", "to_silence"))
   expect reader.follow_note() fails :no_note
 }
 
@@ -342,47 +319,47 @@ test "rewinding counts to the millisecond, and stops at the book's start" {
     (6501, "title"),
   )
 
-  var reader = reader_at("c", 200)
-  expect reader.rewind(u64(ms)).brief() == expected
+  var reader = reader_played_to("c", 200)
+  expect brief(reader.rewind(u64(ms))) == expected
 }
 
 test "a move by time counts only enabled material" {
-  var reader = reader_at("c", 200)
+  var reader = reader_played_to("c", 200)
   _ = reader.set_enabled(:note, false)
   _ = reader.set_enabled(:note_reference, false)
-  expect reader.rewind(201).brief() == "b+1499"
-  expect reader.rewind(1500).brief() == "a+1999"
-  expect reader.skip_ahead(1).brief() == "b"
-  expect reader.skip_ahead(1999).brief() == "c+499"
-  expect reader.skip_ahead(1).brief() == "end"
-  expect reader.rewind(0).brief() == "end"
-  expect reader.rewind(1).brief() == "c+499"
+  expect brief(reader.rewind(201)) == "b+1499"
+  expect brief(reader.rewind(1500)) == "a+1999"
+  expect brief(reader.skip_ahead(1)) == "b"
+  expect brief(reader.skip_ahead(1999)) == "c+499"
+  expect brief(reader.skip_ahead(1)) == "end"
+  expect brief(reader.rewind(0)) == "end"
+  expect brief(reader.rewind(1)) == "c+499"
 }
 
 test "the longest move by time stops at an end of the book" {
-  var reader = reader_at("b", 200)
-  expect reader.skip_ahead(u64.max_value()).brief() == "end"
+  var reader = reader_played_to("b", 200)
+  expect brief(reader.skip_ahead(u64.max_value())) == "end"
   _ = reader.set_enabled(:heading, false)
-  expect reader.rewind(u64.max_value()).brief() == "a"
+  expect brief(reader.rewind(u64.max_value())) == "a"
 }
 
 test "a move by time passes through the place that a note was entered from" {
-  var reader = reader_at("b", 900)
+  var reader = reader_played_to("b", 900)
   _ = reader.follow_note()
-  expect reader.skip_ahead(750).brief() == "n2+50"
-  expect reader.rewind(750).brief() == "n1"
-  expect reader.skip_ahead(1510).brief() == "b+910"
+  expect brief(reader.skip_ahead(750)) == "n2+50"
+  expect brief(reader.rewind(750)) == "n1"
+  expect brief(reader.skip_ahead(1510)) == "b+910"
   _ = reader.follow_note()
-  expect reader.rewind(10).brief() == "b+900"
+  expect brief(reader.rewind(10)) == "b+900"
 }
 
 test "a note's entry isn't counted once it has been turned off" {
-  var reader = reader_at("ref", 120)
+  var reader = reader_played_to("ref", 120)
   _ = reader.follow_note()
   _ = reader.set_enabled(:note_reference, false)
   var other = copy reader
-  expect reader.rewind(10).brief() == "a+1990"
-  expect other.skip_ahead(1510).brief() == "b+10"
+  expect brief(reader.rewind(10)) == "a+1990"
+  expect brief(other.skip_ahead(1510)) == "b+10"
 }
 
 const nested = Book.parse("""
@@ -409,12 +386,12 @@ const nested = Book.parse("""
   """)
 
 test "each escape leaves one more structure" with Document = nested {
-  var reader = reader_at("deep", 50)
+  var reader = reader_played_to("deep", 50)
   _ = reader.set_enabled(:producer_note, false)
-  for name in ["two", "beside", "after"] { expect reader.escape().brief() == name }
+  for name in ["two", "beside", "after"] { expect brief(reader.escape()) == name }
   expect reader.escape() fails :nothing_to_escape
-  expect reader.next_phrase().brief() == "first"
-  for name in ["closing", "end"] { expect reader.escape().brief() == name }
+  expect brief(reader.next_phrase()) == "first"
+  for name in ["closing", "end"] { expect brief(reader.escape()) == name }
   expect reader.escape() fails :nothing_to_escape
 }
 
@@ -426,23 +403,23 @@ test "only a list, a table, a sidebar or a note can be escaped" {
       phrase second 100ms
     paragraph after 100ms
     """) {
-    var reader = reader_at("first")
+    var reader = reader_played_to("first")
     if kind is :list | :table | :sidebar | :note | :producer_note {
-      expect reader.current().place().inside == kind
-      expect reader.escape().brief() == "after"
+      expect place_of(reader.current()).inside == kind
+      expect brief(reader.escape()) == "after"
     } else {
-      expect reader.current().place().inside is none
+      expect place_of(reader.current()).inside is none
       expect reader.escape() fails :nothing_to_escape
     }
   }
 }
 
 test "escaping a note, or the list that ends it, returns to its entry" with Document = nested {
-  var reader = reader_at("ref", 60)
+  var reader = reader_played_to("ref", 60)
   _ = reader.follow_note()
-  expect reader.escape().brief() == "closing"
-  if each(true, false) { expect reader.next_phrase().brief() == "last" }
-  expect reader.escape().brief() == "ref+60"
+  expect brief(reader.escape()) == "closing"
+  if each(true, false) { expect brief(reader.next_phrase()) == "last" }
+  expect brief(reader.escape()) == "ref+60"
 }
 
 const chapters = Book.parse("""
@@ -470,88 +447,78 @@ const chapters = Book.parse("""
 
 test "jumps by heading keep to a level" with Document = chapters {
   var reader = Reader.open(1, 0)
-  for name in ["one", "box", "part", "two"] { expect reader.next_heading(2).brief() == name }
+  for name in ["one", "box", "part", "two"] { expect brief(reader.next_heading(2)) == name }
   expect reader.next_heading(255) fails :not_found
-  expect reader.previous_heading(1).brief() == "one"
+  expect brief(reader.previous_heading(1)) == "one"
   expect reader.previous_heading(255) fails :not_found
-  expect reader.next_heading(1).brief() == "two"
-  expect reader.next_phrase().brief() == "ending"
-  expect reader.previous_heading(1).brief() == "two"
+  expect brief(reader.next_heading(1)) == "two"
+  expect brief(reader.next_phrase()) == "ending"
+  expect brief(reader.previous_heading(1)) == "two"
 }
 
 test "a heading in a sidebar that's off is left out, but a page isn't" with Document = chapters {
-  var reader = reader_at("one")
+  var reader = reader_played_to("one")
   _ = reader.set_enabled(:sidebar, false)
-  expect reader.next_page().brief() == "text"
-  expect reader.previous_heading(2).brief() == "one"
-  expect reader.next_heading(2).brief() == "part"
+  expect brief(reader.next_page()) == "text"
+  expect brief(reader.previous_heading(2)) == "one"
+  expect brief(reader.next_heading(2)) == "part"
   _ = reader.set_enabled(:heading, false)
-  expect reader.previous_heading(1).brief() == "text"
+  expect brief(reader.previous_heading(1)) == "text"
 }
 
 test "pages can be turned while their numbers aren't read out" with Document = chapters {
   var reader = Reader.open(1, 0)
   _ = reader.set_enabled(:page, false)
   _ = reader.set_enabled(:note, false)
-  for name in ["one", "boxed", "two"] { expect reader.next_page().brief() == name }
+  for name in ["one", "boxed", "two"] { expect brief(reader.next_page()) == name }
   expect reader.next_page() fails :not_found
-  expect reader.listen_to_end() == "two ending end"
-  for name in ["two", "boxed", "one", "intro"] { expect reader.previous_page().brief() == name }
+  expect listen_to_end(edit reader) == "two ending end"
+  for name in ["two", "boxed", "one", "intro"] { expect brief(reader.previous_page()) == name }
   expect reader.previous_page() fails :not_found
-  expect reader.go_to_page(3).brief() == "two"
+  expect brief(reader.go_to_page(3)) == "two"
   expect reader.go_to_page(u32(each(0, 5, 6))) fails :not_found
 }
 
 test "a jump from a note starts at its entry, and closes it" with Document = chapters {
-  var reader = reader_at("ref", 30)
+  var reader = reader_played_to("ref", 30)
   _ = reader.follow_note()
-  expect reader.next_heading(1).brief() == "two"
-  expect reader.listen_to_end() == "two ending p5 remark end"
+  expect brief(reader.next_heading(1)) == "two"
+  expect listen_to_end(edit reader) == "two ending p5 remark end"
 }
 
 test "a bookmark is exact, unless it has been turned off" with Document = chapters {
   var reader = Reader.open(1, 0)
   boxed = chapters.id("boxed")
-  expect reader.go_to(boxed, 40).brief() == "boxed+40"
+  expect brief(reader.go_to(boxed, 40)) == "boxed+40"
   expect reader.go_to(boxed, 101) fails :past_end_of_clip
   expect reader.go_to(boxed + 1, 0) fails :unknown_node(_)
   _ = reader.set_enabled(:sidebar, false)
-  expect reader.go_to(0, 0).brief() == "preface"
-  expect reader.go_to(boxed, 40).brief() == "text"
-}
-
-fn Playback.place(self) -> Place {
-  :play(cue) = self else panic("the end of the book has no place")
-  cue.place
+  expect brief(reader.go_to(0, 0)) == "preface"
+  expect brief(reader.go_to(boxed, 40)) == "text"
 }
 
 test "a place has its item, row and column" with Document = nested {
   in_table = Place { inside: :table, table_depth: 1, row: 1, column: 1 }
   in_list = Place { ..in_table, inside: :list, list_depth: 1 }
-  var reader = reader_at("deeper")
-  expect reader.current().place() == Place { ..in_list, list_depth: 2, item: 2 }
-  expect reader.escape().place() == Place { ..in_list, item: 2 }
-  expect reader.escape().place() == Place { ..in_table, column: 2 }
-  expect reader.escape().place() == Place { inside: :producer_note }
-  expect reader.escape().place() == Place {}
+  var reader = reader_played_to("deeper")
+  expect place_of(reader.current()) == Place { ..in_list, list_depth: 2, item: 2 }
+  expect place_of(reader.escape()) == Place { ..in_list, item: 2 }
+  expect place_of(reader.escape()) == Place { ..in_table, column: 2 }
+  expect place_of(reader.escape()) == Place { inside: :producer_note }
+  expect place_of(reader.escape()) == Place {}
 }
 
 test "a place has the latest heading that's enabled, and the latest page" with Document = chapters {
-  var reader = reader_at("intro")
-  expect reader.current().place() == Place { page: Page { node: 10, number: none } }
+  var reader = reader_played_to("intro")
+  expect place_of(reader.current()) == Place { page: Page { node: 10, number: none } }
 
-  place = reader.go_to(chapters.id("boxed"), 0).place()
+  place = place_of(reader.go_to(chapters.id("boxed"), 0))
   expect place.page == Page { node: chapters.id("p2"), number: 2 }
   expect place.heading == Heading { node: chapters.id("box"), level: 2 }
-  expect reader.next_phrase().place().heading?.level == 1
-  expect reader.current().place().page == place.page
-  expect reader.set_enabled(:sidebar, false).place().heading?.level == 1
-  expect reader.current().place().page == place.page
-}
-
-// The name of the heading that a cue is under, or "-" if it has none.
-fn Playback.heading(self) -> Text {
-  @place().heading.map(found => Document.name(found.node)) else "-"
+  expect place_of(reader.next_phrase()).heading?.level == 1
+  expect place_of(reader.current()).page == place.page
+  expect place_of(reader.set_enabled(:sidebar, false)).heading?.level == 1
+  expect place_of(reader.current()).page == place.page
 }
 
 const with_sidebar = Book.parse("""
@@ -569,8 +536,10 @@ const with_sidebar = Book.parse("""
   """)
 
 test "a sidebar's heading ends with it, but its page doesn't" with Document = with_sidebar {
-  var in_sidebar = reader_at("t"), after = reader_at("c"), at_start = reader_at("h")
-  expect in_sidebar.current().heading() == "s"
+  var in_sidebar = reader_played_to("t")
+  var after = reader_played_to("c")
+  var at_start = reader_played_to("h")
+  expect heading_of(in_sidebar.current()) == "s"
   answer = match each(0..4) {
     0 => in_sidebar.next_phrase()
     1 => in_sidebar.escape()
@@ -578,21 +547,21 @@ test "a sidebar's heading ends with it, but its page doesn't" with Document = wi
     else => at_start.go_to(with_sidebar.id("b"), 0)
   }
 
-  expect (answer.brief(), answer.heading()) == ("b", "h")
-  expect answer.place().page?.number == 7
+  expect (brief(answer), heading_of(answer)) == ("b", "h")
+  expect place_of(answer).page?.number == 7
 }
 
 test "a jump still stops at a sidebar's heading from either side" with Document = with_sidebar {
-  var before = reader_at("a"), after = reader_at("b"), other = reader_at("b")
-  expect before.next_heading(2).brief() == "s"
-  expect after.previous_heading(2).brief() == "s"
-  expect other.previous_heading(1).brief() == "h"
+  var before = reader_played_to("a"), after = reader_played_to("b"), other = reader_played_to("b")
+  expect brief(before.next_heading(2)) == "s"
+  expect brief(after.previous_heading(2)) == "s"
+  expect brief(other.previous_heading(1)) == "h"
 }
 
 test "a note is under its entry's heading, unless that's turned off" with Document = with_sidebar {
-  var reader = reader_at("t")
-  expect reader.follow_note().heading() == "s"
-  expect reader.set_enabled(:sidebar, false).heading() == "h"
+  var reader = reader_played_to("t")
+  expect heading_of(reader.follow_note()) == "s"
+  expect heading_of(reader.set_enabled(:sidebar, false)) == "h"
 }
 
 test "a heading ends with the innermost structure that holds it" {
@@ -605,7 +574,7 @@ test "a heading ends with the innermost structure that holds it" {
       phrase a 3000ms
     phrase b 3000ms
     """) {
-    headings = ["item", "a", "b"].map(name => reader_at(name).current().heading())
+    headings = ["item", "a", "b"].map(name => heading_of(reader_played_to(name).current()))
     expect headings.join(" ") == "l s -"
   }
 }
@@ -619,14 +588,14 @@ test "only a list, a table, a sidebar or a note ends a heading" {
     paragraph after 100ms
     """) {
     ends = kind is :list | :table | :sidebar | :note | :producer_note
-    expect reader_at("after").current().heading() == if ends { "outer" } else { "inner" }
+    expect heading_of(reader_played_to("after").current()) == if ends { "outer" } else { "inner" }
   }
 }
 
 test "in a note, the page and the bookmark are those of its entry" with Document = chapters {
-  var reader = reader_at("ref", 30)
-  entry = reader.current().place()
-  expect reader.follow_note().place() == Place { ..entry, open_notes: 1, inside: :note }
+  var reader = reader_played_to("ref", 30)
+  entry = place_of(reader.current())
+  expect place_of(reader.follow_note()) == Place { ..entry, open_notes: 1, inside: :note }
   expect reader.bookmark() == Bookmark { node: chapters.id("ref"), offset_ms: 30 }
 }
 
@@ -639,10 +608,10 @@ test "a step in a long list doesn't count its items all over again" {
       """
   ) {
     is_forward = each(true, false)
-    var reader = reader_at(if is_forward { "turn" } else { "last" })
+    var reader = reader_played_to(if is_forward { "turn" } else { "last" })
     asked = Document.neighbors.calls.size
     answer = if is_forward { reader.next_phrase() } else { reader.previous_phrase() }
-    expect answer.place().item == 501
+    expect place_of(answer).item == 501
     expect Document.neighbors.calls.size - asked < 40
   }
 }
@@ -667,12 +636,12 @@ test "play reports a section that has lost its first child, and a bookmark gets 
   middle = damaged.id("middle")
   damaged.links[damaged.index_of(middle)].first_child = none
   with Document = damaged {
-    var reader = reader_at("one", 40)
+    var reader = reader_played_to("one", 40)
     expect reader.next_phrase() fails :broken_link(middle)
     expect reader.skip_ahead(1000) fails :broken_link(middle)
-    expect reader.current().brief() == "one+40"
-    expect reader.go_to(damaged.id("a"), 0).brief() == "a"
-    expect reader.listen_to_end() == "a b c three end"
+    expect brief(reader.current()) == "one+40"
+    expect brief(reader.go_to(damaged.id("a"), 0)) == "a"
+    expect listen_to_end(edit reader) == "a b c three end"
   }
 }
 
@@ -686,11 +655,11 @@ const without_pages = Book.parse("""
 
 test "play reports a section that has lost only its last child, and a bookmark gets past it" {
   with Document = without_pages.losing("middle", :last_child) {
-    var reader = reader_at("a")
+    var reader = reader_played_to("a")
     middle = Document.id("middle")
     expect reader.next_phrase() fails :broken_link(middle)
     _ = reader.go_to(Document.id("three"), 0)
-    expect reader.listen_to_end() == "three b end"
+    expect listen_to_end(edit reader) == "three b end"
   }
 }
 
@@ -700,8 +669,8 @@ test "the chapters after a lost link can be heard, in a book with no pages" {
   if each(true, false) { links.previous = none } else { links.next = none }
   with Document = damaged {
     var reader = Reader.open(1, 0)
-    expect reader.go_to(damaged.id("three"), 0).brief() == "three"
-    expect reader.listen_to_end() == "three b end"
+    expect brief(reader.go_to(damaged.id("three"), 0)) == "three"
+    expect listen_to_end(edit reader) == "three b end"
   }
 }
 
@@ -718,18 +687,18 @@ test "a description leaves out just what's behind a lost link, and says so" {
   middle = damaged.id("middle")
   damaged.links[damaged.index_of(middle)].last_child = none
   with Document = damaged {
-    var reader = reader_at("a")
-    before = reader.current().place()
+    var reader = reader_played_to("a")
+    before = place_of(reader.current())
     expect (before.page?.number, before.broken_link) == (1, none)
-    expect reader.go_to(damaged.id("b"), 0).place() == Place { broken_link: middle }
+    expect place_of(reader.go_to(damaged.id("b"), 0)) == Place { broken_link: middle }
 
     heading = Heading { node: damaged.id("two"), level: 1 }
-    expect reader.next_phrase().place() == Place { heading, broken_link: middle }
-    expect reader.go_to(damaged.id("a"), 0).place() == before
+    expect place_of(reader.next_phrase()) == Place { heading, broken_link: middle }
+    expect place_of(reader.go_to(damaged.id("a"), 0)) == before
 
     page = Page { node: damaged.id("second"), number: 2 }
     expect reader.go_to_page(2) fails :broken_link(middle)
-    expect reader.go_to(page.node, 0).place() == Place { heading, page }
+    expect place_of(reader.go_to(page.node, 0)) == Place { heading, page }
   }
 }
 
@@ -746,8 +715,8 @@ test "a lost link keeps a sentence from its note only if a reference may be behi
   damaged.links[damaged.index_of(later)].previous = none
   damaged.links[damaged.index_of(b)].next = none
   with Document = damaged {
-    var reader = reader_at("a")
-    expect reader.follow_note().brief() == "n1"
+    var reader = reader_played_to("a")
+    expect brief(reader.follow_note()) == "n1"
     _ = reader.go_to(b, 0)
     expect reader.follow_note() fails :broken_link(b)
   }
@@ -757,7 +726,7 @@ test "play reports a node that has lost its next sibling" {
   var damaged = three_chapters
   damaged.links[damaged.index_of(damaged.id("a"))].next = none
   with Document = damaged {
-    var reader = reader_at("a")
+    var reader = reader_played_to("a")
     expect reader.next_phrase() fails :broken_link(damaged.id("a"))
   }
 }
@@ -768,7 +737,7 @@ test "rewinding reports a lost link, and doesn't jump over what it led to" {
   edit links = damaged.links[damaged.index_of(broken)]
   if links.last_child is none { links.previous = none } else { links.last_child = none }
 
-  var reader = with Document = three_chapters { reader_at("three") }
+  var reader = with Document = three_chapters { reader_played_to("three") }
   with Document = damaged { expect reader.rewind(250) fails :broken_link(broken) }
 }
 
@@ -841,7 +810,7 @@ test "an item isn't given a wrong number because a link is lost" {
   damaged.links[damaged.index_of(second)].previous = none
   with Document = damaged {
     var reader = Reader.open(1, 0)
-    for place in [reader.go_to(damaged.id("there"), 0).place(), reader.next_phrase().place()] {
+    for place in [place_of(reader.go_to(damaged.id("there"), 0)), place_of(reader.next_phrase())] {
       expect (place.item, place.broken_link) == (none, second)
     }
   }
@@ -855,14 +824,14 @@ test "a step back doesn't search all the way to a lost link again" {
     var reader = Reader.open(1, 0)
     _ = reader.go_to(damaged.ids[500], 0)
     asked = Document.neighbors.calls.size
-    place = reader.previous_phrase().place()
+    place = place_of(reader.previous_phrase())
     expect (place.item, place.broken_link) == (none, lost)
     expect Document.neighbors.calls.size - asked < 40
   }
 }
 
 test "a clip that the player has changed is reported, and doesn't stop the player" {
-  var reader = reader_at("a", 250), changed = book
+  var reader = reader_played_to("a", 250), changed = book
   a = book.id("a")
   changed.entries[book.index_of(a)].length_ms = 249
   with Document = changed {
@@ -872,5 +841,5 @@ test "a clip that the player has changed is reported, and doesn't stop the playe
 
   changed.entries[book.index_of(a)].length_ms = none
   with Document = changed { expect reader.played_to(0) fails :changed_clip(a) }
-  expect reader.current().brief() == "a+250"
+  expect brief(reader.current()) == "a+250"
 }

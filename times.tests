@@ -1,6 +1,7 @@
 import ./document { Document, Kind }
+import ./listening { brief, reader_jumped_to }
 import ./sample_books { Book }
-import ./talkbook { Playback, Reader }
+import ./talkbook { Reader }
 
 const book = Book.parse("""
   phrase T 1000ms
@@ -22,12 +23,6 @@ const book = Book.parse("""
   """)
 
 with Document = book
-
-fn reader_at(name: Str, offset_ms: u32 = 0) -> Reader {
-  var reader = Reader.open(1, 0)
-  _ = reader.go_to(Document.id(name), offset_ms)
-  reader
-}
 
 fn Reader.turn(edit self, kinds: [Kind], is_on: Bool) {
   for kind in kinds { _ = @set_enabled(kind, is_on) }
@@ -54,7 +49,7 @@ test "a chapter runs between headings of the level, and a sidebar's doesn't divi
     ("B", u32(3000), "15000/0", "4500/0"),
   )
 
-  var reader = reader_at(name, offset_ms)
+  var reader = reader_jumped_to(name, offset_ms)
   expect (reader.in_chapter(1), reader.in_chapter(2)) == (level_1, level_2)
   expect reader.times(1).note is none
 }
@@ -68,13 +63,13 @@ test "only a list, a table, a sidebar or a note keeps its heading from dividing 
     phrase 3ms
     """) {
     is_kept = kind is :list | :table | :sidebar | :note | :producer_note
-    var reader = reader_at("before")
+    var reader = reader_jumped_to("before")
     expect reader.in_chapter(1) == if is_kept { "0/123" } else { "0/100" }
   }
 }
 
 test "the times count just what's turned on" {
-  var reader = reader_at("B", 1200)
+  var reader = reader_jumped_to("B", 1200)
   cue = reader.current()
   expect (reader.in_book(), reader.in_chapter(1)) == ("14200/15800 47%", "13200/1800")
   reader.turn([:sidebar, :page, :note], is_on: false)
@@ -89,7 +84,7 @@ test "the times count just what's turned on" {
 
 // With notes off, the listener has followed the note from 1,200 in B, and is at 500 in N2.
 fn reader_in_note() -> Reader {
-  var reader = reader_at("B", 1200)
+  var reader = reader_jumped_to("B", 1200)
   reader.turn([:note], is_on: false)
   _ = reader.follow_note()
   _ = reader.next_phrase()
@@ -111,7 +106,7 @@ test "a note's entry isn't counted once it has been turned off" {
 
 test "a note still has its times when nothing else is enabled" {
   with Document = Book.parse("note_reference ref 100ms ->N\nnote N 700ms") {
-    var reader = reader_at("ref", 50)
+    var reader = reader_jumped_to("ref", 50)
     _ = reader.follow_note()
     reader.turn(Kind.all, is_on: false)
     expect (reader.in_book(), reader.in_chapter(1)) == ("0/0 100%", "none")
@@ -135,7 +130,7 @@ test "a step in a long note doesn't measure it again, even after a note inside i
     "note_reference ref 100ms ->long\nnote short 100ms\nnote long\n"
       + "  phrase 100ms\n    note_reference ->short\n".repeat(200)
   ) {
-    var reader = reader_at("ref")
+    var reader = reader_jumped_to("ref")
     _ = reader.follow_note()
     _ = reader.skip_ahead(10_000)
     _ = reader.times(1)
@@ -152,7 +147,7 @@ test "a step in a long note doesn't measure it again, even after a note inside i
 }
 
 test "at the end of the book, everything is behind" {
-  var reader = reader_at("N2")
+  var reader = reader_jumped_to("N2")
   expect reader.next_phrase() is :end_of_book
   expect reader.times(1) == Times { book: Span { behind_ms: 30_000, ahead_ms: 0 }, percent: 100 }
 }
@@ -161,7 +156,7 @@ const one_sentence = Book.parse("phrase only 1001ms")
 
 test "the percentage is rounded down, and is 100 with nothing enabled"
     with Document = one_sentence {
-  var reader = reader_at("only", 371)
+  var reader = reader_jumped_to("only", 371)
   expect reader.in_book() == "371/630 37%"
   reader.played_to(370)
   expect reader.in_book() == "370/631 36%"
@@ -184,7 +179,7 @@ fn with_lost_link() -> Book {
 
 test "a time that needs a lost link is left out, and named" with Document = with_lost_link() {
   (name, in_book) = each(("a1", "1000/? ?%"), ("c1", "?/9000 ?%"))
-  var reader = reader_at(name)
+  var reader = reader_jumped_to(name)
   expect (reader.in_book(), reader.in_chapter(1)) == (in_book, "1000/9000")
   expect reader.times(1).broken_link == Document.id("b1")
 }
@@ -192,39 +187,32 @@ test "a time that needs a lost link is left out, and named" with Document = with
 test "a chapter with a lost link has the time on the listener's side"
     with Document = with_lost_link() {
   (name, in_chapter) = each(("b1", "1000/?"), ("b3", "?/3000"))
-  var reader = reader_at(name)
+  var reader = reader_jumped_to(name)
   expect reader.in_chapter(1) == in_chapter
 }
 
 test "the end of a damaged book is at 100%" with Document = with_lost_link() {
-  var reader = reader_at("c3")
+  var reader = reader_jumped_to("c3")
   expect reader.next_phrase() is :end_of_book
   expect reader.in_book() == "?/0 100%"
 }
 
 test "a question reports a clip that has shrunk, and changes nothing" {
-  var reader = reader_at("A", 250), changed = book
+  var reader = reader_jumped_to("A", 250), changed = book
   before = copy reader
   changed.entries[book.index_of(book.id("A"))].length_ms = 249
   with Document = changed { expect reader.times(1) fails :changed_clip(_) }
   expect reader == before
 }
 
-// A phrase's name, with the offset if there is one, as in "A+250".
-fn Playback.brief(self) -> Text {
-  :play(cue) = self else return "end"
-  name = Document.name(cue.node)
-  if cue.offset_ms == 0 { name } else { "{name}+{cue.offset_ms}" }
-}
-
 test "a jump lands where that much is behind" {
   var reader = Reader.open(1, 0)
-  expect reader.go_to_time(5999).brief() == "A+2999"
-  expect reader.go_to_time(6000).brief() == "P"
-  expect reader.go_to_percent(50).brief() == "B+2000"
+  expect brief(reader.go_to_time(5999)) == "A+2999"
+  expect brief(reader.go_to_time(6000)) == "P"
+  expect brief(reader.go_to_percent(50)) == "B+2000"
   expect reader.go_to_time(each(30_001, u64.max_value())) fails :not_found
   expect reader.go_to_percent(each(101, u32.max_value())) fails :not_found
-  expect reader.current().brief() == "B+2000"
+  expect brief(reader.current()) == "B+2000"
 }
 
 test "the book's whole length gives its end, and a jump works from there" {
@@ -233,20 +221,20 @@ test "the book's whole length gives its end, and a jump works from there" {
   expect answer is :end_of_book
   expect (reader.in_book(), reader.in_chapter(1)) == ("30000/0 100%", "none")
   reader.turn([:page], is_on: false)
-  expect reader.go_to_time(6000).brief() == "S"
+  expect brief(reader.go_to_time(6000)) == "S"
 }
 
 test "a jump to a time closes a note, unless it's refused" {
   var refused = reader_in_note(), reader = reader_in_note()
   expect refused.go_to_time(26_001) fails :not_found
-  expect refused.next_phrase().brief() == "B+1200"
-  expect reader.go_to_time(14_200).brief() == "B+1200"
+  expect brief(refused.next_phrase()) == "B+1200"
+  expect brief(reader.go_to_time(14_200)) == "B+1200"
   expect reader.current() is :play(cue) and cue.place.open_notes == 0
 }
 
 test "a jump to a percentage rounds up" with Document = one_sentence {
   var reader = Reader.open(1, 0)
-  expect reader.go_to_percent(37).brief() == "only+371"
+  expect brief(reader.go_to_percent(37)) == "only+371"
   reader.turn([:phrase], is_on: false)
   expect reader.go_to_time(0) is :end_of_book
   expect reader.go_to_percent(37) is :end_of_book
@@ -257,29 +245,29 @@ test "the times of the longest clips are exact" {
   with Document =
       Book.parse("phrase a 4294967295ms\nphrase b 4294967295ms\nphrase c 4294967295ms") {
     var reader = Reader.open(1, 0)
-    expect reader.go_to_percent(50).brief() == "b+2147483648"
+    expect brief(reader.go_to_percent(50)) == "b+2147483648"
     expect reader.in_book() == "6442450943/6442450942 50%"
   }
 }
 
 test "a jump needs the book to be sound as far as it goes" with Document = with_lost_link() {
   name = each("a1", "c1")
-  var reader = reader_at(name)
+  var reader = reader_jumped_to(name)
   lost = Document.id("b1")
   expect reader.go_to_time(each(14_000, 25_000, 40_000)) fails :broken_link(lost)
   expect reader.go_to_percent(each(0, 50)) fails :broken_link(lost)
   expect reader.go_to_percent(101) fails :not_found
-  expect reader.current().brief() == name
-  expect reader.go_to_time(4000).brief() == "a2"
-  expect reader.go_to_time(13_999).brief() == "b1+2999"
+  expect brief(reader.current()) == name
+  expect brief(reader.go_to_time(4000)) == "a2"
+  expect brief(reader.go_to_time(13_999)) == "b1+2999"
 }
 
 test "the end of the last clip before a lost link can be had by a bookmark, but not by its time"
     with Document = with_lost_link() {
   lost = Document.id("b1")
-  var reader = reader_at("b1", 3000)
+  var reader = reader_jumped_to("b1", 3000)
   expect reader.times(1).book.behind_ms == 14_000
   expect reader.go_to_time(14_000) fails :broken_link(lost)
-  expect reader.go_to_time(13_999).brief() == "b1+2999"
-  expect reader.go_to(lost, 3000).brief() == "b1+3000"
+  expect brief(reader.go_to_time(13_999)) == "b1+2999"
+  expect brief(reader.go_to(lost, 3000)) == "b1+3000"
 }

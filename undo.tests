@@ -1,8 +1,9 @@
 // Undoing a jump.
 
 import ./document { Document }
+import ./listening { brief, play_to, reader_played_to }
 import ./sample_books { Book }
-import ./talkbook { Playback, Reader }
+import ./talkbook { Reader }
 import ./times { Span }
 
 const book = Book.parse("""
@@ -18,28 +19,6 @@ const book = Book.parse("""
 
 with Document = book
 
-// A phrase's name, with the offset if there is one, as in "A+250".
-fn Playback.brief(self) -> Text {
-  :play(cue) = self else return "end"
-  name = Document.name(cue.node)
-  if cue.offset_ms == 0 { name } else { "{name}+{cue.offset_ms}" }
-}
-
-// Plays on as far as that moment, with no jump.
-fn Reader.play_to(edit self, name: Str, offset_ms: u32) {
-  while @current() is not :play(cue) or cue.node != Document.id(name) {
-    if @next_phrase() is :end_of_book { panic("{name} was never played") }
-  }
-
-  @played_to(offset_ms)
-}
-
-fn reader_at(name: Str, offset_ms: u32) -> Reader {
-  var reader = Reader.open(1, 0)
-  reader.play_to(name, offset_ms)
-  reader
-}
-
 fn with_lost_next(sound: Book, name: Str) -> Book {
   var damaged = sound
   damaged.links[sound.index_of(sound.id(name))].next = none
@@ -49,15 +28,15 @@ fn with_lost_next(sound: Book, name: Str) -> Book {
 test "there's nothing to undo before the first jump, whatever other moves were made" {
   var reader = Reader.open(1, 0)
   expect reader.undo_jump() fails :not_found
-  expect reader.next_phrase().brief() == "A"
+  expect brief(reader.next_phrase()) == "A"
   _ = reader.skip_ahead(5000)
   _ = reader.rewind(1000)
   expect reader.undo_jump() fails :not_found
-  expect reader.current().brief() == "B+500"
+  expect brief(reader.current()) == "B+500"
 }
 
 test "every kind of jump can be undone" {
-  var reader = reader_at("B", 1200)
+  var reader = reader_played_to("B", 1200)
   for nth, landing in ["H2", "H1", "P8", "P7", "P8", "D+100", "C+3500", "H2+500"] {
     answer = match nth {
       0 => reader.next_heading(1)
@@ -70,7 +49,7 @@ test "every kind of jump can be undone" {
       else => reader.go_to_percent(50)
     }
 
-    expect answer.brief() == landing
+    expect brief(answer) == landing
     :play(cue) = reader.undo_jump() else panic("the book ended")
     expect (cue.node, cue.offset_ms) == (book.id("B"), 1200)
     expect cue.place.heading?.node == book.id("H1") and cue.place.page?.number == 7
@@ -79,61 +58,61 @@ test "every kind of jump can be undone" {
 }
 
 test "undoing goes to and fro, however far play has gone on" {
-  var reader = reader_at("B", 1200)
+  var reader = reader_played_to("B", 1200)
   _ = reader.go_to_page(8)
-  reader.play_to("D", 700)
-  expect reader.undo_jump().brief() == "B+1200"
-  reader.play_to("H2", 300)
-  expect reader.undo_jump().brief() == "D+700"
-  expect reader.undo_jump().brief() == "H2+300"
+  play_to(edit reader, "D", 700)
+  expect brief(reader.undo_jump()) == "B+1200"
+  play_to(edit reader, "H2", 300)
+  expect brief(reader.undo_jump()) == "D+700"
+  expect brief(reader.undo_jump()) == "H2+300"
 }
 
 test "only the last jump's place is remembered" {
-  var reader = reader_at("B", 1200)
+  var reader = reader_played_to("B", 1200)
   _ = reader.next_heading(1)
   _ = reader.next_page()
-  expect reader.undo_jump().brief() == "H2"
-  expect reader.undo_jump().brief() == "P8"
+  expect brief(reader.undo_jump()) == "H2"
+  expect brief(reader.undo_jump()) == "P8"
 }
 
 test "a jump that's refused doesn't count" {
-  var reader = reader_at("B", 1200)
+  var reader = reader_played_to("B", 1200)
   _ = reader.next_heading(1)
   expect reader.go_to_page(99) fails :not_found
   expect reader.next_heading(1) fails :not_found
   expect reader.go_to_percent(101) fails :not_found
-  expect reader.undo_jump().brief() == "B+1200"
+  expect brief(reader.undo_jump()) == "B+1200"
 }
 
 test "a jump that lands where the listener was counts" {
-  var reader = reader_at("B", 1200)
+  var reader = reader_played_to("B", 1200)
   _ = reader.go_to_page(8)
-  expect reader.go_to_page(8).brief() == "P8"
-  reader.play_to("D", 700)
-  expect reader.undo_jump().brief() == "P8"
+  expect brief(reader.go_to_page(8)) == "P8"
+  play_to(edit reader, "D", 700)
+  expect brief(reader.undo_jump()) == "P8"
 }
 
 test "the end of the book is a place like any other" {
-  var reader = reader_at("B", 1200)
+  var reader = reader_played_to("B", 1200)
   expect reader.go_to_percent(100) is :end_of_book
-  expect reader.undo_jump().brief() == "B+1200"
+  expect brief(reader.undo_jump()) == "B+1200"
   expect reader.undo_jump() is :end_of_book
 }
 
 test "the very end of a clip is returned to, and not the start of the next" {
-  var reader = reader_at("B", 4000)
+  var reader = reader_played_to("B", 4000)
   _ = reader.go_to_page(8)
-  expect reader.undo_jump().brief() == "B+4000"
+  expect brief(reader.undo_jump()) == "B+4000"
 }
 
 test "damage between the two places doesn't hinder undoing"
     with Document = with_lost_next(book, "B") {
-  var reader = reader_at("A", 1200)
+  var reader = reader_played_to("A", 1200)
   _ = reader.go_to(book.id("D"), 100)
-  expect reader.undo_jump().brief() == "A+1200"
-  expect reader.undo_jump().brief() == "D+100"
+  expect brief(reader.undo_jump()) == "A+1200"
+  expect brief(reader.undo_jump()) == "D+100"
   expect reader.go_to_time(9500) fails :broken_link(_)
-  expect reader.go_to_time(9499).brief() == "B+3999"
+  expect brief(reader.go_to_time(9499)) == "B+3999"
 }
 
 const short_list = Book.parse("""
@@ -145,7 +124,7 @@ const short_list = Book.parse("""
 
 test "undoing doesn't bring back a report of damage from the other place"
     with Document = with_lost_next(short_list, "first") {
-  var reader = reader_at("title", 50)
+  var reader = reader_played_to("title", 50)
   before = reader.current()
   expect reader.go_to(short_list.id("second"), 0) is :play(cue)
     and cue.place.broken_link is not none
@@ -153,29 +132,29 @@ test "undoing doesn't bring back a report of damage from the other place"
 }
 
 test "a remembered phrase is passed over only if it's off at the time of undoing" {
-  var reader = reader_at("P7", 250)
+  var reader = reader_played_to("P7", 250)
   _ = reader.go_to(book.id("D"), 100)
   _ = reader.set_enabled(:page, false)
   is_on_again = each(true, false)
   _ = reader.set_enabled(:page, is_on_again)
-  expect reader.undo_jump().brief() == if is_on_again { "P7+250" } else { "B" }
-  expect reader.undo_jump().brief() == "D+100"
+  expect brief(reader.undo_jump()) == if is_on_again { "P7+250" } else { "B" }
+  expect brief(reader.undo_jump()) == "D+100"
 }
 
 test "undoing reports a lost link on the way on from a phrase that's off, and forgets nothing"
     with Document = with_lost_next(book, "B") {
-  var reader = reader_at("B", 1200)
+  var reader = reader_played_to("B", 1200)
   _ = reader.go_to_page(7)
   _ = reader.set_enabled(:phrase, false)
   lost = book.id("B")
   expect reader.undo_jump() fails :broken_link(lost)
-  expect reader.current().brief() == "P7"
+  expect brief(reader.current()) == "P7"
   _ = reader.set_enabled(:phrase, true)
-  expect reader.undo_jump().brief() == "B+1200"
+  expect brief(reader.undo_jump()) == "B+1200"
 }
 
 test "undoing reports a clip that has shrunk, and changes nothing" {
-  var reader = reader_at("B", 1200), changed = book
+  var reader = reader_played_to("B", 1200), changed = book
   _ = reader.go_to_page(8)
   before = copy reader
   changed.entries[book.index_of(book.id("B"))].length_ms = 1199
@@ -198,12 +177,12 @@ const with_notes = Book.parse("""
 // The listener has followed a note from 1,200 in A and another from 400 in N, and has jumped from
 // 50 in M.
 fn reader_out_of_notes() -> Reader {
-  var reader = reader_at("A", 1200)
+  var reader = reader_played_to("A", 1200)
   _ = reader.follow_note()
   reader.played_to(400)
   _ = reader.follow_note()
   reader.played_to(50)
-  expect reader.next_heading(1).brief() == "H"
+  expect brief(reader.next_heading(1)) == "H"
   reader
 }
 
@@ -213,15 +192,15 @@ test "undoing opens the notes that the jump closed, even if notes are off"
   _ = reader.set_enabled(:note, each(true, false))
   expect reader.undo_jump() is :play(cue) and cue.place.open_notes == 2
   expect reader.undo_jump() is :play(cue) and cue.place.open_notes == 0
-  expect reader.undo_jump().brief() == "M+50"
-  for place in ["N+400", "A+1200", "H"] { expect reader.next_phrase().brief() == place }
+  expect brief(reader.undo_jump()) == "M+50"
+  for place in ["N+400", "A+1200", "H"] { expect brief(reader.next_phrase()) == place }
 }
 
 test "undoing into a note that has no more to hear returns to its entry"
     with Document = with_notes {
   var reader = reader_out_of_notes()
   _ = reader.set_enabled(:caption, false)
-  expect reader.undo_jump().brief() == "N+400"
+  expect brief(reader.undo_jump()) == "N+400"
 }
 
 const with_caption = Book.parse("""
@@ -232,7 +211,7 @@ const with_caption = Book.parse("""
   """)
 
 test "undoing describes the place by the kinds that are on now" with Document = with_caption {
-  var reader = reader_at("A", 1200)
+  var reader = reader_played_to("A", 1200)
   _ = reader.go_to_time(0)
   _ = reader.set_enabled(:caption, false)
   expect reader.undo_jump() is :play(cue) and cue.place.heading?.node == with_caption.id("H1")
