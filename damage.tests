@@ -126,10 +126,8 @@ test "a section that has lost its parent is still in its sidebar, and is turned 
 }
 
 test "a lost parent isn't taken from a sibling whose own is wrong" {
-  var damaged = with_sidebar.losing("inner", :parent)
-  wrong = damaged.id(each("root", "T"))
-  damaged.set_link(damaged.index_of(damaged.id("Q")), :parent, wrong)
-  with Document = damaged {
+  wrong = each("root", "T")
+  with Document = with_sidebar.losing("inner", :parent).mislinking("Q", :parent, wrong) {
     var reader = Reader.open(1, 0)
     _ = reader.set_enabled(:sidebar, false)
     for name in ["Q", "A"] { expect reader.go_to_name(name) fails :broken_link(_) }
@@ -175,10 +173,8 @@ test "a whole chapter between two that are missing or damaged can be heard" {
 }
 
 test "a chapter between two missing ones isn't put inside another by a wrong link" {
-  var damaged = five_chapters.without(["C2", "C4"])
-  chapter = damaged.id("C3")
-  damaged.set_link(damaged.index_of(chapter), :parent, damaged.id(each("C1", "A1")))
-  with Document = damaged {
+  chapter = five_chapters.id("C3")
+  with Document = five_chapters.without(["C2", "C4"]).mislinking("C3", :parent, each("C1", "A1")) {
     var reader = Reader.open(1, 0)
     expect reader.go_to_name("A3") fails :broken_link(chapter)
   }
@@ -281,9 +277,7 @@ test "a lost parent is told by a sibling that has lost its own other link" {
 }
 
 test "a whole chapter can be heard between a missing one and one whose parent is wrong" {
-  var damaged = five_chapters.without(["C4"])
-  damaged.set_link(damaged.index_of(damaged.id("C2")), :parent, damaged.id(each("C1", "A1", "C5")))
-  with Document = damaged {
+  with Document = five_chapters.without(["C4"]).mislinking("C2", :parent, each("C1", "A1", "C5")) {
     var reader = Reader.open(1, 0)
     expect brief(reader.go_to_name("A3", 100)) == "A3+100"
     expect reader.go_to_name("A2") fails :broken_link(_)

@@ -162,6 +162,20 @@ pub fn Book.losing(self, name: Str, link: Link) -> Book {
   book
 }
 
+// The book in which that link of that node leads to the wrong one.
+pub fn Book.mislinking(self, name: Str, link: Link, wrong: Str) -> Book {
+  var book = self
+  book.set_link(@index_of(@id(name)), link, @id(wrong))
+  book
+}
+
+// The book in which that node's clip has another length, or is gone.
+pub fn Book.with_clip(self, name: Str, length_ms: u32?) -> Book {
+  var book = self
+  book.entries[@index_of(@id(name))].length_ms = length_ms
+  book
+}
+
 // The index after the node and all that's inside it.
 pub fn Book.end_of(self, at: Int) -> Int {
   inside = @entries[at + 1..].find_where(entry => entry.depth <= @entries[at].depth)

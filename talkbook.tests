@@ -1,7 +1,7 @@
 import ./document { Document, Neighbors }
 import ./listening { brief, heading_of, listen_to_end, place_of, reader_played_to }
 import ./place { Heading, Page }
-import ./sample_books { Book }
+import ./sample_books { Book, Link }
 
 const book = Book.parse("""
   heading title 1000ms
@@ -617,8 +617,7 @@ test "a step in a long list doesn't count its items all over again" {
 }
 
 test "a book doesn't open if the way to its first phrase is broken" {
-  var damaged = Book.parse("paragraph\nphrase a 100ms")
-  damaged.links[1].last_child = 20
+  damaged = Book.parse("paragraph empty\nphrase a 100ms").mislinking("empty", :last_child, "a")
   with Document = damaged { expect Reader.open(1, 0) fails :broken_link(10) }
 }
 
@@ -632,9 +631,8 @@ const three_chapters = Book.parse("""
   """)
 
 test "play reports a section that has lost its first child, and a bookmark gets past it" {
-  var damaged = three_chapters
+  damaged = three_chapters.losing("middle", :first_child)
   middle = damaged.id("middle")
-  damaged.links[damaged.index_of(middle)].first_child = none
   with Document = damaged {
     var reader = reader_played_to("one", 40)
     expect reader.next_phrase() fails :broken_link(middle)
@@ -664,9 +662,7 @@ test "play reports a section that has lost only its last child, and a bookmark g
 }
 
 test "the chapters after a lost link can be heard, in a book with no pages" {
-  var damaged = without_pages
-  edit links = damaged.links[damaged.index_of(damaged.id("middle"))]
-  if each(true, false) { links.previous = none } else { links.next = none }
+  damaged = without_pages.losing("middle", each(Link.previous, Link.next))
   with Document = damaged {
     var reader = Reader.open(1, 0)
     expect brief(reader.go_to(damaged.id("three"), 0)) == "three"
@@ -675,7 +671,7 @@ test "the chapters after a lost link can be heard, in a book with no pages" {
 }
 
 test "a description leaves out just what's behind a lost link, and says so" {
-  var damaged = Book.parse("""
+  sound = Book.parse("""
     page first #1 100ms
     heading one 100ms
     section middle
@@ -684,8 +680,8 @@ test "a description leaves out just what's behind a lost link, and says so" {
     heading two 100ms
     page second #2 100ms
     """)
+  damaged = sound.losing("middle", :last_child)
   middle = damaged.id("middle")
-  damaged.links[damaged.index_of(middle)].last_child = none
   with Document = damaged {
     var reader = reader_played_to("a")
     before = place_of(reader.current())
@@ -703,7 +699,7 @@ test "a description leaves out just what's behind a lost link, and says so" {
 }
 
 test "a lost link keeps a sentence from its note only if a reference may be behind it" {
-  var damaged = with_notes("""
+  sound = with_notes("""
     paragraph
       phrase a 3000ms
       note_reference ->1
@@ -711,10 +707,8 @@ test "a lost link keeps a sentence from its note only if a reference may be behi
       phrase b 3000ms
       note_reference ->2
     """)
-  (later, b) = (damaged.id("later"), damaged.id("b"))
-  damaged.links[damaged.index_of(later)].previous = none
-  damaged.links[damaged.index_of(b)].next = none
-  with Document = damaged {
+  b = sound.id("b")
+  with Document = sound.losing("later", :previous).losing("b", :next) {
     var reader = reader_played_to("a")
     expect brief(reader.follow_note()) == "n1"
     _ = reader.go_to(b, 0)
@@ -723,8 +717,7 @@ test "a lost link keeps a sentence from its note only if a reference may be behi
 }
 
 test "play reports a node that has lost its next sibling" {
-  var damaged = three_chapters
-  damaged.links[damaged.index_of(damaged.id("a"))].next = none
+  damaged = three_chapters.losing("a", :next)
   with Document = damaged {
     var reader = reader_played_to("a")
     expect reader.next_phrase() fails :broken_link(damaged.id("a"))
@@ -732,19 +725,17 @@ test "play reports a node that has lost its next sibling" {
 }
 
 test "rewinding reports a lost link, and doesn't jump over what it led to" {
-  var damaged = three_chapters
-  broken = damaged.id(each("middle", "b"))
-  edit links = damaged.links[damaged.index_of(broken)]
-  if links.last_child is none { links.previous = none } else { links.last_child = none }
+  (name, link) = each(("middle", Link.last_child), ("b", Link.previous))
+  damaged = three_chapters.losing(name, link)
+  broken = damaged.id(name)
 
   var reader = with Document = three_chapters { reader_played_to("three") }
   with Document = damaged { expect reader.rewind(250) fails :broken_link(broken) }
 }
 
 test "a parent that has no children is reported on the way out" {
-  var damaged = three_chapters
+  damaged = three_chapters.mislinking("a", :parent, "one")
   first = damaged.id("a")
-  damaged.links[damaged.index_of(first)].parent = damaged.id("one")
   with Document = damaged {
     var reader = Reader.open(1, 0)
     expect reader.go_to(first, 0) fails :broken_link(first)
@@ -762,9 +753,8 @@ const boxed_text = Book.parse("""
   """)
 
 test "a bookmark doesn't play what's turned off because a parent is wrong" {
-  var damaged = boxed_text
+  damaged = boxed_text.mislinking("inner", :parent, "root")
   inner = damaged.id("inner")
-  damaged.links[damaged.index_of(inner)].parent = 0
   with Document = damaged {
     var reader = Reader.open(1, 0)
     _ = reader.set_enabled(:sidebar, false)
@@ -773,10 +763,9 @@ test "a bookmark doesn't play what's turned off because a parent is wrong" {
 }
 
 test "a bookmark isn't called unknown because a parent is lost" {
-  var damaged = boxed_text
-  orphan = damaged.id(each("inner", "boxed"))
-  damaged.links[damaged.index_of(orphan)].parent = none
-  damaged.links[damaged.index_of(orphan)].previous = none  // No sibling can tell its parent.
+  name = each("inner", "boxed")
+  orphan = boxed_text.id(name)
+  damaged = boxed_text.losing(name, :parent).losing(name, :previous)  // No sibling can tell it.
   with Document = damaged {
     var reader = Reader.open(1, 0)
     expect reader.go_to(damaged.id("boxed"), 0) fails :broken_link(orphan)
@@ -797,7 +786,7 @@ test "a node of another tree in the same document is unknown, and isn't damage" 
 }
 
 test "an item isn't given a wrong number because a link is lost" {
-  var damaged = Book.parse("""
+  sound = Book.parse("""
     heading 100ms
     list
       list_item 100ms
@@ -806,8 +795,8 @@ test "an item isn't given a wrong number because a link is lost" {
         heading there 100ms
       list_item 100ms
     """)
+  damaged = sound.losing("second", :previous)
   second = damaged.id("second")
-  damaged.links[damaged.index_of(second)].previous = none
   with Document = damaged {
     var reader = Reader.open(1, 0)
     for place in [place_of(reader.go_to(damaged.id("there"), 0)), place_of(reader.next_phrase())] {
@@ -819,7 +808,7 @@ test "an item isn't given a wrong number because a link is lost" {
 test "a step back doesn't search all the way to a lost link again" {
   var damaged = Book.parse("list\n" + "  list_item 100ms\n".repeat(500))
   lost = damaged.ids[10]
-  damaged.links[10].previous = none
+  damaged.set_link(10, :previous, none)
   with Document = damaged {
     var reader = Reader.open(1, 0)
     _ = reader.go_to(damaged.ids[500], 0)
@@ -831,15 +820,13 @@ test "a step back doesn't search all the way to a lost link again" {
 }
 
 test "a clip that the player has changed is reported, and doesn't stop the player" {
-  var reader = reader_played_to("a", 250), changed = book
+  var reader = reader_played_to("a", 250)
   a = book.id("a")
-  changed.entries[book.index_of(a)].length_ms = 249
-  with Document = changed {
+  with Document = book.with_clip("a", 249) {
     expect reader.current() fails :changed_clip(a)
     expect reader.skip_ahead(1) fails :changed_clip(a)
   }
 
-  changed.entries[book.index_of(a)].length_ms = none
-  with Document = changed { expect reader.played_to(0) fails :changed_clip(a) }
+  with Document = book.with_clip("a", none) { expect reader.played_to(0) fails :changed_clip(a) }
   expect brief(reader.current()) == "a+250"
 }

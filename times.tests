@@ -115,9 +115,7 @@ test "a note still has its times when nothing else is enabled" {
 }
 
 test "a lost link in a note leaves out just the note's time" {
-  var damaged = book
-  damaged.links[book.index_of(book.id("N2"))].next = book.id("A")
-  with Document = damaged {
+  with Document = book.mislinking("N2", :next, "A") {
     var reader = reader_in_note()
     times = reader.times(1)
     expect (times.note?.brief(), times.broken_link) == ("2500/?", book.id("N2"))
@@ -172,9 +170,7 @@ fn with_lost_link() -> Book {
     for number in 1..=3 { outline.add("  phrase {name}{number} 3000ms\n") }
   }
 
-  var damaged = Book.parse(outline)
-  damaged.links[damaged.index_of(damaged.id("b1"))].next = none
-  damaged
+  Book.parse(outline).losing("b1", :next)
 }
 
 test "a time that needs a lost link is left out, and named" with Document = with_lost_link() {
@@ -198,10 +194,9 @@ test "the end of a damaged book is at 100%" with Document = with_lost_link() {
 }
 
 test "a question reports a clip that has shrunk, and changes nothing" {
-  var reader = reader_jumped_to("A", 250), changed = book
+  var reader = reader_jumped_to("A", 250)
   before = copy reader
-  changed.entries[book.index_of(book.id("A"))].length_ms = 249
-  with Document = changed { expect reader.times(1) fails :changed_clip(_) }
+  with Document = book.with_clip("A", 249) { expect reader.times(1) fails :changed_clip(_) }
   expect reader == before
 }
 

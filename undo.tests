@@ -19,12 +19,6 @@ const book = Book.parse("""
 
 with Document = book
 
-fn with_lost_next(sound: Book, name: Str) -> Book {
-  var damaged = sound
-  damaged.links[sound.index_of(sound.id(name))].next = none
-  damaged
-}
-
 test "there's nothing to undo before the first jump, whatever other moves were made" {
   var reader = Reader.open(1, 0)
   expect reader.undo_jump() fails :not_found
@@ -106,7 +100,7 @@ test "the very end of a clip is returned to, and not the start of the next" {
 }
 
 test "damage between the two places doesn't hinder undoing"
-    with Document = with_lost_next(book, "B") {
+    with Document = book.losing("B", :next) {
   var reader = reader_played_to("A", 1200)
   _ = reader.go_to(book.id("D"), 100)
   expect brief(reader.undo_jump()) == "A+1200"
@@ -123,7 +117,7 @@ const short_list = Book.parse("""
   """)
 
 test "undoing doesn't bring back a report of damage from the other place"
-    with Document = with_lost_next(short_list, "first") {
+    with Document = short_list.losing("first", :next) {
   var reader = reader_played_to("title", 50)
   before = reader.current()
   expect reader.go_to(short_list.id("second"), 0) is :play(cue)
@@ -142,7 +136,7 @@ test "a remembered phrase is passed over only if it's off at the time of undoing
 }
 
 test "undoing reports a lost link on the way on from a phrase that's off, and forgets nothing"
-    with Document = with_lost_next(book, "B") {
+    with Document = book.losing("B", :next) {
   var reader = reader_played_to("B", 1200)
   _ = reader.go_to_page(7)
   _ = reader.set_enabled(:phrase, false)
@@ -154,11 +148,10 @@ test "undoing reports a lost link on the way on from a phrase that's off, and fo
 }
 
 test "undoing reports a clip that has shrunk, and changes nothing" {
-  var reader = reader_played_to("B", 1200), changed = book
+  var reader = reader_played_to("B", 1200)
   _ = reader.go_to_page(8)
   before = copy reader
-  changed.entries[book.index_of(book.id("B"))].length_ms = 1199
-  with Document = changed { expect reader.undo_jump() fails :changed_clip(_) }
+  with Document = book.with_clip("B", 1199) { expect reader.undo_jump() fails :changed_clip(_) }
   expect reader == before
 }
 
