@@ -1,9 +1,9 @@
-// Books that have lost several links, or whole parts.
+// The moves and the descriptions, in books with lost or wrong links, or missing parts.
 
-import ./document { Document }
-import ./listening { brief, heading_of, place_of }
-import ./place { Place }
-import ./sample_books { Book, Link }
+import ./document { Document, Neighbors }
+import ./listening { brief, heading_of, listen_to_end, place_of, reader_played_to }
+import ./place { Heading, Page, Place }
+import ./sample_books { Book, Link, with_notes }
 import ./talkbook { Playback, Reader }
 import ./times { Span }
 
@@ -24,6 +24,85 @@ with Document = two_sections
 
 fn Reader.go_to_name(edit self, name: Str, offset_ms: u32 = 0) -> Playback {
   @go_to(Document.id(name), offset_ms)
+}
+
+const three_chapters = Book.parse("""
+  heading one 100ms
+  section middle
+    phrase a 100ms
+    page b 100ms
+    heading c 100ms
+  heading three 100ms
+  """)
+
+const without_pages = Book.parse("""
+  heading one 100ms
+  section middle
+    phrase a 100ms
+  heading three 100ms
+  paragraph b 100ms
+  """)
+
+test "a book doesn't open if the way to its first phrase is broken" {
+  damaged = Book.parse("paragraph empty\nphrase a 100ms").mislinking("empty", :last_child, "a")
+  with Document = damaged { expect Reader.open(1, 0) fails :broken_link(10) }
+}
+
+test "play reports a section that has lost its first child, and a bookmark gets past it" {
+  damaged = three_chapters.losing("middle", :first_child)
+  middle = damaged.id("middle")
+  with Document = damaged {
+    var reader = reader_played_to("one", 40)
+    expect reader.next_phrase() fails :broken_link(middle)
+    expect reader.skip_ahead(1000) fails :broken_link(middle)
+    expect brief(reader.current()) == "one+40"
+    expect brief(reader.go_to(damaged.id("a"), 0)) == "a"
+    expect listen_to_end(edit reader) == "a b c three end"
+  }
+}
+
+test "play reports a node that has lost its next sibling" {
+  damaged = three_chapters.losing("a", :next)
+  with Document = damaged {
+    var reader = reader_played_to("a")
+    expect reader.next_phrase() fails :broken_link(damaged.id("a"))
+  }
+}
+
+test "rewinding reports a lost link, and doesn't jump over what it led to" {
+  (name, link) = each(("middle", Link.last_child), ("b", Link.previous))
+  damaged = three_chapters.losing(name, link)
+  broken = damaged.id(name)
+
+  var reader = with Document = three_chapters { reader_played_to("three") }
+  with Document = damaged { expect reader.rewind(250) fails :broken_link(broken) }
+}
+
+test "the chapters after a lost link can be heard, in a book with no pages" {
+  damaged = without_pages.losing("middle", each(Link.previous, Link.next, Link.last_child))
+  with Document = damaged {
+    var reader = Reader.open(1, 0)
+    expect brief(reader.go_to(damaged.id("three"), 0)) == "three"
+    expect listen_to_end(edit reader) == "three b end"
+  }
+}
+
+test "a lost link keeps a sentence from its note only if a reference may be behind it" {
+  sound = with_notes("""
+    paragraph
+      phrase a 3000ms
+      note_reference ->1
+    paragraph later
+      phrase b 3000ms
+      note_reference ->2
+    """)
+  b = sound.id("b")
+  with Document = sound.losing("later", :previous).losing("b", :next) {
+    var reader = reader_played_to("a")
+    expect brief(reader.follow_note()) == "n1"
+    _ = reader.go_to(b, 0)
+    expect reader.follow_note() fails :broken_link(b)
+  }
 }
 
 test "the rest of a section isn't passed over because both links to it are lost" {
@@ -69,7 +148,14 @@ test "playing on out of a section needs its last child, even if nothing else is 
 
     answer = reader.go_to_name("H2")
     expect brief(answer) == "H2" and place_of(answer).page?.number == 2
-    expect brief(reader.next_phrase()) == "D"
+    expect listen_to_end(edit reader) == "H2 D end"
+  }
+
+  // Nor can a section's first child be taken for its only one.
+  with Document = without_pages.losing("middle", :last_child) {
+    var reader = reader_played_to("a")
+    section = Document.id("middle")
+    expect reader.next_phrase() fails :broken_link(section)
   }
 }
 
@@ -80,6 +166,58 @@ test "stepping back out of a section needs its first child, even if nothing else
     _ = reader.go_to_name("H2")
     expect brief(reader.previous_phrase()) == "P2"
     expect reader.previous_phrase() fails :broken_link(section)
+  }
+}
+
+test "a parent that has no children is reported on the way out" {
+  damaged = three_chapters.mislinking("a", :parent, "one")
+  first = damaged.id("a")
+  with Document = damaged {
+    var reader = Reader.open(1, 0)
+    expect reader.go_to(first, 0) fails :broken_link(first)
+  }
+}
+
+const boxed_text = Book.parse("""
+  heading 100ms
+  sidebar
+    paragraph inner
+      page 100ms
+      heading 100ms
+      phrase boxed 100ms
+  paragraph 100ms
+  """)
+
+test "a bookmark doesn't play what's turned off because a parent is wrong" {
+  damaged = boxed_text.mislinking("inner", :parent, "root")
+  inner = damaged.id("inner")
+  with Document = damaged {
+    var reader = Reader.open(1, 0)
+    _ = reader.set_enabled(:sidebar, false)
+    expect reader.go_to(damaged.id("boxed"), 0) fails :broken_link(inner)
+  }
+}
+
+test "a bookmark isn't called unknown because a parent is lost" {
+  name = each("inner", "boxed")
+  orphan = boxed_text.id(name)
+  damaged = boxed_text.losing(name, :parent).losing(name, :previous)  // No sibling can tell it.
+  with Document = damaged {
+    var reader = Reader.open(1, 0)
+    expect reader.go_to(damaged.id("boxed"), 0) fails :broken_link(orphan)
+  }
+}
+
+test "a node of another tree in the same document is unknown, and isn't damage" {
+  var forest = Book.parse("section\n  phrase 100ms\nsection\n  phrase 100ms")
+  for at in [1, 3] {
+    forest.links[at] = Neighbors { first_child: forest.ids[at + 1], last_child: forest.ids[at + 1] }
+  }
+
+  (root, other) = each((u64(10), u64(40)), (u64(30), u64(20)))
+  with Document = forest {
+    var reader = Reader.open(1, root)
+    expect reader.go_to(other, 0) fails :unknown_node(other)
   }
 }
 
@@ -211,6 +349,68 @@ test "a table can be escaped if it has lost its last child" {
   }
 }
 
+test "a description leaves out just what's behind a lost link, and says so" {
+  sound = Book.parse("""
+    page first #1 100ms
+    heading one 100ms
+    section middle
+      phrase a 100ms
+    paragraph b 100ms
+    heading two 100ms
+    page second #2 100ms
+    """)
+  damaged = sound.losing("middle", :last_child)
+  middle = damaged.id("middle")
+  with Document = damaged {
+    var reader = reader_played_to("a")
+    before = place_of(reader.current())
+    expect (before.page?.number, before.broken_link) == (1, none)
+    expect place_of(reader.go_to(damaged.id("b"), 0)) == Place { broken_link: middle }
+
+    heading = Heading { node: damaged.id("two"), level: 1 }
+    expect place_of(reader.next_phrase()) == Place { heading, broken_link: middle }
+    expect place_of(reader.go_to(damaged.id("a"), 0)) == before
+
+    page = Page { node: damaged.id("second"), number: 2 }
+    expect reader.go_to_page(2) fails :broken_link(middle)
+    expect place_of(reader.go_to(page.node, 0)) == Place { heading, page }
+  }
+}
+
+test "an item isn't given a wrong number because a link is lost" {
+  sound = Book.parse("""
+    heading 100ms
+    list
+      list_item 100ms
+      list_item second
+        page 100ms
+        heading there 100ms
+      list_item 100ms
+    """)
+  damaged = sound.losing("second", :previous)
+  second = damaged.id("second")
+  with Document = damaged {
+    var reader = Reader.open(1, 0)
+    for place in [place_of(reader.go_to(damaged.id("there"), 0)), place_of(reader.next_phrase())] {
+      expect (place.item, place.broken_link) == (none, second)
+    }
+  }
+}
+
+test "a step back doesn't search all the way to a lost link again" {
+  var damaged = Book.parse("list\n" + "  list_item 100ms\n".repeat(500))
+  lost = damaged.ids[10]
+  damaged.set_link(10, :previous, none)
+  with Document = damaged {
+    var reader = Reader.open(1, 0)
+    _ = reader.go_to(damaged.ids[500], 0)
+    asked = Document.neighbors.calls.size
+    place = place_of(reader.previous_phrase())
+    expect (place.item, place.broken_link) == (none, lost)
+    expect Document.neighbors.calls.size - asked < 40
+  }
+}
+
 const short_list = Book.parse("""
   list
     caption title 500ms
@@ -282,4 +482,19 @@ test "a whole chapter can be heard between a missing one and one whose parent is
     expect brief(reader.go_to_name("A3", 100)) == "A3+100"
     expect reader.go_to_name("A2") fails :broken_link(_)
   }
+}
+
+test "a clip that the player has changed is reported, and doesn't stop the player" {
+  var reader = reader_played_to("A", 250)
+  a = two_sections.id("A")
+  with Document = two_sections.with_clip("A", 249) {
+    expect reader.current() fails :changed_clip(a)
+    expect reader.skip_ahead(1) fails :changed_clip(a)
+  }
+
+  with Document = two_sections.with_clip("A", none) {
+    expect reader.played_to(0) fails :changed_clip(a)
+  }
+
+  expect brief(reader.current()) == "A+250"
 }

@@ -74,6 +74,11 @@ pub fn Book.parse(outline: Str) -> Book {
   book
 }
 
+// Ends the outline with two notes, called 1 and 2, whose sentences are n1 and n2.
+pub fn with_notes(outline: Str) -> Book {
+  Book.parse(outline + "\nnote 1\n  phrase n1 3000ms\nnote 2\n  phrase n2 3000ms")
+}
+
 // A book of any shape. It has only a few kinds, so that they meet often, and a reference may point
 // to any node or to one that's missing. Half of the books have long clips among their short ones.
 pub fn Book.generate(edit rng: random.Rng) -> Book {

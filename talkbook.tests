@@ -1,7 +1,9 @@
-import ./document { Document, Neighbors }
+// The moves and the descriptions, in sound books.
+
+import ./document { Document }
 import ./listening { brief, heading_of, listen_to_end, place_of, reader_played_to }
 import ./place { Heading, Page }
-import ./sample_books { Book, Link }
+import ./sample_books { Book, with_notes }
 
 const book = Book.parse("""
   heading title 1000ms
@@ -124,11 +126,6 @@ test "a reference can't be followed once its paragraph has ended" with Document 
   var between = reader_played_to("between"), after_list = reader_played_to("after_list")
   expect between.follow_note() fails :no_reference
   expect brief(after_list.follow_note()) == "outer"
-}
-
-// Ends the outline with two notes, called 1 and 2, whose sentences are n1 and n2.
-fn with_notes(outline: Str) -> Book {
-  Book.parse(outline + "\nnote 1\n  phrase n1 3000ms\nnote 2\n  phrase n2 3000ms")
 }
 
 // What `follow_note` plays at the start of each of these phrases, with "-" for `no_reference`.
@@ -614,219 +611,4 @@ test "a step in a long list doesn't count its items all over again" {
     expect place_of(answer).item == 501
     expect Document.neighbors.calls.size - asked < 40
   }
-}
-
-test "a book doesn't open if the way to its first phrase is broken" {
-  damaged = Book.parse("paragraph empty\nphrase a 100ms").mislinking("empty", :last_child, "a")
-  with Document = damaged { expect Reader.open(1, 0) fails :broken_link(10) }
-}
-
-const three_chapters = Book.parse("""
-  heading one 100ms
-  section middle
-    phrase a 100ms
-    page b 100ms
-    heading c 100ms
-  heading three 100ms
-  """)
-
-test "play reports a section that has lost its first child, and a bookmark gets past it" {
-  damaged = three_chapters.losing("middle", :first_child)
-  middle = damaged.id("middle")
-  with Document = damaged {
-    var reader = reader_played_to("one", 40)
-    expect reader.next_phrase() fails :broken_link(middle)
-    expect reader.skip_ahead(1000) fails :broken_link(middle)
-    expect brief(reader.current()) == "one+40"
-    expect brief(reader.go_to(damaged.id("a"), 0)) == "a"
-    expect listen_to_end(edit reader) == "a b c three end"
-  }
-}
-
-const without_pages = Book.parse("""
-  heading one 100ms
-  section middle
-    phrase a 100ms
-  heading three 100ms
-  paragraph b 100ms
-  """)
-
-test "play reports a section that has lost only its last child, and a bookmark gets past it" {
-  with Document = without_pages.losing("middle", :last_child) {
-    var reader = reader_played_to("a")
-    middle = Document.id("middle")
-    expect reader.next_phrase() fails :broken_link(middle)
-    _ = reader.go_to(Document.id("three"), 0)
-    expect listen_to_end(edit reader) == "three b end"
-  }
-}
-
-test "the chapters after a lost link can be heard, in a book with no pages" {
-  damaged = without_pages.losing("middle", each(Link.previous, Link.next))
-  with Document = damaged {
-    var reader = Reader.open(1, 0)
-    expect brief(reader.go_to(damaged.id("three"), 0)) == "three"
-    expect listen_to_end(edit reader) == "three b end"
-  }
-}
-
-test "a description leaves out just what's behind a lost link, and says so" {
-  sound = Book.parse("""
-    page first #1 100ms
-    heading one 100ms
-    section middle
-      phrase a 100ms
-    paragraph b 100ms
-    heading two 100ms
-    page second #2 100ms
-    """)
-  damaged = sound.losing("middle", :last_child)
-  middle = damaged.id("middle")
-  with Document = damaged {
-    var reader = reader_played_to("a")
-    before = place_of(reader.current())
-    expect (before.page?.number, before.broken_link) == (1, none)
-    expect place_of(reader.go_to(damaged.id("b"), 0)) == Place { broken_link: middle }
-
-    heading = Heading { node: damaged.id("two"), level: 1 }
-    expect place_of(reader.next_phrase()) == Place { heading, broken_link: middle }
-    expect place_of(reader.go_to(damaged.id("a"), 0)) == before
-
-    page = Page { node: damaged.id("second"), number: 2 }
-    expect reader.go_to_page(2) fails :broken_link(middle)
-    expect place_of(reader.go_to(page.node, 0)) == Place { heading, page }
-  }
-}
-
-test "a lost link keeps a sentence from its note only if a reference may be behind it" {
-  sound = with_notes("""
-    paragraph
-      phrase a 3000ms
-      note_reference ->1
-    paragraph later
-      phrase b 3000ms
-      note_reference ->2
-    """)
-  b = sound.id("b")
-  with Document = sound.losing("later", :previous).losing("b", :next) {
-    var reader = reader_played_to("a")
-    expect brief(reader.follow_note()) == "n1"
-    _ = reader.go_to(b, 0)
-    expect reader.follow_note() fails :broken_link(b)
-  }
-}
-
-test "play reports a node that has lost its next sibling" {
-  damaged = three_chapters.losing("a", :next)
-  with Document = damaged {
-    var reader = reader_played_to("a")
-    expect reader.next_phrase() fails :broken_link(damaged.id("a"))
-  }
-}
-
-test "rewinding reports a lost link, and doesn't jump over what it led to" {
-  (name, link) = each(("middle", Link.last_child), ("b", Link.previous))
-  damaged = three_chapters.losing(name, link)
-  broken = damaged.id(name)
-
-  var reader = with Document = three_chapters { reader_played_to("three") }
-  with Document = damaged { expect reader.rewind(250) fails :broken_link(broken) }
-}
-
-test "a parent that has no children is reported on the way out" {
-  damaged = three_chapters.mislinking("a", :parent, "one")
-  first = damaged.id("a")
-  with Document = damaged {
-    var reader = Reader.open(1, 0)
-    expect reader.go_to(first, 0) fails :broken_link(first)
-  }
-}
-
-const boxed_text = Book.parse("""
-  heading 100ms
-  sidebar
-    paragraph inner
-      page 100ms
-      heading 100ms
-      phrase boxed 100ms
-  paragraph 100ms
-  """)
-
-test "a bookmark doesn't play what's turned off because a parent is wrong" {
-  damaged = boxed_text.mislinking("inner", :parent, "root")
-  inner = damaged.id("inner")
-  with Document = damaged {
-    var reader = Reader.open(1, 0)
-    _ = reader.set_enabled(:sidebar, false)
-    expect reader.go_to(damaged.id("boxed"), 0) fails :broken_link(inner)
-  }
-}
-
-test "a bookmark isn't called unknown because a parent is lost" {
-  name = each("inner", "boxed")
-  orphan = boxed_text.id(name)
-  damaged = boxed_text.losing(name, :parent).losing(name, :previous)  // No sibling can tell it.
-  with Document = damaged {
-    var reader = Reader.open(1, 0)
-    expect reader.go_to(damaged.id("boxed"), 0) fails :broken_link(orphan)
-  }
-}
-
-test "a node of another tree in the same document is unknown, and isn't damage" {
-  var forest = Book.parse("section\n  phrase 100ms\nsection\n  phrase 100ms")
-  for at in [1, 3] {
-    forest.links[at] = Neighbors { first_child: forest.ids[at + 1], last_child: forest.ids[at + 1] }
-  }
-
-  (root, other) = each((u64(10), u64(40)), (u64(30), u64(20)))
-  with Document = forest {
-    var reader = Reader.open(1, root)
-    expect reader.go_to(other, 0) fails :unknown_node(other)
-  }
-}
-
-test "an item isn't given a wrong number because a link is lost" {
-  sound = Book.parse("""
-    heading 100ms
-    list
-      list_item 100ms
-      list_item second
-        page 100ms
-        heading there 100ms
-      list_item 100ms
-    """)
-  damaged = sound.losing("second", :previous)
-  second = damaged.id("second")
-  with Document = damaged {
-    var reader = Reader.open(1, 0)
-    for place in [place_of(reader.go_to(damaged.id("there"), 0)), place_of(reader.next_phrase())] {
-      expect (place.item, place.broken_link) == (none, second)
-    }
-  }
-}
-
-test "a step back doesn't search all the way to a lost link again" {
-  var damaged = Book.parse("list\n" + "  list_item 100ms\n".repeat(500))
-  lost = damaged.ids[10]
-  damaged.set_link(10, :previous, none)
-  with Document = damaged {
-    var reader = Reader.open(1, 0)
-    _ = reader.go_to(damaged.ids[500], 0)
-    asked = Document.neighbors.calls.size
-    place = place_of(reader.previous_phrase())
-    expect (place.item, place.broken_link) == (none, lost)
-    expect Document.neighbors.calls.size - asked < 40
-  }
-}
-
-test "a clip that the player has changed is reported, and doesn't stop the player" {
-  var reader = reader_played_to("a", 250)
-  a = book.id("a")
-  with Document = book.with_clip("a", 249) {
-    expect reader.current() fails :changed_clip(a)
-    expect reader.skip_ahead(1) fails :changed_clip(a)
-  }
-
-  with Document = book.with_clip("a", none) { expect reader.played_to(0) fails :changed_clip(a) }
-  expect brief(reader.current()) == "a+250"
 }
