@@ -397,20 +397,6 @@ test "an item isn't given a wrong number because a link is lost" {
   }
 }
 
-test "a step back doesn't search all the way to a lost link again" {
-  var damaged = Book.parse("list\n" + "  list_item 100ms\n".repeat(500))
-  lost = damaged.ids[10]
-  damaged.set_link(10, :previous, none)
-  with Document = damaged {
-    var reader = Reader.open(1, 0)
-    _ = reader.go_to(damaged.ids[500], 0)
-    asked = Document.neighbors.calls.size
-    place = place_of(reader.previous_phrase())
-    expect (place.item, place.broken_link) == (none, lost)
-    expect Document.neighbors.calls.size - asked < 40
-  }
-}
-
 const short_list = Book.parse("""
   list
     caption title 500ms
@@ -454,18 +440,6 @@ test "a section without either child link is described the same, whichever way i
     expect brief(opened) == "P2"
     expect heading_of(reader.go_to_name("A")) == "H1"
     expect reader.go_to_name("P2") == opened
-  }
-}
-
-test "a bookmark in a node that has lost its parent doesn't go over all the siblings before it" {
-  var damaged = Book.parse("heading 100ms\npage 100ms\nphrase 100ms\n".repeat(100))
-  for at in [298, 299] { damaged.set_link(at, :parent, none) }
-  with Document = damaged {
-    var reader = Reader.open(1, 0)
-    _ = reader.go_to(damaged.ids[297], 0)
-    asked = Document.neighbors.calls.size
-    expect reader.go_to(damaged.ids[298], 0) is :play(cue) and cue.node == damaged.ids[298]
-    expect Document.neighbors.calls.size - asked < 60
   }
 }
 

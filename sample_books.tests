@@ -110,6 +110,47 @@ pub fn Book.generate_of(edit rng: random.Rng, kinds: [Kind], silent: Int = 1) ->
   book
 }
 
+// Among all the kinds, a table is too seldom inside a cell, or an item beside many others.
+pub const lists_and_tables: List<Kind> = [
+  :list,
+  :list_item,
+  :table,
+  :table,
+  :row,
+  :row,
+  :cell,
+  :cell,
+  :note_reference,
+]
+
+// Among all the kinds, a heading is too seldom in one structure inside another.
+pub const boxes: List<Kind> = [
+  :heading,
+  :heading,
+  :sidebar,
+  :list,
+  :note,
+  :paragraph,
+  :note_reference,
+]
+
+pub fn Book.generate_any(edit rng: random.Rng) -> Book {
+  match rng.below(4) {
+    0 => Book.generate(edit rng)
+    1 => Book.generate_of(edit rng, boxes)
+    2 => Book.generate_of(edit rng, lists_and_tables)
+    else =>
+      Book.generate_of(edit rng, [:list, :list_item, :list_item, :row, :cell, :heading, :page])
+  }
+}
+
+// A book that has all that's under this one's root several times over.
+pub fn Book.repeated(self, times: Int) -> Book {
+  var entries = copy @entries[..1]
+  for _ in 0..times { entries.extend(@entries[1..]) }
+  Book.new(entries, List.filled_by(entries.size, index => u64(index)))
+}
+
 fn random_length(edit rng: random.Rng, may_be_long: Bool) -> u32 {
   match if may_be_long { rng.below(3) } else { 0 } {
     0 => u32(rng.below(5))
@@ -146,6 +187,8 @@ pub fn Book.id(self, name: Str) -> NodeId {
 }
 
 pub fn Book.name(self, id: NodeId) -> Text { @entries[@index_of(id)].name }
+
+pub fn Book.has_clip(self, at: Int) -> Bool { (@entries[at].length_ms else 0) > 0 }
 
 pub type Link = parent | previous | next | first_child | last_child
 
@@ -198,6 +241,12 @@ pub fn Book.without(self, names: [Str]) -> Book {
   book
 }
 
+// Makes one of the node's links wrong, or now and then loses it.
+pub fn Book.damage(edit self, at: Int, edit rng: random.Rng) {
+  wrong: NodeId? = if rng.below(5) == 0 { none } else { @random_id(edit rng) }
+  @set_link(at, Link.all[rng.below(5)], wrong)
+}
+
 // Loses a few links, or many, and takes some nodes away. A node may lose several links at once.
 pub fn Book.wear(edit self, edit rng: random.Rng) {
   size = @entries.size
@@ -242,6 +291,13 @@ pub fn Book.lose_parents(edit self, edit rng: random.Rng) {
       if @links[other].parent is none and not @has_witness(other) { @links[at].parent = parent }
     }
   }
+}
+
+// The node has all its own links, or has lost only a parent that a sibling can tell.
+pub fn Book.is_whole(self, at: Int, sound: Book) -> Bool {
+  var links = @links[at]
+  if links.parent is none and @has_witness(at) { links.parent = sound.links[at].parent }
+  links == sound.links[at] and not @missing.has(@ids[at])
 }
 
 // Whether the node has lost both its child links, and so looks as if it never had children.

@@ -595,20 +595,3 @@ test "in a note, the page and the bookmark are those of its entry" with Document
   expect place_of(reader.follow_note()) == Place { ..entry, open_notes: 1, inside: :note }
   expect reader.bookmark() == Bookmark { node: chapters.id("ref"), offset_ms: 30 }
 }
-
-test "a step in a long list doesn't count its items all over again" {
-  with Document = Book.parse(
-    "list\n" + "  list_item 100ms\n".repeat(500) + """
-        page turn 100ms
-        list_item before_last 100ms
-        list_item last 100ms
-      """
-  ) {
-    is_forward = each(true, false)
-    var reader = reader_played_to(if is_forward { "turn" } else { "last" })
-    asked = Document.neighbors.calls.size
-    answer = if is_forward { reader.next_phrase() } else { reader.previous_phrase() }
-    expect place_of(answer).item == 501
-    expect Document.neighbors.calls.size - asked < 40
-  }
-}

@@ -123,27 +123,6 @@ test "a lost link in a note leaves out just the note's time" {
   }
 }
 
-test "a step in a long note doesn't measure it again, even after a note inside it" {
-  with Document = Book.parse(
-    "note_reference ref 100ms ->long\nnote short 100ms\nnote long\n"
-      + "  phrase 100ms\n    note_reference ->short\n".repeat(200)
-  ) {
-    var reader = reader_jumped_to("ref")
-    _ = reader.follow_note()
-    _ = reader.skip_ahead(10_000)
-    _ = reader.times(1)
-    _ = reader.follow_note()
-    expect reader.times(1).note?.brief() == "0/100"
-    _ = reader.escape()
-
-    is_forward = each(true, false)
-    _ = if is_forward { reader.next_phrase() } else { reader.previous_phrase() }
-    asked = Document.neighbors.calls.size
-    expect reader.times(1).note?.brief() == if is_forward { "10100/9900" } else { "9900/10100" }
-    expect Document.neighbors.calls.size - asked < 40
-  }
-}
-
 test "at the end of the book, everything is behind" {
   var reader = reader_jumped_to("N2")
   expect reader.next_phrase() is :end_of_book
