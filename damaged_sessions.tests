@@ -70,6 +70,32 @@ fn expect_same(answer: Outcome, sound: Outcome) {
   }
 }
 
+// A reader of a damaged book, and one that keeps up with it in the sound book.
+data Readers { damaged_book: Book, sound_book: Book, damaged: Reader, sound: Reader }
+
+// Expects both to start at the same place. Returns none if damage keeps the book from opening.
+fn Readers.open(damaged_book: Book, sound_book: Book) -> Readers? {
+  root = sound_book.ids[0]
+  damaged = with Document = damaged_book {
+    Reader.open(1, root) catch :broken_link(_) { return none }
+  }
+
+  sound = with Document = sound_book { Reader.open(1, root) }
+  first = with Document = damaged_book { damaged.current() }
+  expect_same(:moved(first), :moved(with Document = sound_book { sound.current() }))
+  Readers { damaged_book, sound_book, damaged, sound }
+}
+
+// Both take the step and give the same answer, unless it's refused for the damage.
+fn Readers.expect_same_step(edit self, step: Step) {
+  answer = with Document = @damaged_book { step.attempt(edit @damaged) }
+  if step.move == :go_to and @damaged_book.missing.has(step.node) {
+    expect answer == :refused(:unknown_node(step.node))
+  } else if answer is not :refused(:broken_link(_)) {
+    expect_same(answer, with Document = @sound_book { step.attempt(edit @sound) })
+  }
+}
+
 // A link that's lost must not silently take a chapter with it, in either direction.
 test "one damaged link is reported, or else makes no difference" (seed: u64) {
   var rng = random.new(seed)
@@ -78,20 +104,8 @@ test "one damaged link is reported, or else makes no difference" (seed: u64) {
   for _ in 0..20 {
     var damaged = copy book
     damaged.damage(rng.below(size), edit rng)
-
-    var reader = with Document = damaged {
-      Reader.open(1, book.ids[0]) catch :broken_link(_) { continue }
-    }
-
-    var sound = with Document = book { Reader.open(1, book.ids[0]) }
-    first = with Document = damaged { reader.current() }
-    expect_same(:moved(first), :moved(with Document = book { sound.current() }))
-    for _ in 0..20 {
-      step = Step.generate(edit rng, book)
-      answer = with Document = damaged { step.attempt(edit reader) }
-      if answer is :refused(:broken_link(_)) { continue }
-      expect_same(answer, with Document = book { step.attempt(edit sound) })
-    }
+    var readers = Readers.open(damaged, book) else continue
+    for _ in 0..20 { readers.expect_same_step(Step.generate(edit rng, book)) }
   }
 }
 
@@ -115,24 +129,13 @@ test "however much is lost, an answer is the sound book's or tells of the damage
       if links.note is some(note) and damaged.missing.has(note) { book.links[at].note = none }
     }
 
-    var reader = with Document = damaged {
-      Reader.open(1, book.ids[0]) catch :broken_link(_) { continue }
-    }
-
-    var sound = with Document = book { Reader.open(1, book.ids[0]) }
-    first = with Document = damaged { reader.current() }
-    expect_same(:moved(first), :moved(with Document = book { sound.current() }))
+    var readers = Readers.open(damaged, book) else continue
     for _ in 0..30 {
       step = Step.generate(edit rng, book)
-      answer = with Document = damaged { step.attempt(edit reader) }
-      if step.move == :go_to and damaged.missing.has(step.node) {
-        expect answer == :refused(:unknown_node(step.node))
-      } else if answer is not :refused(:broken_link(_)) {
-        expect_same(answer, with Document = book { step.attempt(edit sound) })
-      }
+      readers.expect_same_step(step)
 
-      times = with Document = damaged { reader.times(step.small) }
-      var expected = with Document = book { sound.times(step.small) }
+      times = with Document = damaged { readers.damaged.times(step.small) }
+      var expected = with Document = book { readers.sound.times(step.small) }
 
       // In a followed note, damage can hide that the book's own text has nothing enabled.
       nothing = Span { behind_ms: 0, ahead_ms: 0 }
