@@ -3,9 +3,9 @@
 import ./document { Document, Neighbors }
 import ./listening { brief, heading_of, listen_to_end, place_of, reader_played_to }
 import ./place { Heading, Page, Place }
-import ./sample_books { Book, Link, with_notes }
+import ./sample_books { Book, Link, two_chapters, with_notes }
 import ./talkbook { Playback, Reader }
-import ./times { Span }
+import ./times { Span, Times }
 
 const two_sections = Book.parse("""
   section S1
@@ -221,6 +221,23 @@ test "a node of another tree in the same document is unknown, and isn't damage" 
   }
 }
 
+test "a chapter that has lost its parent plays both ways, and no damage is reported" {
+  with Document = two_chapters.losing("S2", :parent) {
+    var reader = Reader.open(1, 0)
+    expect reader.times(1).book == Span { behind_ms: 0, ahead_ms: 10_000 }
+    for step, name in ["H1", "A", "H2", "Q", "B", "end", "B", "Q", "H2", "A", "H1"] {
+      answer = match step {
+        0 => reader.current()
+        1..=5 => reader.next_phrase()
+        else => reader.previous_phrase()
+      }
+
+      expect brief(answer) == name and reader.times(1).broken_link is none
+      if answer is :play(cue) { expect cue.place.broken_link is none }
+    }
+  }
+}
+
 const with_body = Book.parse("""
   heading T 1000ms
   section body
@@ -287,6 +304,17 @@ test "a lost parent that no sibling can tell is reported" {
     var reader = Reader.open(1, 0)
     node = Document.id(named)
     expect reader.go_to_name("A", 100) fails :broken_link(node)
+  }
+}
+
+test "a bookmark in a missing node is unknown, and doesn't count as a jump" {
+  with Document = two_chapters.without(["S2"]) {
+    var reader = Reader.open(1, 0)
+    _ = reader.go_to_name("A", 500)
+    missing = Document.id("B")
+    expect reader.go_to(missing, 0) fails :unknown_node(missing)
+    expect brief(reader.current()) == "A+500"
+    expect brief(reader.undo_jump()) == "H1"
   }
 }
 
@@ -430,6 +458,29 @@ test "damage isn't reported for an outer item, whose number is no part of the de
     var reader = Reader.open(1, 0)
     place = place_of(reader.go_to_name("inner"))
     expect (place.item, place.broken_link) == (1, none)
+  }
+}
+
+test "a section without either child link looks empty from outside, and damaged from inside" {
+  with Document = two_chapters.losing("S2", :first_child).losing("S2", :last_child) {
+    var reader = Reader.open(1, 0)
+    _ = reader.go_to_name("A", 500)
+    outside = reader.times(1)
+    expect outside.chapter == Span { behind_ms: 1500, ahead_ms: 2500 }
+    expect outside.broken_link is none
+
+    answer = reader.go_to_name("B", 500)
+    expect (brief(answer), heading_of(answer)) == ("B+500", "H2")
+    expect place_of(answer).broken_link is not none
+    expect reader.times(1) == Times {
+      book: Span { behind_ms: none, ahead_ms: none },
+      percent: none,
+      chapter: Span { behind_ms: 3500, ahead_ms: none },
+      broken_link: Document.id("B"),
+    }
+
+    expect brief(reader.undo_jump()) == "A+500"
+    expect reader.times(1) == outside
   }
 }
 

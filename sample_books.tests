@@ -79,6 +79,19 @@ pub fn with_notes(outline: Str) -> Book {
   Book.parse(outline + "\nnote 1\n  phrase n1 3000ms\nnote 2\n  phrase n2 3000ms")
 }
 
+// The first chapter has a silent reference to a sidebar in the second.
+pub const two_chapters = Book.parse("""
+  section S1
+    heading H1 #1 1000ms
+    phrase A 3000ms
+      note_reference ->X
+  section S2
+    heading H2 #1 1000ms
+    sidebar X
+      phrase Q 2000ms
+    phrase B 3000ms
+  """)
+
 // A book of any shape. It has only a few kinds, so that they meet often, and a reference may point
 // to any node or to one that's missing. Half of the books have long clips among their short ones.
 pub fn Book.generate(edit rng: random.Rng) -> Book {

@@ -1,9 +1,10 @@
 // The moves and the descriptions, in sound books.
 
 import ./document { Document }
-import ./listening { brief, heading_of, listen_to_end, place_of, reader_played_to }
+import ./listening { brief, heading_of, listen_to_end, place_of, play_to, reader_played_to }
 import ./place { Heading, Page }
-import ./sample_books { Book, with_notes }
+import ./sample_books { Book, two_chapters, with_notes }
+import ./times { Span }
 
 const book = Book.parse("""
   heading title 1000ms
@@ -305,6 +306,27 @@ test "a note that's missing or silent is refused" with Document = circular_notes
   expect reader.follow_note() fails :no_note
 }
 
+test "a part that's opened by itself reaches outside only for a note" with Document = two_chapters {
+  var reader = Reader.open(1, two_chapters.id("S1"))
+  expect reader.times(1).book == Span { behind_ms: 0, ahead_ms: 4000 }
+  play_to(edit reader, "A", 500)
+  expect brief(reader.follow_note()) == "Q"
+  for name in ["A+500", "end"] { expect brief(reader.next_phrase()) == name }
+  outside = two_chapters.id("H2")
+  expect reader.go_to(outside, 0) fails :unknown_node(outside)
+}
+
+test "a sidebar that's off is played as the note of a reference" with Document = two_chapters {
+  var reader = reader_played_to("A", 500)
+  _ = reader.set_enabled(:sidebar, false)
+  answer = reader.follow_note()
+  expect (brief(answer), heading_of(answer)) == ("Q", "H1")
+  expect (place_of(answer).open_notes, place_of(answer).inside) == (1, :note)
+  expect reader.times(1).note == Span { behind_ms: 0, ahead_ms: 2000 }
+  expect reader.times(1).book == Span { behind_ms: 1500, ahead_ms: 6500 }
+  expect brief(reader.escape()) == "A+500"
+}
+
 test "rewinding counts to the millisecond, and stops at the book's start" {
   (ms, expected) = each(
     (0, "c+200"),
@@ -476,6 +498,22 @@ test "pages can be turned while their numbers aren't read out" with Document = c
   expect reader.go_to_page(u32(each(0, 5, 6))) fails :not_found
 }
 
+test "a page number leads to the first page that has it, and 0 isn't that of a page with none" {
+  with Document = Book.parse("""
+    page unnumbered 500ms
+    phrase A 1000ms
+    page first #1 500ms
+    phrase B 1000ms
+    page second #1 500ms
+    phrase C 1000ms
+    """) {
+    var reader = reader_played_to("C")
+    expect brief(reader.go_to_page(1)) == "first"
+    expect brief(reader.previous_page()) == "unnumbered"
+    expect reader.go_to_page(0) fails :not_found
+  }
+}
+
 test "a jump from a note starts at its entry, and closes it" with Document = chapters {
   var reader = reader_played_to("ref", 30)
   _ = reader.follow_note()
@@ -492,6 +530,15 @@ test "a bookmark is exact, unless it has been turned off" with Document = chapte
   _ = reader.set_enabled(:sidebar, false)
   expect brief(reader.go_to(0, 0)) == "preface"
   expect brief(reader.go_to(boxed, 40)) == "text"
+}
+
+test "a bookmark in a clip of no length goes on to the next phrase, whatever its offset" {
+  with Document = Book.parse("phrase A 1000ms\nphrase E 0ms\nphrase B 1000ms") {
+    var reader = Reader.open(1, 0)
+    expect brief(reader.go_to(Document.id("E"), 700)) == "B"
+    expect brief(reader.previous_phrase()) == "A"
+    expect brief(reader.go_to_time(1000)) == "B"
+  }
 }
 
 test "a place has its item, row and column" with Document = nested {

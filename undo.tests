@@ -1,8 +1,8 @@
 // Undoing a jump.
 
 import ./document { Document }
-import ./listening { brief, play_to, reader_played_to }
-import ./sample_books { Book }
+import ./listening { brief, play_to, reader_jumped_to, reader_played_to }
+import ./sample_books { Book, two_chapters }
 import ./talkbook { Reader }
 import ./times { Span }
 
@@ -208,4 +208,17 @@ test "undoing describes the place by the kinds that are on now" with Document = 
   _ = reader.go_to_time(0)
   _ = reader.set_enabled(:caption, false)
   expect reader.undo_jump() is :play(cue) and cue.place.heading?.node == with_caption.id("H1")
+}
+
+test "undoing gives the times by the kinds that are on now" with Document = two_chapters {
+  var reader = reader_jumped_to("B", 500)
+  before = reader.times(1)
+  expect (before.book.behind_ms, before.chapter?.behind_ms) == (7500, 3500)
+
+  _ = reader.go_to(two_chapters.id("A"), 0)
+  _ = reader.set_enabled(:sidebar, false)
+  expect brief(reader.undo_jump()) == "B+500"
+  after = reader.times(1)
+  expect (after.book, after.percent) == (Span { behind_ms: 5500, ahead_ms: 2500 }, 68)
+  expect after.chapter == Span { behind_ms: 1500, ahead_ms: 2500 }
 }
