@@ -2,12 +2,13 @@
 
 part proofs/moves
 
-import ./document { Clip, Node, NodeId, Problem }
+import ./document { Clip, NodeId, Problem }
 import ./landings {
   after_phrase, before_note, before_phrase, block_of, book_start, can_escape, escaped, first_target,
   has_left, goes_with, is_in_reference, is_reference_in, is_silent, last_heard, last_target,
   reference_at, resumed, start_of_note, structure_around,
 }
+import ./nodes { Node }
 import ./rules {
   book_length, elapsed, enters_no_note, is_at_time, is_before_clip_end, is_enabled, is_in_book,
   is_node, is_playable, is_shown, is_sound, is_target, parent_of, is_under, is_path_up,
@@ -273,7 +274,7 @@ pub fn escape(view: View, trail: [Spot]) -> Trail {
 fn innermost_structure(view: View, id: NodeId) -> Node? {
   claim if is_sound(view.book) and is_under(view.book, view.top, id) { succeeds }
   claim if succeeds { result?.id == structure_around(view, id) }
-  claim if succeeds and result is some(node) { node.book == view.book and node.is_as_given() }
+  claim if succeeds and result is some(node) { node.book == view.book and node.is_as_read() }
 
   path = view.path_up(id)
   found = path.find_where(node => node.kind().is_escapable)

@@ -2,12 +2,13 @@
 
 part proofs/place
 
-import ./document { BookId, Document, Kind, Node, NodeId, Problem }
+import ./document { BookId, Document, Kind, NodeId, Problem }
 import ./landings {
   is_open_heading, is_structure, last_open_heading, last_target, shares_structures,
   structure_around,
 }
 import ./moves { Spot }
+import ./nodes { Node }
 import ./rules {
   is_in_book, is_node, is_path_up, is_shown, is_sound, is_target, is_under, parent_of,
 }
@@ -272,7 +273,7 @@ fn Search.holds_from(self) -> NodeId { @found else @reached }
 fn count_in(edit counts: Counts, node: Node, known: Counts) -> Count? {
   claim succeeds
   claim if is_sound(node.book)
-      and node.is_as_given()
+      and node.is_as_read()
       and are_unbroken(known)
       and are_unbroken(old counts) {
     are_unbroken(counts)
@@ -304,7 +305,7 @@ fn count_in(edit counts: Counts, node: Node, known: Counts) -> Count? {
 // none if that's more than a Size holds.
 fn ordinal(node: Node, last: Count?, edit reached: NodeId) -> Size? {
   claim terminates
-  claim if is_sound(node.book) and node.is_as_given() and last?.broken_link is none { succeeds }
+  claim if is_sound(node.book) and node.is_as_read() and last?.broken_link is none { succeeds }
   claim if fails { fails :broken_link(_) }
 
   // The later count came this way, and went on to a broken link.
@@ -325,8 +326,8 @@ fn ordinal(node: Node, last: Count?, edit reached: NodeId) -> Size? {
   kind = node.kind()
   var count: i128 = 0, found: Node? = node
   while found is some(sibling) {
-    invariant if node.is_as_given() and found is some(other) {
-      other.book == node.book and other.is_as_given()
+    invariant if node.is_as_read() and found is some(other) {
+      other.book == node.book and other.is_as_read()
     }
 
     decreases if found is some(other) { other.id + 1 } else { 0 }
@@ -349,12 +350,12 @@ fn ordinal(node: Node, last: Count?, edit reached: NodeId) -> Size? {
 // How many siblings of the node's kind there are from it up to a later one, which isn't counted.
 fn distance(node: Node, later: NodeId) -> Size? {
   claim terminates
-  claim if is_sound(node.book) and node.is_as_given() { succeeds }
+  claim if is_sound(node.book) and node.is_as_read() { succeeds }
 
   kind = node.kind()
   var count: i128 = 0, sibling = node
   while sibling.id != later {
-    invariant if node.is_as_given() { sibling.book == node.book and sibling.is_as_given() }
+    invariant if node.is_as_read() { sibling.book == node.book and sibling.is_as_read() }
     decreases u64.max_value() - sibling.id
 
     if sibling.kind() == kind { count += 1 }

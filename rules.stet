@@ -1,8 +1,9 @@
 // The terms that the claims are written in. They're defined by the player's answers alone, and the
 // library never calls them. Some are ordinary functions so that a test can.
 
-import ./document { BookId, Document, Neighbors, Node, NodeId }
+import ./document { BookId, Document, Neighbors, NodeId }
 import ./moves { Spot }
+import ./nodes { Node }
 import ./walk { Target, View }
 
 pub fn is_node(book: BookId, id: NodeId) -> Bool { Document.neighbors(book, id) is not none }
@@ -98,10 +99,10 @@ pub spec fn is_way_up(id: NodeId, path: [Node], end: NodeId) -> Bool {
   }
 }
 
-// Such a path to the view's top, of nodes as the player gave them.
+// Such a path to the view's top, of nodes that have their links as `links_of` gives them.
 pub spec fn is_path_up(view: View, id: NodeId, path: [Node]) -> Bool {
   is_way_up(id, path, view.top) and every node in path {
-    node.book == view.book and node.is_as_given() and node.id != view.top
+    node.book == view.book and node.is_as_read() and node.id != view.top
   }
 }
 

@@ -2,9 +2,10 @@
 
 part proofs/walk
 
-import ./document { BookId, Kind, Node, NodeId, Problem }
+import ./document { BookId, Kind, NodeId, Problem }
 import ./landings { first_target, last_target }
 import ./moves
+import ./nodes { Node }
 import ./rules {
   is_node, is_shown, is_sound, is_target, is_under, is_way_up, links_of, parent_of, past_all,
   time_before,
@@ -204,7 +205,7 @@ pub fn View.first_past(self, target: Target, outer: Node) -> NodeId? {
   claim if succeeds and result is some(found) { is_target(self, target, found) }
   claim if is_sound(@book)
       and outer.book == @book
-      and outer.is_as_given()
+      and outer.is_as_read()
       and is_shown(self, outer.id) {
     succeeds
       and (if result is some(found) { found > outer.id and not is_under(@book, outer.id, found) })
@@ -335,9 +336,7 @@ fn View.walk(self, from: NodeId, target: Target?, until: NodeId?) -> Run {
 pub fn View.path_up(self, id: NodeId) -> List<Node> {
   claim terminates
   claim if succeeds {
-    every node in result {
-      node.book == @book and node.is_as_given() and node.id != @top
-    }
+    every node in result { node.book == @book and node.is_as_read() and node.id != @top }
   }
 
   claim if is_under(@book, @top, id) { succeeds }
@@ -345,7 +344,7 @@ pub fn View.path_up(self, id: NodeId) -> List<Node> {
 
   var path = List<Node>(), node = Node.read(@book, id)
   while node.id != @top {
-    invariant node.book == @book and node.is_as_given()
+    invariant node.book == @book and node.is_as_read()
     invariant is_under(@book, @top, id) == is_under(@book, @top, node.id)
     invariant is_way_up(id, path, node.id) and every inner in path { inner.id != @top }
     decreases node.id
@@ -367,7 +366,7 @@ pub fn View.check_way_up(self, id: NodeId) {
 
   var node = Node.read(@book, id)
   while node.id != @top {
-    invariant node.book == @book and node.is_as_given()
+    invariant node.book == @book and node.is_as_read()
     invariant is_under(@book, @top, id) == is_under(@book, @top, node.id)
     decreases node.id
 
@@ -403,7 +402,7 @@ fn View.surface(self, id: NodeId) -> Node {
   var node = Node.read(@book, id)
   var surface = node
   while node.id != @top {
-    invariant node.book == @book and node.is_as_given()
+    invariant node.book == @book and node.is_as_read()
     invariant if is_shown(self, node.id) { @reaches(surface) }
     invariant if is_shown(self, id) { is_shown(self, node.id) }
     invariant is_under(@book, @top, id) == is_under(@book, @top, node.id)

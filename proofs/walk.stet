@@ -2,10 +2,10 @@
 
 part of walk
 
-// A walk may stand on this node: it's as the player gave it, and nothing above it is turned off.
+// A walk may stand on this node: it's as `Node.read` gives it, and nothing above it is turned off.
 spec fn View.reaches(self, node: Node) -> Bool {
   node.book == @book
-    and node.is_as_given()
+    and node.is_as_read()
     and (node.id == @top
       or node.links.parent is some(parent) and parent < node.id and is_shown(self, parent))
 }
@@ -54,7 +54,7 @@ proof fn can_match(view: View, target: Target?, node: Node) {
 
 // In a sound book, no link is refused.
 proof fn can_follow(node: Node) {
-  claim if is_sound(node.book) and node.is_as_given() {
+  claim if is_sound(node.book) and node.is_as_read() {
     node.parent() succeeds
       and node.previous() succeeds
       and node.next() succeeds
