@@ -6,6 +6,7 @@ import ./document { BookId, Kind, NodeId, Problem }
 import ./landings { first_target, last_target }
 import ./moves
 import ./nodes { Node }
+import ./parents { believed_parent }
 import ./rules {
   is_node, is_shown, is_sound, is_target, is_under, is_way_up, links_of, parent_of, past_all,
   time_before,
@@ -370,7 +371,7 @@ pub fn View.check_way_up(self, id: NodeId) {
     invariant is_under(@book, @top, id) == is_under(@book, @top, node.id)
     decreases node.id
 
-    node = node.confirmed_parent() else {
+    node = believed_parent(node) else {
       // The way up has ended at another part's root, or else at a node that has lost its parent.
       fail if @spans(node.id) { Problem.broken_link(node.id) } else { Problem.unknown_node(id) }
     }
