@@ -12,7 +12,8 @@ import ./nodes { Node }
 import ./rules {
   is_in_book, is_node, is_path_up, is_shown, is_sound, is_target, is_under, parent_of,
 }
-import ./walk { Target, View }
+import ./searches { Finding, Origin, Region, Search, is_up_to_date, search }
+import ./walk { View }
 
 pub data Heading { node: NodeId, level: u8 }
 pub data Page { node: NodeId, number: u32? }
@@ -40,7 +41,13 @@ pub data Place {
 
 // What the last description found. Without it, each phrase of a long list, or of a book with no
 // pages, would search all the way back. It only holds for the view that it was made with.
-pub data Memo { headings: Searches = Map(), page: Search? = none, counts: Counts = Map() }
+pub data Memo {
+  // Where the listener is in the book's own text, for every search that starts from there.
+  region: Region = :whole_book,
+  headings: Searches = Map(),
+  page: Search? = none,
+  counts: Counts = Map(),
+}
 
 // For the book's root and each structure that the listener is in, the last search of its own text.
 pub type Searches = Map<NodeId, Search>
@@ -72,14 +79,6 @@ spec fn are_up_to_date(view: View, searches: Searches) -> Bool {
   every top, last in searches { is_up_to_date(view.own_text(top), :of_kind(:heading), last) }
 }
 
-pub spec fn is_up_to_date(view: View, target: Target, last: Search?) -> Bool {
-  known = last else return true
-  (if known.found is some(id) { is_under(view.book, view.top, id) })
-    and if is_sound(view.book) {
-      known.found == last_target(view, target, known.from) and known.broken_link is none
-    }
-}
-
 // The place has the latest page before the trail's first spot, and the latest heading that hasn't
 // ended there, as the player gave them. It reports no damage.
 pub spec fn Place.locates(self, view: View, trail: [Spot]) -> Bool {
@@ -95,23 +94,6 @@ pub spec fn Place.locates(self, view: View, trail: [Spot]) -> Bool {
     and (if @page is some(page) { page.number == Document.page_number(view.book, page.node) })
 }
 
-// `found` is the last target up to `from`, unless the way back came to a broken link first. It had
-// then got as far as `reached`.
-pub data Search {
-  from: NodeId,
-  hollow: NodeId?,
-  found: NodeId? = none,
-  broken_link: NodeId? = none,
-  reached: NodeId = 0,
-}
-
-// The innermost node above the path's first that has lost both its child links. A walk passes over
-// all that's inside one, so a search from outside it says nothing about a place inside.
-fn hollow_around(path: [Node]) -> NodeId? {
-  inner = try path.first()
-  path.first_where(node => node.id != inner.id and node.is_childless())?.id
-}
-
 pub fn describe(view: View, trail: [Spot], memo: Memo) -> (Place, Memo) {
   require not trail.is_empty()
   claim terminates
@@ -125,17 +107,18 @@ pub fn describe(view: View, trail: [Spot], memo: Memo) -> (Place, Memo) {
   in_book = trail[0]
   current = trail[trail.size - 1]
   var path = view.path_up(in_book.node)
-  (heading, headings) = search_headings(view.for_headings(), in_book.node, path, memo.headings)
-  proof open_shares_structures(view.for_headings(), heading.found else 0, in_book.node)
-  page = search(view.for_pages(), :of_kind(:page), in_book.node, hollow_around(path), memo.page)
+  from = Origin { node: in_book.node, region: Region.along(path) }
+  (heading, headings) = search_headings(view.for_headings(), from, path, memo.headings)
+  proof open_shares_structures(view.for_headings(), heading.value() else 0, in_book.node)
+  page = search(view.for_pages(), :of_kind(:page), from, memo.page)
 
   var place = Place { open_notes: trail.size - 1 }, counts: Counts = Map()
   if place.open_notes > 0 { place.inside = :note }
-  if heading.found is some(node) {
+  if heading is :found(node) {
     place.heading = Heading { node, level: Node.read(view.book, node).heading_level() }
   }
 
-  if page.found is some(node) {
+  if page.finding is :found(node) {
     place.page = Page { node, number: Node.read(view.book, node).page_number() }
   }
 
@@ -167,22 +150,28 @@ pub fn describe(view: View, trail: [Spot], memo: Memo) -> (Place, Memo) {
   // The other counts are only kept for later, so their damage takes nothing from this place.
   (place.item, place.row, place.column) = (item?.position, row?.position, column?.position)
   in_counts = item?.broken_link else row?.broken_link else column?.broken_link
-  place.broken_link = heading.broken_link else page.broken_link else in_counts
+  place.broken_link = heading.broken_link() else page.finding.broken_link() else in_counts
 
-  (place, Memo { headings, page, counts })
+  (place, Memo { region: from.region, headings, page, counts })
 }
 
 // Finds the latest heading that hasn't ended, in the own text of each structure from the innermost
 // outward. Each has its own search, so that a sidebar doesn't make its chapter be searched again.
-fn search_headings(view: View, from: NodeId, path: [Node], known: Searches) -> (Search, Searches) {
+fn search_headings(
+  view: View,
+  origin: Origin,
+  path: [Node],
+  known: Searches,
+) -> (Finding<NodeId>, Searches) {
+  spec from = origin.node
   spec is_placed = is_under(view.book, view.top, from) and is_path_up(view, from, path)
   claim if is_placed and are_up_to_date(view, known) { succeeds and are_up_to_date(view, result.1) }
   claim if is_placed and succeeds and are_up_to_date(view, result.1) {
     is_heading_at(view, from, result.0)
   }
 
-  (layers, hollow) = (open_layers(view, from, path), hollow_around(path))
-  var heading = Search { from, hollow }, searches: Searches = Map(), inner = from
+  layers = open_layers(view, origin.node, path)
+  var heading: Finding<NodeId> = :nothing, searches: Searches = Map(), inner = origin.node
   for at, top in reverse layers {
     invariant inner == (layers.get(at) else from)
     invariant if is_placed {
@@ -191,7 +180,7 @@ fn search_headings(view: View, from: NodeId, path: [Node], known: Searches) -> (
 
     invariant if is_placed and are_up_to_date(view, known) { are_up_to_date(view, searches) }
     invariant if is_placed and are_up_to_date(view, searches) {
-      if at > 0 and heading.found is none and heading.broken_link is none {
+      if at > 0 and heading is :nothing {
         if is_sound(view.book) {
           last_open_heading(view, from, from) == last_open_heading(view, inner, inner)
         }
@@ -201,9 +190,11 @@ fn search_headings(view: View, from: NodeId, path: [Node], known: Searches) -> (
     }
 
     proof looks_outward(view, inner, top)
-    if heading.found is none and heading.broken_link is none {
-      heading = search(view.own_text(top), :of_kind(:heading), inner, hollow, known.get(top))
-      searches[top] = heading
+    if heading is :nothing {
+      start = Origin { ..origin, node: inner }
+      latest = search(view.own_text(top), :of_kind(:heading), start, known.get(top))
+      heading = latest.finding
+      searches[top] = latest
     } else if known.get(top) is some(unused) {
       searches[top] = unused
     }
@@ -239,34 +230,6 @@ fn open_layers(view: View, id: NodeId, path: [Node]) -> List<NodeId> {
 
   layers
 }
-
-pub fn search(view: View, target: Target, from: NodeId, hollow: NodeId?, last: Search?) -> Search {
-  claim if is_under(view.book, view.top, from) {
-    succeeds and if is_up_to_date(view, target, last) { is_up_to_date(view, target, result) }
-  }
-
-  claim if succeeds and is_sound(view.book) and is_up_to_date(view, target, result) {
-    result.found == last_target(view, target, from)
-  }
-
-  var earliest: NodeId = 0, otherwise = Search { from, hollow }
-  if last is some(known) and known.hollow == hollow and known.holds_from() <= from {
-    if from <= known.from { return known }
-    (earliest, otherwise) = (known.from, Search { ..known, from })
-  }
-
-  var reached = from
-  {
-    if view.has(target, from) { return Search { from, hollow, found: from } }
-    found = view.trace_back(target, from, earliest, edit reached) else return otherwise
-    Search { from, hollow, found }
-  } catch :broken_link(at) {
-    Search { from, hollow, broken_link: at, reached }
-  }
-}
-
-// The earliest id that's known to have the same answer.
-fn Search.holds_from(self) -> NodeId { @found else @reached }
 
 // Counts the node if it's an item, a row or a cell. What's known of its siblings of other kinds is
 // kept, so that a page number between two items doesn't make the list be counted again.

@@ -156,7 +156,7 @@ export fn Reader.times(edit self, level: u8) -> Times fails Problem {
     result.measures(@view, @trail, level)
   }
 
-  @timings.measure(@view, @trail, @memo.page?.hollow, level)
+  @timings.measure(@view, @trail, @memo.region, level)
 }
 
 // Records how much of the current clip has been heard. Call it whenever the listener interrupts a

@@ -10,11 +10,11 @@ import ./landings {
   chapter_end, chapter_start, divides, first_target, last_target, structure_around,
 }
 import ./moves { Spot, clip_at }
-import ./place { Search, is_up_to_date, search }
 import ./rules {
   book_length, elapsed, outside_notes, is_in_book, is_shown, is_sound, is_target, is_under,
   length_of, parent_of, past_all, remaining, time_before, time_from, time_to,
 }
+import ./searches { Origin, Region, Search, is_up_to_date, search }
 import ./walk { Run, Stop, Target, View }
 
 // A time is left out if it needs a damaged link.
@@ -92,9 +92,9 @@ data Mark { node: NodeId, left_ms: i128 where -(1 << 32) <= it <= 1 << 96, stop:
 
 type Figure = known(i128) | damaged(NodeId)
 
-// `hollow` is what the description found for the trail's first spot. Nothing is changed until all
-// that can fail has been done.
-pub fn Timings.measure(edit self, view: View, trail: [Spot], hollow: NodeId?, level: u8) -> Times {
+// The search for the chapter's heading starts from the trail's first spot, which is in `region`.
+// Nothing is changed until all that can fail has been done.
+pub fn Timings.measure(edit self, view: View, trail: [Spot], region: Region, level: u8) -> Times {
   claim terminates
   claim if fails { identical(self, old self) }
   claim if is_in_book(view, trail) and (old self).fits(view) {
@@ -118,7 +118,8 @@ pub fn Timings.measure(edit self, view: View, trail: [Spot], hollow: NodeId?, le
 
   var chapter: Chapter? = none
   if trail.first() is some(spot) and in_book != Span { behind_ms: 0, ahead_ms: 0 } {
-    found = find_chapter(view, level, spot.node, hollow, book.here, @chapters.get(level))
+    from = Origin { node: spot.node, region }
+    found = find_chapter(view, level, from, book.here, @chapters.get(level))
     times.chapter = span(edit damage, found.behind(now), found.ahead(view, now))
     proof is_in_chapter(view, level, spot)
     prove if is_exact {
@@ -181,34 +182,33 @@ fn measure_text(
 
 // Only a heading in the book's own text divides chapters. A walk from an edge that isn't found
 // stays where it was, so that it doesn't have far to go when the next one is.
-fn find_chapter(
-  view: View,
-  level: u8,
-  id: NodeId,
-  hollow: NodeId?,
-  here: Run,
-  known: Chapter?,
-) -> Chapter {
+fn find_chapter(view: View, level: u8, from: Origin, here: Run, known: Chapter?) -> Chapter {
   claim terminates
-  claim if is_under(view.book, view.top, id)
+  claim if is_under(view.book, view.top, from.node)
       and here.fits(view, none)
       and (if known is some(last) { last.fits(view, level) }) {
-    succeeds and result.fits(view, level) and result.is_around(view, level, id)
+    succeeds and result.fits(view, level) and result.is_around(view, level, from.node)
   }
 
   (text, heading) = (view.for_headings().own_text(view.top), Target.heading_down_to(level))
-  previous = search(text, heading, id, hollow, known?.previous)
-  next = text.run_from(id, known?.next, heading)
+  previous = search(text, heading, from, known?.previous)
+  next = text.run_from(from.node, known?.next, heading)
 
-  proof finds_edges(view, level, id)
+  proof finds_edges(view, level, from.node)
   var start = known?.start else here, end = known?.end else here
-  if previous.broken_link is none { start = view.run_from(previous.found else view.top, start) }
+  match previous.finding {
+    :found(node) => start = view.run_from(node, start)
+    :nothing => start = view.run_from(view.top, start)
+    :blocked(_) => {}
+  }
+
   if next.stop is :found(node) { end = view.run_from(node, end) }
   Chapter { previous, next, start, end }
 }
 
 fn Chapter.behind(self, now: Mark) -> Figure {
-  if @previous.broken_link is some(node) { :damaged(node) } else { between(mark(@start), now) }
+  if @previous.finding is :blocked(damage) { return :damaged(damage.broken_link) }
+  between(mark(@start), now)
 }
 
 fn Chapter.ahead(self, view: View, now: Mark) -> Figure {

@@ -248,10 +248,10 @@ pub type Stop =
   | arrived
   | found(NodeId)
   | ended
-  // It couldn't go on from the node `after`.
   | blocked(Damage)
 
-pub data Damage { after: NodeId, broken_link: NodeId }
+// A walk in either direction got as far as `reached`, and a broken link kept it from going on.
+pub data Damage { reached: NodeId, broken_link: NodeId }
 
 // In a sound book, a run from this node finds the next target. With no target, it hears all the
 // rest.
@@ -319,7 +319,7 @@ fn View.walk(self, from: NodeId, target: Target?, until: NodeId?) -> Run {
 
     if @is_on(node) and node.clip() is some(clip) { ms += clip.length_ms }
     next = @step_forward(node) catch :broken_link(at) {
-      return Run { from, ms, stop: :blocked(Damage { after: node.id, broken_link: at }) }
+      return Run { from, ms, stop: :blocked(Damage { reached: node.id, broken_link: at }) }
     }
 
     proof moves.silence(self, node.id + 1, if next is some(to) { to.id } else { past_all() })

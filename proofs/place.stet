@@ -2,10 +2,10 @@
 
 part of place
 
-spec fn is_heading_at(view: View, id: NodeId, heading: Search) -> Bool {
-  (if heading.found is some(found) { is_node(view.book, found) })
+spec fn is_heading_at(view: View, id: NodeId, heading: Finding<NodeId>) -> Bool {
+  (if heading is :found(found) { is_node(view.book, found) })
     and if is_sound(view.book) {
-      heading.found == last_open_heading(view, id, id) and heading.broken_link is none
+      heading.value() == last_open_heading(view, id, id) and heading is not :blocked(_)
     }
 }
 

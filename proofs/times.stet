@@ -25,7 +25,7 @@ spec fn Chapter.fits(self, view: View, level: u8) -> Bool {
 spec fn Chapter.is_around(self, view: View, level: u8, id: NodeId) -> Bool {
   if not is_sound(view.book) { return true }
   end = chapter_end(view, level, id + 1)
-  @previous.broken_link is none
+  @previous.finding is not :blocked(_)
     and @start.is_from(view, chapter_start(view, level, id), none)
     and if end == past_all() {
       @next.stop is :ended
