@@ -11,9 +11,9 @@ import ./landings {
 import ./nodes { Node }
 import ./rules {
   book_length, elapsed, enters_no_note, is_at_time, is_before_clip_end, is_enabled, is_in_book,
-  is_node, is_playable, is_shown, is_sound, is_target, parent_of, is_under, is_path_up,
-  keeps_entries, length_of, past_all, remaining, returns_after, rewound_past_notes,
-  skipped_past_notes, time_along, time_before, time_from, time_to,
+  is_node, is_playable, is_shown, is_sound, is_target, is_under, is_path_up, keeps_entries,
+  length_of, past_all, remaining, returns_after, rewound_past_notes, skipped_past_notes, time_along,
+  time_before, time_from, time_to,
 }
 import ./walk { View }
 

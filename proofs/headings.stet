@@ -1,8 +1,8 @@
 // Why searching each open structure's own text finds the latest heading that hasn't ended.
 
-part of place
+part of headings
 
-spec fn is_heading_at(view: View, id: NodeId, heading: Finding<NodeId>) -> Bool {
+pub spec fn is_heading_at(view: View, id: NodeId, heading: Finding<NodeId>) -> Bool {
   (if heading is :found(found) { is_node(view.book, found) })
     and if is_sound(view.book) {
       heading.value() == last_open_heading(view, id, id) and heading is not :blocked(_)
@@ -125,7 +125,7 @@ proof fn looks_outward(view: View, id: NodeId, layer: NodeId) {
 }
 
 // To be in the innermost structure around a heading is to be in all of them.
-proof fn open_shares_structures(view: View, heading: NodeId, id: NodeId) {
+pub proof fn open_shares_structures(view: View, heading: NodeId, id: NodeId) {
   claim if is_under(view.book, view.top, id) and is_open_heading(view, heading, id) {
     shares_structures(view.book, heading, id)
   }
