@@ -9,7 +9,7 @@ import ./landings {
 }
 import ./nodes { Node }
 import ./rules { is_node, is_path_up, is_shown, is_sound, is_target, is_under, parent_of }
-import ./searches { Finding, Origin, Search, is_up_to_date, search }
+import ./searches { Finding, Origin, Search, has_found, is_up_to_date, search }
 import ./walk { View }
 
 // For the book's root and each structure that the listener is in, the last search of its own text.

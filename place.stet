@@ -1,12 +1,13 @@
 // Describes where the listener is, as facts that the player can put into words.
 
-import ./document { Document, Kind, NodeId, Problem }
+import ./document { BookId, Document, Kind, NodeId }
 import ./headings { Searches, are_up_to_date, search_headings }
 import ./landings { last_open_heading, last_target, shares_structures }
 import ./moves { Spot }
+import ./nesting { Counts, are_unbroken, find_nesting }
 import ./nodes { Node }
 import ./rules { is_in_book, is_sound }
-import ./searches { Origin, Region, Search, is_up_to_date, search }
+import ./searches { Finding, Origin, Region, Search, is_up_to_date, search }
 import ./walk { View }
 
 pub data Heading { node: NodeId, level: u8 }
@@ -43,27 +44,10 @@ pub data Memo {
   counts: Counts = Map(),
 }
 
-// For each node that the listener is in, the child of each kind that was last counted there.
-pub type Counts = Map<(NodeId, Kind), Count>
-
-// A count that came to a broken link had got back as far as the sibling `reached`.
-pub data Count {
-  node: NodeId,
-  position: Size? = none,
-  broken_link: NodeId? = none,
-  reached: NodeId = 0,
-}
-
-const counted_kinds: [Kind; 3] = [:list_item, :row, :cell]
-
 pub spec fn Memo.fits(self, view: View) -> Bool {
   are_up_to_date(view.for_headings(), @headings)
     and is_up_to_date(view.for_pages(), :of_kind(:page), @page)
     and if is_sound(view.book) { are_unbroken(@counts) }
-}
-
-spec fn are_unbroken(counts: Counts) -> Bool {
-  every _, count in counts { count.broken_link is none }
 }
 
 // The place has the latest page before the trail's first spot, and the latest heading that hasn't
@@ -91,150 +75,38 @@ pub fn describe(view: View, trail: [Spot], memo: Memo) -> (Place, Memo) {
     result.0.locates(view, trail)
   }
 
-  in_book = trail[0]
-  current = trail[trail.size - 1]
+  (in_book, current, open_notes) = (trail[0], trail[trail.size - 1], trail.size - 1)
   var path = view.path_up(in_book.node)
   from = Origin { node: in_book.node, region: Region.along(path) }
   (heading, searches) = search_headings(view.for_headings(), from, path, memo.headings)
   proof headings.open_shares_structures(view.for_headings(), heading.value() else 0, in_book.node)
   page = search(view.for_pages(), :of_kind(:page), from, memo.page)
 
-  var place = Place { open_notes: trail.size - 1 }, counts: Counts = Map()
-  if place.open_notes > 0 { place.inside = :note }
-  if heading is :found(node) {
-    place.heading = Heading { node, level: Node.read(view.book, node).heading_level() }
+  if open_notes > 0 { path = view.under(current.scope).path_up(current.node) }
+  (nesting, counts) = find_nesting(path, memo.counts)
+
+  place = Place {
+    heading: read_heading(view.book, heading),
+    page: read_page(view.book, page.finding),
+    open_notes,
+    inside: nesting.inside else if open_notes > 0 { :note } else { none },
+    list_depth: nesting.list_depth,
+    item: nesting.item.value(),
+    table_depth: nesting.table_depth,
+    row: nesting.row.value(),
+    column: nesting.column.value(),
+    broken_link: heading.broken_link() else page.finding.broken_link() else nesting.broken_link(),
   }
-
-  if page.finding is :found(node) {
-    place.page = Page { node, number: Node.read(view.book, node).page_number() }
-  }
-
-  if place.open_notes > 0 { path = view.under(current.scope).path_up(current.node) }
-  var item: Count? = none, row: Count? = none, column: Count? = none
-  for at, node in reverse path {
-    invariant if is_sound(view.book) and is_in_book(view, trail) and memo.fits(view) {
-      are_unbroken(counts)
-    }
-
-    invariant every key, _ in counts { at < path.size and key.0 < path[at].id }
-    invariant if are_unbroken(counts) {
-      item?.broken_link is none and row?.broken_link is none and column?.broken_link is none
-    }
-
-    kind = node.kind()
-    if kind.is_escapable { place.inside = kind }
-    count = count_in(edit counts, node, memo.counts)
-    match kind {
-      :list => (place.list_depth, item) = (place.list_depth + 1, none)
-      :list_item => item = count
-      :table => (place.table_depth, row, column) = (place.table_depth + 1, none, none)
-      :row => (row, column) = (count, none)
-      :cell => column = count
-      else => {}
-    }
-  }
-
-  // The other counts are only kept for later, so their damage takes nothing from this place.
-  (place.item, place.row, place.column) = (item?.position, row?.position, column?.position)
-  in_counts = item?.broken_link else row?.broken_link else column?.broken_link
-  place.broken_link = heading.broken_link() else page.finding.broken_link() else in_counts
 
   (place, Memo { region: from.region, headings: searches, page, counts })
 }
 
-// Counts the node if it's an item, a row or a cell. What's known of its siblings of other kinds is
-// kept, so that a page number between two items doesn't make the list be counted again.
-fn count_in(edit counts: Counts, node: Node, known: Counts) -> Count? {
-  claim succeeds
-  claim if is_sound(node.book)
-      and node.is_as_read()
-      and are_unbroken(known)
-      and are_unbroken(old counts) {
-    are_unbroken(counts)
-  }
-
-  // It only adds counts among the node's siblings, and the result is one of them.
-  claim every key, _ in counts { (old counts).has(key) or key.0 == node.links.parent }
-  claim every key, count in old counts { key.0 == node.links.parent or counts.get(key) == count }
-  claim if succeeds and result is some(count) and are_unbroken(counts) { count.broken_link is none }
-
-  (parent, kind) = (try node.links.parent, node.kind())
-  for other in counted_kinds {
-    if known.get((parent, other)) is some(count) { counts[(parent, other)] = count }
-  }
-
-  if not counted_kinds.has(kind) { return none }
-  last = known.get((parent, kind))
-  var count = Count { node: node.id }
-  count.position = ordinal(node, last, edit count.reached) catch :broken_link(at) {
-    count.broken_link = at
-    none
-  }
-
-  counts[(parent, kind)] = count
-  count
+fn read_heading(book: BookId, finding: Finding<NodeId>) -> Heading? {
+  node = try finding.value()
+  Heading { node, level: Node.read(book, node).heading_level() }
 }
 
-// The node's position among those of its siblings that are of its kind, counted from 1. Returns
-// none if that's more than a Size holds.
-fn ordinal(node: Node, last: Count?, edit reached: NodeId) -> Size? {
-  claim terminates
-  claim if is_sound(node.book) and node.is_as_read() and last?.broken_link is none { succeeds }
-  claim if fails { fails :broken_link(_) }
-
-  // The later count came this way, and went on to a broken link.
-  if last is some(later)
-      and later.broken_link is some(at)
-      and later.reached <= node.id <= later.node {
-    reached = later.reached
-    fail Problem.broken_link(at)
-  }
-
-  if last is some(later)
-      and later.node > node.id
-      and later.position is some(position)
-      and distance(node, later.node) is some(count) {
-    return Size.of(position - count)
-  }
-
-  kind = node.kind()
-  var count: i128 = 0, found: Node? = node
-  while found is some(sibling) {
-    invariant if node.is_as_read() and found is some(other) {
-      other.book == node.book and other.is_as_read()
-    }
-
-    decreases if found is some(other) { other.id + 1 } else { 0 }
-
-    if last is some(earlier) and earlier.node == sibling.id {
-      reached = earlier.reached
-      if earlier.broken_link is some(at) { fail Problem.broken_link(at) }
-      return Size.of((try earlier.position) + count)
-    }
-
-    reached = sibling.id
-    if sibling.kind() == kind { count += 1 }
-    found = sibling.previous()
-    if found is none { _ = sibling.parent_of_first() }  // A lost link would cut the count short.
-  }
-
-  Size.of(count)
-}
-
-// How many siblings of the node's kind there are from it up to a later one, which isn't counted.
-fn distance(node: Node, later: NodeId) -> Size? {
-  claim terminates
-  claim if is_sound(node.book) and node.is_as_read() { succeeds }
-
-  kind = node.kind()
-  var count: i128 = 0, sibling = node
-  while sibling.id != later {
-    invariant if node.is_as_read() { sibling.book == node.book and sibling.is_as_read() }
-    decreases u64.max_value() - sibling.id
-
-    if sibling.kind() == kind { count += 1 }
-    sibling = try sibling.next()
-  }
-
-  Size.of(count)
+fn read_page(book: BookId, finding: Finding<NodeId>) -> Page? {
+  node = try finding.value()
+  Page { node, number: Node.read(book, node).page_number() }
 }

@@ -37,12 +37,16 @@ pub fn Finding.broken_link(self) -> NodeId? {
 // The last target up to a node.
 pub data Search { from: Origin, finding: Finding<NodeId> }
 
+// The search came to no damage, and found just this.
+pub spec fn has_found(finding: Finding<NodeId>, expected: NodeId?) -> Bool {
+  if expected is some(id) { finding == :found(id) } else { finding is :nothing }
+}
+
 pub spec fn is_up_to_date(view: View, target: Target, last: Search?) -> Bool {
   known = last else return true
   (if known.finding is :found(id) { is_under(view.book, view.top, id) })
     and if is_sound(view.book) {
-      known.finding.value() == last_target(view, target, known.from.node)
-        and known.finding is not :blocked(_)
+      has_found(known.finding, last_target(view, target, known.from.node))
     }
 }
 
@@ -52,7 +56,7 @@ pub fn search(view: View, target: Target, from: Origin, last: Search?) -> Search
   }
 
   claim if succeeds and is_sound(view.book) and is_up_to_date(view, target, result) {
-    result.finding.value() == last_target(view, target, from.node)
+    has_found(result.finding, last_target(view, target, from.node))
   }
 
   var earliest: NodeId = 0, otherwise: Finding<NodeId> = :nothing

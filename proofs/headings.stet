@@ -4,9 +4,7 @@ part of headings
 
 pub spec fn is_heading_at(view: View, id: NodeId, heading: Finding<NodeId>) -> Bool {
   (if heading is :found(found) { is_node(view.book, found) })
-    and if is_sound(view.book) {
-      heading.value() == last_open_heading(view, id, id) and heading is not :blocked(_)
-    }
+    and if is_sound(view.book) { has_found(heading, last_open_heading(view, id, id)) }
 }
 
 // A layer is the view's top, or a structure that's shown.
