@@ -120,7 +120,7 @@ export fn Reader.open(book: BookId, root: NodeId) -> Reader fails Problem {
 
   view = View { book, top: root }
   var reader = Reader { view, trail: [] }
-  _ = reader.arrive(view, moves.start(view))
+  _ = reader.arrive(:step, moves.start(view))
   reader
 }
 
@@ -225,7 +225,7 @@ export fn Reader.next_phrase(edit self) -> Playback fails Problem {
   }
 
   proof moves.plays_the_rest(@view, @trail)
-  @arrive(@view, moves.next_phrase(@view, @trail))
+  @arrive(:step, moves.next_phrase(@view, @trail))
 }
 
 // Goes to the start of the phrase before this one, or of this one if it's the book's first.
@@ -238,7 +238,7 @@ export fn Reader.previous_phrase(edit self) -> Playback fails Problem {
   claim if succeeds { @answers(result) }
   claim if succeeds and is_sound(@view.book) { @trail == before_phrase(@view, old @trail) }
 
-  @arrive(@view, moves.previous_phrase(@view, @trail))
+  @arrive(:step, moves.previous_phrase(@view, @trail))
 }
 
 // Goes back by `ms` of enabled material, or to the book's start if there's less than that. Past the
@@ -259,7 +259,7 @@ export fn Reader.rewind(edit self, ms: u64) -> Playback fails Problem {
   claim if succeeds and ms > 0 and (old self).is_valid() { is_before_clip_end(@view, @trail) }
   claim if ms == 0 { @trail == old @trail }
 
-  @arrive(@view, moves.rewind(@view, @trail, ms))
+  @arrive(:step, moves.rewind(@view, @trail, ms))
 }
 
 // Goes to where continuous play would be after `ms`.
@@ -278,7 +278,7 @@ export fn Reader.skip_ahead(edit self, ms: u64) -> Playback fails Problem {
       and returns_after(@view, old @trail, @trail, ms)
   }
 
-  @arrive(@view, moves.skip_ahead(@view, @trail, ms))
+  @arrive(:step, moves.skip_ahead(@view, @trail, ms))
 }
 
 // Enters the note of the reference that's playing, or else of the latest one in this paragraph. One
@@ -312,7 +312,7 @@ export fn Reader.follow_note(edit self) -> Playback fails Problem {
     }
   }
 
-  @arrive(@view, moves.follow_note(@view, @trail))
+  @arrive(:step, moves.follow_note(@view, @trail))
 }
 
 // Leaves the innermost list, table, sidebar or note, for what would play when it ended.
@@ -331,7 +331,7 @@ export fn Reader.escape(edit self) -> Playback fails Problem {
     }
   }
 
-  @arrive(@view, moves.escape(@view, @trail))
+  @arrive(:step, moves.escape(@view, @trail))
 }
 
 // Goes to the next heading of this level or a higher one, so 1 finds chapters and 255 any heading.
@@ -351,7 +351,7 @@ export fn Reader.next_heading(edit self, level: u8) -> Playback fails Problem {
 
   claim if succeeds { went_ahead(old @trail, @trail) }
 
-  @jump(jumps.to_next(@view, @trail, @view.for_headings(), :heading_down_to(level)))
+  @arrive(:jump, jumps.to_next(@view, @trail, @view.for_headings(), :heading_down_to(level)))
 }
 
 // Goes back to the latest such heading, or to the one before it if this is its first phrase.
@@ -371,7 +371,7 @@ export fn Reader.previous_heading(edit self, level: u8) -> Playback fails Proble
 
   claim if succeeds and is_sound(@view.book) { went_back(old @trail, @trail) }
 
-  @jump(jumps.to_previous(@view, @trail, @view.for_headings(), :heading_down_to(level)))
+  @arrive(:jump, jumps.to_previous(@view, @trail, @view.for_headings(), :heading_down_to(level)))
 }
 
 // Goes to the first enabled phrase from the next page on.
@@ -391,7 +391,7 @@ export fn Reader.next_page(edit self) -> Playback fails Problem {
 
   claim if succeeds { went_ahead(old @trail, @trail) }
 
-  @jump(jumps.to_next(@view, @trail, @view.for_pages(), :of_kind(:page)))
+  @arrive(:jump, jumps.to_next(@view, @trail, @view.for_pages(), :of_kind(:page)))
 }
 
 // Goes back to the top of this page, or of the one before it if this is its first phrase.
@@ -411,7 +411,7 @@ export fn Reader.previous_page(edit self) -> Playback fails Problem {
 
   claim if succeeds and is_sound(@view.book) { went_back(old @trail, @trail) }
 
-  @jump(jumps.to_previous(@view, @trail, @view.for_pages(), :of_kind(:page)))
+  @arrive(:jump, jumps.to_previous(@view, @trail, @view.for_pages(), :of_kind(:page)))
 }
 
 // Goes to the first page that has this number.
@@ -429,7 +429,7 @@ export fn Reader.go_to_page(edit self, number: u32) -> Playback fails Problem {
     }
   }
 
-  @jump(jumps.to_page(@view, number))
+  @arrive(:jump, jumps.to_page(@view, number))
 }
 
 // Goes to a bookmark, or an entry in the contents. If the node isn't an enabled phrase, it goes to
@@ -452,7 +452,7 @@ export fn Reader.go_to(edit self, node: NodeId, offset_ms: u32) -> Playback fail
     }
   }
 
-  @jump(jumps.to_bookmark(@view, node, offset_ms))
+  @arrive(:jump, jumps.to_bookmark(@view, node, offset_ms))
 }
 
 // Goes to where `ms` of the book is behind. Between two phrases, that's the start of the later one.
@@ -480,7 +480,7 @@ export fn Reader.go_to_time(edit self, ms: u64) -> Playback fails Problem {
   }
 
   proof moves.has_one_moment(@view, ms)
-  @jump(jumps.to_time(@view, ms))
+  @arrive(:jump, jumps.to_time(@view, ms))
 }
 
 // Goes to the first millisecond where at least this percentage of the book is behind.
@@ -498,7 +498,7 @@ export fn Reader.go_to_percent(edit self, percent: u32) -> Playback fails Proble
     succeeds and is_at_percent(@view, @trail, percent)
   }
 
-  @jump(jumps.to_percent(@view, percent))
+  @arrive(:jump, jumps.to_percent(@view, percent))
 }
 
 // Returns to the place that the last jump left, with the notes that were open there, and remembers
@@ -523,10 +523,7 @@ export fn Reader.undo_jump(edit self) -> Playback fails Problem {
   }
 
   back = @remembered else fail Problem.not_found
-  trail = moves.resume(@view, back.trail)
-  (answer, memo) = playback(@view, trail, back.memo)
-  @depart_for(trail, memo)
-  answer
+  @arrive(:undo, moves.resume(@view, back.trail))
 }
 
 // Turns a kind on or off, with all that's inside it. If that hides the current phrase, play goes on
@@ -550,31 +547,30 @@ export fn Reader.set_enabled(edit self, kind: Kind, is_enabled: Bool) -> Playbac
   claim @view.book == old @view.book and @view.top == old @view.top
 
   view = @view.with_kind(kind, is_enabled)
-  @arrive(view, moves.resume(view, @trail))
-}
+  trail = moves.resume(view, @trail)
+  if view == @view { return @arrive(:step, trail) }
 
-// Every move that remembers no place ends here. Nothing is changed until all that can fail has been
-// done.
-fn Reader.arrive(edit self, view: View, take trail: Trail) -> Playback {
-  (answer, memo) = playback(view, trail, if view == @view { @memo } else { Memo {} })
-  if view != @view {
-    @timings = Timings {}
-    if edit @remembered is some(back) { back.memo = Memo {} }
+  // Memos and timings only hold for one view, so a fresh reader takes over, with just the places.
+  var fresh = Reader { view, trail: [] }
+  answer = fresh.arrive(:step, trail)
+  if @remembered.take() is some(back) {
+    fresh.remembered = Departure { trail: back.trail, memo: Memo {} }
   }
 
-  (@view, @trail, @memo) = (view, trail, memo)
+  self = fresh
   answer
 }
 
-// The same for a jump, which remembers the place that it leaves.
-fn Reader.jump(edit self, take trail: Trail) -> Playback {
-  (answer, memo) = playback(@view, trail, @memo)
-  @depart_for(trail, memo)
-  answer
-}
+// A jump or an undo remembers the place that it leaves, and any other move is a step.
+type Way = step | jump | undo
 
-fn Reader.depart_for(edit self, take trail: Trail, take memo: Memo) {
-  @remembered = Departure { trail: replace(edit @trail, trail), memo: replace(edit @memo, memo) }
+// Every move ends here. Nothing is changed until all that can fail has been done.
+fn Reader.arrive(edit self, way: Way, take trail: Trail) -> Playback {
+  last = if way is :undo and @remembered is some(back) { back.memo } else { @memo }
+  (answer, memo) = playback(@view, trail, last)
+  left = Departure { trail: replace(edit @trail, trail), memo: replace(edit @memo, memo) }
+  if way is not :step { @remembered = left }
+  answer
 }
 
 fn playback(view: View, trail: [Spot], last: Memo) -> (Playback, Memo) {
