@@ -17,40 +17,26 @@
 14. If I undo a jump straight away, or undo twice in a row, I'm where I began. After such a jump, the book plays on as if I had never made it.
 
 ## Other rules
-- Any kind can be turned off. The book's root is always on, and so is a note while it's being followed, though not the kinds inside it.
-- Turning off the phrase that's playing moves on to the next enabled one. Turning it on again doesn't move back.
-- A clip of no length is never played.
-- Ids have to rise in reading order, with any gaps.
+- The root that a book is opened at is always on, and so is a note while it's being followed, though not the kinds inside it.
+- If only a part of a book is opened, a reference may lead outside it, but a bookmark outside it is refused with `unknown_node`.
+- Turning off the phrase that's playing moves on to the next enabled one, or back to the note's entry if its note has no more. Turning it on again doesn't move back.
+- A clip of no length is never played. A bookmark in it, or in any other node that isn't an enabled phrase, gives the start of the next enabled one, whatever its offset.
+- From the end of the book, the listener can still go back.
 - Continuous play doesn't follow references by itself. A note plays where it stands in the book, and the listener may also ask for it at a reference.
-- If the place that a note was entered from is turned off before the note ends, play goes on at the next enabled phrase after that place.
-- A reference can be followed from the rest of its own paragraph, heading, item or cell, but not from a list or other block inside that, and not while references are off. One whose note is missing or silent is refused, and play can go on.
-- A silent reference doesn't go with any phrase if the nearest one before it is in another block, such as a list inside its paragraph.
-- A silent reference after a sentence's spoken page or line number goes with that number, even if the narrator read it in the sentence's own clip.
+- A reference may point to a node of any kind, which is then played as its note. Notes may be followed from notes to any depth, even in a circle.
+- A reference can be followed from the rest of its own paragraph, heading, item or cell, but not from a list or other block inside that, and not while references are off. One whose note has nothing enabled is refused with `no_note`.
 - A spoken reference is playing while any phrase in it is, however deep. Until it ends, no silent reference counts before play has passed it.
 - `follow_note` looks ahead as far as the next phrase or the block's end, and is refused with `broken_link` if that stretch is damaged.
-- Notes may be followed from notes to any depth, even in a circle.
-- Going back from the start of a followed note leaves it, and goes on from where it was entered. Skipping ahead past its end does the same.
-- Every jump closes all open notes. One to the next or previous heading or page counts from where the first was entered. So do a bookmark, a description's heading and page, and the book's and the chapter's times.
-- The previous heading or page is the top of the latest one, even if that heading has ended, unless its first phrase is playing. A jump with nowhere to go is refused.
-- Headings and pages can be jumped to while they're turned off, and play starts at the next enabled phrase.
-- A heading inside something that's off doesn't count, but a page does.
-- Items, rows and columns are counted from 1 among siblings of the same kind. A cell that spans several columns counts as one.
-- A move by time that lands between two phrases gives the start of the later one.
-- From the end of the book, the listener can still go back.
-- Every jump that isn't refused remembers the place that it left, even if it lands there again. The jumps are those to a heading, a page, a bookmark or other node, a time and a percentage.
-- Undoing returns to the remembered place, and remembers the one that it leaves instead. No other call replaces it. Before the first jump, undoing is refused with `not_found`.
-- A remembered place may be the end of the book. It includes the notes that were open, so undoing opens them again, even while notes are off, and each still returns to its own entry.
-- If the remembered phrase is turned off at the time of undoing, play goes on as if it had been turned off while it played: at the next enabled phrase, or at the note's entry if its note has no more.
-- Damage between the two places doesn't hinder undoing. Only if the remembered phrase is off, and the way on from it is damaged, is undoing refused with `broken_link`. The place then stays remembered.
-- Times count only enabled material. They're given behind and ahead for the book, the chapter and the innermost followed note, and the book's percentage is rounded down.
-- A chapter runs from a heading of the level that's asked for, or a higher one, up to the next or the book's end. What comes before the first is a chapter too. A heading that's turned off still divides chapters, but one inside a sidebar, note, producer's note, list or table never does.
-- At the end of the book, and in a book with nothing enabled, the percentage is 100 and there's no chapter.
+- If the place that a note was entered from is turned off before the note ends, play goes on at the next enabled phrase after that place.
+- Stepping back from the first phrase of a followed note leaves it, and goes on back from where it was entered.
+- While notes are open, a bookmark, a description's heading and page, and a jump to the next or previous heading or page count from where the first was entered.
+- The previous heading or page is the top of the latest one, even if that heading has ended, unless its first phrase is playing.
+- A jump to a heading or a page plays the first enabled phrase from there on, even if headings or pages are turned off. A heading inside something that's off doesn't count, but a page does.
+- A rewind or a skip that lands between two phrases gives the start of the later one.
 - A jump to a percentage lands on the first millisecond where at least that much is behind. The book's whole length and 100% give its end, and anything more is refused with `not_found`.
-- Play stops at a damaged link that it needs, with `broken_link` and the node's id. The player can `go_to` past it, but a book doesn't open if the way to its first phrase is broken.
+- A jump remembers the place that it left even if it lands there again. Undoing opens that place's notes even while notes are off, and each still returns to its own entry.
+- Items, rows and columns are counted from 1 among siblings of the same kind. A cell that spans several columns counts as one.
 - If a node can't be left because it has lost its link to its first or last child, `broken_link` names that node.
-- A move that needs a wrong or missing link is refused. If only the description needs it, the move is made, and its place has `broken_link` and leaves out what couldn't be found. In a book with no later page, every later place has it. Damage that only keeps an outer list's item, or an outer table's row or column, from being counted isn't reported.
-- A time is left out, and the answer has `broken_link`, if play couldn't get from one end of that stretch to the other. So is a chapter's time if a jump by heading couldn't find that end of it. If several nodes are damaged, one of them is named. The percentage needs both of the book's times, unless nothing is ahead.
-- A jump to a time works if play could get from the book's start to the phrase that it lands in. A jump to a percentage needs the whole book's length. Otherwise they're refused with `broken_link`.
-- The time at the very end of the last clip before a lost link belongs to the phrase after the link, so a jump to it is refused with `broken_link`.
-- A node that has lost both its child links looks empty, and may go unnoticed by play and by times alike. So may a wrong link that other damage matches, and a reference to the wrong node.
-- A reference may point to a node of any kind, which is then played as its note.
+- If damage keeps a place's page from being found, and the book has no later page, every later place reports it. Damage that only keeps an outer list's item, or an outer table's row or column, from being counted isn't reported.
+- A time is left out if play couldn't get from one end of that stretch to the other. So is a chapter's time if a jump by heading couldn't find that end of it. The percentage needs both of the book's times, unless nothing is ahead.
+- A jump to a time works if play could get from the book's start to the phrase that it lands in. A jump to a percentage needs the whole book's length.
