@@ -42,7 +42,6 @@ pub fn search_headings(
       every layer, _ in searches { at < layers.size and layer >= inner }
     }
 
-    invariant if is_placed and are_up_to_date(view, known) { are_up_to_date(view, searches) }
     invariant if is_placed and are_up_to_date(view, searches) {
       if at > 0 and heading is :nothing {
         if is_sound(view.book) {

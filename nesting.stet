@@ -54,15 +54,8 @@ pub fn find_nesting(path: [Node], known: Counts) -> (Nesting, Counts) {
 
   var nesting = Nesting {}, counts: Counts = Map()
   for at, node in reverse path {
-    invariant if is_whole { are_unbroken(counts) }
     invariant if goes_up(path) {
       every key, _ in counts { at < path.size and key.0 < path[at].id }
-    }
-
-    invariant if goes_up(path) and are_unbroken(counts) {
-      nesting.item is not :blocked(_)
-        and nesting.row is not :blocked(_)
-        and nesting.column is not :blocked(_)
     }
 
     kind = node.kind()

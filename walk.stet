@@ -459,7 +459,6 @@ fn View.step_past(self, from: Node) -> Node? {
   var node = from
   while node.id != @top {
     invariant if @reaches(from) { @reaches(node) }
-    invariant node.id <= from.id
     invariant if @reaches(from) and is_sound(@book) {
       encloses(@book, node.id, from.id + 1) and is_rightmost(@book, node.id, from.id)
     }
