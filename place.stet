@@ -37,7 +37,8 @@ pub data Place {
 // What the last description found. Without it, each phrase of a long list, or of a book with no
 // pages, would search all the way back. It only holds for the view that it was made with.
 pub data Memo {
-  // Where the listener is in the book's own text, for every search that starts from there.
+  // The region of the trail's first spot. Every search from there needs it, even the one that
+  // `times` makes for its chapter, and finding it takes a walk up to the root.
   region: Region = :whole_book,
   headings: Searches = Map(),
   page: Search? = none,

@@ -1,5 +1,5 @@
-// Searches back for the latest heading or page, and goes no further than the last such search
-// began.
+// Searches back for the latest heading or page. Given the last such search, it doesn't go over the
+// same nodes again.
 
 import ./document { NodeId }
 import ./landings { last_target }
